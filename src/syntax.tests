@@ -1,0 +1,56 @@
+fn description_of(argument: Str) -> Text {
+  root = parse("m.yang", "module m \{ prefix m;\ndescription {argument}; }")
+  root.child(:description)?.argument else panic("the sample has a description")
+}
+
+fn problem_in(text: Str) -> Text {
+  _ = parse("m.yang", text) catch e { return "{e.place}: {e.message}" }
+  "no problem"
+}
+
+test "statements nest, and each knows its line" {
+  root = parse("m.yang", "\u{feff}// A model\r\nmodule m \{\r\n prefix m;\r\n container c\{}\r\n}")
+  expect root.keyword == :module and root.argument == "m"
+  expect root.children.map(child => "{child.place} {child.keyword.text} {child.argument}")
+    == ["m.yang:3 prefix m", "m.yang:4 container c"]
+}
+
+test "an argument may be unquoted, quoted or joined" {
+  expect description_of("/a:b/c") == "/a:b/c"
+  expect description_of("word/* note */") == "word"
+  expect description_of("word// note\n") == "word"
+  expect description_of(`'a\n "b" // c'`) == `a\n "b" // c`
+  expect description_of(`"a\n\t\"\\n\d;}"`) == "a\n\t\"\\n\\d;}"
+  expect description_of(`"é" + /* and */ 'b'+"c"`) == "ébc"
+  expect description_of(`""`) == ""
+}
+
+test "a double-quoted string loses its layout" {
+  expect description_of("\"one  \r\n             two\n               three\n  four \"")
+    == "one\ntwo\n  three\nfour "
+  expect description_of("\"one\n\t\ttwo\"") == "one\n   two"
+}
+
+test "an extension is skipped with all that it holds" {
+  root = parse("m.yang", "module m \{ prefix m; x:note 'a' \{ leaf b; odd; } x:flag; }")
+  expect root.children.size == 1
+}
+
+test "a syntax error names its line" {
+  expect problem_in("") == "m.yang:1: expected a module or a submodule"
+  expect problem_in("\ncontainer c;") == "m.yang:2: expected a module or a submodule"
+  expect problem_in("module:x m;") == "m.yang:1: expected a module or a submodule"
+  expect problem_in("module m \{\n contaner c; }") == "m.yang:2: unknown statement contaner"
+  expect problem_in("module m \{\n prefix m }") == "m.yang:2: expected ; or \{ to end this prefix"
+  expect problem_in("module m \{\n container c \{")
+    == "m.yang:2: this container has no closing brace"
+  expect problem_in("module m \{\n ; }") == "m.yang:2: expected a statement"
+  expect problem_in("module m \{\n contact \"a\\") == "m.yang:2: this string has no closing quote"
+  expect problem_in("module m \{\n contact 'a;\n}") == "m.yang:2: this string has no closing quote"
+  expect problem_in("module m \{ contact 'a' + b; }")
+    == "m.yang:1: expected a quoted string after +"
+  expect problem_in("module m \{\n /*/ }") == "m.yang:2: this comment never ends"
+  expect problem_in("module m \{ prefix m; }\n}") == "m.yang:2: unexpected text after the module"
+  expect problem_in("module m \{" + "container c \{".repeat(2000))
+    == "m.yang:1: statements are nested too deeply"
+}
