@@ -101,7 +101,34 @@ fn Parser.statement(edit self, is_in_extension: Bool = false) -> Frozen<Statemen
 
   if is_skipped { return none }
 
-  Frozen.of(Statement { keyword: try known, argument: argument else "", place, children })
+  keyword = try known
+  if keyword.form.unmet_by(argument) is some(wanted) {
+    fail Problem { place, message: "{word} takes {wanted}" }
+  }
+
+  statement = Statement { keyword, argument: argument else "", place, children }
+  statement.check_children()
+  Frozen.of(statement)
+}
+
+// A misplaced statement is refused, because ignoring it could leave a wrong tree.
+fn Statement.check_children(self) {
+  var seen = Set<Keyword>()
+  for child in @children {
+    if not @keyword.may_hold(child.keyword) {
+      fail child.problem("{child.keyword.text} isn't allowed in {@keyword.text}")
+    }
+
+    if seen.has(child.keyword) and not @keyword.may_hold_several(child.keyword) {
+      fail child.problem("this {@keyword.text} has more than one {child.keyword.text}")
+    }
+
+    seen.add(child.keyword)
+  }
+
+  if keywords.required_child(@keyword) is some(required) and not seen.has(required) {
+    fail @problem("this {@keyword.text} has no {required.text}")
+  }
 }
 
 fn is_extension(word: Str) -> Bool {

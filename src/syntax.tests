@@ -54,3 +54,30 @@ test "a syntax error names its line" {
   expect problem_in("module m \{" + "container c \{".repeat(2000))
     == "m.yang:1: statements are nested too deeply"
 }
+
+fn problem_with(body: Str) -> Text { problem_in("module m \{ prefix m;\n{body} }") }
+
+test "an argument has to suit its keyword" {
+  expect problem_with("container;") == "m.yang:2: container takes an argument"
+  expect problem_with("container 'a b';") == "m.yang:2: container takes a name"
+  expect problem_with("rpc r \{ input i; }") == "m.yang:2: input takes no argument"
+  expect problem_with("container c \{ config no; }") == "m.yang:2: config takes true or false"
+  expect problem_with("list l \{ min-elements -1; }")
+    == "m.yang:2: min-elements takes a whole number"
+  expect problem_with("list l \{ max-elements ''; }")
+    == "m.yang:2: max-elements takes a whole number or unbounded"
+  expect problem_with("list l \{ min-elements 0; max-elements unbounded; }") == "no problem"
+}
+
+test "a misplaced, repeated or missing statement is refused" {
+  expect problem_with("grouping g \{ if-feature f; }")
+    == "m.yang:2: if-feature isn't allowed in grouping"
+  expect problem_with("leaf a \{ type x; anyxml b; }") == "m.yang:2: anyxml isn't allowed in leaf"
+  expect problem_with("leaf a \{ type x; type y; }") == "m.yang:2: this leaf has more than one type"
+  expect problem_with("leaf a \{ type x; default 1; default 2; }")
+    == "m.yang:2: this leaf has more than one default"
+  expect problem_with("leaf a;") == "m.yang:2: this leaf has no type"
+  expect problem_with("import a;") == "m.yang:2: this import has no prefix"
+  expect problem_with("leaf-list a \{ type union \{ type x; type y; } default 1; default 2; }")
+    == "no problem"
+}
