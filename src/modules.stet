@@ -1,0 +1,148 @@
+// Gathers the supplied files into a set of modules, and resolves names across them.
+import ./keywords { Keyword }
+import ./syntax { Problem, Statement }
+
+pub data Source { file: Text, text: Text }
+
+// A name in a module's namespace.
+pub data Name { module: Text, local: Text }
+
+pub Name is Shown {
+  fn text(self) -> Text { "{@module}:{@local}" }
+}
+
+// A module, or one of its submodules. Each has prefixes of its own.
+pub data Unit { root: Frozen<Statement>, module: Text, modules_by_prefix: Map<Text, Text> }
+
+// A statement at the top level of a unit.
+pub data Definition { statement: Frozen<Statement>, unit: Frozen<Unit> }
+
+pub type Modules {
+  // Ordered by the names of the modules, each followed by its submodules.
+  pub readonly units: List<Frozen<Unit>>,
+  units_by_name: Map<Text, Frozen<Unit>>,
+  definitions: Map<(Keyword, Name), Definition> = Map(),
+}
+
+pub fn load(sources: [Source]) -> Modules {
+  var units_by_name = Map<Text, Frozen<Unit>>(), texts = Set<Text>()
+  for source in sources {
+    if texts.has(source.text) { continue }  // The same module was supplied twice.
+    texts.add(source.text)
+
+    root = syntax.parse(source.file, source.text)
+    if units_by_name.get(root.argument) is some(other) {
+      fail root.problem("{root.argument} is also defined, differently, at {other.root.place}")
+    }
+
+    units_by_name[root.argument] = Frozen.of(read_unit(root))
+  }
+
+  units = units_by_name.values()
+    .sorted_by(unit => (unit.module[..], unit.root.keyword is :submodule, unit.root.argument[..]))
+  var modules = Modules { units, units_by_name }
+  modules.check_links()
+  for unit in units { modules.add_definitions(unit) }
+  modules
+}
+
+fn read_unit(root: Frozen<Statement>) -> Unit {
+  owner = root.child(:belongs_to) else root
+  var modules_by_prefix = Map<Text, Text>()
+  for statement in [owner] + root.all(:import) {
+    prefix = statement.child(:prefix) else panic("the grammar requires a prefix")
+    if modules_by_prefix.has(prefix.argument) {
+      fail prefix.problem("the prefix {prefix.argument} is declared twice")
+    }
+
+    modules_by_prefix[prefix.argument] = statement.argument
+  }
+
+  Unit { root, module: owner.argument, modules_by_prefix }
+}
+
+// An import may be missing until something is needed from it, since many only supply types. A
+// submodule may not, since its fields would silently be left out.
+fn Modules.check_links(self) {
+  var included = Set<Text>()
+  for unit in @units {
+    for include in unit.root.all(:include) {
+      other = @units_by_name.get(include.argument)
+        else fail include.problem("the submodule {include.argument} wasn't supplied")
+      if other.root.keyword is :module or other.module != unit.module {
+        fail include.problem("{include.argument} isn't a submodule of {unit.module}")
+      }
+
+      included.add(include.argument)
+    }
+  }
+
+  for unit in @units {
+    if unit.root.keyword is :module { continue }
+    @check_supplied(unit.module, unit.root)
+    if not included.has(unit.root.argument) {
+      fail unit.root.problem("{unit.module} doesn't include {unit.root.argument}")
+    }
+  }
+}
+
+fn Modules.add_definitions(edit self, unit: Frozen<Unit>) {
+  for statement in unit.root.children {
+    if statement.keyword is not :grouping | :feature { continue }
+
+    key = (statement.keyword, Name { module: unit.module, local: statement.argument })
+    if @definitions.get(key) is some(other) { fail defined_twice(statement, other.statement) }
+    @definitions[key] = Definition { statement, unit }
+  }
+}
+
+pub fn defined_twice(statement: Statement, earlier: Statement) -> Problem {
+  statement.problem("{statement.argument} is already defined at {earlier.place}")
+}
+
+pub fn Modules.has(self, module: Str) -> Bool {
+  @units_by_name.get(module) is some(unit) and unit.root.keyword is :module
+}
+
+pub fn Modules.check_supplied(self, module: Str, needed_by: Statement) {
+  if not @has(module) {
+    fail needed_by.problem("the module {module} wasn't supplied")
+  }
+}
+
+// Returns every top-level statement of one kind.
+pub fn Modules.all(self, keyword: Keyword) -> List<Definition> {
+  @units.flat_map(unit => unit.root.all(keyword).map(statement => Definition { statement, unit }))
+}
+
+// Returns a feature or a top-level grouping.
+pub fn Modules.definition(self, keyword: Keyword, name: Name, needed_by: Statement) -> Definition {
+  @check_supplied(name.module, needed_by)
+  @definitions.get((keyword, name))
+    else fail needed_by.problem("{name.module} has no {keyword.text} named {name.local}")
+}
+
+// Resolves `name` or `prefix:name`, which was written in this unit.
+pub fn Unit.resolve(self, word: Str, written_in: Statement) -> Name {
+  (first, second) = word.cut(':')
+  local = second else first
+  if not keywords.is_identifier(local) { fail written_in.problem("\"{word}\" isn't a name") }
+  if second is none { return Name { module: @module, local } }
+
+  module = @modules_by_prefix.get(first) else fail written_in.problem("unknown prefix {first}")
+  Name { module, local }
+}
+
+// Warns of each import or include that asks for another revision than the one supplied.
+pub fn Modules.revision_warnings(self) -> List<Problem> {
+  (@all(:import) + @all(:include)).filter_map(link => {
+    wanted = try link.statement.child(:revision_date)
+    supplied = try @units_by_name.get(link.statement.argument)
+    latest = supplied.root.all(:revision).map(revision => revision.argument).max() else "undated"
+    if latest == wanted.argument { return none }
+
+    wanted.problem(
+      "this asks for {link.statement.argument} {wanted.argument}, but the one supplied is {latest}"
+    )
+  })
+}

@@ -1,0 +1,58 @@
+import ./samples { module, submodule }
+
+fn problem_in(sources: [Source]) -> Text {
+  _ = load(sources) catch e { return "{e.place}: {e.message}" }
+  "no problem"
+}
+
+test "modules are ordered by name, each before its submodules" {
+  modules = load([
+    submodule("a", "z", ""),
+    module("z", "include a;"),
+    Source { ..module("b", ""), file: "zz.yang" },
+  ])
+  expect modules.units.map(unit => unit.root.argument) == ["b", "z", "a"]
+}
+
+test "a module may be supplied twice, but not in two versions" {
+  expect load([module("a", ""), Source { ..module("a", ""), file: "copy.yang" }]).units.size == 1
+  expect problem_in([module("a", ""), Source { ..module("a", "anyxml x;"), file: "new.yang" }])
+    == "new.yang:1: a is also defined, differently, at a.yang:1"
+}
+
+test "a submodule and its module need each other" {
+  expect problem_in([module("a", "include s;")]) == "a.yang:2: the submodule s wasn't supplied"
+  expect problem_in([submodule("s", "a", "")]) == "s.yang:1: the module a wasn't supplied"
+  expect problem_in([module("a", ""), submodule("s", "a", "")]) == "s.yang:1: a doesn't include s"
+  expect problem_in([module("a", "include s;"), submodule("s", "b", "")])
+    == "a.yang:2: s isn't a submodule of a"
+}
+
+test "a prefix or a definition can't be declared twice" {
+  expect problem_in([module("a", "import d \{ prefix b; }")])
+    == "a.yang:2: the prefix b is declared twice"
+  expect problem_in([module("a", "include s; feature f;"), submodule("s", "a", "feature f;")])
+    == "s.yang:2: f is already defined at a.yang:2"
+  expect problem_in([module("a", "feature f; grouping f;"), module("b", "feature f;")])
+    == "no problem"
+}
+
+test "a name is resolved by the prefixes of the file that it's written in" {
+  modules = load([module("a", "include s;"), submodule("s", "a", "import c \{ prefix b; }")])
+  [a, s] = modules.units else panic("two files were supplied")
+  expect ["x", "a:x", "b:x"].map(word => "{a.resolve(word, a.root)}") == ["a:x", "a:x", "b:x"]
+  expect ["x", "own:x", "b:x"].map(word => "{s.resolve(word, s.root)}") == ["a:x", "a:x", "c:x"]
+  expect s.resolve("a:x", s.root) fails Problem { message: "unknown prefix a", .. }
+  expect s.resolve("b:", s.root) fails Problem { message: "\"b:\" isn't a name", .. }
+}
+
+test "an import of another revision gets a warning" {
+  importer = module("a", "import d \{ prefix d; revision-date 2024-01-01; }")
+  expect load([importer, module("d", "revision 2023-01-01; revision 2024-01-01;")])
+    .revision_warnings()
+    .is_empty()
+  expect load([importer, module("d", "revision 2025-01-01; revision 2024-01-01;")])
+      .revision_warnings()
+      .map(warning => warning.message)
+    == ["this asks for d 2024-01-01, but the one supplied is 2025-01-01"]
+}

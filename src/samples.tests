@@ -1,0 +1,20 @@
+// Helpers for writing small modules in tests.
+import ./modules { Source }
+
+// A module whose prefix is its name, and whose body starts on line 2. It imports a, b and c.
+pub fn module(name: Str, body: Str) -> Source {
+  imports = ["a", "b", "c"]
+    .filter(other => other != name)
+    .map(other => "import {other} \{ prefix {other}; }")
+  Source {
+    file: "{name}.yang",
+    text: "module {name} \{ prefix {name}; {imports.join(" ")}\n{body}\n}",
+  }
+}
+
+pub fn submodule(name: Str, owner: Str, body: Str) -> Source {
+  Source {
+    file: "{name}.yang",
+    text: "submodule {name} \{ belongs-to {owner} \{ prefix own; }\n{body}\n}",
+  }
+}
