@@ -104,6 +104,14 @@ pub fn Keyword.is_node(self) -> Bool {
   @is_field() or self is :case | :rpc | :action | :notification | :input | :output
 }
 
+// Whether the statement describes the node that holds it.
+pub fn Keyword.is_property(self) -> Bool {
+  @is_note()
+    or @is_bound()
+    or self is :type | :units | :default | :config | :mandatory | :presence | :key | :unique
+    or self is :ordered_by | :must | :when
+}
+
 fn Keyword.is_field(self) -> Bool {
   self is :container | :list | :leaf | :leaf_list | :choice | :anydata | :anyxml
 }

@@ -1,4 +1,5 @@
 // Helpers for writing small modules in tests.
+import ./expand
 import ./modules { Source }
 
 // A module whose prefix is its name, and whose body starts on line 2. It imports a, b and c.
@@ -17,4 +18,10 @@ pub fn submodule(name: Str, owner: Str, body: Str) -> Source {
     file: "{name}.yang",
     text: "submodule {name} \{ belongs-to {owner} \{ prefix own; }\n{body}\n}",
   }
+}
+
+// Lists the path of every node, whether the device has it or not, or else the problem.
+pub fn expanded(sources: [Source]) -> Text {
+  tree = expand.expand(modules.load(sources)) catch e { return "{e.place}: {e.message}" }
+  tree.depth_first().map(id => tree.lineage(id).map(step => tree.label(step)).join("/")).join(" ")
 }

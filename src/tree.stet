@@ -1,0 +1,126 @@
+// The expanded tree. It holds every node that the modules define, whether the device has it or not.
+import ./keywords { Keyword }
+import ./modules { Name }
+import ./syntax { Statement }
+
+// A node's position in `Tree.nodes`.
+pub type Id = Size
+
+pub data Node {
+  name: Name,
+  kind: Keyword,
+  parent: Id?,
+  definition: Frozen<Statement>,
+  // The case around a choice's bare field, or an input or output that wasn't written out.
+  is_implied: Bool = false,
+  details: Details = Details {},
+}
+
+pub data Details {
+  // Statements such as type, default and config.
+  properties: List<Frozen<Statement>> = [],
+}
+
+pub fn Node.property(self, keyword: Keyword) -> read Frozen<Statement>? {
+  @details.properties.first_where(property => property.keyword == keyword)
+}
+
+pub fn Node.values(self, keyword: Keyword) -> List<Text> {
+  @details.properties
+    .filter(property => property.keyword == keyword)
+    .map(property => property.argument)
+}
+
+// Choices and cases have no place in a device's data, or in the paths that address it.
+pub fn Node.is_transparent(self) -> Bool { @kind is :choice | :case }
+
+pub type Tree {
+  pub readonly nodes: List<Node> = [],
+  by_name: Map<(Id?, Name), Id> = Map(),
+  // The same, but looking through choices and cases, across which names can't repeat either.
+  by_data_name: Map<(Id?, Name), Id> = Map(),
+}
+  claim every id, node in @nodes {
+    if node.parent is some(parent) { parent < id }
+  }
+
+pub fn Tree.new() -> Tree { Tree {} }
+
+pub fn Tree.child(self, parent: Id?, name: Name) -> Id? { @by_name.get((parent, name)) }
+
+pub fn Tree.add(edit self, take node: Node) -> Id {
+  require if node.parent is some(parent) { parent < @nodes.size }
+
+  key = (node.parent, node.name)
+  data_key = if node.kind is :case { key } else { (@data_parent(node), node.name) }
+  if (@by_name.get(key) else @by_data_name.get(data_key)) is some(other) {
+    fail modules.defined_twice(node.definition, @nodes[other].definition)
+  }
+
+  id = @nodes.size
+  @by_name[key] = id
+  @by_data_name[data_key] = id
+  @nodes.push(node)
+  id
+}
+
+fn Tree.data_parent(self, node: Node) -> Id? {
+  var parent = try node.parent
+  while @nodes[parent].is_transparent() { parent = try @nodes[parent].parent }
+  parent
+}
+
+// Returns a node and its ancestors, from the top down.
+pub fn Tree.lineage(self, id: Id) -> List<Id> {
+  var ids: List<Id> = [id], at = id
+  while @nodes[at].parent is some(parent) {
+    ids.push(parent)
+    at = parent
+  }
+
+  ids.reversed()
+}
+
+// Returns every node, each followed by what's under it. Siblings are in the order they were added.
+pub fn Tree.depth_first(self) -> List<Id> {
+  var children = List.filled(@nodes.size, List<Id>()), pending = List<Id>()
+  for id, node in reverse @nodes {
+    if node.parent is some(parent) { children[parent].push(id) } else { pending.push(id) }
+  }
+
+  var ids = List<Id>()
+  while pending.pop() is some(id) {
+    ids.push(id)
+    pending.extend(children[id])
+  }
+
+  ids
+}
+
+// Names the node's module only where it differs from the parent's.
+pub fn Tree.label(self, id: Id) -> Text {
+  node = @nodes[id]
+  is_foreign = node.parent is some(parent) and @nodes[parent].name.module != node.name.module
+  if is_foreign { "{node.name}" } else { node.name.local }
+}
+
+pub type Access = setting | state(cause: Id) | input | output | notification
+
+pub fn Tree.access(self, id: Id) -> Access {
+  var access = Access.setting
+  for step in @lineage(id) {
+    node = @nodes[step]
+    if node.kind is :input { return :input }
+    if node.kind is :output { return :output }
+    if node.kind is :notification { return :notification }
+    if access is :setting and node.values(:config).has("false") { access = :state(step) }
+  }
+
+  access
+}
+
+// Returns the names of a list's key leaves.
+pub fn Node.keys(self) -> List<Text> {
+  key = @property(:key) else return []
+  key.argument.words().map(word => "{word.cut(':').1 else word}")
+}
