@@ -1,6 +1,7 @@
 // Helpers for writing small modules in tests.
 import ./expand
 import ./modules { Source }
+import ./report
 
 // A module whose prefix is its name, and whose body starts on line 2. It imports a, b and c.
 pub fn module(name: Str, body: Str) -> Source {
@@ -24,4 +25,10 @@ pub fn submodule(name: Str, owner: Str, body: Str) -> Source {
 pub fn expanded(sources: [Source]) -> Text {
   tree = expand.expand(modules.load(sources)) catch e { return "{e.place}: {e.message}" }
   tree.depth_first().map(id => tree.lineage(id).map(step => tree.label(step)).join("/")).join(" ")
+}
+
+// Returns the tree without its last line break, or else the problem.
+pub fn drawn(sources: [Source]) -> Text {
+  made = report.make(sources) catch e { return "{e.place}: {e.message}" }
+  made.text.trim_end()
 }

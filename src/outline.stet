@@ -1,0 +1,144 @@
+// Draws the tree, in the notation of RFC 8340.
+import printf
+import ./syntax { Statement }
+import ./tree { Id, Node, Tree }
+
+// Returns the nodes that get a line, in order. An implied node gets one only if it holds something.
+fn rows(tree: Tree) -> List<Id> {
+  var has_child = List.filled(tree.nodes.size, false)
+  for node in tree.nodes {
+    if node.parent is some(parent) { has_child[parent] = true }
+  }
+
+  tree.depth_first().filter(id => has_child[id] or not tree.nodes[id].is_implied)
+}
+
+// The rows that share a parent, or that are at the top of one module.
+data Siblings { last: Id, name_width: Int }
+
+type Family = module(Text) | node(Id)
+
+fn family(node: Node) -> Family {
+  if node.parent is some(parent) { :node(parent) } else { :module(node.name.module) }
+}
+
+pub fn draw(tree: Tree) -> Text {
+  ids = rows(tree)
+  var families = Map<Family, Siblings>()
+  for id in ids {
+    edit siblings =
+      families.get_or_insert(family(tree.nodes[id]), Siblings { last: id, name_width: 0 })
+    siblings.last = id
+    if type_text(tree.nodes[id]) is not none {
+      siblings.name_width = max(siblings.name_width, marked_name(tree, id).size)
+    }
+  }
+
+  var text = "", module = ""
+  var indents = Map<Id?, Text>.of_pairs([(none, "  ")])
+  for id in ids {
+    node = tree.nodes[id]
+    if node.parent is none and node.name.module != module {
+      if not text.is_empty() { text += "\n" }
+      module = node.name.module
+      text += "module: {module}\n"
+    }
+
+    siblings = families.get(family(node)) else panic("every row was measured")
+    indent = indents.get(node.parent) else panic("a parent is drawn before its children")
+    text += "{indent}{printf.replace_control_chars(line(tree, id, siblings.name_width))}\n"
+    indents[id] = indent + if siblings.last == id { "   " } else { "|  " }
+  }
+
+  text
+}
+
+fn line(tree: Tree, id: Id, name_width: Int) -> Text {
+  node = tree.nodes[id]
+  name = marked_name(tree, id)
+  var text = "{status_mark(node)}--{flags(tree, id)}"
+  text += if type_text(node) is some(shown) { "{name.pad_end(name_width)}   {shown}" } else { name }
+  if not node.keys().is_empty() { text += " [{node.keys().join(" ")}]" }
+
+  defaults = node.values(:default)
+  if not defaults.is_empty() {
+    text += " = {defaults.map(value => quoted(value)).join(", ")}"
+  }
+
+  if node.property(:when) is not none { text += " \{when}" }
+
+  text
+}
+
+fn status_mark(node: Node) -> Text {
+  match node.property(:status)?.argument else "current" {
+    "deprecated" => "x"
+    "obsolete" => "o"
+    else => "+"
+  }
+}
+
+fn flags(tree: Tree, id: Id) -> Text {
+  match tree.nodes[id].kind {
+    :case => ":"
+    :rpc | :action => "-x "
+    :notification => "-n "
+    else => match tree.access(id) {
+      :setting => "rw "
+      :input => "-w "
+      :state(_) | :output | :notification => "ro "
+    }
+  }
+}
+
+fn marked_name(tree: Tree, id: Id) -> Text {
+  node = tree.nodes[id]
+  name = tree.label(id)
+  optional = if node.values(:mandatory).has("true") or is_key(tree, node) { "" } else { "?" }
+  match node.kind {
+    :case => "({name})"
+    :choice => "({name}){optional}"
+    :leaf | :anydata | :anyxml => "{name}{optional}"
+    :list | :leaf_list => "{name}*"
+    :container if node.property(:presence) is not none => "{name}!"
+    else => name
+  }
+}
+
+fn is_key(tree: Tree, node: Node) -> Bool {
+  list = tree.nodes[node.parent else return false]
+  list.name.module == node.name.module and list.keys().has(node.name.local)
+}
+
+fn type_text(node: Node) -> Text? {
+  if node.kind is :anydata | :anyxml { return "<{node.kind.text}>" }
+  type_summary(try node.property(:type))
+}
+
+// A type's name, with the limits that a deviation most often narrows.
+pub fn type_summary(written: Statement) -> Text {
+  var text = copy written.argument
+  for child in written.children {
+    match child.keyword {
+      :path => text = "-> {one_line(child.argument)}"
+      :range => text += " ({one_line(child.argument)})"
+      :length => text += " (length {one_line(child.argument)})"
+      else => {}
+    }
+  }
+
+  text
+}
+
+pub fn one_line(text: Str) -> Text { text.words().list().join(" ") }
+
+// Quotes a value unless it's one plain word.
+pub fn quoted(value: Str) -> Text {
+  if not value.is_empty() and value.bytes.all(byte => byte > ' ' and byte != '"' and byte != ',') {
+    return value
+  }
+
+  escaped =
+    value.replace("\\", "\\\\").replace("\"", "\\\"").replace("\n", "\\n").replace("\t", "\\t")
+  "\"{escaped}\""
+}

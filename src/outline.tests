@@ -1,0 +1,51 @@
+import ./samples { drawn, module }
+
+test "each kind of node has its marks" {
+  body = `
+    list cell { key "a:id";
+      leaf id { type uint8 { range "1..9"; } }
+      leaf name { type string { length "1..8"; } mandatory true; }
+      container lock { presence "locked"; status deprecated; anydata why; }
+      choice mode { default tdd; case tdd { anyxml slots { when "../id > 1"; } } anyxml fdd; }
+      leaf-list bands { type string; default n78; default "n 77"; status obsolete; }
+    }
+    container state { config false; leaf peer { type leafref { path "/cell/id"; } config true; } }
+    rpc reset { input { leaf delay { type uint8; } } }
+    rpc ping { output { leaf took { type uint8; } } }
+    notification alarm { leaf text { type string; } }
+    `
+  expect drawn([module("a", body)]) == """
+    module: a
+      +--rw cell* [id]
+      |  +--rw id       uint8 (1..9)
+      |  +--rw name     string (length 1..8)
+      |  x--rw lock!
+      |  |  +--rw why?   <anydata>
+      |  +--rw (mode)? = tdd
+      |  |  +--:(tdd)
+      |  |  |  +--rw slots?   <anyxml> \{when}
+      |  |  +--:(fdd)
+      |  |     +--rw fdd?   <anyxml>
+      |  o--rw bands*   string = n78, "n 77"
+      +--ro state
+      |  +--ro peer?   -> /cell/id
+      +---x reset
+      |  +---w input
+      |     +---w delay?   uint8
+      +---x ping
+      |  +--ro output
+      |     +--ro took?   uint8
+      +---n alarm
+         +--ro text?   string
+    """
+}
+
+test "each module that has nodes gets a heading" {
+  expect drawn([module("c", "container y;"), module("b", ""), module("a", "container x;")])
+    == "module: a\n  +--rw x\n\nmodule: c\n  +--rw y"
+}
+
+test "a value can't add a line or control the terminal" {
+  expect drawn([module("a", "leaf x \{ type t; default 'a\nb\u{1b}'; }")])
+    == "module: a\n  +--rw x?   t = \"a\\nb\u{fffd}\""
+}
