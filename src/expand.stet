@@ -1,42 +1,77 @@
 // Turns the modules' statements into a tree.
 import ./keywords { Keyword }
-import ./modules { Modules, Name }
+import ./modules { Modules, Name, Unit }
 import ./syntax { Statement }
 import ./tree { Details, Id, Node, Tree }
 
 // What surrounds the statements that are being expanded.
 type Context {
-  // The module that new nodes belong to.
+  // The module that new nodes belong to. Inside a grouping, that's the module that uses it.
   namespace: Text,
+  // The file that the statements are written in, which gives their prefixes a meaning.
+  unit: Frozen<Unit>,
+  // The enclosing statements that define groupings, outermost first.
+  scopes: List<Frozen<Statement>> = [],
+  route: List<Frozen<Statement>> = [],
+  // What the enclosing uses and augment statements say about the nodes directly inside them.
+  handed_down: Details = Details {},
+}
+
+fn Context.at_top_of(unit: Frozen<Unit>) -> Context { Context { namespace: unit.module, unit } }
+
+// Returns the context inside a uses or an augment.
+fn Context.through(self, statement: Frozen<Statement>) -> Context {
+  own = statement.children.filter(child => child.keyword is :when | :status)
+  Context {
+    ..self,
+    route: @route + [statement],
+    handed_down: Details { properties: own + @handed_down.properties },
+  }
 }
 
 pub fn expand(all: Modules) -> Tree {
   var tree = Tree.new()
   for unit in all.units {
-    add_body(edit tree, none, unit.root, Context { namespace: unit.module })
+    add_body(edit tree, all, none, unit.root, Context.at_top_of(unit)) catch TooDeep {
+      fail unit.root.problem("groupings and nodes are nested too deeply")
+    }
   }
 
   tree
 }
 
 // Adds the nodes that a statement holds.
-fn add_body(edit tree: Tree, parent: Id?, holder: Statement, context: Context) {
+fn add_body(edit tree: Tree, all: Modules, parent: Id?, holder: Frozen<Statement>, outer: Context) {
+  max_depth 1000
+
+  is_scope = holder.keyword is not :module | :submodule and holder.child(:grouping) is not none
+  context = if is_scope { Context { ..outer, scopes: outer.scopes + [holder] } } else { outer }
   for statement in holder.children {
-    if statement.keyword.is_node() { add_node(edit tree, parent, statement, context) }
+    if statement.keyword is :uses {
+      add_use(edit tree, all, parent, statement, context)
+    } else if statement.keyword.is_node() {
+      add_node(edit tree, all, parent, statement, context)
+    }
   }
 }
 
-fn add_node(edit tree: Tree, parent: Id?, statement: Frozen<Statement>, context: Context) {
+fn add_node(
+  edit tree: Tree,
+  all: Modules,
+  parent: Id?,
+  statement: Frozen<Statement>,
+  context: Context,
+) {
   kind = statement.keyword
   local = if kind is :input | :output { kind.text } else { statement.argument }
+  own = statement.children.filter(child => child.keyword.is_property())
   var node = Node {
     name: Name { module: context.namespace, local },
     kind,
     parent,
     definition: statement,
-    details: Details {
-      properties: statement.children.filter(child => child.keyword.is_property()),
-    },
+    route: context.route,
+    details: Details { properties: own + context.handed_down.properties },
   }
 
   if is_choice(tree, parent) and kind is not :case {
@@ -44,7 +79,7 @@ fn add_node(edit tree: Tree, parent: Id?, statement: Frozen<Statement>, context:
   }
 
   id = tree.add(node)
-  add_body(edit tree, id, statement, context)
+  add_body(edit tree, all, id, statement, Context { ..context, handed_down: Details {} })
   if kind is :rpc | :action {
     for side in [Keyword.input, Keyword.output] {
       if statement.child(side) is none { _ = tree.add(implied(node, side, side.text, id)) }
@@ -65,4 +100,32 @@ fn implied(by: Node, kind: Keyword, local: Str, parent: Id?) -> Node {
     is_implied: true,
     details: Details {},
   }
+}
+
+// Adds new nodes for one use of a grouping.
+fn add_use(edit tree: Tree, all: Modules, parent: Id?, use: Frozen<Statement>, context: Context) {
+  if context.route.any(earlier => earlier.place == use.place) {
+    fail use.problem("the grouping {use.argument} ends up using itself")
+  }
+
+  (grouping, inside) = find_grouping(all, use, context.through(use))
+  add_body(edit tree, all, parent, grouping, inside)
+}
+
+// Returns the grouping and the context for its body, where names mean what they do at its
+// definition.
+fn find_grouping(all: Modules, use: Statement, context: Context) -> (Frozen<Statement>, Context) {
+  name = context.unit.resolve(use.argument, use)
+  if name.module == context.unit.module {
+    for depth, scope in reverse context.scopes {
+      found = scope.all(:grouping).filter(grouping => grouping.argument == name.local)
+      if found is [first, second, ..] { fail modules.defined_twice(second, first) }
+      if found is [grouping] {
+        return (grouping, Context { ..context, scopes: context.scopes[..=depth] })
+      }
+    }
+  }
+
+  top_level = all.definition(:grouping, name, use)
+  (top_level.statement, Context { ..context, unit: top_level.unit, scopes: [] })
 }

@@ -1,4 +1,4 @@
-import ./samples { expanded, module, submodule }
+import ./samples { drawn, expanded, module, submodule }
 
 test "nodes nest in the order that they're written" {
   expect expanded([module("a", "container z \{ anyxml y; list x \{ anydata w; } } anyxml v;")])
@@ -25,4 +25,52 @@ test "siblings can't share a name, even across a choice" {
   expect expanded([module("a", "choice c \{ case x;\nanyxml x; }")]) == clash
   expect expanded([module("a", "anyxml x; choice c \{ case x; }"), module("b", "anyxml x;")])
     == "x c c/x x"
+}
+
+test "each use adds the grouping's nodes where it stands" {
+  body =
+    "grouping g \{ anyxml x; uses h; } grouping h \{ anyxml y; } grouping unused \{ anyxml z; }"
+      + "container p \{ anyxml first; uses g; anyxml last; } uses a:g;"
+  expect expanded([module("a", body)]) == "p p/first p/x p/y p/last x y"
+}
+
+test "names in a grouping are looked up where it's defined, and its nodes belong to the user" {
+  library = module("b", "grouping g \{ uses h; } grouping h \{ anyxml from-b; }")
+  user = module("a", "container p \{ grouping h \{ anyxml from-a; } uses b:g; uses h; }")
+  expect expanded([library, user]) == "p p/from-b p/from-a"
+}
+
+test "a nested grouping sees the scopes around it, and not those around its use" {
+  body = "container p \{ grouping g \{ uses h; } grouping h \{ anyxml outer; }"
+    + "container q \{ grouping h \{ anyxml inner; } uses g; uses h; } }"
+  expect expanded([module("a", body)]) == "p p/q p/q/outer p/q/inner"
+  expect expanded([module("a", "container p \{ grouping g; } uses g;")])
+    == "a.yang:2: a has no grouping named g"
+}
+
+test "a module and its submodules share their groupings" {
+  expect expanded([
+    module("a", "include s; uses g; grouping h \{ anyxml x; }"),
+    submodule("s", "a", "grouping g \{ uses own:h; }"),
+  ]) == "x"
+}
+
+test "a use hands its when and status to the grouping's top nodes" {
+  body = "grouping g \{ container p \{ container q; } } uses g \{ when x; status deprecated; }"
+  expect drawn([module("a", body)]) == "module: a\n  x--rw p \{when}\n     +--rw q"
+}
+
+test "a use that can't be expanded is refused" {
+  expect expanded([module("a", "uses b:g;")]) == "a.yang:2: the module b wasn't supplied"
+  expect expanded([
+    module("a", "grouping g \{ container p \{\nuses h; } }\ngrouping h \{ uses g; } uses g;"),
+  ]) == "a.yang:3: the grouping h ends up using itself"
+  expect expanded([module("a", "container p \{ grouping g;\ngrouping g; uses g; }")])
+    == "a.yang:3: g is already defined at a.yang:2"
+  expect expanded([module("a", "grouping g \{ anyxml x; }\nuses g;\nuses g;")])
+    == "a.yang:2: x (by way of a.yang:4) is already defined at a.yang:2 (by way of a.yang:3)"
+
+  var chain = "uses g0; grouping g2000;"
+  for link in 0..2000 { chain += "grouping g{link} \{ uses g{link + 1}; }" }
+  expect expanded([module("a", chain)]) == "a.yang:1: groupings and nodes are nested too deeply"
 }

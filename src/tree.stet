@@ -1,7 +1,7 @@
 // The expanded tree. It holds every node that the modules define, whether the device has it or not.
 import ./keywords { Keyword }
 import ./modules { Name }
-import ./syntax { Statement }
+import ./syntax { Problem, Statement }
 
 // A node's position in `Tree.nodes`.
 pub type Id = Size
@@ -11,6 +11,8 @@ pub data Node {
   kind: Keyword,
   parent: Id?,
   definition: Frozen<Statement>,
+  // The uses and augment statements that brought the definition here, outermost first.
+  route: List<Frozen<Statement>>,
   // The case around a choice's bare field, or an input or output that wasn't written out.
   is_implied: Bool = false,
   details: Details = Details {},
@@ -54,7 +56,7 @@ pub fn Tree.add(edit self, take node: Node) -> Id {
   key = (node.parent, node.name)
   data_key = if node.kind is :case { key } else { (@data_parent(node), node.name) }
   if (@by_name.get(key) else @by_data_name.get(data_key)) is some(other) {
-    fail modules.defined_twice(node.definition, @nodes[other].definition)
+    fail clash(node, @nodes[other])
   }
 
   id = @nodes.size
@@ -62,6 +64,16 @@ pub fn Tree.add(edit self, take node: Node) -> Id {
   @by_data_name[data_key] = id
   @nodes.push(node)
   id
+}
+
+fn clash(node: Node, earlier: Node) -> Problem {
+  there = "{earlier.definition.place}{earlier.route_note()}"
+  node.definition.problem("{node.name.local}{node.route_note()} is already defined at {there}")
+}
+
+fn Node.route_note(self) -> Text {
+  if @route.is_empty() { return "" }
+  " (by way of {@route.map(step => "{step.place}").join(", ")})"
 }
 
 fn Tree.data_parent(self, node: Node) -> Id? {
