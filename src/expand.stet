@@ -1,4 +1,5 @@
 // Turns the modules' statements into a tree.
+import ./amend
 import ./keywords { Keyword }
 import ./modules { Modules, Name, Unit }
 import ./syntax { Statement }
@@ -109,7 +110,34 @@ fn add_use(edit tree: Tree, all: Modules, parent: Id?, use: Frozen<Statement>, c
   }
 
   (grouping, inside) = find_grouping(all, use, context.through(use))
+  first_new = tree.nodes.size
   add_body(edit tree, all, parent, grouping, inside)
+  for refine in use.all(:refine) {
+    target = find_in_use(tree, parent, first_new, refine, context)
+    tree.set_details(target, amend.refined(tree.nodes[target], refine))
+  }
+}
+
+// Follows a statement's path down through the nodes of one use, which begin at `first_new`.
+fn find_in_use(
+  tree: Tree,
+  parent: Id?,
+  first_new: Id,
+  statement: Statement,
+  context: Context,
+) -> Id {
+  missing = statement.problem("the grouping has no {statement.argument}")
+  var at = parent
+  for index, step in statement.argument.split('/').list() {
+    // The prefix doesn't matter, since all of a use's nodes are in the using module.
+    name = Name { ..context.unit.resolve(step.trim(), statement), module: context.namespace }
+    if index == 0 and is_choice(tree, parent) { at = tree.child(at, name) else fail missing }
+    at = tree.child(at, name) else fail missing
+  }
+
+  target = at else panic("a path has at least one step")
+  if target < first_new { fail missing }
+  target
 }
 
 // Returns the grouping and the context for its body, where names mean what they do at its

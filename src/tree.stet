@@ -21,6 +21,19 @@ pub data Node {
 pub data Details {
   // Statements such as type, default and config.
   properties: List<Frozen<Statement>> = [],
+  changes: List<Change> = [],
+}
+
+// What a refine or a deviate statement did to one property.
+pub data Change {
+  by: Frozen<Statement>,
+  keyword: Keyword,
+  before: List<Frozen<Statement>>,
+  after: List<Frozen<Statement>>,
+}
+
+pub fn Details.all(self, keyword: Keyword) -> List<Frozen<Statement>> {
+  @properties.filter(property => property.keyword == keyword)
 }
 
 pub fn Node.property(self, keyword: Keyword) -> read Frozen<Statement>? {
@@ -28,9 +41,7 @@ pub fn Node.property(self, keyword: Keyword) -> read Frozen<Statement>? {
 }
 
 pub fn Node.values(self, keyword: Keyword) -> List<Text> {
-  @details.properties
-    .filter(property => property.keyword == keyword)
-    .map(property => property.argument)
+  @details.all(keyword).map(property => property.argument)
 }
 
 // Choices and cases have no place in a device's data, or in the paths that address it.
@@ -65,6 +76,8 @@ pub fn Tree.add(edit self, take node: Node) -> Id {
   @nodes.push(node)
   id
 }
+
+pub fn Tree.set_details(edit self, id: Id, take details: Details) { @nodes[id].details = details }
 
 fn clash(node: Node, earlier: Node) -> Problem {
   there = "{earlier.definition.place}{earlier.route_note()}"
