@@ -1,7 +1,7 @@
 // Turns the modules' statements into a tree.
 import ./amend
 import ./keywords { Keyword }
-import ./modules { Modules, Name, Unit }
+import ./modules { Definition, Modules, Name, Unit }
 import ./syntax { Statement }
 import ./tree { Details, Id, Node, Tree }
 
@@ -34,11 +34,67 @@ pub fn expand(all: Modules) -> Tree {
   var tree = Tree.new()
   for unit in all.units {
     add_body(edit tree, all, none, unit.root, Context.at_top_of(unit)) catch TooDeep {
-      fail unit.root.problem("groupings and nodes are nested too deeply")
+      fail unit.root.problem(too_deep)
+    }
+  }
+
+  for augment in all.all(:augment).sorted_by(each => target_depth(each.statement)) {
+    target = find_target(tree, all, augment)
+    add_augment(
+      edit tree,
+      all,
+      target,
+      augment.statement,
+      Context.at_top_of(augment.unit),
+    ) catch TooDeep {
+      fail augment.statement.problem(too_deep)
     }
   }
 
   tree
+}
+
+const too_deep = "groupings and nodes are nested too deeply"
+
+// An augment can only depend on ones with shorter paths, so applying them in this order finds every
+// target, whichever module adds it.
+fn target_depth(augment: Statement) -> Int { augment.argument.count("/") }
+
+// Follows the absolute path of a top-level augment or deviation.
+pub fn find_target(tree: Tree, all: Modules, definition: Definition) -> Id {
+  statement = definition.statement
+  path = statement.argument.trim().strip_prefix("/")
+    else fail statement.problem("the path of this {statement.keyword.text} has to begin with /")
+  var at: Id? = none
+  for step in path.split('/') {
+    name = definition.unit.resolve(step.trim(), statement)
+    all.check_supplied(name.module, statement)
+    at = tree.child(at, name) else {
+      above = if at is some(id) { tree.path(id) } else { "the top level" }
+      fail statement.problem("{above} has no {name}")
+    }
+  }
+
+  at else panic("a path has at least one step")
+}
+
+fn add_augment(
+  edit tree: Tree,
+  all: Modules,
+  target: Id,
+  augment: Frozen<Statement>,
+  context: Context,
+) {
+  kind = tree.nodes[target].kind
+  if kind is :leaf | :leaf_list | :anydata | :anyxml | :rpc | :action {
+    fail augment.problem("the {kind.text} {tree.path(target)} can't be augmented")
+  }
+
+  if kind is not :choice and augment.child(:case) is some(case) {
+    fail case.problem("a case can only be added to a choice")
+  }
+
+  add_body(edit tree, all, target, augment, context.through(augment))
 }
 
 // Adds the nodes that a statement holds.
@@ -112,6 +168,11 @@ fn add_use(edit tree: Tree, all: Modules, parent: Id?, use: Frozen<Statement>, c
   (grouping, inside) = find_grouping(all, use, context.through(use))
   first_new = tree.nodes.size
   add_body(edit tree, all, parent, grouping, inside)
+  for augment in use.all(:augment).sorted_by(each => target_depth(each)) {
+    target = find_in_use(tree, parent, first_new, augment, context)
+    add_augment(edit tree, all, target, augment, Context { ..context, handed_down: Details {} })
+  }
+
   for refine in use.all(:refine) {
     target = find_in_use(tree, parent, first_new, refine, context)
     tree.set_details(target, amend.refined(tree.nodes[target], refine))

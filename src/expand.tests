@@ -74,3 +74,63 @@ test "a use that can't be expanded is refused" {
   for link in 0..2000 { chain += "grouping g{link} \{ uses g{link + 1}; }" }
   expect expanded([module("a", chain)]) == "a.yang:1: groupings and nodes are nested too deeply"
 }
+
+test "an augment may build on a later one, and additions are ordered by module" {
+  expect expanded([
+    module("c", "container top \{ anyxml own; } augment /top \{ anyxml late; }"),
+    module("b", "augment /c:top \{ container mid; anyxml own; }"),
+    module(
+      "a",
+      "augment /c:top/b:mid/deep \{ anyxml x; } augment /c:top/b:mid \{ container deep; }",
+    ),
+  ]) == "top top/own top/b:mid top/b:mid/a:deep top/b:mid/a:deep/x top/b:own top/late"
+}
+
+test "augmenting one use leaves another alone" {
+  groups = "grouping g \{ container p; } grouping h \{ anyxml y; }"
+  inside = "container one \{ uses g \{ augment p/q \{ uses h; } augment p \{ container q; } } }"
+  expect expanded([module("a", groups + inside + "container two \{ uses g; }")])
+    == "one one/p one/p/q one/p/q/y two two/p"
+  expect expanded([
+    module("a", groups + "container one \{ uses g; } container two \{ uses g; }"),
+    module("b", "augment /a:one/a:p \{ uses a:h; }"),
+  ]) == "one one/p one/p/b:y two two/p"
+}
+
+test "a grouping may be used again inside its own augment" {
+  expect expanded([module("a", "grouping g \{ container p; } uses g \{ augment p \{ uses g; } }")])
+    == "p p/p"
+}
+
+test "an augment adds cases to a choice, and fields to an input that wasn't written" {
+  additions = `
+    grouping g { anyxml z; }
+    augment /a:c { case k; anyxml y; uses g { refine z { mandatory true; } } }
+    augment /a:r/a:input { when "x"; anyxml i; }
+    `
+  expect drawn([module("a", "choice c; rpc r;"), module("b", additions)]) == """
+    module: a
+      +--rw (c)?
+      |  +--:(b:k)
+      |  +--:(b:y)
+      |  |  +--rw y?   <anyxml>
+      |  +--:(b:z)
+      |     +--rw z   <anyxml>
+      +---x r
+         +---w input
+            +---w b:i?   <anyxml> \{when}
+    """
+}
+
+fn augmented(augment: Str) -> Text {
+  expanded([module("a", "container p \{ anyxml x; }"), module("b", "augment {augment}")])
+}
+
+test "an augment needs a target that can hold its nodes" {
+  expect augmented("a:p;") == "b.yang:2: the path of this augment has to begin with /"
+  expect augmented("/p;") == "b.yang:2: the top level has no b:p"
+  expect augmented("/a:p/a:y;") == "b.yang:2: /a:p has no a:y"
+  expect augmented("/c:p;") == "b.yang:2: the module c wasn't supplied"
+  expect augmented("/a:p/a:x;") == "b.yang:2: the anyxml /a:p/x can't be augmented"
+  expect augmented("/a:p \{ case k; }") == "b.yang:2: a case can only be added to a choice"
+}

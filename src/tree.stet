@@ -129,6 +129,12 @@ pub fn Tree.label(self, id: Id) -> Text {
   if is_foreign { "{node.name}" } else { node.name.local }
 }
 
+// Returns the full path, with any choices and cases, as in /a:radio/b:beam/width.
+pub fn Tree.path(self, id: Id) -> Text {
+  ids = @lineage(id)
+  "/{@nodes[ids[0]].name.module}:{ids.map(step => @label(step)).join("/")}"
+}
+
 pub type Access = setting | state(cause: Id) | input | output | notification
 
 pub fn Tree.access(self, id: Id) -> Access {
