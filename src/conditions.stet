@@ -15,6 +15,8 @@ pub data Condition {
   holder: Frozen<Statement>,
 }
 
+pub fn Condition.text(self) -> Text { "\"{@statement.argument.words().list().join(" ")}\"" }
+
 pub fn Expression.holds(self, supported: Set<Name>) -> Bool {
   match self {
     :feature(name) => supported.has(name)

@@ -1,0 +1,49 @@
+import ./samples { module }
+
+// Returns the supported features, and then any warnings, or else the problem.
+fn resolved(list: Str, extra: Str = "") -> Text {
+  all = modules.load([
+    module(
+      "a",
+      "feature mimo \{ if-feature b:beams; } feature basic \{ if-feature 'not mimo'; } {extra}",
+    ),
+    module("b", "feature beams; feature gps;"),
+  ])
+  features = resolve(all, [Source { file: "list", text: list }]) catch e {
+    return "{e.place}: {e.message}"
+  }
+
+  names = features.supported.map(name => "{name}").sorted()
+  (names + features.warnings.map(warning => "[{warning.place}: {warning.message}]")).join(" ")
+}
+
+test "only listed features are supported" {
+  expect resolved("") == ""
+  expect resolved("\u{feff}# b:beams\r\n\r\n  b:gps  # fitted\r\n") == "b:gps"
+  expect resolved("a:mimo,b:beams b:gps b:gps") == "a:mimo b:beams b:gps"
+}
+
+test "a wildcard takes each feature whose prerequisites hold" {
+  expect resolved("b:*") == "b:beams b:gps"
+  expect resolved("a:*") == "a:basic"
+  expect resolved("*") == "a:mimo b:beams b:gps"
+}
+
+test "a listed feature is off if its prerequisite is" {
+  expect resolved("a:basic\na:mimo")
+    == `a:basic [list:2: a:mimo is off, because it needs "b:beams" (a.yang:2)]`
+}
+
+test "a misspelled entry is never silently ignored" {
+  expect resolved("\nb:beam") == "list:2: b has no feature named beam"
+  expect resolved("gps") == "list:1: expected module:feature, module:* or *, but found gps"
+  expect resolved("b:") == "list:1: expected module:feature, module:* or *, but found b:"
+  expect resolved("d:gps") == "[list:1: d:gps is ignored, because d wasn't supplied]"
+}
+
+test "features can't depend on each other" {
+  expect resolved("", "feature x \{ if-feature 'not y'; } feature y \{ if-feature x; }")
+    == "a.yang:2: features depend on each other: a:x needs a:y needs a:x"
+  expect resolved("", "feature x \{ if-feature x; }")
+    == "a.yang:2: features depend on each other: a:x needs a:x"
+}
