@@ -1,11 +1,13 @@
 // Changes a node's properties, and keeps a record of each change.
+import ./conditions { Condition }
 import ./keywords { Keyword }
 import ./syntax { Statement }
 import ./tree { Change, Details, Node }
 
-// Returns the node's details once `refine` has been applied.
-pub fn refined(node: Node, refine: Frozen<Statement>) -> Details {
+// Returns the node's details once `refine` has been applied. `added` holds its if-features.
+pub fn refined(node: Node, refine: Frozen<Statement>, added: [Condition]) -> Details {
   var details = copy node.details
+  details.conditions.extend(added)
   for keyword, written in properties_in(refine, node) {
     kept = if keyword is :must { details.all(keyword) } else { [] }
     set(edit details, keyword, kept + written, refine)

@@ -1,5 +1,6 @@
 // Turns the modules' statements into a tree.
 import ./amend
+import ./conditions
 import ./keywords { Keyword }
 import ./modules { Definition, Modules, Name, Unit }
 import ./syntax { Statement }
@@ -21,12 +22,15 @@ type Context {
 fn Context.at_top_of(unit: Frozen<Unit>) -> Context { Context { namespace: unit.module, unit } }
 
 // Returns the context inside a uses or an augment.
-fn Context.through(self, statement: Frozen<Statement>) -> Context {
+fn Context.through(self, statement: Frozen<Statement>, all: Modules) -> Context {
   own = statement.children.filter(child => child.keyword is :when | :status)
   Context {
     ..self,
     route: @route + [statement],
-    handed_down: Details { properties: own + @handed_down.properties },
+    handed_down: Details {
+      properties: own + @handed_down.properties,
+      conditions: conditions.written_in(statement, @unit, all) + @handed_down.conditions,
+    },
   }
 }
 
@@ -94,7 +98,7 @@ fn add_augment(
     fail case.problem("a case can only be added to a choice")
   }
 
-  add_body(edit tree, all, target, augment, context.through(augment))
+  add_body(edit tree, all, target, augment, context.through(augment, all))
 }
 
 // Adds the nodes that a statement holds.
@@ -121,18 +125,25 @@ fn add_node(
 ) {
   kind = statement.keyword
   local = if kind is :input | :output { kind.text } else { statement.argument }
-  own = statement.children.filter(child => child.keyword.is_property())
   var node = Node {
     name: Name { module: context.namespace, local },
     kind,
     parent,
     definition: statement,
     route: context.route,
-    details: Details { properties: own + context.handed_down.properties },
+    details: context.handed_down,
   }
 
   if is_choice(tree, parent) and kind is not :case {
-    node.parent = tree.add(implied(node, :case, local, parent))
+    // The case is what a uses or an augment adds to the choice, so it takes their conditions.
+    node.parent = tree.add(Node { ..implied(node, :case, local, parent), details: node.details })
+    node.details = Details {}
+  }
+
+  node.details = Details {
+    properties: statement.children.filter(child => child.keyword.is_property())
+      + node.details.properties,
+    conditions: conditions.written_in(statement, context.unit, all) + node.details.conditions,
   }
 
   id = tree.add(node)
@@ -165,17 +176,19 @@ fn add_use(edit tree: Tree, all: Modules, parent: Id?, use: Frozen<Statement>, c
     fail use.problem("the grouping {use.argument} ends up using itself")
   }
 
-  (grouping, inside) = find_grouping(all, use, context.through(use))
+  (grouping, inside) = find_grouping(all, use, context.through(use, all))
   first_new = tree.nodes.size
   add_body(edit tree, all, parent, grouping, inside)
+  beside = Context { ..context, handed_down: Details {} }
   for augment in use.all(:augment).sorted_by(each => target_depth(each)) {
     target = find_in_use(tree, parent, first_new, augment, context)
-    add_augment(edit tree, all, target, augment, Context { ..context, handed_down: Details {} })
+    add_augment(edit tree, all, target, augment, beside)
   }
 
   for refine in use.all(:refine) {
     target = find_in_use(tree, parent, first_new, refine, context)
-    tree.set_details(target, amend.refined(tree.nodes[target], refine))
+    added = conditions.written_in(refine, context.unit, all)
+    tree.set_details(target, amend.refined(tree.nodes[target], refine, added))
   }
 }
 

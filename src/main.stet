@@ -8,15 +8,26 @@ import ./syntax { Problem }
 
 // Prints the settings tree that one device supports, from its YANG modules.
 data Options {
-  files: Files,  // the modules, submodules and deviation modules, in any order
+  files: Files,                   // the modules, submodules and deviation modules, in any order
+  feature_files: List<cli.File>,  // read the device's feature list from FILE
+  features: List<Text>,           // add module:feature, module:* or * to that list
 }
 
 type Files = List<cli.File> where it.size > 0
 
-Options is cli.Cli { files as "MODULE" }
+Options is cli.Cli {
+  files as "MODULE", feature_files as "-f --features FILE", features as "-e --enable FEATURE"
+}
 
 fn read_source(file: cli.File) -> Source {
   Source { file: file.text(), text: io.read_text(file.path()) }
+}
+
+fn make_report(options: Options) -> report.Report {
+  // A message about the second --enable then begins with "--enable:2".
+  enabled = Source { file: "--enable", text: options.features.join("\n") }
+  feature_lists = options.feature_files.map(file => read_source(file)) + [enabled]
+  report.make(options.files.map(file => read_source(file)), feature_lists)
 }
 
 fn stop(exit_code: u8, message: Str) -> u8 {
@@ -25,7 +36,7 @@ fn stop(exit_code: u8, message: Str) -> u8 {
 
 fn main() -> u8 {
   options = cli.read<Options>("yangtree") catch e { return cli.report(e) }
-  made = report.make(options.files.map(file => read_source(file))) catch e {
+  made = make_report(options) catch e {
     return match e {
       Problem(problem) => stop(1, "{problem.place}: {problem.message}")
       io.Error(reason) => stop(2, "{reason}")

@@ -16,6 +16,23 @@ test "the tree is printed" with scenarios {
   })
 }
 
+test "features come from files and from the command line" with scenarios {
+  with_tool(() => {
+    write_file(
+      "b.yang",
+      "module b \{ prefix p; feature f; feature g; container y \{ if-feature 'f and g'; } }",
+    )
+    write_file("list", "b:f\nc:h\n")
+    warning = "yangtree: list:2: warning: c:h is ignored, because c wasn't supplied\n"
+    expect run_command("b.yang") == CommandResult {}
+    expect run_command("b.yang --features list") == CommandResult { stderr: warning }
+    expect run_command("b.yang -f list --enable b:g")
+      == CommandResult { stdout: "module: b\n  +--rw y\n", stderr: warning }
+    expect run_command("b.yang -e b:f -e b:h")
+      == CommandResult { exit_code: 1, stderr: "yangtree: --enable:2: b has no feature named h\n" }
+  })
+}
+
 test "a mistake in a module exits with 1, and prints no tree" with scenarios {
   with_tool(() => {
     write_file("b.yang", "module b \{ prefix b;\n leef y; }")

@@ -3,16 +3,6 @@ import printf
 import ./syntax { Statement }
 import ./tree { Id, Node, Tree }
 
-// Returns the nodes that get a line, in order. An implied node gets one only if it holds something.
-fn rows(tree: Tree) -> List<Id> {
-  var has_child = List.filled(tree.nodes.size, false)
-  for node in tree.nodes {
-    if node.parent is some(parent) { has_child[parent] = true }
-  }
-
-  tree.depth_first().filter(id => has_child[id] or not tree.nodes[id].is_implied)
-}
-
 // The rows that share a parent, or that are at the top of one module.
 data Siblings { last: Id, name_width: Int }
 
@@ -22,8 +12,8 @@ fn family(node: Node) -> Family {
   if node.parent is some(parent) { :node(parent) } else { :module(node.name.module) }
 }
 
-pub fn draw(tree: Tree) -> Text {
-  ids = rows(tree)
+// Draws a line for each of these nodes, which are in depth-first order.
+pub fn draw(tree: Tree, ids: [Id]) -> Text {
   var families = Map<Family, Siblings>()
   for id in ids {
     edit siblings =

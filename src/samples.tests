@@ -28,7 +28,10 @@ pub fn expanded(sources: [Source]) -> Text {
 }
 
 // Returns the tree without its last line break, or else the problem.
-pub fn drawn(sources: [Source]) -> Text {
-  made = report.make(sources) catch e { return "{e.place}: {e.message}" }
+pub fn drawn(sources: [Source], features: Str = "") -> Text {
+  made = report.make(sources, [Source { file: "list", text: features }]) catch e {
+    return "{e.place}: {e.message}"
+  }
+
   made.text.trim_end()
 }

@@ -1,4 +1,5 @@
 // The expanded tree. It holds every node that the modules define, whether the device has it or not.
+import ./conditions { Condition }
 import ./keywords { Keyword }
 import ./modules { Name }
 import ./syntax { Problem, Statement }
@@ -21,6 +22,8 @@ pub data Node {
 pub data Details {
   // Statements such as type, default and config.
   properties: List<Frozen<Statement>> = [],
+  // Its own if-feature statements, and those of the uses, augments and refines that apply to it.
+  conditions: List<Condition> = [],
   changes: List<Change> = [],
 }
 

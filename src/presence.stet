@@ -1,0 +1,31 @@
+// Decides which nodes a device has.
+import ./modules { Name }
+import ./tree { Id, Node, Tree }
+
+// Whether nothing about the node itself rules it out.
+fn is_allowed(node: Node, supported: Set<Name>) -> Bool {
+  node.details.conditions.all(condition => condition.expression.holds(supported))
+}
+
+// Says for each node whether the device has it.
+pub fn of(tree: Tree, supported: Set<Name>) -> List<Bool> {
+  var is_present = List<Bool>()
+  for node in tree.nodes {
+    has_parent = if node.parent is some(parent) { is_present[parent] } else { true }
+    is_present.push(has_parent and is_allowed(node, supported))
+  }
+
+  is_present
+}
+
+// Returns the nodes to draw, in order. An implied node is drawn only if it holds something.
+pub fn rows(tree: Tree, supported: Set<Name>) -> List<Id> {
+  is_present = of(tree, supported)
+  var has_child = List.filled(tree.nodes.size, false)
+  for id, node in tree.nodes {
+    if is_present[id] and node.parent is some(parent) { has_child[parent] = true }
+  }
+
+  tree.depth_first()
+    .filter(id => is_present[id] and (has_child[id] or not tree.nodes[id].is_implied))
+}
