@@ -16,6 +16,56 @@ pub fn refined(node: Node, refine: Frozen<Statement>, added: [Condition]) -> Det
   details
 }
 
+pub type Deviate = add | replace | delete
+
+// Returns the node's details once `deviate` has been applied.
+pub fn deviated(node: Node, deviate: Frozen<Statement>, how: Deviate) -> Details {
+  var details = copy node.details
+  for keyword, written in properties_in(deviate, node) {
+    after = match how {
+      :add => with_added(node, keyword, written)
+      :replace => written
+      :delete => with_deleted(node, keyword, written)
+    }
+
+    set(edit details, keyword, after, deviate)
+  }
+
+  details
+}
+
+fn with_added(node: Node, keyword: Keyword, added: [Frozen<Statement>]) -> List<Frozen<Statement>> {
+  existing = node.details.all(keyword)
+  if existing is [first, ..] and not node.kind.may_hold_several(keyword) {
+    fail added[0].problem(
+      "{node.name.local} already has this {keyword.text}, at {first.place}, so use deviate replace"
+    )
+  }
+
+  existing + added
+}
+
+fn with_deleted(
+  node: Node,
+  keyword: Keyword,
+  deleted: [Frozen<Statement>],
+) -> List<Frozen<Statement>> {
+  var left = node.details.all(keyword)
+  for property in deleted {
+    if keyword is :type {
+      fail property.problem("a type can be replaced, but not deleted")
+    }
+
+    at = left.find_where(existing => existing.argument == property.argument)
+      else fail property.problem(
+        "{node.name.local} has no {keyword.text} {property.argument} to delete"
+      )
+    _ = left.remove(at)
+  }
+
+  left
+}
+
 // Groups the properties in a statement by keyword, and checks that the node can have them.
 fn properties_in(statement: Statement, node: Node) -> Map<Keyword, List<Frozen<Statement>>> {
   var groups = Map<Keyword, List<Frozen<Statement>>>()

@@ -4,7 +4,8 @@ import ./tree { Id, Node, Tree }
 
 // Whether nothing about the node itself rules it out.
 fn is_allowed(node: Node, supported: Set<Name>) -> Bool {
-  node.details.conditions.all(condition => condition.expression.holds(supported))
+  node.details.removed_by.is_empty()
+    and node.details.conditions.all(condition => condition.expression.holds(supported))
 }
 
 // Says for each node whether the device has it.

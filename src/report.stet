@@ -1,4 +1,5 @@
 // All that the command does between reading its files and printing.
+import ./deviations
 import ./expand
 import ./features
 import ./modules { Source }
@@ -11,7 +12,8 @@ pub data Report { text: Text, warnings: List<Problem> }
 pub fn make(sources: [Source], feature_lists: [Source]) -> Report {
   all = modules.load(sources)
   device = features.resolve(all, feature_lists)
-  tree = expand.expand(all)
+  var tree = expand.expand(all)
+  deviations.apply(edit tree, all)
   Report {
     text: outline.draw(tree, presence.rows(tree, device.supported)),
     warnings: all.revision_warnings() + device.warnings,

@@ -25,6 +25,8 @@ pub data Details {
   // Its own if-feature statements, and those of the uses, augments and refines that apply to it.
   conditions: List<Condition> = [],
   changes: List<Change> = [],
+  // The deviations that declare it not supported.
+  removed_by: List<Frozen<Statement>> = [],
 }
 
 // What a refine or a deviate statement did to one property.
