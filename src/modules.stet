@@ -104,6 +104,10 @@ pub fn Modules.has(self, module: Str) -> Bool {
   @units_by_name.get(module) is some(unit) and unit.root.keyword is :module
 }
 
+pub fn Modules.prefix_of(self, module: Str) -> Text? {
+  (try @units_by_name.get(module)).root.child(:prefix)?.argument
+}
+
 pub fn Modules.check_supplied(self, module: Str, needed_by: Statement) {
   if not @has(module) {
     fail needed_by.problem("the module {module} wasn't supplied")
