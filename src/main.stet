@@ -2,32 +2,37 @@
 import cli
 import io
 import system
+import ./lookup { Query }
 import ./modules { Source }
 import ./report
 import ./syntax { Problem }
 
 // Prints the settings tree that one device supports, from its YANG modules.
 data Options {
-  files: Files,                   // the modules, submodules and deviation modules, in any order
+  files: Files,  // the modules, submodules and deviation modules, in any order
   feature_files: List<cli.File>,  // read the device's feature list from FILE
-  features: List<Text>,           // add module:feature, module:* or * to that list
+  features: List<Text>,  // add module:feature, module:* or * to that list
+  paths: List<Text>,  // say where a field came from or why it's absent, in place of the tree
 }
 
 type Files = List<cli.File> where it.size > 0
 
 Options is cli.Cli {
-  files as "MODULE", feature_files as "-f --features FILE", features as "-e --enable FEATURE"
+  files as "MODULE",
+  feature_files as "-f --features FILE",
+  features as "-e --enable FEATURE",
+  paths as "-x --explain PATH"
 }
 
 fn read_source(file: cli.File) -> Source {
   Source { file: file.text(), text: io.read_text(file.path()) }
 }
 
-fn make_report(options: Options) -> report.Report {
+fn make_report(options: Options, queries: [Query]) -> report.Report {
   // A message about the second --enable then begins with "--enable:2".
   enabled = Source { file: "--enable", text: options.features.join("\n") }
   feature_lists = options.feature_files.map(file => read_source(file)) + [enabled]
-  report.make(options.files.map(file => read_source(file)), feature_lists)
+  report.make(options.files.map(file => read_source(file)), feature_lists, queries)
 }
 
 fn stop(exit_code: u8, message: Str) -> u8 {
@@ -36,7 +41,14 @@ fn stop(exit_code: u8, message: Str) -> u8 {
 
 fn main() -> u8 {
   options = cli.read<Options>("yangtree") catch e { return cli.report(e) }
-  made = make_report(options) catch e {
+  var queries = List<Query>()
+  for path in options.paths {
+    query = lookup.parse(path)
+      else return stop(2, "--explain takes a name or a path such as /radio/cell/id, not \"{path}\"")
+    queries.push(query)
+  }
+
+  made = make_report(options, queries) catch e {
     return match e {
       Problem(problem) => stop(1, "{problem.place}: {problem.message}")
       io.Error(reason) => stop(2, "{reason}")
@@ -51,5 +63,5 @@ fn main() -> u8 {
     return stop(3, "the output is incomplete: {e.text()}")
   }
 
-  0
+  if made.has_undefined_path { 4 } else { 0 }
 }

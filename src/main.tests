@@ -33,6 +33,20 @@ test "features come from files and from the command line" with scenarios {
   })
 }
 
+test "a path is explained, and one that no module defines exits with 4" with scenarios {
+  with_tool(() => {
+    about_x = "/a:x is present\n  defined as leaf x (a.yang:1)\n  type string (a.yang:1)\n"
+    about_y = "y isn't defined\n  no supplied module puts y in the tree\n"
+    expect run_command("a.yang --explain /a:x") == CommandResult { stdout: about_x }
+    expect run_command("-x y -x x a.yang")
+      == CommandResult { exit_code: 4, stdout: "{about_y}\n{about_x}" }
+    expect run_command("a.yang -x /") == CommandResult {
+      exit_code: 2,
+      stderr: "yangtree: --explain takes a name or a path such as /radio/cell/id, not \"/\"\n",
+    }
+  })
+}
+
 test "a mistake in a module exits with 1, and prints no tree" with scenarios {
   with_tool(() => {
     write_file("b.yang", "module b \{ prefix b;\n leef y; }")

@@ -30,3 +30,8 @@ pub fn rows(tree: Tree, supported: Set<Name>) -> List<Id> {
   tree.depth_first()
     .filter(id => is_present[id] and (has_child[id] or not tree.nodes[id].is_implied))
 }
+
+// Returns the reasons why a node is absent: whichever of it and its ancestors are ruled out.
+pub fn blockers(tree: Tree, id: Id, supported: Set<Name>) -> List<Id> {
+  tree.lineage(id).filter(step => not is_allowed(tree.nodes[step], supported))
+}

@@ -1,5 +1,6 @@
 // Helpers for writing small modules in tests.
 import ./expand
+import ./lookup
 import ./modules { Source }
 import ./report
 
@@ -27,9 +28,11 @@ pub fn expanded(sources: [Source]) -> Text {
   tree.depth_first().map(id => tree.lineage(id).map(step => tree.label(step)).join("/")).join(" ")
 }
 
-// Returns the tree without its last line break, or else the problem.
-pub fn drawn(sources: [Source], features: Str = "") -> Text {
-  made = report.make(sources, [Source { file: "list", text: features }]) catch e {
+// Returns the tree or the explanation without its last line break, or else the problem.
+pub fn drawn(sources: [Source], features: Str = "", explain: Str = "") -> Text {
+  queries =
+    explain.words().map(path => lookup.parse(path) else panic("a test's path is well formed"))
+  made = report.make(sources, [Source { file: "list", text: features }], queries) catch e {
     return "{e.place}: {e.message}"
   }
 

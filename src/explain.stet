@@ -1,0 +1,170 @@
+// Says where a field came from, and why a device has it or doesn't.
+import printf
+import ./conditions { Condition }
+import ./features { Features }
+import ./lookup { Query, Step }
+import ./modules { Modules, Name }
+import ./outline { one_line, quoted }
+import ./presence
+import ./syntax { Statement }
+import ./tree { Change, Id, Node, Tree }
+
+// Explains one node that the modules define.
+pub fn node(tree: Tree, id: Id, device: Features) -> Text {
+  blockers = presence.blockers(tree, id, device.supported)
+  subject = tree.nodes[id]
+  var lines = blockers.flat_map(blocker => reasons(tree, id, blocker, device)) + origin(subject)
+  if blockers.is_empty() { lines += conditions_met(tree, id) + properties(tree, id) }
+  lines += subject.details.changes.map(change => change_line(change))
+
+  paragraph("{tree.path(id)} is {if blockers.is_empty() { "present" } else { "absent" }}", lines)
+}
+
+fn paragraph(heading: Str, lines: [Text]) -> Text {
+  ([heading] + lines.map(line => "  {line}"))
+    .map(line => printf.replace_control_chars(line) + "\n")
+    .join("")
+}
+
+// Lists what rules out `blocker`, which is the node `id` or one of its ancestors.
+fn reasons(tree: Tree, id: Id, blocker: Id, device: Features) -> List<Text> {
+  who = if blocker == id { "it" } else { "its ancestor {tree.path(blocker)}" }
+  details = tree.nodes[blocker].details
+  var lines = List<Text>()
+  for condition in details.conditions {
+    if condition.expression.holds(device.supported) { continue }
+    lines.push("because {who} needs {condition_text(condition)}")
+    lines += feature_states(condition, device).map(line => "  {line}")
+  }
+
+  for deviation in details.removed_by {
+    lines.push("because {who} is declared not supported, by the deviation at {deviation.place}")
+    if deviation.child(:description) is some(why) { lines.push("  {value_text(why)}") }
+  }
+
+  lines
+}
+
+fn condition_text(condition: Condition) -> Text {
+  carrier = if condition.holder.keyword.is_node() { "" } else { "on {title(condition.holder)}, " }
+  "if-feature {condition.text()} ({carrier}{condition.statement.place})"
+}
+
+// Says how each feature in a condition stands, and follows up any that a prerequisite turned off.
+fn feature_states(condition: Condition, device: Features) -> List<Text> {
+  var pending = Deque<Name>(), seen = Set<Name>(), lines = List<Text>()
+  for name in condition.expression.features() { pending.push_back(name) }
+  while pending.pop_front() is some(name) {
+    if seen.has(name) { continue }
+    seen.add(name)
+
+    if not device.get(name).is_listed {
+      lines.push("{name} isn't in the device's feature list")
+    } else if device.unmet_prerequisite(name) is some(unmet) {
+      lines.push("{name} is listed, but needs {unmet.text()} ({unmet.statement.place})")
+      for needed in unmet.expression.features() { pending.push_back(needed) }
+    } else {
+      lines.push("{name} is supported")
+    }
+  }
+
+  lines
+}
+
+fn title(statement: Statement) -> Text {
+  "{statement.keyword.text} {one_line(statement.argument)}".trim_end()
+}
+
+fn origin(subject: Node) -> List<Text> {
+  verb = if subject.is_implied { "implied by" } else { "defined as" }
+  var lines: List<Text> = ["{verb} {title(subject.definition)} ({subject.definition.place})"]
+  for step in subject.route.reversed() { lines.push("brought in by {title(step)} ({step.place})") }
+  lines
+}
+
+fn conditions_met(tree: Tree, id: Id) -> List<Text> {
+  tree.lineage(id).flat_map(step => {
+    who = if step == id { "it" } else { "its ancestor {tree.path(step)}" }
+    tree.nodes[step].details.conditions.map(condition => "{who} meets {condition_text(condition)}")
+  })
+}
+
+fn properties(tree: Tree, id: Id) -> List<Text> {
+  var lines = tree.nodes[id].details.properties.map(property => property_line(property))
+  for above in tree.lineage(id) {
+    if above == id { break }
+    for when in tree.nodes[above].details.all(:when) {
+      lines.push("its ancestor {tree.path(above)} has {property_line(when)}")
+    }
+  }
+
+  if tree.access(id) is :state(cause) and cause != id {
+    config = tree.nodes[cause].property(:config) else panic("state begins at a config false")
+    lines.push("read-only, because its ancestor {tree.path(cause)} has {property_line(config)}")
+  }
+
+  lines
+}
+
+fn property_line(property: Statement) -> Text {
+  "{property.keyword.text} {value_text(property)} ({property.place})"
+}
+
+fn value_text(property: Statement) -> Text {
+  match property.keyword {
+    :type => outline.type_summary(property)
+    :default => quoted(property.argument)
+    else => quoted(one_line(property.argument))
+  }
+}
+
+fn change_line(change: Change) -> Text {
+  verb = if change.by.keyword is :refine { "refined" } else { "deviated" }
+  values = "from {values_text(change.before)} to {values_text(change.after)}"
+  "{change.keyword.text} was {verb} {values} ({change.by.place})"
+}
+
+fn values_text(values: [Frozen<Statement>]) -> Text {
+  if values.is_empty() { "(not set)" } else { values.map(value => value_text(value)).join(", ") }
+}
+
+// Explains a path that no module defines. `reached` holds the nodes that it led to before
+// `missing`.
+pub fn undefined(tree: Tree, all: Modules, query: Query, missing: Step, reached: [Id]) -> Text {
+  wanted = if missing.qualifier is some(qualifier) {
+    "{qualifier}:{missing.name}"
+  } else {
+    missing.name
+  }
+
+  var lines = reached.map(id => "no supplied module puts {wanted} in {tree.path(id)}")
+  if reached.is_empty() {
+    spot = if query.is_absolute { "at the top level" } else { "in the tree" }
+    lines.push("no supplied module puts {wanted} {spot}")
+  }
+
+  var is_elsewhere = false
+  for id, other in tree.nodes {
+    if other.name.local != missing.name or other.is_implied { continue }
+    lines.push("that name is defined at {tree.path(id)}")
+    is_elsewhere = true
+  }
+
+  if not is_elsewhere {
+    lines += all.units.flat_map(unit => unused_definitions(unit.root, missing.name))
+  }
+
+  paragraph("{query.text} isn't defined", lines)
+}
+
+// A node that's written down but isn't anywhere in the tree is in a grouping that's never expanded.
+fn unused_definitions(holder: Statement, name: Str) -> List<Text> {
+  holder.children.flat_map(child => {
+    var lines = unused_definitions(child, name)
+    if child.keyword.is_node() and child.argument == name {
+      lines.insert(0, "{title(child)} ({child.place}) is in a grouping that the tree never uses")
+    }
+
+    lines
+  })
+}
