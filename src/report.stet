@@ -3,6 +3,7 @@ import ./deviations
 import ./expand
 import ./explain
 import ./features
+import ./lint
 import ./lookup { Query }
 import ./modules { Source }
 import ./outline
@@ -17,7 +18,9 @@ pub fn make(sources: [Source], feature_lists: [Source], queries: [Query]) -> Rep
   device = features.resolve(all, feature_lists)
   var tree = expand.expand(all)
   deviations.apply(edit tree, all)
-  warnings = all.revision_warnings() + device.warnings
+  warnings = all.revision_warnings()
+    + device.warnings
+    + lint.dangling_names(tree, presence.of(tree, device.supported))
   if queries.is_empty() {
     return Report { text: outline.draw(tree, presence.rows(tree, device.supported)), warnings }
   }
