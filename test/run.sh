@@ -18,10 +18,39 @@ expect_text() {
   grep -qF -- "$2" "$1" || { echo "expected '$2' in $1, but got: $(cat "$1")"; exit 1; }
 }
 
-echo 'module a { prefix a; container c; }' > a.yang
-printf 'module: a\n  +--rw c\n' > expected
-expect_exit 0 "$PROGRAM" a.yang
+cp -R "$(dirname "$0")/../example" .
+
+cat > expected <<'END'
+module: radio
+  +--rw cell* [id]
+     +--rw id   uint16
+     +--rw (duplex)?
+     |  +--:(tdd-pattern)
+     |     +--rw tdd-pattern?   string
+     +--rw data
+     |  +--rw power?         int8 (0..23) = 20
+     |  +--rw sleep-after?   uint16
+     +--rw beacon
+     |  +--rw power?         int8 (-10..40) = 5
+     |  +--rw sleep-after?   uint16
+     +--ro state
+     |  +--ro connected-devices?   uint32
+     +--rw beams:antenna
+        +--rw beam-count   uint8
+END
+expect_exit 0 "$PROGRAM" --features example/indoor-unit.features example/*.yang
 diff expected out
+expect_exit 0 "$PROGRAM" --features example/indoor-unit.features $(ls -r example/*.yang)
+diff expected out
+
+expect_exit 0 "$PROGRAM" --features example/indoor-unit.features example/*.yang --explain interval
+expect_text out "beams:tracking isn't in the device's feature list"
+
+expect_exit 4 "$PROGRAM" example/*.yang --explain /cell/gain
+expect_text out 'no supplied module puts gain in /radio:cell'
+
+expect_exit 1 "$PROGRAM" example/radio.yang
+expect_text err "example/radio.yang:17: the module ran-common wasn't supplied"
 
 expect_exit 2 "$PROGRAM" missing
 expect_text err 'no such file or folder'

@@ -1,0 +1,3 @@
+# The features that the indoor unit reports.
+ran-common:power-saving
+beams:beamforming
