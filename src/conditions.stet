@@ -17,7 +17,19 @@ pub data Condition {
 
 pub fn Condition.text(self) -> Text { "\"{@statement.argument.words().list().join(" ")}\"" }
 
+// What an expression means, for claims.
+pub spec fn is_true(expression: Expression, supported: Set<Name>) -> Bool {
+  match expression {
+    :feature(name) => supported.has(name)
+    :negation(inner) => not is_true(inner, supported)
+    :all_of(terms) => every term in terms { is_true(term, supported) }
+    :any_of(terms) => any term in terms { is_true(term, supported) }
+  }
+}
+
 pub fn Expression.holds(self, supported: Set<Name>) -> Bool {
+  claim result == is_true(self, supported)
+
   match self {
     :feature(name) => supported.has(name)
     :negation(inner) => not inner.holds(supported)

@@ -1,15 +1,35 @@
 // Decides which nodes a device has.
+import ./conditions
 import ./modules { Name }
 import ./tree { Id, Node, Tree }
 
+// The device hasn't declared the node unsupported, and each of the node's conditions is true.
+spec fn qualifies(node: Node, supported: Set<Name>) -> Bool {
+  node.details.removed_by.size == 0 and every condition in node.details.conditions {
+    conditions.is_true(condition.expression, supported)
+  }
+}
+
+// The node and all of its ancestors qualify.
+spec fn belongs(tree: Tree, id: Int, supported: Set<Name>) -> Bool {
+  every above in 0..tree.nodes.size {
+    if tree.is_within(id, above) { qualifies(tree.nodes[above], supported) }
+  }
+}
+
 // Whether nothing about the node itself rules it out.
 fn is_allowed(node: Node, supported: Set<Name>) -> Bool {
+  claim result == qualifies(node, supported)
+
   node.details.removed_by.is_empty()
     and node.details.conditions.all(condition => condition.expression.holds(supported))
 }
 
 // Says for each node whether the device has it.
 pub fn of(tree: Tree, supported: Set<Name>) -> List<Bool> {
+  claim result.size == tree.nodes.size
+  claim every id in 0..result.size { result[id] == belongs(tree, id, supported) }
+
   var is_present = List<Bool>()
   for node in tree.nodes {
     has_parent = if node.parent is some(parent) { is_present[parent] } else { true }
@@ -21,6 +41,11 @@ pub fn of(tree: Tree, supported: Set<Name>) -> List<Bool> {
 
 // Returns the nodes to draw, in order. An implied node is drawn only if it holds something.
 pub fn rows(tree: Tree, supported: Set<Name>) -> List<Id> {
+  claim every id in result { belongs(tree, id, supported) }
+  claim every id, node in tree.nodes {
+    if belongs(tree, id, supported) and not node.is_implied { result.has(id) }
+  }
+
   is_present = of(tree, supported)
   var has_child = List.filled(tree.nodes.size, false)
   for id, node in tree.nodes {
@@ -33,5 +58,10 @@ pub fn rows(tree: Tree, supported: Set<Name>) -> List<Id> {
 
 // Returns the reasons why a node is absent: whichever of it and its ancestors are ruled out.
 pub fn blockers(tree: Tree, id: Id, supported: Set<Name>) -> List<Id> {
+  claim result.is_empty() == belongs(tree, id, supported)
+  claim every blocker in result {
+    tree.is_within(id, blocker) and not qualifies(tree.nodes[blocker], supported)
+  }
+
   tree.lineage(id).filter(step => not is_allowed(tree.nodes[step], supported))
 }

@@ -100,10 +100,25 @@ fn Tree.data_parent(self, node: Node) -> Id? {
   parent
 }
 
+// Whether `above` is the node `id` or one of its ancestors.
+pub spec fn Tree.is_within(self, id: Int, above: Int) -> Bool {
+  decreases max(id, 0)
+
+  if not 0 <= id < @nodes.size { return false }
+  id == above or (@nodes[id].parent is some(parent) and parent < id and @is_within(parent, above))
+}
+
 // Returns a node and its ancestors, from the top down.
 pub fn Tree.lineage(self, id: Id) -> List<Id> {
+  claim every above in 0..@nodes.size { result.has(above) == @is_within(id, above) }
+
   var ids: List<Id> = [id], at = id
   while @nodes[at].parent is some(parent) {
+    invariant ids.has(at)
+    invariant every above in 0..@nodes.size {
+      @is_within(id, above) == (ids.has(above) or @is_within(at, above))
+    }
+
     ids.push(parent)
     at = parent
   }
@@ -113,18 +128,9 @@ pub fn Tree.lineage(self, id: Id) -> List<Id> {
 
 // Returns every node, each followed by what's under it. Siblings are in the order they were added.
 pub fn Tree.depth_first(self) -> List<Id> {
-  var children = List.filled(@nodes.size, List<Id>()), pending = List<Id>()
-  for id, node in reverse @nodes {
-    if node.parent is some(parent) { children[parent].push(id) } else { pending.push(id) }
-  }
+  claim result.size == @nodes.size and every id in 0..@nodes.size { result.has(id) }
 
-  var ids = List<Id>()
-  while pending.pop() is some(id) {
-    ids.push(id)
-    pending.extend(children[id])
-  }
-
-  ids
+  List.filled_by(@nodes.size, id => Id(id)).sorted_by(id => @lineage(id))
 }
 
 // Names the node's module only where it differs from the parent's.
