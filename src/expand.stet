@@ -89,6 +89,8 @@ fn add_augment(
   augment: Frozen<Statement>,
   context: Context,
 ) {
+  claim tree.extends(old tree)
+
   kind = tree.nodes[target].kind
   if kind is :leaf | :leaf_list | :anydata | :anyxml | :rpc | :action {
     fail augment.problem("the {kind.text} {tree.path(target)} can't be augmented")
@@ -104,6 +106,7 @@ fn add_augment(
 // Adds the nodes that a statement holds.
 fn add_body(edit tree: Tree, all: Modules, parent: Id?, holder: Frozen<Statement>, outer: Context) {
   max_depth 1000
+  claim tree.extends(old tree)
 
   is_scope = holder.keyword is not :module | :submodule and holder.child(:grouping) is not none
   context = if is_scope { Context { ..outer, scopes: outer.scopes + [holder] } } else { outer }
@@ -123,6 +126,8 @@ fn add_node(
   statement: Frozen<Statement>,
   context: Context,
 ) {
+  claim tree.extends(old tree)
+
   kind = statement.keyword
   local = if kind is :input | :output { kind.text } else { statement.argument }
   var node = Node {
@@ -172,6 +177,10 @@ fn implied(by: Node, kind: Keyword, local: Str, parent: Id?) -> Node {
 
 // Adds new nodes for one use of a grouping.
 fn add_use(edit tree: Tree, all: Modules, parent: Id?, use: Frozen<Statement>, context: Context) {
+  // A use, with all of its refines, changes no node that was there before it. Nor can it change the
+  // grouping, which later uses will read, since statements are immutable.
+  claim tree.extends(old tree)
+
   if context.route.any(earlier => earlier.place == use.place) {
     fail use.problem("the grouping {use.argument} ends up using itself")
   }
@@ -200,6 +209,8 @@ fn find_in_use(
   statement: Statement,
   context: Context,
 ) -> Id {
+  claim if succeeds { result >= first_new }
+
   missing = statement.problem("the grouping has no {statement.argument}")
   var at = parent
   for index, step in statement.argument.split('/').list() {

@@ -4,6 +4,8 @@ import ./syntax { Problem, Statement }
 
 pub data Source { file: Text, text: Text }
 
+pub Source is Ordered
+
 // A name in a module's namespace.
 pub data Name { module: Text, local: Text }
 

@@ -64,6 +64,12 @@ pub type Tree {
 
 pub fn Tree.new() -> Tree { Tree {} }
 
+// Whether this tree has all the nodes of `earlier`, exactly as they were.
+pub spec fn Tree.extends(self, earlier: Tree) -> Bool {
+  earlier.nodes.size <= @nodes.size
+    and every id in 0..earlier.nodes.size { identical(@nodes[id], earlier.nodes[id]) }
+}
+
 pub fn Tree.child(self, parent: Id?, name: Name) -> Id? { @by_name.get((parent, name)) }
 
 pub fn Tree.add(edit self, take node: Node) -> Id {
