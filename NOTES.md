@@ -13,3 +13,27 @@
 4. A field that the device declares unsupported never appears, and nor does anything under it.
 5. No field goes missing without a reason: it's in the tree, or `explain` says what took it out.
 6. If the modules can't be expanded, I get the file and line at fault, and never part of a tree.
+
+## Other rules
+- Modules are printed by name, each followed by its submodules' nodes. A module with no nodes on the
+  device gets no heading. Added nodes follow their target's own, in the order of their modules' names.
+- Every supplied module counts as implemented, so its nodes, augments and deviations all apply.
+- An imported module may be left out, unless a grouping, a feature or a target is needed from it. A
+  submodule and its module have to be supplied together.
+- A module may be supplied twice if the text is the same. Two versions of it are refused. An import
+  that asks for another revision gets a warning, and uses the one supplied.
+- A listed feature whose own `if-feature` fails is off, with a warning unless a wildcard listed it.
+- A feature list's entry is refused if its module has no such feature, and ignored with a warning if
+  its module wasn't supplied.
+- An unknown or misplaced statement is refused. Names and paths in a grouping that's never used aren't
+  checked.
+- Siblings can't share a name, even if their features exclude each other.
+- An outer use's refine overrides an inner one's, and a deviation overrides both.
+- `deviate replace` may set a property that wasn't written, since it may have come from a typedef or a
+  parent. `deviate add` can't overwrite one, and `deviate delete` has to match it.
+- Two modules that deviate the same property of a node in different ways are refused, apart from
+  `must` and `unique`.
+- Everything under `config false` is read-only, even if it says `config true`.
+- A case, an input or an output that was only implied is left out of the tree when it's empty.
+- A list whose key is absent, or a choice whose default case is, is printed with a warning.
+- Nesting deeper than 1,000 levels is refused, so that it can't overflow the stack.
