@@ -35,5 +35,6 @@
   `must` and `unique`.
 - Everything under `config false` is read-only, even if it says `config true`.
 - A case, an input or an output that was only implied is left out of the tree when it's empty.
-- A list whose key is absent, or a choice whose default case is, is printed with a warning.
+- A list whose key is absent, or a choice whose default case is, is printed with a warning. An implied
+  case that's left out counts as absent.
 - Nesting deeper than 1,000 levels is refused, so that it can't overflow the stack.

@@ -1,21 +1,19 @@
 // Warns where features or deviations leave a tree that a device can't really have.
-import ./modules { Name }
+import ./modules { Modules, Name }
 import ./syntax { Problem }
-import ./tree { Tree }
+import ./tree { Id, Tree }
 
-// Finds each list that lacks a key leaf, and each choice that lacks its default case.
-pub fn dangling_names(tree: Tree, is_present: [Bool]) -> List<Problem> {
+// Finds each list that's shown without a key leaf, and each choice that's shown without its default
+// case.
+pub fn dangling_names(tree: Tree, all: Modules, is_shown: [Bool]) -> List<Problem> {
   var warnings = List<Problem>()
   for id, node in tree.nodes {
-    if not is_present[id] or node.kind is not :list | :choice { continue }
+    if not is_shown[id] or node.kind is not :list | :choice { continue }
 
     statement = node.property(if node.kind is :list { :key } else { :default }) else continue
     for word in statement.argument.words() {
       local = word.cut(':').1 else word
-      if tree.child(id, Name { module: node.name.module, local }) is some(child)
-          and is_present[child] {
-        continue
-      }
+      if named_child(tree, all, id, local) is some(child) and is_shown[child] { continue }
 
       warnings.push(
         statement.problem(
@@ -26,4 +24,12 @@ pub fn dangling_names(tree: Tree, is_present: [Bool]) -> List<Problem> {
   }
 
   warnings
+}
+
+// A key is always in its list's module, but a default may name a case that another module added.
+fn named_child(tree: Tree, all: Modules, id: Id, local: Str) -> Id? {
+  node = tree.nodes[id]
+  if tree.child(id, Name { module: node.name.module, local }) is some(own) { return own }
+  if node.kind is :list { return none }
+  all.units.filter_map(unit => tree.child(id, Name { module: unit.module, local })).first()
 }

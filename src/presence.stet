@@ -26,7 +26,7 @@ fn is_allowed(node: Node, supported: Set<Name>) -> Bool {
 }
 
 // Says for each node whether the device has it.
-pub fn of(tree: Tree, supported: Set<Name>) -> List<Bool> {
+fn of(tree: Tree, supported: Set<Name>) -> List<Bool> {
   claim result.size == tree.nodes.size
   claim every id in 0..result.size { result[id] == belongs(tree, id, supported) }
 
@@ -39,21 +39,48 @@ pub fn of(tree: Tree, supported: Set<Name>) -> List<Bool> {
   is_present
 }
 
-// Returns the nodes to draw, in order. An implied node is drawn only if it holds something.
+// The tree shows each node that the device has, but an implied one only if it holds something.
+spec fn is_shown(tree: Tree, id: Int, supported: Set<Name>) -> Bool {
+  0 <= id < tree.nodes.size
+    and belongs(tree, id, supported)
+    and (not tree.nodes[id].is_implied or any child, node in tree.nodes {
+      node.parent is some(parent) and parent == id and belongs(tree, child, supported)
+    })
+}
+
+// Says for each node whether the tree shows it.
+pub fn shown(tree: Tree, supported: Set<Name>) -> List<Bool> {
+  claim result.size == tree.nodes.size
+  claim every id in 0..result.size { result[id] == is_shown(tree, id, supported) }
+
+  is_present = of(tree, supported)
+  var has_child = List.filled(tree.nodes.size, false)
+  for id, node in tree.nodes {
+    invariant has_child.size == tree.nodes.size and every above in 0..tree.nodes.size {
+      has_child[above]
+        == any child in 0..id { is_present[child] and tree.nodes[child].parent == above }
+    }
+
+    if is_present[id] and node.parent is some(parent) { has_child[parent] = true }
+  }
+
+  List.filled_by(
+    tree.nodes.size,
+    id => is_present[id] and (has_child[id] or not tree.nodes[id].is_implied),
+  )
+}
+
+// Returns the nodes to draw, in order.
 pub fn rows(tree: Tree, supported: Set<Name>) -> List<Id> {
   claim every id in result { belongs(tree, id, supported) }
   claim every id, node in tree.nodes {
     if belongs(tree, id, supported) and not node.is_implied { result.has(id) }
   }
 
-  is_present = of(tree, supported)
-  var has_child = List.filled(tree.nodes.size, false)
-  for id, node in tree.nodes {
-    if is_present[id] and node.parent is some(parent) { has_child[parent] = true }
-  }
+  claim every id in 0..tree.nodes.size { result.has(id) == is_shown(tree, id, supported) }
 
-  tree.depth_first()
-    .filter(id => is_present[id] and (has_child[id] or not tree.nodes[id].is_implied))
+  has_row = shown(tree, supported)
+  tree.depth_first().filter(id => has_row[id])
 }
 
 // Returns the reasons why a node is absent: whichever of it and its ancestors are ruled out.

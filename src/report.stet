@@ -43,7 +43,7 @@ fn make_from_sorted(sources: [Source], feature_lists: [Source], queries: [Query]
   deviations.apply(edit tree, all)
   warnings = all.revision_warnings()
     + device.warnings
-    + lint.dangling_names(tree, presence.of(tree, device.supported))
+    + lint.dangling_names(tree, all, presence.shown(tree, device.supported))
   if queries.is_empty() {
     return Report { text: outline.draw(tree, presence.rows(tree, device.supported)), warnings }
   }
