@@ -25,6 +25,7 @@
 - A listed feature whose own `if-feature` fails is off, with a warning unless a wildcard listed it.
 - A feature list's entry is refused if its module has no such feature, and ignored with a warning if
   its module wasn't supplied.
+- Modules and feature lists have to be UTF-8. Any other byte is a mistake at its line, even in a comment.
 - An unknown or misplaced statement is refused. Names and paths in a grouping that's never used aren't
   checked.
 - Siblings can't share a name, even if their features exclude each other.

@@ -48,7 +48,7 @@ pub fn resolve(all: Modules, lists: [Source]) -> Features {
 fn entries(list: Source) -> List<(Text, Place)> {
   file = Frozen.of(list.file)
   var found = List<(Text, Place)>()
-  for index, line in list.text.trim_prefix("\u{feff}").lines() {
+  for index, line in list.text().trim_prefix("\u{feff}").lines() {
     for word in line.cut('#').0.replace(",", " ").words() {
       found.push((word, Place { file, line: index + 1 }))
     }

@@ -9,9 +9,7 @@ fn resolved(list: Str, extra: Str = "") -> Text {
     ),
     module("b", "feature beams; feature gps;"),
   ])
-  features = resolve(all, [Source { file: "list", text: list }]) catch e {
-    return "{e.place}: {e.message}"
-  }
+  features = resolve(all, [Source("list", list)]) catch e { return "{e.place}: {e.message}" }
 
   names = features.supported.map(name => "{name}").sorted()
   (names + features.warnings.map(warning => "[{warning.place}: {warning.message}]")).join(" ")

@@ -3,7 +3,7 @@ import ./report
 import ./samples { module }
 
 fn messages(sources: [Source], features: Str) -> List<Text> {
-  made = report.make(sources, [Source { file: "list", text: features }], [])
+  made = report.make(sources, [Source("list", features)], [])
   made.warnings.map(warning => warning.message)
 }
 

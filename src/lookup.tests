@@ -8,10 +8,10 @@ fn found(path: Str) -> Text {
       "a",
       "list cell \{ anyxml x; choice mode \{ case tdd \{ anyxml slots; } anyxml fdd; } } anyxml x;",
     ),
-    Source {
-      file: "vendor.yang",
-      text: "module vendor \{ prefix v; import a \{ prefix a; } augment /a:cell \{ anyxml x; } }",
-    },
+    Source(
+      "vendor.yang",
+      "module vendor \{ prefix v; import a \{ prefix a; } augment /a:cell \{ anyxml x; } }",
+    ),
   ])
   tree = expand.expand(all)
   match find(tree, all, parse(path) else return "malformed") {

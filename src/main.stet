@@ -24,13 +24,11 @@ Options is cli.Cli {
   paths as "-x --explain PATH"
 }
 
-fn read_source(file: cli.File) -> Source {
-  Source { file: file.text(), text: io.read_text(file.path()) }
-}
+fn read_source(file: cli.File) -> Source { Source(file.text(), io.read(file.path())) }
 
 fn make_report(options: Options, queries: [Query]) -> report.Report {
   // A message about the second --enable then begins with "--enable:2".
-  enabled = Source { file: "--enable", text: options.features.join("\n") }
+  enabled = Source("--enable", options.features.join("\n"))
   feature_lists = options.feature_files.map(file => read_source(file)) + [enabled]
   report.make(options.files.map(file => read_source(file)), feature_lists, queries)
 }

@@ -55,6 +55,18 @@ test "a mistake in a module exits with 1, and prints no tree" with scenarios {
   })
 }
 
+test "a module or a feature list in another encoding is refused at its line" with scenarios {
+  with_tool(() => {
+    latin_1: List<u8> = [0xa9]
+    write_file("b.yang", concat(["module b \{ prefix b; // é\n\n// ", latin_1, " Vendor\n}"]))
+    write_file("list", latin_1)
+    expect run_command(each("b.yang list", "list b.yang"))
+      == CommandResult { exit_code: 1, stderr: "yangtree: b.yang:3: this line isn't UTF-8 text\n" }
+    expect run_command("a.yang -f list")
+      == CommandResult { exit_code: 1, stderr: "yangtree: list:1: this line isn't UTF-8 text\n" }
+  })
+}
+
 test "a wrong command line or an unreadable file exits with 2" with scenarios {
   with_tool(() => {
     expect run_command("x")

@@ -1,10 +1,22 @@
 // Gathers the supplied files into a set of modules, and resolves names across them.
 import ./keywords { Keyword }
-import ./syntax { Problem, Statement }
+import ./syntax { Place, Problem, Statement }
 
-pub data Source { file: Text, text: Text }
+// A module or a feature list, as it was read.
+pub data Source { file: Text, contents: List<u8> }
 
 pub Source is Ordered
+
+pub fn Source.new(file: Str, contents: [u8]) -> Source { Source { file, contents: copy contents } }
+
+pub fn Source.text(self) -> Str {
+  @contents.utf8() else {
+    index = @contents.split('\n').list().find_where(line => line.utf8() is none)
+      else panic("no character spans two lines")
+    place = Place { file: Frozen.of(@file), line: index + 1 }
+    fail Problem { place, message: "this line isn't UTF-8 text" }
+  }
+}
 
 // A name in a module's namespace.
 pub data Name { module: Text, local: Text }
@@ -29,10 +41,11 @@ pub type Modules {
 pub fn load(sources: [Source]) -> Modules {
   var units_by_name = Map<Text, Frozen<Unit>>(), texts = Set<Text>()
   for source in sources {
-    if texts.has(source.text) { continue }  // The same module was supplied twice.
-    texts.add(source.text)
+    text = source.text()
+    if texts.has(text) { continue }  // The same module was supplied twice.
+    texts.add(text)
 
-    root = syntax.parse(source.file, source.text)
+    root = syntax.parse(source.file, text)
     if units_by_name.get(root.argument) is some(other) {
       fail root.problem("{root.argument} is also defined, differently, at {other.root.place}")
     }

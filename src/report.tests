@@ -228,7 +228,7 @@ test "the tree has just the model's fields, with the model's defaults" (
   enabled: List<Owner>,
 ) {
   world = world_of(steps, enabled)
-  made = make(world.sources(), [Source { file: "list", text: world.feature_list() }], [])
+  made = make(world.sources(), [Source("list", world.feature_list())], [])
   expected = world.fields.filter(field => world.is_present(field)).map(field => field.summary())
   expect summaries(made.text).sorted() == expected.sorted()
 }
@@ -253,7 +253,7 @@ test "neither the order of the files nor their names change the tree" (
   sources = world.sources()
   expected = drawn(sources, world.feature_list())
   for order in [[0, 2, 1], [1, 0, 2], [1, 2, 0], [2, 0, 1], [2, 1, 0]] {
-    renamed = [0, 1, 2].map(at => Source { file: "{at}.yang", text: sources[order[at]].text })
+    renamed = [0, 1, 2].map(at => Source("{at}.yang", sources[order[at]].contents))
     expect drawn(renamed, world.feature_list()) == expected
   }
 }

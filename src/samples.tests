@@ -9,17 +9,11 @@ pub fn module(name: Str, body: Str) -> Source {
   imports = ["a", "b", "c"]
     .filter(other => other != name)
     .map(other => "import {other} \{ prefix {other}; }")
-  Source {
-    file: "{name}.yang",
-    text: "module {name} \{ prefix {name}; {imports.join(" ")}\n{body}\n}",
-  }
+  Source("{name}.yang", "module {name} \{ prefix {name}; {imports.join(" ")}\n{body}\n}")
 }
 
 pub fn submodule(name: Str, owner: Str, body: Str) -> Source {
-  Source {
-    file: "{name}.yang",
-    text: "submodule {name} \{ belongs-to {owner} \{ prefix own; }\n{body}\n}",
-  }
+  Source("{name}.yang", "submodule {name} \{ belongs-to {owner} \{ prefix own; }\n{body}\n}")
 }
 
 // Lists the path of every node, whether the device has it or not, or else the problem.
@@ -32,7 +26,7 @@ pub fn expanded(sources: [Source]) -> Text {
 pub fn drawn(sources: [Source], features: Str = "", explain: Str = "") -> Text {
   queries =
     explain.words().map(path => lookup.parse(path) else panic("a test's path is well formed"))
-  made = report.make(sources, [Source { file: "list", text: features }], queries) catch e {
+  made = report.make(sources, [Source("list", features)], queries) catch e {
     return "{e.place}: {e.message}"
   }
 
