@@ -37,28 +37,16 @@ fn Context.through(self, statement: Frozen<Statement>, all: Modules) -> Context 
 pub fn expand(all: Modules) -> Tree {
   var tree = Tree.new()
   for unit in all.units {
-    add_body(edit tree, all, none, unit.root, Context.at_top_of(unit)) catch TooDeep {
-      fail unit.root.problem(too_deep)
-    }
+    add_body(edit tree, all, none, unit.root, Context.at_top_of(unit))
   }
 
   for augment in all.all(:augment).sorted_by(each => target_depth(each.statement)) {
     target = find_target(tree, all, augment)
-    add_augment(
-      edit tree,
-      all,
-      target,
-      augment.statement,
-      Context.at_top_of(augment.unit),
-    ) catch TooDeep {
-      fail augment.statement.problem(too_deep)
-    }
+    add_augment(edit tree, all, target, augment.statement, Context.at_top_of(augment.unit))
   }
 
   tree
 }
-
-const too_deep = "groupings and nodes are nested too deeply"
 
 // An augment can only depend on ones with shorter paths, so applying them in this order finds every
 // target, whichever module adds it.
@@ -105,6 +93,20 @@ fn add_augment(
 
 // Adds the nodes that a statement holds.
 fn add_body(edit tree: Tree, all: Modules, parent: Id?, holder: Frozen<Statement>, outer: Context) {
+  claim tree.extends(old tree)
+
+  add_statements(edit tree, all, parent, holder, outer) catch TooDeep {
+    fail holder.problem("groupings and nodes are nested too deeply")
+  }
+}
+
+fn add_statements(
+  edit tree: Tree,
+  all: Modules,
+  parent: Id?,
+  holder: Frozen<Statement>,
+  outer: Context,
+) {
   max_depth 1000
   claim tree.extends(old tree)
 

@@ -69,10 +69,14 @@ test "a use that can't be expanded is refused" {
     == "a.yang:3: g is already defined at a.yang:2"
   expect expanded([module("a", "grouping g \{ anyxml x; }\nuses g;\nuses g;")])
     == "a.yang:2: x (by way of a.yang:4) is already defined at a.yang:2 (by way of a.yang:3)"
+}
 
-  var chain = "uses g0; grouping g2000;"
-  for link in 0..2000 { chain += "grouping g{link} \{ uses g{link + 1}; }" }
-  expect expanded([module("a", chain)]) == "a.yang:1: groupings and nodes are nested too deeply"
+test "nesting is refused at the grouping that goes too deep" {
+  var chain = "grouping g2000;"
+  for link in 0..2000 { chain += "\ngrouping g{link} \{ uses g{link + 1}; }" }
+  start = each("uses b:g0;", "container p; augment /p \{ uses b:g0; }")
+  expect expanded([module("a", start), module("b", chain)])
+    == "b.yang:1002: groupings and nodes are nested too deeply"
 }
 
 test "an augment may build on a later one, and additions are ordered by module" {
