@@ -15,6 +15,10 @@ pub fn apply(edit tree: Tree, all: Modules) {
     target = expand.find_target(tree, all, deviation)
     for statement in deviation.statement.all(:deviate) {
       if statement.argument == "not-supported" {
+        if statement.children is [extra, ..] {
+          fail extra.problem("{extra.keyword.text} isn't allowed in deviate not-supported")
+        }
+
         var details = copy tree.nodes[target].details
         details.removed_by.push(deviation.statement)
         tree.set_details(target, details)

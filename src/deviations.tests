@@ -77,6 +77,8 @@ test "a deviation that doesn't match the model is refused" {
     == "b.yang:2: a type can be replaced, but not deleted"
   expect power_line([on_power("b", "deviate add \{ max-elements 2; }")])
     == "b.yang:2: the leaf power can't have max-elements"
+  expect power_line([on_power("b", "deviate not-supported \{ default 20; }")])
+    == "b.yang:2: default isn't allowed in deviate not-supported"
   expect power_line([on_power("b", "deviate remove;")])
     == "b.yang:2: deviate takes not-supported, add, replace or delete"
   expect power_line([module("b", "deviation /a:one/a:gain \{ deviate not-supported; }")])

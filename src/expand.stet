@@ -130,7 +130,13 @@ fn add_node(
 ) {
   claim tree.extends(old tree)
 
+  // The parser has only seen where it's written, and a uses or an augment can put it elsewhere.
   kind = statement.keyword
+  surrounding = if parent is some(id) { tree.nodes[id].kind } else { Keyword.module }
+  if not surrounding.may_hold(kind) {
+    fail statement.problem("{kind.text} isn't allowed in {surrounding.text}")
+  }
+
   local = if kind is :input | :output { kind.text } else { statement.argument }
   var node = Node {
     name: Name { module: context.namespace, local },

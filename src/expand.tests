@@ -138,3 +138,18 @@ test "an augment needs a target that can hold its nodes" {
   expect augmented("/a:p/a:x;") == "b.yang:2: the anyxml /a:p/x can't be augmented"
   expect augmented("/a:p \{ case k; }") == "b.yang:2: a case can only be added to a choice"
 }
+
+test "a use or an augment can't put an operation where it couldn't be written" {
+  groups = "grouping g \{ action go; } grouping h \{ notification n; }\n"
+  expect expanded([module("a", groups + "list l \{ uses g; } uses h;")])
+    == "l l/go l/go/input l/go/output n"
+
+  (body, refusal) = match each(0..4) {
+    0 => ("uses g;", "a.yang:2: action isn't allowed in module")
+    1 => ("choice c \{ case k \{ uses h; } }", "a.yang:2: notification isn't allowed in case")
+    2 => ("choice c; augment /c \{ action go; }", "a.yang:3: action isn't allowed in choice")
+    else => ("rpc r; augment /r/input \{ uses g; }", "a.yang:2: action isn't allowed in input")
+  }
+
+  expect expanded([module("a", groups + body)]) == refusal
+}
