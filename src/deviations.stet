@@ -4,64 +4,79 @@ import ./expand
 import ./keywords { Keyword }
 import ./modules { Definition, Modules }
 import ./syntax { Statement }
-import ./tree { Id, Tree }
+import ./tree { Details, Id, Node, Tree }
 
-// Who has deviated each property of each node.
-type Deviated = Map<(Id, Keyword), Definition>
+data Deviation { target: Id, definition: Definition }
+
+// The module whose deviations of each node's property are applied. Any others only repeat them.
+type Authors = Map<(Id, Keyword), Text>
 
 pub fn apply(edit tree: Tree, all: Modules) {
-  var deviated: Deviated = Map()
-  for deviation in all.all(:deviation) {
-    target = expand.find_target(tree, all, deviation)
-    for statement in deviation.statement.all(:deviate) {
-      if statement.argument == "not-supported" {
-        if statement.children is [extra, ..] {
-          fail extra.problem("{extra.keyword.text} isn't allowed in deviate not-supported")
-        }
+  deviations = all.all(:deviation)
+    .map(definition => Deviation { target: expand.find_target(tree, all, definition), definition })
 
-        var details = copy tree.nodes[target].details
-        details.removed_by.push(deviation.statement)
-        tree.set_details(target, details)
-        continue
-      }
-
-      how = Deviate.from_name(statement.argument)
-        else fail statement.problem("deviate takes not-supported, add, replace or delete")
-      fresh = unrepeated(edit deviated, target, Definition { statement, unit: deviation.unit })
-      tree.set_details(target, amend.deviated(tree.nodes[target], Frozen.of(fresh), how))
-    }
+  authors = find_authors(deviations)
+  for deviation in deviations {
+    tree.set_details(deviation.target, deviated(tree.nodes[deviation.target], deviation, authors))
   }
 }
 
-// Returns the deviate statement without the properties that another module has already deviated in
-// the same way. It fails if that module said something else, since neither has precedence.
-fn unrepeated(edit deviated: Deviated, target: Id, deviate: Definition) -> Statement {
-  var children = List<Frozen<Statement>>()
-  for property in deviate.statement.children {
-    key = (target, property.keyword)
-    is_cumulative = property.keyword is :must | :unique
-    if not is_cumulative
-        and deviated.get(key) is some(other)
-        and other.unit.module != deviate.unit.module {
-      if gist(other.statement, property.keyword) == gist(deviate.statement, property.keyword) {
-        continue
+// Returns the node's details once the deviation has been applied.
+fn deviated(target: Node, deviation: Deviation, authors: Authors) -> Details {
+  var node = copy target
+  for statement in deviation.definition.statement.all(:deviate) {
+    if statement.argument == "not-supported" {
+      if statement.children is [extra, ..] {
+        fail extra.problem("{extra.keyword.text} isn't allowed in deviate not-supported")
       }
 
-      fail property.problem(
-        "this {property.keyword.text} conflicts with the deviation at {other.statement.place}"
+      node.details.removed_by.push(deviation.definition.statement)
+      continue
+    }
+
+    how = Deviate.from_name(statement.argument)
+      else fail statement.problem("deviate takes not-supported, add, replace or delete")
+    children = statement.children.filter(property => not is_repeat(property, deviation, authors))
+    node.details = amend.deviated(node, Frozen.of(Statement { ..statement.value, children }), how)
+  }
+
+  node.details
+}
+
+fn is_repeat(property: Statement, deviation: Deviation, authors: Authors) -> Bool {
+  authors.get((deviation.target, property.keyword)) is some(author)
+    and author != deviation.definition.unit.module
+}
+
+// All that one module says about one property of a node, and where it first says so.
+data Account { deviate: Frozen<Statement>, property: Frozen<Statement>, gist: List<Text> = [] }
+
+// Fails if two modules say different things about a property, since neither has precedence.
+fn find_authors(deviations: [Deviation]) -> Authors {
+  var accounts = Map<(Id, Keyword, Text), Account>()
+  for deviation in deviations {
+    for deviate in deviation.definition.statement.all(:deviate) {
+      for property in deviate.children {
+        if property.keyword is :must | :unique { continue }  // These add up.
+        key = (deviation.target, property.keyword, deviation.definition.unit.module)
+        edit account = accounts.get_or_insert(key, Account { deviate, property })
+        account.gist += [deviate.argument] + words(property)
+      }
+    }
+  }
+
+  var authors: Authors = Map()
+  for (target, keyword, module), account in accounts {
+    author = authors.get_or_insert((target, keyword), module)
+    first = accounts.get((target, keyword, author)) else panic("an author has an account")
+    if account.gist != first.gist {
+      fail account.property.problem(
+        "this {keyword.text} conflicts with the deviation at {first.deviate.place}"
       )
     }
-
-    deviated[key] = deviate
-    children.push(property)
   }
 
-  Statement { ..deviate.statement.value, children }
-}
-
-// What a deviate statement says about one property, wherever it's written.
-fn gist(deviate: Statement, keyword: Keyword) -> List<Text> {
-  [deviate.argument] + deviate.all(keyword).flat_map(property => words(property))
+  authors
 }
 
 fn words(statement: Statement) -> List<Text> {

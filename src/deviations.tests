@@ -97,3 +97,14 @@ test "two modules may repeat a deviation, but not contradict each other" {
     on_power("b", "deviate replace \{ default 2; }"),
   ]) == "c.yang:2: this default conflicts with the deviation at b.yang:2"
 }
+
+test "all that two modules say about a property is compared, and not just their last words" {
+  swap = "deviate delete \{ default 20; } deviate add \{ default 5; }"
+  expect power_line([on_power("b", swap), on_power("c", swap)]) == "+--rw power?   int8 = 5"
+
+  last = "deviate replace \{ default 2; }"
+  both = "deviate replace \{ default 1; } {last}"
+  (first, second) = each((both, last), (last, both))
+  expect power_line([on_power("b", first), on_power("c", second)])
+    == "c.yang:2: this default conflicts with the deviation at b.yang:2"
+}
