@@ -1,0 +1,317 @@
+// Writes random modules, one statement to a line, and keeps the model's fields up to date as it
+// goes.
+import random
+import ./model { Field, Kind, Step }
+import ./modules { Source }
+
+// In the order that they're printed, which the submodules' names don't follow.
+table File | module: Str {
+  a        | "a"
+  z        | "a"
+  b        | "b"
+  c        | "c"
+  a2       | "c"
+}
+
+const module_names: List<Text> = ["a", "b", "c"]
+
+data Feature { module: Text, name: Text, is_on: Bool }
+data Grouping { module: Text, name: Text, fields: List<Field> }
+
+// Some statements, and the fields that they define.
+data Piece { yang: Text = "", fields: List<Field> = [] }
+
+// Where a statement is written.
+data Scope { file: File, groupings: List<Grouping>, depth: Int = 0 }
+
+pub type World {
+  rng: random.Rng,
+  // Each file has its own prefixes, and one module's may be another's name.
+  prefixes: Map<(File, Text), Text> = Map(),
+  bodies: List<Text> = File.all.map(_ => ""),
+  features: List<Feature> = [],
+  groupings: List<Grouping> = [],
+  deviated: Set<(List<Step>, Text)> = Set(),
+  counter: Int = 0,
+  pub readonly feature_list: List<Text> = [],
+  pub readonly fields: List<Field> = [],
+}
+
+pub type StepCount = Int where 0 <= it <= 24
+
+// A smaller count gives the same world without its last statements, so a failure can be shrunk.
+pub fn World.new(seed: u64, steps: StepCount) -> World {
+  var world = World { rng: random.new(seed) }
+  for file in File.all {
+    var pool: List<Text> = ["a", "b", "c", "p"]
+    world.rng.shuffle(edit pool)
+    for index, module in module_names { world.prefixes[(file, module)] = pool[index] }
+  }
+
+  if world.one_in(2) {
+    world.feature_list.push(world.pick(["*", "a:*", "b:*", "c:*"]))
+  }
+
+  for _ in 0..6 { world.add_feature() }
+  world.add_grouping()
+  for _ in 0..steps {
+    match world.rng.below(8) {
+      0 => world.add_grouping()
+      1 => world.add_top_level()
+      2..=5 => world.add_augment()
+      else => world.add_deviation()
+    }
+  }
+
+  world
+}
+
+pub fn World.sources(self) -> List<Source> {
+  File.all.map(file => {
+    var head = ""
+    for module in module_names {
+      prefix = "prefix {@prefixes[(file, module)]};\n"
+      head += if module != file.module {
+        block("import {module}", prefix)
+      } else if file.name != module {
+        block("belongs-to {module}", prefix)
+      } else {
+        prefix
+          + File.all
+            .filter(other => other != file and other.module == module)
+            .map(other => "include {other.name};\n")
+            .join("")
+      }
+    }
+
+    keyword = if file.name == file.module { "module" } else { "submodule" }
+    Source("{file.name}.yang", block("{keyword} {file.name}", head + @bodies[Int(file)]))
+  })
+}
+
+fn block(head: Str, inside: Str) -> Text { "{head} \{\n{inside}}\n" }
+
+fn World.one_in(edit self, count: Int) -> Bool { @rng.below(count) == 0 }
+
+fn World.pick<T: Copy + Owned>(edit self, items: [T]) -> T { items[@rng.below(items.size)] }
+
+fn World.fresh(edit self) -> Int {
+  @counter += 1
+  @counter
+}
+
+// Writing it first makes each statement come before those that it depends on.
+fn World.write(edit self, file: File, yang: Str) { @bodies[Int(file)].insert(0, yang) }
+
+fn World.top_of_any_file(edit self) -> Scope {
+  Scope { file: @pick(File.all), groupings: @groupings }
+}
+
+fn World.spelled(edit self, file: File, module: Str, name: Str) -> Text {
+  if module == file.module and @one_in(2) { name } else { "{@prefixes[(file, module)]}:{name}" }
+}
+
+// A path in a use has no modules, and is written as if they were all the file's own.
+fn World.spelled_path(edit self, file: File, path: [Step]) -> Text {
+  path
+    .map(
+      step => @spelled(file, if step.module == "" { file.module } else { step.module }, step.name)
+    )
+    .join("/")
+}
+
+// `rank` is 0 for a name or a negation, 1 for an `and`, and 2 for an `or`.
+data Expression { text: Text, is_true: Bool, rank: Int = 0 }
+
+fn World.expression(edit self, file: File, max_rank: Int = 2, depth: Int = 0) -> Expression {
+  if depth == 2 or @one_in(2) {
+    feature = @pick(@features)
+    return Expression { text: @spelled(file, feature.module, feature.name), is_true: feature.is_on }
+  }
+
+  rank = @rng.below(3)
+  (x, y) = (@expression(file, rank, depth + 1), @expression(file, rank, depth + 1))
+  whole = match rank {
+    0 => Expression { text: "not {x.text}", is_true: not x.is_true }
+    1 => Expression { text: "{x.text} and {y.text}", is_true: x.is_true and y.is_true }
+    else => Expression { text: "{x.text} or {y.text}", is_true: x.is_true or y.is_true }
+  }
+
+  if rank <= max_rank { whole } else { Expression { ..whole, text: "({whole.text})" } }
+}
+
+// Any number of if-feature statements, and a reason for each that's false.
+data Gate { yang: Text = "", reasons: List<Text> = [] }
+
+fn World.gate(edit self, file: File) -> Gate {
+  var gate = Gate {}
+  while not @features.is_empty() and @one_in(4) {
+    expression = @expression(file)
+    gate.yang += "if-feature '{expression.text}';\n"
+    if not expression.is_true { gate.reasons.push("needs if-feature \"{expression.text}\"") }
+  }
+
+  gate
+}
+
+// A use or an augment rules out the fields that are directly inside it.
+fn Gate.over(self, fields: [Field]) -> List<Field> {
+  fields.map(field => if field.path.size > 1 {
+    field
+  } else {
+    Field { ..field, reasons: field.reasons + @reasons }
+  })
+}
+
+fn World.add_feature(edit self) {
+  file = @pick(File.all)
+  name = "f{@features.count(feature => feature.module == file.module)}"
+  gate = @gate(file)
+  is_named = not @one_in(3)
+  if is_named { @feature_list.push("{file.module}:{name}") }
+  is_listed = is_named or @feature_list.has("*") or @feature_list.has("{file.module}:*")
+  @features.push(Feature {
+    module: file.module,
+    name,
+    is_on: is_listed and gate.reasons.is_empty(),
+  })
+
+  @write(file, block("feature {name}", gate.yang))
+}
+
+// Each grouping is used at once, so that all that's written gets expanded.
+fn World.add_grouping(edit self) {
+  scope = @top_of_any_file()
+  name = "g{@groupings.count(grouping => grouping.module == scope.file.module)}"
+  body = @body(Scope { ..scope, depth: 1 })
+  grouping = Grouping { module: scope.file.module, name, fields: body.fields }
+  @groupings.push(grouping)
+  @write(scope.file, block("grouping {name}", body.yang))
+
+  user = @top_of_any_file()
+  @write(
+    user.file,
+    @add_below([], user.file, @holder(user, :container, @use(user, grouping)))
+      else panic("its name is new"),
+  )
+}
+
+fn World.add_top_level(edit self) {
+  scope = @top_of_any_file()
+  if @add_below([], scope.file, @item(scope)) is some(yang) { @write(scope.file, yang) }
+}
+
+fn World.add_augment(edit self) {
+  scope = @top_of_any_file()
+  target = @pick(@fields.filter(field => field.step().kind is :container)).path
+  added = @augment(scope, "/{@spelled_path(scope.file, target)}")
+  if @add_below(target, scope.file, added) is some(yang) { @write(scope.file, yang) }
+}
+
+// Returns the piece's statements, or none if its names are taken.
+fn World.add_below(edit self, parent: [Step], file: File, piece: Piece) -> Text? {
+  fields = model.inserted(@fields, parent, model.owned_by(file.module, piece.fields), Int(file))
+  if model.has_clash(fields) { return none }
+  @fields = fields
+  piece.yang
+}
+
+fn World.add_deviation(edit self) {
+  file = @pick(File.all)
+  at = @rng.below(@fields.size)
+  field = copy @fields[at]
+  var deviate = "deviate not-supported;\n"
+  if field.step().kind is :leaf and not @deviated.has((field.path, "default")) {
+    @deviated.add((field.path, "default"))
+    @fields[at].settings["default"] = "{@fresh()}"
+    deviate = block("deviate replace", "default {@counter};\n")
+  } else {
+    @fields[at].reasons.push("is declared not supported")
+  }
+
+  @write(file, block("deviation /{@spelled_path(file, field.path)}", deviate))
+}
+
+fn World.body(edit self, scope: Scope) -> Piece {
+  var body = Piece {}
+  for _ in 0..@rng.between(1, 3) {
+    item = @item(Scope { ..scope, depth: scope.depth + 1 })
+    if model.has_clash(body.fields + item.fields) { continue }
+    body = Piece { yang: body.yang + item.yang, fields: body.fields + item.fields }
+  }
+
+  body
+}
+
+fn World.item(edit self, scope: Scope) -> Piece {
+  small = scope.groupings.filter(grouping => grouping.fields.size <= 10)
+  if scope.depth >= 3 or @one_in(3) { return @leaf(scope) }
+  if not small.is_empty() and @one_in(2) { return @use(scope, @pick(small)) }
+  @holder(scope, :container, @body(scope))
+}
+
+fn World.leaf(edit self, scope: Scope) -> Piece {
+  settings: Map<Text, Text> = Map.of_pairs([("type", "t"), ("default", "{@fresh()}")])
+  @node(scope, Step { name: "n{@fresh()}", kind: :leaf }, settings, Piece {})
+}
+
+fn World.holder(edit self, scope: Scope, kind: Kind, inside: Piece) -> Piece {
+  @node(scope, Step { name: "n{@fresh()}", kind }, Map(), inside)
+}
+
+fn World.node(
+  edit self,
+  scope: Scope,
+  step: Step,
+  settings: Map<Text, Text>,
+  inside: Piece,
+) -> Piece {
+  gate = @gate(scope.file)
+  written = settings.map((keyword, value) => "{keyword} {value};\n").join("")
+  Piece {
+    yang: block("{step.kind.keyword} {step.name}", gate.yang + written + inside.yang),
+    fields: [Field { path: [step], settings, reasons: gate.reasons }]
+      + model.below([step], inside.fields),
+  }
+}
+
+fn World.augment(edit self, scope: Scope, path: Str) -> Piece {
+  (gate, body) = (@gate(scope.file), @body(Scope { ..scope, depth: scope.depth + 1 }))
+  Piece { yang: block("augment {path}", gate.yang + body.yang), fields: gate.over(body.fields) }
+}
+
+fn World.use(edit self, scope: Scope, grouping: Grouping) -> Piece {
+  gate = @gate(scope.file)
+  var fields = gate.over(grouping.fields), augments = "", refines = ""
+  while @one_in(2) {
+    at = @rng.below(grouping.fields.size)
+    path = @spelled_path(scope.file, fields[at].path)
+    added = @gate(scope.file)
+    fields[at].reasons += added.reasons
+    var written = ""
+    if fields[at].step().kind is :leaf and @one_in(2) {
+      fields[at].settings["default"] = "{@fresh()}"
+      written = "default {@counter};\n"
+    }
+
+    refines += block("refine {path}", added.yang + written)
+  }
+
+  while @one_in(3) {
+    target = @pick(fields).path
+    if target[target.size - 1].kind is :leaf { continue }
+    added = @augment(scope, @spelled_path(scope.file, target))
+    more = model.inserted(fields, target, added.fields, 0)
+    if model.has_clash(more) { continue }
+    fields = more
+    augments = added.yang + augments
+  }
+
+  Piece {
+    yang: block(
+      "uses {@spelled(scope.file, grouping.module, grouping.name)}",
+      gate.yang + refines + augments,
+    ),
+    fields: fields.map(field => Field { ..field, added_by: none }),
+  }
+}
