@@ -34,6 +34,7 @@ pub type World {
   deviated: Set<(List<Step>, Text)> = Set(),
   counter: Int = 0,
   pub readonly feature_list: List<Text> = [],
+  pub readonly feature_warnings: List<Text> = [],
   pub readonly fields: List<Field> = [],
 }
 
@@ -159,7 +160,7 @@ fn Gate.over(self, fields: [Field]) -> List<Field> {
   fields.map(field => if field.path.size > 1 {
     field
   } else {
-    Field { ..field, reasons: field.reasons + @reasons }
+    Field { ..field, handed_down: field.handed_down + @reasons }
   })
 }
 
@@ -169,6 +170,12 @@ fn World.add_feature(edit self) {
   gate = @gate(file)
   is_named = not @one_in(3)
   if is_named { @feature_list.push("{file.module}:{name}") }
+  if is_named and gate.reasons is [first, ..] {
+    @feature_warnings.push(
+      "{file.module}:{name} is off, because it {first.replace(" if-feature", "")}"
+    )
+  }
+
   is_listed = is_named or @feature_list.has("*") or @feature_list.has("{file.module}:*")
   @features.push(Feature {
     module: file.module,
@@ -183,7 +190,7 @@ fn World.add_feature(edit self) {
 fn World.add_grouping(edit self) {
   scope = @top_of_any_file()
   name = "g{@groupings.count(grouping => grouping.module == scope.file.module)}"
-  body = @body(Scope { ..scope, depth: 1 })
+  body = @body(Scope { ..scope, depth: 1 }, :case)
   grouping = Grouping { module: scope.file.module, name, fields: body.fields }
   @groupings.push(grouping)
   @write(scope.file, block("grouping {name}", body.yang))
@@ -198,14 +205,15 @@ fn World.add_grouping(edit self) {
 
 fn World.add_top_level(edit self) {
   scope = @top_of_any_file()
-  if @add_below([], scope.file, @item(scope)) is some(yang) { @write(scope.file, yang) }
+  piece = if @one_in(3) { @operation(scope, :rpc) } else { @item(scope) }
+  if @add_below([], scope.file, piece) is some(yang) { @write(scope.file, yang) }
 }
 
 fn World.add_augment(edit self) {
   scope = @top_of_any_file()
-  target = @pick(@fields.filter(field => field.step().kind is :container)).path
-  added = @augment(scope, "/{@spelled_path(scope.file, target)}")
-  if @add_below(target, scope.file, added) is some(yang) { @write(scope.file, yang) }
+  target = @pick(@fields.filter(field => field.step().kind.can_be_augmented))
+  added = @augment(scope, "/{@spelled_path(scope.file, target.path)}", target.step().kind)
+  if @add_below(target.path, scope.file, added) is some(yang) { @write(scope.file, yang) }
 }
 
 // Returns the piece's statements, or none if its names are taken.
@@ -232,41 +240,109 @@ fn World.add_deviation(edit self) {
   @write(file, block("deviation /{@spelled_path(file, field.path)}", deviate))
 }
 
-fn World.body(edit self, scope: Scope) -> Piece {
+// What a node of this kind may hold. A grouping holds what a case does, so it can be used anywhere.
+fn World.body(edit self, outer: Scope, kind: Kind) -> Piece {
+  scope = Scope { ..outer, depth: outer.depth + 1 }
   var body = Piece {}
   for _ in 0..@rng.between(1, 3) {
-    item = @item(Scope { ..scope, depth: scope.depth + 1 })
-    if model.has_clash(body.fields + item.fields) { continue }
-    body = Piece { yang: body.yang + item.yang, fields: body.fields + item.fields }
+    item = match kind {
+      :choice if @one_in(3) => @holder(scope, :case, @body(scope, :case))
+      :container | :list if @one_in(8) => @operation(scope, :action)
+      else => @item(scope)
+    }
+
+    body = body.followed_by(item)
   }
 
   body
 }
 
-fn World.item(edit self, scope: Scope) -> Piece {
-  small = scope.groupings.filter(grouping => grouping.fields.size <= 10)
-  if scope.depth >= 3 or @one_in(3) { return @leaf(scope) }
-  if not small.is_empty() and @one_in(2) { return @use(scope, @pick(small)) }
-  @holder(scope, :container, @body(scope))
+// Leaves out the next piece if its names are taken.
+fn Piece.followed_by(self, next: Piece) -> Piece {
+  both = Piece { yang: @yang + next.yang, fields: @fields + next.fields }
+  if model.has_clash(both.fields) { self } else { both }
 }
 
-fn World.leaf(edit self, scope: Scope) -> Piece {
-  settings: Map<Text, Text> = Map.of_pairs([("type", "t"), ("default", "{@fresh()}")])
-  @node(scope, Step { name: "n{@fresh()}", kind: :leaf }, settings, Piece {})
+fn World.item(edit self, scope: Scope) -> Piece {
+  small = scope.groupings.filter(grouping => grouping.fields.size <= 12)
+  if scope.depth < 3 and not small.is_empty() and @one_in(3) {
+    @use(scope, @pick(small))
+  } else {
+    @field(scope)
+  }
+}
+
+fn World.field(edit self, scope: Scope) -> Piece {
+  match @rng.below(if scope.depth < 3 { 10 } else { 4 }) {
+    0..=1 => @leaf(scope, :leaf)
+    2 => @leaf(scope, :leaf_list)
+    3 => @holder(scope, :anydata, Piece {})
+    4..=6 => @holder(scope, :container, @body(scope, :container))
+    7 => @list(scope)
+    else => @choice(scope)
+  }
+}
+
+fn World.leaf(edit self, scope: Scope, kind: Kind) -> Piece {
+  @node(scope, kind, Map.of_pairs([("type", "t"), ("default", "{@fresh()}")]), Piece {})
+}
+
+fn World.list(edit self, scope: Scope) -> Piece {
+  var key = @leaf(scope, :leaf)
+  key.fields[0].is_key = true
+  inside = key.followed_by(@body(scope, :list))
+  @node(scope, :list, Map.of_pairs([("key", key.fields[0].step().name)]), inside)
+}
+
+// Only an augment can put a use directly in a choice.
+fn World.choice(edit self, outer: Scope) -> Piece {
+  scope = Scope { ..outer, depth: outer.depth + 1 }
+  var cases = Piece {}
+  for _ in 0..@rng.between(1, 3) {
+    case = if @one_in(2) { @holder(scope, :case, @body(scope, :case)) } else { @field(scope) }
+    cases = cases.followed_by(Piece { ..case, fields: model.in_cases(case.fields) })
+  }
+
+  var settings = Map<Text, Text>()
+  if not @one_in(3) { settings["default"] = @pick(cases.fields).path[0].name }
+  @node(scope, :choice, settings, cases)
+}
+
+// A notification, or else an operation of this kind, whose input and output may be only implied.
+fn World.operation(edit self, scope: Scope, kind: Kind) -> Piece {
+  if @one_in(3) {
+    return @holder(scope, :notification, @body(scope, :notification))
+  }
+
+  var written = Piece {}, implied = Piece {}
+  for side in [Kind.input, Kind.output] {
+    own = Field { path: [Step { name: side.keyword, kind: side }] }
+    if @one_in(2) {
+      implied.fields.push(Field { ..own, is_implied: true })
+      continue
+    }
+
+    body = @body(scope, side)
+    written.yang += block(side.keyword, body.yang)
+    written.fields += [own] + model.below(own.path, body.fields)
+  }
+
+  @holder(scope, kind, written.followed_by(implied))
 }
 
 fn World.holder(edit self, scope: Scope, kind: Kind, inside: Piece) -> Piece {
-  @node(scope, Step { name: "n{@fresh()}", kind }, Map(), inside)
+  @node(scope, kind, Map(), inside)
 }
 
 fn World.node(
   edit self,
   scope: Scope,
-  step: Step,
+  kind: Kind,
   settings: Map<Text, Text>,
   inside: Piece,
 ) -> Piece {
   gate = @gate(scope.file)
+  step = Step { name: "n{@fresh()}", kind }
   written = settings.map((keyword, value) => "{keyword} {value};\n").join("")
   Piece {
     yang: block("{step.kind.keyword} {step.name}", gate.yang + written + inside.yang),
@@ -275,9 +351,13 @@ fn World.node(
   }
 }
 
-fn World.augment(edit self, scope: Scope, path: Str) -> Piece {
-  (gate, body) = (@gate(scope.file), @body(Scope { ..scope, depth: scope.depth + 1 }))
-  Piece { yang: block("augment {path}", gate.yang + body.yang), fields: gate.over(body.fields) }
+fn World.augment(edit self, scope: Scope, path: Str, target: Kind) -> Piece {
+  (gate, body) = (@gate(scope.file), @body(Scope { ..scope, depth: scope.depth + 1 }, target))
+  fields = gate.over(body.fields)
+  Piece {
+    yang: block("augment {path}", gate.yang + body.yang),
+    fields: if target is :choice { model.in_cases(fields) } else { fields },
+  }
 }
 
 fn World.use(edit self, scope: Scope, grouping: Grouping) -> Piece {
@@ -285,6 +365,7 @@ fn World.use(edit self, scope: Scope, grouping: Grouping) -> Piece {
   var fields = gate.over(grouping.fields), augments = "", refines = ""
   while @one_in(2) {
     at = @rng.below(grouping.fields.size)
+    if fields[at].step().kind is :input | :output { continue }
     path = @spelled_path(scope.file, fields[at].path)
     added = @gate(scope.file)
     fields[at].reasons += added.reasons
@@ -298,10 +379,10 @@ fn World.use(edit self, scope: Scope, grouping: Grouping) -> Piece {
   }
 
   while @one_in(3) {
-    target = @pick(fields).path
-    if target[target.size - 1].kind is :leaf { continue }
-    added = @augment(scope, @spelled_path(scope.file, target))
-    more = model.inserted(fields, target, added.fields, 0)
+    target = @pick(fields)
+    if not target.step().kind.can_be_augmented { continue }
+    added = @augment(scope, @spelled_path(scope.file, target.path), target.step().kind)
+    more = model.inserted(fields, target.path, added.fields, 0)
     if model.has_clash(more) { continue }
     fields = more
     augments = added.yang + augments

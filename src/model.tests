@@ -1,9 +1,19 @@
 // A plain model of the expanded tree: a flat list of full paths, in the order that they're drawn.
 // It's written from SPEC.md, NOTES.md and README.md, and uses none of the program's code.
 
-pub table Kind | keyword: Str {
-  container    | "container"
+pub table Kind | keyword: Str   | can_be_augmented: Bool = false {
+  container    | "container"    | true
+  list         | "list"         | true
+  choice       | "choice"       | true
+  case         | "case"         | true
   leaf         | "leaf"
+  leaf_list    | "leaf-list"
+  anydata      | "anydata"
+  rpc          | "rpc"
+  action       | "action"
+  notification | "notification" | true
+  input        | "input"        | true
+  output       | "output"       | true
 }
 
 // In a grouping, paths are relative and have no modules.
@@ -15,6 +25,10 @@ pub data Field {
   settings: Map<Text, Text> = Map(),
   // What rules out the field itself, in the words that an explanation uses.
   reasons: List<Text> = [],
+  // The same, from the uses and augments that it's directly inside.
+  handed_down: List<Text> = [],
+  is_implied: Bool = false,
+  is_key: Bool = false,
   // The rank of the file that added it beside its parent's own fields.
   added_by: Int? = none,
 }
@@ -47,8 +61,28 @@ pub fn inserted(fields: [Field], parent: [Step], added: [Field], rank: Int) -> L
   fields[..at] + below(parent, ranked) + fields[at..]
 }
 
+// Gives each of a choice's bare fields a case, which is then what its uses and augments hold.
+pub fn in_cases(fields: [Field]) -> List<Field> {
+  fields.flat_map(field => {
+    if field.path[0].kind is :case { return [field] }
+    case = Step { ..field.path[0], kind: :case }
+    inside = below(
+      [case],
+      [Field { ..field, handed_down: if field.path.size > 1 { field.handed_down } else { [] } }],
+    )
+    if field.path.size > 1 { return inside }
+    [Field { path: [case], handed_down: field.handed_down, is_implied: true }] + inside
+  })
+}
+
+// Names can't repeat among siblings, or across the choices and cases around them.
 pub fn has_clash(fields: [Field]) -> Bool {
-  Set.of(fields.map(field => full_path(field.path))).size < fields.size
+  addresses = fields.map(field => {
+    if field.step().kind is :case { return "case {full_path(field.path)}" }
+    full_path(field.parent().filter(step => step.kind is not :choice | :case) + [field.step()])
+  })
+
+  Set.of(addresses).size < fields.size
 }
 
 // A step's module is named only where it differs from the step above.
@@ -65,14 +99,21 @@ fn full_path(path: [Step]) -> Text {
   "/{path[0].module}:{List.filled_by(path.size, at => label(path, at)).join("/")}"
 }
 
+// Whether `asked` is this path, perhaps with some choices and cases left out.
+pub fn fits(asked: [Step], path: [Step]) -> Bool {
+  if asked.is_empty() or path.is_empty() { return asked.size == path.size }
+  (asked[0].name == path[0].name
+      and asked[0].module == path[0].module
+      and fits(asked[1..], path[1..]))
+    or (path[0].kind is :choice | :case and fits(asked, path[1..]))
+}
+
 // Everything that rules out the field or one of its ancestors.
 fn causes(fields: [Field], field: Field) -> List<Text> {
-  fields
-    .filter(above => not above.reasons.is_empty() and field.is_within(above.path))
-    .flat_map(above => {
-      who = if above.path == field.path { "it" } else { "its ancestor {full_path(above.path)}" }
-      above.reasons.map(reason => "because {who} {reason}")
-    })
+  fields.filter(above => field.is_within(above.path)).flat_map(above => {
+    who = if above.path == field.path { "it" } else { "its ancestor {full_path(above.path)}" }
+    (above.reasons + above.handed_down).map(reason => "because {who} {reason}")
+  })
 }
 
 // The heading of the field's explanation, and the causes that it gives.
@@ -83,42 +124,93 @@ pub fn verdict(fields: [Field], field: Field) -> List<Text> {
 }
 
 fn shown(fields: [Field]) -> List<Field> {
-  fields.filter(field => causes(fields, field).is_empty())
+  present = fields.filter(field => causes(fields, field).is_empty())
+  present.filter(
+    field => not field.is_implied or present.any(other => other.parent() == field.path)
+  )
+}
+
+// Each key and each default case that the tree names, but doesn't show.
+pub fn warnings(fields: [Field]) -> List<Text> {
+  visible = shown(fields)
+  visible.filter_map(field => {
+    keyword = if field.step().kind is :choice { "default" } else { "key" }
+    name = try field.settings.get(keyword)
+    if visible.any(
+      other => other.parent() == field.path
+        and other.step().name == name
+        and other.step().module == field.step().module
+    ) {
+      return none
+    }
+
+    "{full_path(field.path)} is present, but its {keyword} {name} isn't"
+  })
 }
 
 pub fn tree(fields: [Field]) -> Text {
   shown(fields)
     .group_by(field => field.path[0].module)
-    .map((module, own) => "module: {module}\n{rows(own, [], "  ")}")
+    .map((module, own) => "module: {module}\n{rows(own, [], "  ", "rw")}")
     .join("\n")
 }
 
-// Draws `fields`, which are all below `parent`.
-fn rows(fields: [Field], parent: [Step], indent: Str) -> Text {
+// Draws `fields`, which are all below `parent` and inherit its access.
+fn rows(fields: [Field], parent: [Step], indent: Str, inherited: Str) -> Text {
   children = fields.filter(field => field.path.size == parent.size + 1)
   width =
-    children.filter(child => child.settings.has("type")).map(child => marked(child).size).max()
+    children.filter(child => type_of(child) is not none).map(child => marked(child).size).max()
   var text = ""
   for index, child in children {
-    text += "{indent}+--rw {description(child, width else 0)}\n"
+    access = access_of(child, inherited)
+    text += "{indent}+--{flags(child.step().kind, access)}{description(child, width else 0)}\n"
     inside = fields.filter(field => field.is_within(child.path) and field.path != child.path)
-    text += rows(inside, child.path, indent + if index + 1 < children.size { "|  " } else { "   " })
+    deeper = indent + if index + 1 < children.size { "|  " } else { "   " }
+    text += rows(inside, child.path, deeper, access)
   }
 
   text
 }
 
+fn access_of(field: Field, inherited: Str) -> Text {
+  if field.parent().any(step => step.kind is :input | :output | :notification) { return inherited }
+  match field.step().kind {
+    :input => "-w"
+    :output | :notification => "ro"
+    else => if field.settings.get("config") == "false" { "ro" } else { inherited }
+  }
+}
+
+fn flags(kind: Kind, access: Str) -> Text {
+  match kind {
+    :case => ":"
+    :rpc | :action => "-x "
+    :notification => "-n "
+    else => "{access} "
+  }
+}
+
 fn marked(field: Field) -> Text {
   name = label(field.path, field.path.size - 1)
+  optional = if field.is_key or field.settings.get("mandatory") == "true" { "" } else { "?" }
   match field.step().kind {
-    :container => name
-    :leaf => "{name}?"
+    :container => if field.settings.has("presence") { "{name}!" } else { name }
+    :list | :leaf_list => "{name}*"
+    :choice => "({name}){optional}"
+    :case => "({name})"
+    :leaf | :anydata => "{name}{optional}"
+    :rpc | :action | :notification | :input | :output => name
   }
+}
+
+fn type_of(field: Field) -> Text? {
+  if field.step().kind is :anydata { "<anydata>" } else { field.settings.get("type") }
 }
 
 fn description(field: Field, width: Int) -> Text {
   var text = marked(field)
-  if field.settings.get("type") is some(name) { text = "{text.pad_end(width)}   {name}" }
+  if type_of(field) is some(name) { text = "{text.pad_end(width)}   {name}" }
+  if field.settings.get("key") is some(name) { text += " [{name}]" }
   if field.settings.get("default") is some(value) { text += " = {value}" }
   text
 }

@@ -4,34 +4,49 @@ import ./generator { StepCount, World }
 import ./model
 import ./samples { drawn }
 
-fn World.list(self) -> Text { @feature_list.join("\n") }
+fn World.list_text(self) -> Text { @feature_list.join("\n") }
 
 test "the tree is just the model's, line for line" (seed: u64, steps: StepCount) {
   world = World(seed, steps)
-  expect drawn(world.sources(), world.list()) == model.tree(world.fields).trim_end()
+  expect drawn(world.sources(), world.list_text()) == model.tree(world.fields).trim_end()
 }
 
-// Returns an explanation's heading and its causes, without the places that they point to.
+// Cuts off the place that a cause or a warning points to.
+fn without_place(line: Str) -> Text {
+  (text, place) = line.cut_text("\" (")
+  if place is none { "{text.cut_text(", by the deviation at ").0}" } else { "{text}\"" }
+}
+
+// Returns an explanation's heading and its causes.
 fn verdict_in(paragraph: Str) -> List<Text> {
   lines = paragraph.lines()
-  causes = lines[1..].filter(line => line.starts_with("  because ")).map(line => {
-    (cause, place) = line.trim().cut_text("\" (")
-    if place is none { "{cause.cut(',').0}" } else { "{cause}\"" }
-  })
-
+  causes =
+    lines.filter(line => line.starts_with("  because ")).map(line => without_place(line.trim()))
   ["{lines[0]}"] + causes.sorted()
 }
 
 test "every field's explanation gives just the model's causes" (seed: u64, steps: StepCount) {
   world = World(seed, steps)
-  paths = world.fields.map(field => field.path.map(step => "/{step.module}:{step.name}").join(""))
-  paragraphs = drawn(world.sources(), world.list(), paths.join(" ")).split_text("\n\n").list()
-  expect paragraphs.size == world.fields.size
-  for index, field in world.fields {
-    expected = model.verdict(world.fields, field)
-    expect verdict_in(paragraphs[index]) == expected
-    expect paragraphs[index].lines()[1].starts_with("  because ") == (expected.size > 1)
+
+  // An implied case can't be asked about, since its path means its field.
+  fields = world.fields.filter(field => not (field.is_implied and field.step().kind is :case))
+  paths = fields.map(field => field.path.map(step => "/{step.module}:{step.name}").join(""))
+  paragraphs = drawn(world.sources(), world.list_text(), paths.join(" ")).split_text("\n\n").list()
+  expected = fields
+    .flat_map(asked => fields.filter(field => model.fits(asked.path, field.path)))
+    .map(field => model.verdict(world.fields, field))
+  expect paragraphs.map(paragraph => verdict_in(paragraph)).sorted() == expected.sorted()
+  for paragraph in paragraphs {
+    lines = paragraph.lines()
+    expect lines[1].starts_with("  because ") == lines[0].ends_with(" is absent")
   }
+}
+
+test "the warnings are just the model's" (seed: u64, steps: StepCount) {
+  world = World(seed, steps)
+  made = make(world.sources(), [Source("list", world.list_text())], [])
+  messages = made.warnings.map(warning => without_place(warning.message))
+  expect messages.sorted() == (world.feature_warnings + model.warnings(world.fields)).sorted()
 }
 
 test "neither the order of the files nor their names change the tree" (
@@ -40,10 +55,10 @@ test "neither the order of the files nor their names change the tree" (
 ) {
   world = World(seed, steps)
   var sources = world.sources(), rng = random.new(seed)
-  expected = drawn(sources, world.list())
+  expected = drawn(sources, world.list_text())
   for _ in 0..5 {
     rng.shuffle(edit sources)
     renamed = List.filled_by(sources.size, at => Source("{at}.yang", sources[at].contents))
-    expect drawn(renamed, world.list()) == expected
+    expect drawn(renamed, world.list_text()) == expected
   }
 }
