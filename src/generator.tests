@@ -190,7 +190,7 @@ fn World.add_feature(edit self) {
 fn World.add_grouping(edit self) {
   scope = @top_of_any_file()
   name = "g{@groupings.count(grouping => grouping.module == scope.file.module)}"
-  body = @body(Scope { ..scope, depth: 1 }, :case)
+  body = @scoped_body(Scope { ..scope, depth: 1 }, :case)
   grouping = Grouping { module: scope.file.module, name, fields: body.fields }
   @groupings.push(grouping)
   @write(scope.file, block("grouping {name}", body.yang))
@@ -224,20 +224,46 @@ fn World.add_below(edit self, parent: [Step], file: File, piece: Piece) -> Text?
   piece.yang
 }
 
+// Picks a property that a refine or a deviation could give this kind of node, with a value.
+fn World.setting(edit self, kind: Kind, is_refine: Bool) -> (Text, Text)? {
+  keywords: List<Text> = match kind {
+    :leaf => ["default", "default", "type", "mandatory", "config"]
+    :leaf_list => ["default", "type", "config"]
+    :container => ["presence", "config"]
+    :list => ["config"]
+    :choice | :anydata => ["mandatory", "config"]
+    else => return none
+  }
+
+  keyword = @pick(keywords)
+  if keyword == if is_refine { "type" } else { "presence" } { return none }
+  (keyword, if keyword is "mandatory" | "config" { "{@one_in(2)}" } else { "v{@fresh()}" })
+}
+
+// Each property is deviated only once, though a second module may repeat it.
 fn World.add_deviation(edit self) {
-  file = @pick(File.all)
   at = @rng.below(@fields.size)
   field = copy @fields[at]
   var deviate = "deviate not-supported;\n"
-  if field.step().kind is :leaf and not @deviated.has((field.path, "default")) {
-    @deviated.add((field.path, "default"))
-    @fields[at].settings["default"] = "{@fresh()}"
-    deviate = block("deviate replace", "default {@counter};\n")
+  files = if @one_in(4) { @rng.sample([File.z, File.b, File.c], 2) } else { [@pick(File.all)] }
+  if not @one_in(3)
+      and @setting(field.step().kind, false) is some((keyword, value))
+      and not @deviated.has((field.path, keyword)) {
+    @deviated.add((field.path, keyword))
+    @fields[at].settings[keyword] = value
+    how = if field.settings.has(keyword) or @one_in(2) { "replace" } else { "add" }
+    deviate = block("deviate {how}", "{keyword} {value};\n")
+    if keyword == "default" and field.settings.get(keyword) is some(was) and @one_in(2) {
+      _ = @fields[at].settings.swap_remove(keyword)
+      deviate = block("deviate delete", "default {was};\n")
+    }
   } else {
-    @fields[at].reasons.push("is declared not supported")
+    for _ in files { @fields[at].reasons.push("is declared not supported") }
   }
 
-  @write(file, block("deviation /{@spelled_path(file, field.path)}", deviate))
+  for file in files {
+    @write(file, block("deviation /{@spelled_path(file, field.path)}", deviate))
+  }
 }
 
 // What a node of this kind may hold. A grouping holds what a case does, so it can be used anywhere.
@@ -255,6 +281,22 @@ fn World.body(edit self, outer: Scope, kind: Kind) -> Piece {
   }
 
   body
+}
+
+// A body that may begin with a grouping of its own, which may hide another of the same name.
+fn World.scoped_body(edit self, outer: Scope, kind: Kind) -> Piece {
+  if not @one_in(4) { return @body(outer, kind) }
+
+  (module, name) = (outer.file.module, "g{@rng.below(2)}")
+  var scope = Scope { ..outer, depth: outer.depth + 1 }
+  scope.groupings.retain(other => other.module != module or other.name != name)
+  inside = @scoped_body(scope, :case)
+  grouping = Grouping { module, name, fields: inside.fields }
+  scope.groupings.push(grouping)
+  used = @use(scope, grouping)
+  Piece { ..used, yang: used.yang + block("grouping {name}", inside.yang) }.followed_by(
+    @body(Scope { ..scope, depth: outer.depth }, kind)
+  )
 }
 
 // Leaves out the next piece if its names are taken.
@@ -277,7 +319,7 @@ fn World.field(edit self, scope: Scope) -> Piece {
     0..=1 => @leaf(scope, :leaf)
     2 => @leaf(scope, :leaf_list)
     3 => @holder(scope, :anydata, Piece {})
-    4..=6 => @holder(scope, :container, @body(scope, :container))
+    4..=6 => @holder(scope, :container, @scoped_body(scope, :container))
     7 => @list(scope)
     else => @choice(scope)
   }
@@ -290,7 +332,7 @@ fn World.leaf(edit self, scope: Scope, kind: Kind) -> Piece {
 fn World.list(edit self, scope: Scope) -> Piece {
   var key = @leaf(scope, :leaf)
   key.fields[0].is_key = true
-  inside = key.followed_by(@body(scope, :list))
+  inside = key.followed_by(@scoped_body(scope, :list))
   @node(scope, :list, Map.of_pairs([("key", key.fields[0].step().name)]), inside)
 }
 
@@ -311,7 +353,7 @@ fn World.choice(edit self, outer: Scope) -> Piece {
 // A notification, or else an operation of this kind, whose input and output may be only implied.
 fn World.operation(edit self, scope: Scope, kind: Kind) -> Piece {
   if @one_in(3) {
-    return @holder(scope, :notification, @body(scope, :notification))
+    return @holder(scope, :notification, @scoped_body(scope, :notification))
   }
 
   var written = Piece {}, implied = Piece {}
@@ -322,7 +364,7 @@ fn World.operation(edit self, scope: Scope, kind: Kind) -> Piece {
       continue
     }
 
-    body = @body(scope, side)
+    body = @scoped_body(scope, side)
     written.yang += block(side.keyword, body.yang)
     written.fields += [own] + model.below(own.path, body.fields)
   }
@@ -370,9 +412,9 @@ fn World.use(edit self, scope: Scope, grouping: Grouping) -> Piece {
     added = @gate(scope.file)
     fields[at].reasons += added.reasons
     var written = ""
-    if fields[at].step().kind is :leaf and @one_in(2) {
-      fields[at].settings["default"] = "{@fresh()}"
-      written = "default {@counter};\n"
+    if @setting(fields[at].step().kind, true) is some((keyword, value)) {
+      fields[at].settings[keyword] = value
+      written = "{keyword} {value};\n"
     }
 
     refines += block("refine {path}", added.yang + written)
