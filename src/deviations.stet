@@ -26,16 +26,11 @@ fn deviated(target: Node, deviation: Deviation, authors: Authors) -> Details {
   var node = copy target
   for statement in deviation.definition.statement.all(:deviate) {
     if statement.argument == "not-supported" {
-      if statement.children is [extra, ..] {
-        fail extra.problem("{extra.keyword.text} isn't allowed in deviate not-supported")
-      }
-
       node.details.removed_by.push(deviation.definition.statement)
       continue
     }
 
-    how = Deviate.from_name(statement.argument)
-      else fail statement.problem("deviate takes not-supported, add, replace or delete")
+    how = Deviate.from_name(statement.argument) else panic("the grammar allows no other")
     children = statement.children.filter(property => not is_repeat(property, deviation, authors))
     node.details = amend.deviated(node, Frozen.of(Statement { ..statement.value, children }), how)
   }

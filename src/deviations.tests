@@ -108,3 +108,11 @@ test "all that two modules say about a property is compared, and not just their 
   expect power_line([on_power("b", first), on_power("c", second)])
     == "c.yang:2: this default conflicts with the deviation at b.yang:2"
 }
+
+test "a malformed deviate is at fault, and not a sound one that differs from it" {
+  sound = on_power("c", "deviate replace \{ default 1; }")
+  expect power_line([on_power("b", "deviate repalce \{ default 1; }"), sound])
+    == "b.yang:2: deviate takes not-supported, add, replace or delete"
+  expect power_line([on_power("b", "deviate not-supported \{ default 1; }"), sound])
+    == "b.yang:2: default isn't allowed in deviate not-supported"
+}

@@ -1,7 +1,7 @@
 // YANG's keywords, and the grammar of where each may stand (RFC 7950, section 14).
 
 // What has to follow a keyword.
-pub type Form = nothing | identifier | boolean | count | limit | any_text
+pub type Form = nothing | identifier | boolean | count | limit | deviate | any_text
 
 pub table Keyword  | text: Str          | form: Form = :any_text | may_repeat: Bool = false {
   action           | "action"           | :identifier            | true
@@ -19,7 +19,7 @@ pub table Keyword  | text: Str          | form: Form = :any_text | may_repeat: B
   container        | "container"        | :identifier            | true
   default          | "default"
   description      | "description"
-  deviate          | "deviate"          | _                      | true
+  deviate          | "deviate"          | :deviate               | true
   deviation        | "deviation"        | _                      | true
   enum             | "enum"             | _                      | true
   error_app_tag    | "error-app-tag"
@@ -95,6 +95,8 @@ pub fn Form.unmet_by(self, argument: Str?) -> Text? {
     :boolean if text != "true" and text != "false" => "true or false"
     :count if not is_count => "a whole number"
     :limit if not is_count and text != "unbounded" => "a whole number or unbounded"
+    :deviate if text is not "not-supported" | "add" | "replace" | "delete" =>
+      "not-supported, add, replace or delete"
     else => none
   }
 }

@@ -119,6 +119,10 @@ fn Statement.check_children(self) {
       fail child.problem("{child.keyword.text} isn't allowed in {@keyword.text}")
     }
 
+    if @keyword is :deviate and @argument == "not-supported" {
+      fail child.problem("{child.keyword.text} isn't allowed in deviate not-supported")
+    }
+
     if seen.has(child.keyword) and not @keyword.may_hold_several(child.keyword) {
       fail child.problem("this {@keyword.text} has more than one {child.keyword.text}")
     }

@@ -57,3 +57,24 @@ expect_text err 'no such file or folder'
 
 expect_exit 0 "$PROGRAM" --help
 expect_text out usage
+
+# The deepest nesting that's allowed has to fit on the stack, and one more level is refused.
+repeat() { awk -v count="$1" -v text="$2" 'BEGIN { while (count-- > 0) print text }'; }
+nested() {
+  echo 'module deep { prefix d; feature f;'
+  repeat "$1" 'container c {'
+  echo "if-feature '$(repeat "$2" '(') f $(repeat "$2" ')')';"
+  repeat "$(($1 + 1))" '}'
+}
+
+nested 998 999 > deep.yang
+expect_exit 0 "$PROGRAM" --enable '*' deep.yang
+test "$(wc -l < out)" -eq 999
+
+nested 999 0 > deep.yang
+expect_exit 1 "$PROGRAM" deep.yang
+expect_text err 'deep.yang:1001: statements are nested too deeply'
+
+nested 998 1000 > deep.yang
+expect_exit 1 "$PROGRAM" deep.yang
+expect_text err 'deep.yang:1000: this if-feature is nested too deeply'
