@@ -8,11 +8,21 @@ pub type Expression =
   | all_of(List<Expression>)
   | any_of(List<Expression>)
 
-pub data Condition {
-  expression: Expression,
-  statement: Frozen<Statement>,
+// Only `written_in` can make one, so its expression is always its statement's.
+pub type Condition {
+  pub readonly expression: Expression,
+  pub readonly statement: Frozen<Statement>,
   // What the if-feature is written in: a node, a feature, a uses, an augment or a refine.
-  holder: Frozen<Statement>,
+  pub readonly holder: Frozen<Statement>,
+}
+
+// There's a condition here for each if-feature that's written in `holder`.
+pub spec fn cover(conditions: [Condition], holder: Statement) -> Bool {
+  every child in holder.children {
+    if child.keyword is :if_feature {
+      any condition in conditions { condition.statement == child }
+    }
+  }
 }
 
 pub fn Condition.text(self) -> Text { "\"{@statement.argument.words().list().join(" ")}\"" }
@@ -38,7 +48,36 @@ pub fn Expression.holds(self, supported: Set<Name>) -> Bool {
   }
 }
 
+pub spec fn mentions(expression: Expression, name: Name) -> Bool {
+  match expression {
+    :feature(own) => own == name
+    :negation(inner) => mentions(inner, name)
+    :all_of(terms) | :any_of(terms) => any term in terms { mentions(term, name) }
+  }
+}
+
+// An expression depends only on the features that it mentions.
+pub proof fn ignores_others(expression: Expression, one: Set<Name>, other: Set<Name>) {
+  require every name: Name {
+    if mentions(expression, name) { one.has(name) == other.has(name) }
+  }
+
+  claim is_true(expression, one) == is_true(expression, other)
+
+  match expression {
+    :feature(name) => prove mentions(expression, name)
+    :negation(inner) => ignores_others(inner, one, other)
+    :all_of(terms) | :any_of(terms) => {
+      prove every term in terms { is_true(term, one) == is_true(term, other) } by {
+        ignores_others(term, one, other)
+      }
+    }
+  }
+}
+
 pub fn Expression.features(self) -> List<Name> {
+  claim every name: Name { result.has(name) == mentions(self, name) }
+
   match self {
     :feature(name) => [name]
     :negation(inner) => inner.features()
@@ -48,6 +87,16 @@ pub fn Expression.features(self) -> List<Name> {
 
 // Reads the if-feature statements in `holder`, which is written in `unit`.
 pub fn written_in(holder: Frozen<Statement>, unit: Unit, all: Modules) -> List<Condition> {
+  claim if succeeds { cover(result, holder) }
+  claim if succeeds {
+    every condition in result {
+      condition.holder == holder
+        and holder.children.has(condition.statement)
+        and condition.statement.keyword is :if_feature
+        and condition.expression == parse(condition.statement, unit)
+    }
+  }
+
   holder.all(:if_feature).map(statement => {
     expression = parse(statement, unit)
     for name in expression.features() { _ = all.definition(:feature, name, statement) }

@@ -60,7 +60,7 @@ fn feature_states(condition: Condition, device: Features) -> List<Text> {
 
     if not device.get(name).is_listed {
       lines.push("{name} isn't in the device's feature list")
-    } else if device.unmet_prerequisite(name) is some(unmet) {
+    } else if device.get(name).unmet_prerequisite(device.supported) is some(unmet) {
       lines.push("{name} is listed, but needs {unmet.text()} ({unmet.statement.place})")
       for needed in unmet.expression.features() { pending.push_back(needed) }
     } else {
