@@ -6,6 +6,11 @@ import ./tree { Change, Details, Node }
 
 // Returns the node's details once `refine` has been applied. `added` holds its if-features.
 pub fn refined(node: Node, refine: Frozen<Statement>, added: [Condition]) -> Details {
+  claim if succeeds {
+    result.conditions == node.details.conditions + added
+      and result.removed_by == node.details.removed_by
+  }
+
   var details = copy node.details
   details.conditions.extend(added)
   for keyword, written in properties_in(refine, node) {
@@ -20,6 +25,10 @@ pub type Deviate = add | replace | delete
 
 // Returns the node's details once `deviate` has been applied.
 pub fn deviated(node: Node, deviate: Frozen<Statement>, how: Deviate) -> Details {
+  claim if succeeds {
+    result.conditions == node.details.conditions and result.removed_by == node.details.removed_by
+  }
+
   var details = copy node.details
   for keyword, written in properties_in(deviate, node) {
     after = match how {

@@ -23,6 +23,8 @@ pub fn apply(edit tree: Tree, all: Modules) {
 
 // Returns the node's details once the deviation has been applied.
 fn deviated(target: Node, deviation: Deviation, authors: Authors) -> Details {
+  claim if succeeds { result.keeps(target.details) }
+
   var node = copy target
   for statement in deviation.definition.statement.all(:deviate) {
     if statement.argument == "not-supported" {

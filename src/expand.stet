@@ -4,7 +4,7 @@ import ./conditions
 import ./keywords { Keyword }
 import ./modules { Definition, Modules, Name, Unit }
 import ./syntax { Statement }
-import ./tree { Details, Id, Node, Tree }
+import ./tree { Details, Id, Node, Tree, covers_route }
 
 // What surrounds the statements that are being expanded.
 type Context {
@@ -21,8 +21,40 @@ type Context {
 
 fn Context.at_top_of(unit: Frozen<Unit>) -> Context { Context { namespace: unit.module, unit } }
 
+// The conditions of each enclosing use and augment are being handed down, or `parent` has seen to
+// them.
+spec fn Context.suits(self, tree: Tree, parent: Id?) -> Bool {
+  (if parent is some(id) { id < tree.nodes.size })
+    and covers_route(@handed_down.conditions, @route, parent, tree.nodes)
+}
+
+// The nodes from `first_new` on hang from `parent`, and they all came by way of `route`.
+spec fn are_added(tree: Tree, first_new: Int, parent: Id?, route: [Frozen<Statement>]) -> Bool {
+  every id, node in tree.nodes {
+    if id >= first_new {
+      (node.parent == parent or (node.parent is some(above) and above >= first_new))
+        and every step in route { node.route.has(step) }
+    }
+  }
+}
+
+// Each new node that's directly below `parent` is recorded as coming by way of `step`.
+spec fn came_by(tree: Tree, first_new: Int, parent: Id?, step: Frozen<Statement>) -> Bool {
+  every id, node in tree.nodes {
+    if id >= first_new and node.parent == parent { node.route.has(step) }
+  }
+}
+
 // Returns the context inside a uses or an augment.
 fn Context.through(self, statement: Frozen<Statement>, all: Modules) -> Context {
+  claim if succeeds {
+    result.route == @route + [statement]
+      and conditions.cover(result.handed_down.conditions, statement)
+      and every condition in @handed_down.conditions {
+        result.handed_down.conditions.has(condition)
+      }
+  }
+
   own = statement.children.filter(child => child.keyword is :when | :status)
   Context {
     ..self,
@@ -54,6 +86,8 @@ fn target_depth(augment: Statement) -> Int { augment.argument.count("/") }
 
 // Follows the absolute path of a top-level augment or deviation.
 pub fn find_target(tree: Tree, all: Modules, definition: Definition) -> Id {
+  claim if succeeds { result < tree.nodes.size }
+
   statement = definition.statement
   path = statement.argument.trim().strip_prefix("/")
     else fail statement.problem("the path of this {statement.keyword.text} has to begin with /")
@@ -77,7 +111,13 @@ fn add_augment(
   augment: Frozen<Statement>,
   context: Context,
 ) {
+  proved require context.suits(tree, target)
   claim tree.extends(old tree)
+  claim if succeeds {
+    are_added(tree, (old tree).nodes.size, target, context.route)
+  }
+
+  claim if succeeds { came_by(tree, (old tree).nodes.size, target, augment) }
 
   kind = tree.nodes[target].kind
   if kind is :leaf | :leaf_list | :anydata | :anyxml | :rpc | :action {
@@ -93,7 +133,9 @@ fn add_augment(
 
 // Adds the nodes that a statement holds.
 fn add_body(edit tree: Tree, all: Modules, parent: Id?, holder: Frozen<Statement>, outer: Context) {
+  proved require outer.suits(tree, parent)
   claim tree.extends(old tree)
+  claim if succeeds { are_added(tree, (old tree).nodes.size, parent, outer.route) }
 
   add_statements(edit tree, all, parent, holder, outer) catch TooDeep {
     fail holder.problem("groupings and nodes are nested too deeply")
@@ -108,7 +150,9 @@ fn add_statements(
   outer: Context,
 ) {
   max_depth 1000
+  proved require outer.suits(tree, parent)
   claim tree.extends(old tree)
+  claim if succeeds { are_added(tree, (old tree).nodes.size, parent, outer.route) }
 
   is_scope = holder.keyword is not :module | :submodule and holder.child(:grouping) is not none
   context = if is_scope { Context { ..outer, scopes: outer.scopes + [holder] } } else { outer }
@@ -128,7 +172,11 @@ fn add_node(
   statement: Frozen<Statement>,
   context: Context,
 ) {
+  proved require context.suits(tree, parent)
   claim tree.extends(old tree)
+  claim if succeeds {
+    are_added(tree, (old tree).nodes.size, parent, context.route)
+  }
 
   // The parser has only seen where it's written, and a uses or an augment can put it elsewhere.
   kind = statement.keyword
@@ -185,9 +233,18 @@ fn implied(by: Node, kind: Keyword, local: Str, parent: Id?) -> Node {
 
 // Adds new nodes for one use of a grouping.
 fn add_use(edit tree: Tree, all: Modules, parent: Id?, use: Frozen<Statement>, context: Context) {
+  proved require context.suits(tree, parent)
+
   // A use, with all of its refines, changes no node that was there before it. Nor can it change the
   // grouping, which later uses will read, since statements are immutable.
   claim tree.extends(old tree)
+
+  // All that it adds is under its conditions, since a node has those of its route.
+  claim if succeeds {
+    are_added(tree, (old tree).nodes.size, parent, context.route)
+  }
+
+  claim if succeeds { came_by(tree, (old tree).nodes.size, parent, use) }
 
   if context.route.any(earlier => earlier.place == use.place) {
     fail use.problem("the grouping {use.argument} ends up using itself")
@@ -217,7 +274,7 @@ fn find_in_use(
   statement: Statement,
   context: Context,
 ) -> Id {
-  claim if succeeds { result >= first_new }
+  claim if succeeds { first_new <= result < tree.nodes.size }
 
   missing = statement.problem("the grouping has no {statement.argument}")
   var at = parent

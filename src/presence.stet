@@ -1,7 +1,8 @@
 // Decides which nodes a device has.
 import ./conditions
 import ./modules { Name }
-import ./tree { Id, Node, Tree }
+import ./syntax { Statement }
+import ./tree { Id, Node, Tree, route_is_covered }
 
 // The device hasn't declared the node unsupported, and each of the node's conditions is true.
 spec fn qualifies(node: Node, supported: Set<Name>) -> Bool {
@@ -68,6 +69,29 @@ pub fn shown(tree: Tree, supported: Set<Name>) -> List<Bool> {
     tree.nodes.size,
     id => is_present[id] and (has_child[id] or not tree.nodes[id].is_implied),
   )
+}
+
+// Each if-feature that's written in `holder` has been evaluated for this node, and is true.
+spec fn meets(tree: Tree, id: Int, holder: Statement, supported: Set<Name>) -> Bool {
+  any above, node in tree.nodes {
+    tree.is_within(id, above)
+      and conditions.cover(node.details.conditions, holder)
+      and qualifies(node, supported)
+  }
+}
+
+// A node that the device has meets each if-feature in its definition, and in every use and augment
+// that brought it here.
+pub proof fn meets_what_is_written(tree: Tree, id: Int, supported: Set<Name>) {
+  require 0 <= id < tree.nodes.size and belongs(tree, id, supported)
+
+  claim tree.nodes[id].is_implied or meets(tree, id, tree.nodes[id].definition, supported)
+  claim every step in tree.nodes[id].route { meets(tree, id, step, supported) }
+
+  prove tree.is_within(id, id)
+  prove every step in tree.nodes[id].route { meets(tree, id, step, supported) } by {
+    route_is_covered(tree, id, step)
+  }
 }
 
 // Returns the nodes to draw, in order.

@@ -61,6 +61,29 @@ pub type Tree {
   claim every id, node in @nodes {
     if node.parent is some(parent) { parent < id }
   }
+  claim every key, id in @by_name {
+    id < @nodes.size and key == (@nodes[id].parent, @nodes[id].name)
+  }
+  claim every node in @nodes { has_its_conditions(node, @nodes) }
+
+// The node has a condition for each if-feature in its definition, and in each use and augment that
+// brought it here. It may leave one of those to its parent, if that came the same way.
+pub spec fn has_its_conditions(node: Node, nodes: [Node]) -> Bool {
+  (node.is_implied or conditions.cover(node.details.conditions, node.definition))
+    and covers_route(node.details.conditions, node.route, node.parent, nodes)
+}
+
+pub spec fn covers_route(
+  own: [Condition],
+  route: [Frozen<Statement>],
+  parent: Id?,
+  nodes: [Node],
+) -> Bool {
+  every step in route {
+    conditions.cover(own, step)
+      or (parent is some(id) and id < nodes.size and nodes[id].route.has(step))
+  }
+}
 
 pub fn Tree.new() -> Tree { Tree {} }
 
@@ -70,10 +93,22 @@ pub spec fn Tree.extends(self, earlier: Tree) -> Bool {
     and every id in 0..earlier.nodes.size { identical(@nodes[id], earlier.nodes[id]) }
 }
 
-pub fn Tree.child(self, parent: Id?, name: Name) -> Id? { @by_name.get((parent, name)) }
+pub fn Tree.child(self, parent: Id?, name: Name) -> Id? {
+  claim if result is some(id) {
+    id < @nodes.size and @nodes[id].parent == parent and @nodes[id].name == name
+  }
+
+  @by_name.get((parent, name))
+}
 
 pub fn Tree.add(edit self, take node: Node) -> Id {
   require if node.parent is some(parent) { parent < @nodes.size }
+  proved require has_its_conditions(node, @nodes)
+  claim if succeeds {
+    result == (old @nodes).size and @nodes == old @nodes + [old node]
+  }
+
+  claim if fails { @nodes == old @nodes }
 
   key = (node.parent, node.name)
   data_key = if node.kind is :case { key } else { (@data_parent(node), node.name) }
@@ -88,7 +123,17 @@ pub fn Tree.add(edit self, take node: Node) -> Id {
   id
 }
 
-pub fn Tree.set_details(edit self, id: Id, take details: Details) { @nodes[id].details = details }
+// Nothing that rules a node out is ever taken back.
+pub spec fn Details.keeps(self, earlier: Details) -> Bool {
+  (every condition in earlier.conditions { @conditions.has(condition) })
+    and every deviation in earlier.removed_by { @removed_by.has(deviation) }
+}
+
+pub fn Tree.set_details(edit self, id: Id, take details: Details) {
+  proved require id < @nodes.size and details.keeps(@nodes[id].details)
+
+  @nodes[id].details = details
+}
 
 fn clash(node: Node, earlier: Node) -> Problem {
   there = "{earlier.definition.place}{earlier.route_note()}"
@@ -112,6 +157,22 @@ pub spec fn Tree.is_within(self, id: Int, above: Int) -> Bool {
 
   if not 0 <= id < @nodes.size { return false }
   id == above or (@nodes[id].parent is some(parent) and parent < id and @is_within(parent, above))
+}
+
+// Each use and augment that brought a node here has its conditions on that node or an ancestor.
+pub proof fn route_is_covered(tree: Tree, id: Int, step: Frozen<Statement>) {
+  require 0 <= id < tree.nodes.size and tree.nodes[id].route.has(step)
+  decreases id
+
+  claim any above, node in tree.nodes {
+    tree.is_within(id, above) and conditions.cover(node.details.conditions, step)
+  }
+
+  prove tree.is_within(id, id)
+
+  if tree.nodes[id].parent is some(parent) and tree.nodes[parent].route.has(step) {
+    route_is_covered(tree, parent, step)
+  }
 }
 
 // Returns a node and its ancestors, from the top down.
