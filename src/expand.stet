@@ -4,7 +4,7 @@ import ./conditions
 import ./keywords { Keyword }
 import ./modules { Definition, Modules, Name, Unit }
 import ./syntax { Statement }
-import ./tree { Details, Id, Node, Tree, covers_route }
+import ./tree { Details, Id, Node, Tree, covers_route, paths_follow_shape }
 
 // What surrounds the statements that are being expanded.
 type Context {
@@ -84,20 +84,28 @@ pub fn expand(all: Modules) -> Tree {
 // target, whichever module adds it.
 fn target_depth(augment: Statement) -> Int { augment.argument.count("/") }
 
-// Follows the absolute path of a top-level augment or deviation.
-pub fn find_target(tree: Tree, all: Modules, definition: Definition) -> Id {
-  claim if succeeds { result < tree.nodes.size }
-
+// Reads the path of a top-level augment or deviation.
+pub fn absolute_path(definition: Definition) -> List<Name> {
   statement = definition.statement
   path = statement.argument.trim().strip_prefix("/")
     else fail statement.problem("the path of this {statement.keyword.text} has to begin with /")
+  path.split('/').map(step => definition.unit.resolve(step.trim(), statement))
+}
+
+pub fn find_target(tree: Tree, all: Modules, definition: Definition) -> Id {
+  claim if succeeds {
+    absolute_path(definition) returns path and tree.is_at(result, none, path)
+  }
+
+  path = absolute_path(definition)
   var at: Id? = none
-  for step in path.split('/') {
-    name = definition.unit.resolve(step.trim(), statement)
-    all.check_supplied(name.module, statement)
+  for index, name in path {
+    invariant if at is some(id) { tree.is_at(id, none, path[..index]) } else { index == 0 }
+
+    all.check_supplied(name.module, definition.statement)
     at = tree.child(at, name) else {
       above = if at is some(id) { tree.path(id) } else { "the top level" }
-      fail statement.problem("{above} has no {name}")
+      fail definition.statement.problem("{above} has no {name}")
     }
   }
 
@@ -245,6 +253,9 @@ fn add_use(edit tree: Tree, all: Modules, parent: Id?, use: Frozen<Statement>, c
   }
 
   claim if succeeds { came_by(tree, (old tree).nodes.size, parent, use) }
+  claim if succeeds {
+    every refine in use.all(:refine) { is_refined(tree, parent, refine, context) }
+  }
 
   if context.route.any(earlier => earlier.place == use.place) {
     fail use.problem("the grouping {use.argument} ends up using itself")
@@ -259,11 +270,90 @@ fn add_use(edit tree: Tree, all: Modules, parent: Id?, use: Frozen<Statement>, c
     add_augment(edit tree, all, target, augment, beside)
   }
 
-  for refine in use.all(:refine) {
+  add_refines(edit tree, all, parent, first_new, use, context)
+}
+
+// The node that the refine's path names has a condition for each of its if-features.
+spec fn is_refined(tree: Tree, parent: Id?, refine: Statement, context: Context) -> Bool {
+  path_in_use(refine, context, is_choice(tree, parent)) returns path
+    and any id, node in tree.nodes {
+      tree.is_at(id, parent, path) and conditions.cover(node.details.conditions, refine)
+    }
+}
+
+// Applies the refines of a use, whose nodes begin at `first_new`.
+fn add_refines(
+  edit tree: Tree,
+  all: Modules,
+  parent: Id?,
+  first_new: Id,
+  use: Statement,
+  context: Context,
+) {
+  proved require if parent is some(id) { id < tree.nodes.size }
+  claim tree.has_shape_of(old tree)
+  claim every id, node in tree.nodes {
+    if id < first_new { node == (old tree).nodes[id] }
+  }
+
+  claim every id, node in tree.nodes {
+    node.details.removed_by == (old tree).nodes[id].details.removed_by
+  }
+
+  claim if succeeds {
+    every refine in use.all(:refine) { is_refined(tree, parent, refine, context) }
+  }
+
+  refines = use.all(:refine)
+  for index, refine in refines {
+    invariant tree.has_shape_of(old tree)
+    invariant every done in 0..index { is_refined(tree, parent, refines[done], context) }
+
+    spec before = tree
     target = find_in_use(tree, parent, first_new, refine, context)
     added = conditions.written_in(refine, context.unit, all)
     tree.set_details(target, amend.refined(tree.nodes[target], refine, added))
+    prove conditions.cover(tree.nodes[target].details.conditions, refine)
+    prove is_refined(tree, parent, refine, context) by {
+      paths_follow_shape(
+        tree,
+        before,
+        target,
+        parent,
+        path_in_use(refine, context, is_choice(tree, parent)),
+      )
+    }
+
+    prove every done in 0..index { is_refined(tree, parent, refines[done], context) } by {
+      stays_refined(tree, before, parent, refines[done], context)
+    }
   }
+}
+
+proof fn stays_refined(tree: Tree, before: Tree, parent: Id?, refine: Statement, context: Context) {
+  require if parent is some(id) { id < tree.nodes.size }
+  require tree.has_shape_of(before) and is_refined(before, parent, refine, context)
+  require every id, node in tree.nodes { node.details.keeps(before.nodes[id].details) }
+
+  claim is_refined(tree, parent, refine, context)
+
+  if path_in_use(refine, context, is_choice(tree, parent)) returns path {
+    prove every id in 0..tree.nodes.size {
+      tree.is_at(id, parent, path) == before.is_at(id, parent, path)
+    } by {
+      paths_follow_shape(tree, before, id, parent, path)
+    }
+  }
+}
+
+// Reads the path of a refine or an augment in a use. In a choice, it leaves out the implied case.
+fn path_in_use(statement: Statement, context: Context, is_in_choice: Bool) -> List<Name> {
+  claim if succeeds { result.size > 0 }
+
+  // The prefix doesn't matter, since all of a use's nodes are in the using module.
+  path = statement.argument.split('/')
+    .map(step => Name { ..context.unit.resolve(step.trim(), statement), module: context.namespace })
+  if is_in_choice { path.first_items(1) + path } else { path }
 }
 
 // Follows a statement's path down through the nodes of one use, which begin at `first_new`.
@@ -275,13 +365,21 @@ fn find_in_use(
   context: Context,
 ) -> Id {
   claim if succeeds { first_new <= result < tree.nodes.size }
+  claim if succeeds {
+    path_in_use(statement, context, is_choice(tree, parent)) returns path
+      and tree.is_at(result, parent, path)
+  }
 
   missing = statement.problem("the grouping has no {statement.argument}")
+  path = path_in_use(statement, context, is_choice(tree, parent))
   var at = parent
-  for index, step in statement.argument.split('/').list() {
-    // The prefix doesn't matter, since all of a use's nodes are in the using module.
-    name = Name { ..context.unit.resolve(step.trim(), statement), module: context.namespace }
-    if index == 0 and is_choice(tree, parent) { at = tree.child(at, name) else fail missing }
+  for index, name in path {
+    invariant if index == 0 {
+      at == parent
+    } else {
+      at is some(id) and tree.is_at(id, parent, path[..index])
+    }
+
     at = tree.child(at, name) else fail missing
   }
 

@@ -151,6 +151,32 @@ fn Tree.data_parent(self, node: Node) -> Id? {
   parent
 }
 
+// Whether `path` leads from `start`, or from the top level, down to the node `id`.
+pub spec fn Tree.is_at(self, id: Int, start: Id?, path: [Name]) -> Bool {
+  decreases path.size
+
+  if not 0 <= id < @nodes.size or path.last() != @nodes[id].name { return false }
+  if path.size == 1 { return @nodes[id].parent == start }
+  @nodes[id].parent is some(parent) and @is_at(parent, start, path[..path.size - 1])
+}
+
+// Whether this tree has just the nodes of `other`, in the same places, whatever their details.
+pub spec fn Tree.has_shape_of(self, other: Tree) -> Bool {
+  @nodes.size == other.nodes.size
+    and every id, node in @nodes { node == Node { ..other.nodes[id], details: node.details } }
+}
+
+pub proof fn paths_follow_shape(one: Tree, other: Tree, id: Int, start: Id?, path: [Name]) {
+  require one.has_shape_of(other)
+  decreases path.size
+
+  claim one.is_at(id, start, path) == other.is_at(id, start, path)
+
+  if 0 <= id < one.nodes.size and path.size > 1 and one.nodes[id].parent is some(parent) {
+    paths_follow_shape(one, other, parent, start, path[..path.size - 1])
+  }
+}
+
 // Whether `above` is the node `id` or one of its ancestors.
 pub spec fn Tree.is_within(self, id: Int, above: Int) -> Bool {
   decreases max(id, 0)
