@@ -4,29 +4,165 @@ import ./expand
 import ./keywords { Keyword }
 import ./modules { Definition, Modules }
 import ./syntax { Statement }
-import ./tree { Details, Id, Node, Tree }
+import ./tree { Details, Id, Node, Tree, path_names_one_node, paths_follow_shape }
 
 data Deviation { target: Id, definition: Definition }
 
 // The module whose deviations of each node's property are applied. Any others only repeat them.
 type Authors = Map<(Id, Keyword), Text>
 
-pub fn apply(edit tree: Tree, all: Modules) {
-  deviations = all.all(:deviation)
-    .map(definition => Deviation { target: expand.find_target(tree, all, definition), definition })
+// The deviation's path names this node.
+pub spec fn targets(deviation: Definition, tree: Tree, id: Int) -> Bool {
+  opaque
 
-  authors = find_authors(deviations)
-  for deviation in deviations {
+  expand.absolute_path(deviation) returns path and tree.is_at(id, none, path)
+}
+
+pub spec fn says_unsupported(deviation: Statement) -> Bool {
+  opaque
+
+  any child in deviation.children {
+    child.keyword is :deviate and child.argument == "not-supported"
+  }
+}
+
+// Some module has a deviation that declares this node not supported.
+pub spec fn is_declared_unsupported(all: Modules, tree: Tree, id: Int) -> Bool {
+  any deviation in all.all(:deviation) {
+    targets(deviation, tree, id) and says_unsupported(deviation.statement)
+  }
+}
+
+pub fn apply(edit tree: Tree, all: Modules) {
+  // No node is added, lost or moved, and none gains or loses a condition.
+  claim if succeeds {
+    tree.has_shape_of(old tree) and every id, node in tree.nodes {
+      node.details.conditions == (old tree).nodes[id].details.conditions
+    }
+  }
+
+  // Only a deviation's target changes.
+  claim if succeeds {
+    every id, node in tree.nodes {
+      node == (old tree).nodes[id]
+        or any deviation in all.all(:deviation) { targets(deviation, old tree, id) }
+    }
+  }
+
+  // The nodes that it marks as removed are just those that are declared not supported.
+  claim if succeeds {
+    every id, node in tree.nodes {
+      node.is_removed()
+        == ((old tree).nodes[id].is_removed() or is_declared_unsupported(all, old tree, id))
+    }
+  }
+
+  definitions = all.all(:deviation)
+  deviations = with_targets(tree, all, definitions)
+  prove every id in 0..tree.nodes.size {
+    every at, deviation in deviations {
+      targets(definitions[at], tree, id) == (deviation.target == id)
+    }
+  }
+
+  prove every id in 0..tree.nodes.size {
+    is_declared_unsupported(all, tree, id) == any deviation in deviations {
+      deviation.target == id and says_unsupported(deviation.definition.statement)
+    }
+  }
+
+  apply_each(edit tree, deviations, find_authors(deviations))
+}
+
+fn with_targets(tree: Tree, all: Modules, definitions: [Definition]) -> List<Deviation> {
+  claim if succeeds {
+    result.size == definitions.size and every at, deviation in result {
+      deviation.definition == definitions[at] and is_aimed(deviation, tree)
+    }
+  }
+
+  var deviations = List<Deviation>()
+  for at, definition in definitions {
+    invariant deviations.size == at and every done, earlier in deviations {
+      earlier.definition == definitions[done] and is_aimed(earlier, tree)
+    }
+
+    target = expand.find_target(tree, all, definition)
+    deviation = Deviation { target, definition }
+    prove targets(definition, tree, target)
+    prove every id in 0..tree.nodes.size {
+      if targets(definition, tree, id) { id == target }
+    } by {
+      has_one_target(definition, tree, id, target)
+    }
+
+    prove is_aimed(deviation, tree)
+    deviations.push(deviation)
+  }
+
+  deviations
+}
+
+spec fn is_aimed(deviation: Deviation, tree: Tree) -> Bool {
+  deviation.target < tree.nodes.size and every id in 0..tree.nodes.size {
+    targets(deviation.definition, tree, id) == (id == deviation.target)
+  }
+}
+
+// Only these deviations' targets have changed, and just those that they declare unsupported were
+// removed.
+spec fn are_applied(deviations: [Deviation], before: Tree, after: Tree) -> Bool {
+  after.has_shape_of(before) and every id, node in after.nodes {
+    (node == before.nodes[id] or any deviation in deviations { deviation.target == id })
+      and node.details.conditions == before.nodes[id].details.conditions
+      and node.is_removed()
+        == (before.nodes[id].is_removed() or any deviation in deviations {
+          deviation.target == id and says_unsupported(deviation.definition.statement)
+        })
+  }
+}
+
+fn apply_each(edit tree: Tree, deviations: [Deviation], authors: Authors) {
+  proved require every deviation in deviations { deviation.target < tree.nodes.size }
+  claim if succeeds { are_applied(deviations, old tree, tree) }
+
+  for at, deviation in deviations {
+    invariant are_applied(deviations[..at], old tree, tree)
+
     tree.set_details(deviation.target, deviated(tree.nodes[deviation.target], deviation, authors))
   }
 }
 
+proof fn has_one_target(deviation: Definition, tree: Tree, one: Int, other: Int) {
+  require targets(deviation, tree, one) and targets(deviation, tree, other)
+
+  claim one == other
+
+  path = expand.absolute_path(deviation)
+  prove tree.is_at(one, none, path) by { unfold targets(deviation, tree, one) 1 }
+  prove tree.is_at(other, none, path) by { unfold targets(deviation, tree, other) 1 }
+  path_names_one_node(tree, one, other, none, path)
+}
+
 // Returns the node's details once the deviation has been applied.
 fn deviated(target: Node, deviation: Deviation, authors: Authors) -> Details {
-  claim if succeeds { result.keeps(target.details) }
+  claim if succeeds {
+    result.keeps(target.details) and result.conditions == target.details.conditions
+  }
+
+  claim if succeeds {
+    (result.removed_by.size > 0)
+      == (target.is_removed() or says_unsupported(deviation.definition.statement))
+  }
 
   var node = copy target
-  for statement in deviation.definition.statement.all(:deviate) {
+  deviates = deviation.definition.statement.all(:deviate)
+  for at, statement in deviates {
+    invariant node.details.keeps(target.details)
+      and node.details.conditions == target.details.conditions
+    invariant node.is_removed()
+      == (target.is_removed() or any done in 0..at { deviates[done].argument == "not-supported" })
+
     if statement.argument == "not-supported" {
       node.details.removed_by.push(deviation.definition.statement)
       continue

@@ -25,14 +25,16 @@ fn Context.at_top_of(unit: Frozen<Unit>) -> Context { Context { namespace: unit.
 // them.
 spec fn Context.suits(self, tree: Tree, parent: Id?) -> Bool {
   (if parent is some(id) { id < tree.nodes.size })
+    and @handed_down.removed_by.size == 0
     and covers_route(@handed_down.conditions, @route, parent, tree.nodes)
 }
 
-// The nodes from `first_new` on hang from `parent`, and they all came by way of `route`.
+// The nodes from `first_new` on hang from `parent` and came by way of `route`, and none is removed.
 spec fn are_added(tree: Tree, first_new: Int, parent: Id?, route: [Frozen<Statement>]) -> Bool {
   every id, node in tree.nodes {
     if id >= first_new {
       (node.parent == parent or (node.parent is some(above) and above >= first_new))
+        and not node.is_removed()
         and every step in route { node.route.has(step) }
     }
   }
@@ -49,6 +51,7 @@ spec fn came_by(tree: Tree, first_new: Int, parent: Id?, step: Frozen<Statement>
 fn Context.through(self, statement: Frozen<Statement>, all: Modules) -> Context {
   claim if succeeds {
     result.route == @route + [statement]
+      and result.handed_down.removed_by.size == 0
       and conditions.cover(result.handed_down.conditions, statement)
       and every condition in @handed_down.conditions {
         result.handed_down.conditions.has(condition)
@@ -67,6 +70,10 @@ fn Context.through(self, statement: Frozen<Statement>, all: Modules) -> Context 
 }
 
 pub fn expand(all: Modules) -> Tree {
+  claim if succeeds {
+    every node in result.nodes { not node.is_removed() }
+  }
+
   var tree = Tree.new()
   for unit in all.units {
     add_body(edit tree, all, none, unit.root, Context.at_top_of(unit))
@@ -266,7 +273,12 @@ fn add_use(edit tree: Tree, all: Modules, parent: Id?, use: Frozen<Statement>, c
   add_body(edit tree, all, parent, grouping, inside)
   beside = Context { ..context, handed_down: Details {} }
   for augment in use.all(:augment).sorted_by(each => target_depth(each)) {
+    invariant tree.extends(old tree)
+    invariant are_added(tree, first_new, parent, context.route)
+    invariant came_by(tree, first_new, parent, use)
+
     target = find_in_use(tree, parent, first_new, augment, context)
+    prove every step in context.route { tree.nodes[target].route.has(step) }
     add_augment(edit tree, all, target, augment, beside)
   }
 

@@ -49,6 +49,8 @@ pub fn Node.values(self, keyword: Keyword) -> List<Text> {
   @details.all(keyword).map(property => property.argument)
 }
 
+pub spec fn Node.is_removed(self) -> Bool { @details.removed_by.size > 0 }
+
 // Choices and cases have no place in a device's data, or in the paths that address it.
 pub fn Node.is_transparent(self) -> Bool { @kind is :choice | :case }
 
@@ -64,6 +66,7 @@ pub type Tree {
   claim every key, id in @by_name {
     id < @nodes.size and key == (@nodes[id].parent, @nodes[id].name)
   }
+  claim every id, node in @nodes { @by_name.get((node.parent, node.name)) == id }
   claim every node in @nodes { has_its_conditions(node, @nodes) }
 
 // The node has a condition for each if-feature in its definition, and in each use and augment that
@@ -158,6 +161,19 @@ pub spec fn Tree.is_at(self, id: Int, start: Id?, path: [Name]) -> Bool {
   if not 0 <= id < @nodes.size or path.last() != @nodes[id].name { return false }
   if path.size == 1 { return @nodes[id].parent == start }
   @nodes[id].parent is some(parent) and @is_at(parent, start, path[..path.size - 1])
+}
+
+pub proof fn path_names_one_node(tree: Tree, one: Int, other: Int, start: Id?, path: [Name]) {
+  require tree.is_at(one, start, path) and tree.is_at(other, start, path)
+  decreases path.size
+
+  claim one == other
+
+  if path.size > 1
+      and tree.nodes[one].parent is some(above_one)
+      and tree.nodes[other].parent is some(above_other) {
+    path_names_one_node(tree, above_one, above_other, start, path[..path.size - 1])
+  }
 }
 
 // Whether this tree has just the nodes of `other`, in the same places, whatever their details.
