@@ -133,6 +133,22 @@ fn apply_each(edit tree: Tree, deviations: [Deviation], authors: Authors) {
   }
 }
 
+pub proof fn targets_follow_shape(all: Modules, one: Tree, other: Tree, id: Int) {
+  require one.has_shape_of(other)
+
+  claim is_declared_unsupported(all, one, id) == is_declared_unsupported(all, other, id)
+
+  prove every deviation in all.all(:deviation) {
+    targets(deviation, one, id) == targets(deviation, other, id)
+  } by {
+    unfold targets(deviation, one, id) 1
+    unfold targets(deviation, other, id) 1
+    if expand.absolute_path(deviation) returns path {
+      paths_follow_shape(one, other, id, none, path)
+    }
+  }
+}
+
 proof fn has_one_target(deviation: Definition, tree: Tree, one: Int, other: Int) {
   require targets(deviation, tree, one) and targets(deviation, tree, other)
 

@@ -38,6 +38,13 @@ fn stop(exit_code: u8, message: Str) -> u8 {
 }
 
 fn main() -> u8 {
+  // No part of a tree or an explanation is printed until the whole report has been made.
+  claim before io.with_stdout(_) { report.make returned _ }
+  claim never uses Stdout except [io.with_stdout, cli.read, cli.report]
+
+  // A mistake in a module or a feature list ends the run with 1.
+  claim if report.make failed _ { result == 1 }
+
   options = cli.read<Options>("yangtree") catch e { return cli.report(e) }
   var queries = List<Query>()
   for path in options.paths {

@@ -41,7 +41,7 @@ fn of(tree: Tree, supported: Set<Name>) -> List<Bool> {
 }
 
 // The tree shows each node that the device has, but an implied one only if it holds something.
-spec fn is_shown(tree: Tree, id: Int, supported: Set<Name>) -> Bool {
+pub spec fn is_shown(tree: Tree, id: Int, supported: Set<Name>) -> Bool {
   0 <= id < tree.nodes.size
     and belongs(tree, id, supported)
     and (not tree.nodes[id].is_implied or any child, node in tree.nodes {

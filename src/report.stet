@@ -5,10 +5,11 @@ import ./explain
 import ./features
 import ./lint
 import ./lookup { Query }
-import ./modules { Source }
+import ./modules { Modules, Source }
 import ./outline
 import ./presence
 import ./syntax { Problem }
+import ./tree { Tree }
 
 pub data Report { text: Text, warnings: List<Problem>, has_undefined_path: Bool = false }
 
@@ -36,11 +37,52 @@ fn outcome(sources: [Source], feature_lists: [Source], queries: [Query]) -> Outc
   :made(made)
 }
 
+// The tree's removed nodes are just those that a deviation declares not supported.
+spec fn follows_deviations(tree: Tree, all: Modules) -> Bool {
+  every id, node in tree.nodes {
+    node.is_removed() == deviations.is_declared_unsupported(all, tree, id)
+  }
+}
+
+fn deviated_tree(all: Modules) -> Tree {
+  claim if succeeds { follows_deviations(result, all) }
+
+  var tree = expand.expand(all)
+  spec expanded = tree
+  deviations.apply(edit tree, all)
+  prove every id in 0..tree.nodes.size {
+    deviations.is_declared_unsupported(all, tree, id)
+      == deviations.is_declared_unsupported(all, expanded, id)
+  } by {
+    deviations.targets_follow_shape(all, tree, expanded, id)
+  }
+
+  tree
+}
+
 fn make_from_sorted(sources: [Source], feature_lists: [Source], queries: [Query]) -> Report {
+  // What's drawn or explained is the deviated tree of these modules, under this device's features.
+  claim before outline.draw(drawn, ids) {
+    last modules.load(loaded) returned all
+      and loaded == sources
+      and last features.resolve(_, lists) returned device
+      and lists == feature_lists
+      and follows_deviations(drawn, all)
+      and every id in 0..drawn.nodes.size {
+        ids.has(id) == presence.is_shown(drawn, id, device.supported)
+      }
+  }
+
+  claim before explain.node(explained, _, used) {
+    last modules.load(_) returned all
+      and follows_deviations(explained, all)
+      and last features.resolve(_, _) returned device
+      and identical(used, device)
+  }
+
   all = modules.load(sources)
   device = features.resolve(all, feature_lists)
-  var tree = expand.expand(all)
-  deviations.apply(edit tree, all)
+  tree = deviated_tree(all)
   warnings = all.revision_warnings()
     + device.warnings
     + lint.dangling_names(tree, all, presence.shown(tree, device.supported))
