@@ -65,12 +65,6 @@ pub fn apply(edit tree: Tree, all: Modules) {
     }
   }
 
-  prove every id in 0..tree.nodes.size {
-    is_declared_unsupported(all, tree, id) == any deviation in deviations {
-      deviation.target == id and says_unsupported(deviation.definition.statement)
-    }
-  }
-
   apply_each(edit tree, deviations, find_authors(deviations))
 }
 
@@ -88,16 +82,13 @@ fn with_targets(tree: Tree, all: Modules, definitions: [Definition]) -> List<Dev
     }
 
     target = expand.find_target(tree, all, definition)
-    deviation = Deviation { target, definition }
-    prove targets(definition, tree, target)
     prove every id in 0..tree.nodes.size {
       if targets(definition, tree, id) { id == target }
     } by {
       has_one_target(definition, tree, id, target)
     }
 
-    prove is_aimed(deviation, tree)
-    deviations.push(deviation)
+    deviations.push(Deviation { target, definition })
   }
 
   deviations
@@ -137,16 +128,6 @@ pub proof fn targets_follow_shape(all: Modules, one: Tree, other: Tree, id: Int)
   require one.has_shape_of(other)
 
   claim is_declared_unsupported(all, one, id) == is_declared_unsupported(all, other, id)
-
-  prove every deviation in all.all(:deviation) {
-    targets(deviation, one, id) == targets(deviation, other, id)
-  } by {
-    unfold targets(deviation, one, id) 1
-    unfold targets(deviation, other, id) 1
-    if expand.absolute_path(deviation) returns path {
-      paths_follow_shape(one, other, id, none, path)
-    }
-  }
 }
 
 proof fn has_one_target(deviation: Definition, tree: Tree, one: Int, other: Int) {
@@ -155,8 +136,6 @@ proof fn has_one_target(deviation: Definition, tree: Tree, one: Int, other: Int)
   claim one == other
 
   path = expand.absolute_path(deviation)
-  prove tree.is_at(one, none, path) by { unfold targets(deviation, tree, one) 1 }
-  prove tree.is_at(other, none, path) by { unfold targets(deviation, tree, other) 1 }
   path_names_one_node(tree, one, other, none, path)
 }
 
@@ -174,8 +153,6 @@ fn deviated(target: Node, deviation: Deviation, authors: Authors) -> Details {
   var node = copy target
   deviates = deviation.definition.statement.all(:deviate)
   for at, statement in deviates {
-    invariant node.details.keeps(target.details)
-      and node.details.conditions == target.details.conditions
     invariant node.is_removed()
       == (target.is_removed() or any done in 0..at { deviates[done].argument == "not-supported" })
 

@@ -273,12 +273,9 @@ fn add_use(edit tree: Tree, all: Modules, parent: Id?, use: Frozen<Statement>, c
   add_body(edit tree, all, parent, grouping, inside)
   beside = Context { ..context, handed_down: Details {} }
   for augment in use.all(:augment).sorted_by(each => target_depth(each)) {
-    invariant tree.extends(old tree)
     invariant are_added(tree, first_new, parent, context.route)
-    invariant came_by(tree, first_new, parent, use)
 
     target = find_in_use(tree, parent, first_new, augment, context)
-    prove every step in context.route { tree.nodes[target].route.has(step) }
     add_augment(edit tree, all, target, augment, beside)
   }
 
@@ -318,7 +315,6 @@ fn add_refines(
 
   refines = use.all(:refine)
   for index, refine in refines {
-    invariant tree.has_shape_of(old tree)
     invariant every done in 0..index { is_refined(tree, parent, refines[done], context) }
 
     spec before = tree
@@ -352,8 +348,6 @@ proof fn stays_refined(tree: Tree, before: Tree, parent: Id?, refine: Statement,
   if path_in_use(refine, context, is_choice(tree, parent)) returns path {
     prove every id in 0..tree.nodes.size {
       tree.is_at(id, parent, path) == before.is_at(id, parent, path)
-    } by {
-      paths_follow_shape(tree, before, id, parent, path)
     }
   }
 }

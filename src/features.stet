@@ -71,12 +71,7 @@ pub fn resolve(all: Modules, lists: [Source]) -> Features {
 
   var catalog = defined_in(all), named = Map<Name, Place>(), warnings = List<Problem>()
   found = entries(lists)
-  spec defined = catalog
   for at, (entry, place) in found {
-    invariant every name, feature in catalog {
-      defined.get(name) is some(original) and feature.prerequisites == original.prerequisites
-    }
-
     invariant every name, feature in catalog {
       if feature.is_listed { is_listed_by(found, name) }
     }
@@ -205,12 +200,12 @@ fn settle(catalog: Catalog) -> Set<Name> {
 
   var supported = Set<Name>(), decided = Set<Name>(), begun = Set<Name>()
   for start, _ in catalog {
-    invariant is_settled_for(catalog, decided, supported)
     invariant every name, _ in catalog { _rest.has(name) or decided.has(name) }
 
     var waiting: List<Name> = [start]  // Each needs the next.
     spec earlier = decided
     while waiting.last() is some(name) {
+      // The proof doesn't depend on the order of the search, only on what `decide` is given.
       invariant is_settled_for(catalog, decided, supported)
       invariant every done in earlier { decided.has(done) }
       invariant decided.has(start) or (waiting.size > 0 and waiting[0] == start)

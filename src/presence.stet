@@ -88,7 +88,6 @@ pub proof fn meets_what_is_written(tree: Tree, id: Int, supported: Set<Name>) {
   claim tree.nodes[id].is_implied or meets(tree, id, tree.nodes[id].definition, supported)
   claim every step in tree.nodes[id].route { meets(tree, id, step, supported) }
 
-  prove tree.is_within(id, id)
   prove every step in tree.nodes[id].route { meets(tree, id, step, supported) } by {
     route_is_covered(tree, id, step)
   }

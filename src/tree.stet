@@ -210,8 +210,6 @@ pub proof fn route_is_covered(tree: Tree, id: Int, step: Frozen<Statement>) {
     tree.is_within(id, above) and conditions.cover(node.details.conditions, step)
   }
 
-  prove tree.is_within(id, id)
-
   if tree.nodes[id].parent is some(parent) and tree.nodes[parent].route.has(step) {
     route_is_covered(tree, parent, step)
   }
