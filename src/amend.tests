@@ -69,3 +69,16 @@ test "a refine has to suit its target" {
   expect drawn([module("a", radio + "uses radio \{ refine {refusal.0} }")])
     == "a.yang:2: {refusal.1}"
 }
+
+test "a refine adds a must to those that are there, in that use alone" {
+  body =
+    `grouping g { anyxml x { must a; } } uses g { refine x { must b; } } container c { uses g; }`
+  explained = drawn([module("a", body)], explain: "x")
+  musts = explained.lines().filter(line => line.starts_with("  must "))
+  expect musts == [
+    "  must a (a.yang:2)",
+    "  must b (a.yang:2)",
+    "  must was refined from a to a, b (a.yang:2)",
+    "  must a (a.yang:2)",
+  ]
+}

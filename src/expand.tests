@@ -48,6 +48,14 @@ test "a nested grouping sees the scopes around it, and not those around its use"
     == "a.yang:2: a has no grouping named g"
 }
 
+test "an augment in a use sees the scopes around that use, and not the grouping's" {
+  body = `
+    grouping g { grouping h { anyxml wrong; } container p; }
+    container c { grouping h { anyxml right; } uses g { augment p { uses h; } } }
+    `
+  expect expanded([module("a", body)]) == "c c/p c/p/right"
+}
+
 test "a module and its submodules share their groupings" {
   expect expanded([
     module("a", "include s; uses g; grouping h \{ anyxml x; }"),

@@ -40,6 +40,13 @@ test "each kind of node has its marks" {
     """
 }
 
+test "another module's leaf isn't a key for having its name" {
+  expect drawn([
+    module("a", "list l \{ key k; leaf k \{ type t; } }"),
+    module("b", "augment /a:l \{ leaf k \{ type t; } }"),
+  ]) == "module: a\n  +--rw l* [k]\n     +--rw k      t\n     +--rw b:k?   t"
+}
+
 test "each module that has nodes gets a heading" {
   expect drawn([module("c", "container y;"), module("b", ""), module("a", "container x;")])
     == "module: a\n  +--rw x\n\nmodule: c\n  +--rw y"

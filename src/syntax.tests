@@ -81,3 +81,22 @@ test "a misplaced, repeated or missing statement is refused" {
   expect problem_with("leaf-list a \{ type union \{ type x; type y; } default 1; default 2; }")
     == "no problem"
 }
+
+test "the statements that don't shape the tree are accepted where vendors write them" {
+  body = `
+    include s { revision-date 2024-01-01; }
+    revision 2024-01-01 { description "First."; reference "TS 28.541"; }
+    extension hint { argument text { yin-element true; } status current; }
+    identity nr { base radio; if-feature f; }
+    typedef gain { type decimal64 { fraction-digits 1; range 0..9 { error-message high; } } units dB; }
+    typedef mode { type enumeration { enum tdd { value 1; if-feature f; } } default tdd; }
+    typedef flags { type bits { bit on { position 0; } } }
+    typedef kind { type identityref { base radio; } }
+    typedef name { type string { pattern "x.*" { modifier invert-match; error-app-tag x; } } }
+    rpc r { input { must a { description b; } typedef t { type u; } } }
+    notification n { must a; anyxml x { when a { reference b; } } }
+    `
+  expect problem_with(body) == "no problem"
+  expect problem_with("contact a \{ description b; }")
+    == "m.yang:2: description isn't allowed in contact"
+}
