@@ -4,7 +4,7 @@ import ./expand
 import ./keywords { Keyword }
 import ./modules { Definition, Modules }
 import ./syntax { Statement }
-import ./tree { Details, Id, Node, Tree, path_names_one_node, paths_follow_shape }
+import ./tree { Details, Id, Node, Tree, path_names_one_node }
 
 data Deviation { target: Id, definition: Definition }
 

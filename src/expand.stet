@@ -282,6 +282,11 @@ fn add_use(edit tree: Tree, all: Modules, parent: Id?, use: Frozen<Statement>, c
   add_refines(edit tree, all, parent, first_new, use, context)
 }
 
+spec fn names(refine: Statement, tree: Tree, id: Int, parent: Id?, context: Context) -> Bool {
+  path_in_use(refine, context, is_choice(tree, parent)) returns path
+    and tree.is_at(id, parent, path)
+}
+
 // The node that the refine's path names has a condition for each of its if-features.
 spec fn is_refined(tree: Tree, parent: Id?, refine: Statement, context: Context) -> Bool {
   path_in_use(refine, context, is_choice(tree, parent)) returns path
@@ -313,12 +318,35 @@ fn add_refines(
     every refine in use.all(:refine) { is_refined(tree, parent, refine, context) }
   }
 
+  // A refine changes only the node that it names, and so no other use inside this one.
+  claim if succeeds {
+    every id, node in tree.nodes {
+      node == (old tree).nodes[id]
+        or any refine in use.all(:refine) { names(refine, old tree, id, parent, context) }
+    }
+  }
+
   refines = use.all(:refine)
   for index, refine in refines {
+    invariant every id, node in tree.nodes {
+      node == (old tree).nodes[id]
+        or any earlier in refines { names(earlier, old tree, id, parent, context) }
+    }
+
     invariant every done in 0..index { is_refined(tree, parent, refines[done], context) }
 
     spec before = tree
     target = find_in_use(tree, parent, first_new, refine, context)
+    prove names(refine, old tree, target, parent, context) by {
+      paths_follow_shape(
+        tree,
+        old tree,
+        target,
+        parent,
+        path_in_use(refine, context, is_choice(tree, parent)),
+      )
+    }
+
     added = conditions.written_in(refine, context.unit, all)
     tree.set_details(target, amend.refined(tree.nodes[target], refine, added))
     prove conditions.cover(tree.nodes[target].details.conditions, refine)

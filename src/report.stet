@@ -65,7 +65,8 @@ fn make_from_sorted(sources: [Source], feature_lists: [Source], queries: [Query]
   claim before outline.draw(drawn, ids) {
     last modules.load(loaded) returned all
       and loaded == sources
-      and last features.resolve(_, lists) returned device
+      and last features.resolve(resolved, lists) returned device
+      and identical(resolved, all)
       and lists == feature_lists
       and follows_deviations(drawn, all)
       and every id in 0..drawn.nodes.size {
