@@ -333,20 +333,11 @@ fn add_refines(
         or any earlier in refines { names(earlier, old tree, id, parent, context) }
     }
 
+    // A later refine of the same node keeps the conditions of the earlier ones.
     invariant every done in 0..index { is_refined(tree, parent, refines[done], context) }
 
     spec before = tree
     target = find_in_use(tree, parent, first_new, refine, context)
-    prove names(refine, old tree, target, parent, context) by {
-      paths_follow_shape(
-        tree,
-        old tree,
-        target,
-        parent,
-        path_in_use(refine, context, is_choice(tree, parent)),
-      )
-    }
-
     added = conditions.written_in(refine, context.unit, all)
     tree.set_details(target, amend.refined(tree.nodes[target], refine, added))
     prove conditions.cover(tree.nodes[target].details.conditions, refine)
