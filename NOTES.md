@@ -26,16 +26,18 @@
 - A feature list's entry is refused if its module has no such feature, and ignored with a warning if
   its module wasn't supplied.
 - Modules and feature lists have to be UTF-8. Any other byte is a mistake at its line, even in a comment.
-- An unknown or misplaced statement is refused. Names and paths in a grouping that's never used aren't
-  checked.
+- An unknown or misplaced statement is refused, even if it's a use or an augment that misplaces it.
+  Names and paths in a grouping that's never used aren't checked.
 - Siblings can't share a name, even if their features exclude each other.
 - An outer use's refine overrides an inner one's, and a deviation overrides both.
 - `deviate replace` may set a property that wasn't written, since it may have come from a typedef or a
   parent. `deviate add` can't overwrite one, and `deviate delete` has to match it.
 - Two modules that deviate the same property of a node in different ways are refused, apart from
-  `must` and `unique`.
+  `must` and `unique`. To agree, they have to make the same changes to it in the same order.
 - Everything under `config false` is read-only, even if it says `config true`.
 - A case, an input or an output that was only implied is left out of the tree when it's empty.
+  `--explain` still calls such an input or output present.
 - A list whose key is absent, or a choice whose default case is, is printed with a warning. An implied
   case that's left out counts as absent.
-- Nesting deeper than 1,000 levels is refused, so that it can't overflow the stack.
+- Statements, uses or `if-feature` expressions that nest deeper than 1,000 levels are refused, so that
+  they can't overflow the stack. Top-level augments may still build a deeper tree.

@@ -72,16 +72,30 @@ not evaluated. Extensions are skipped.
 
 ## What's proved, and what's tested
 
-Proved, for runs that don't crash:
-- A node is chosen for the tree only if the feature conditions on it and on all its ancestors hold,
-  and no deviation has removed any of them. Every written node that passes is chosen, and `--explain`
-  finds something ruling out just those nodes that don't pass. Attaching the conditions and deviations
-  to the right nodes, working out the supported features, and the printed text are only tested.
-- Expanding a use of a grouping, with its refines, changes no node that was already in the tree. This
-  rests on a check of every refine, which refuses a path that leads outside its own use. That later
-  uses start from the unrefined grouping is tested.
-- The same files in any order give the same tree, explanations and warnings, or the same mistake in a
-  module. That renaming the files doesn't change the tree is only tested.
+The proofs cover runs that don't crash, and all but the last two start from the parsed statements.
+None of them says that a valid model is accepted, which is tested.
 
-Everything else is tested: by examples, against a plain model on generated modules, and by running the
-built tool on a model of 200,000 nodes.
+| Proved | Where the proof stops, and tests take over |
+|-|-|
+| A node is chosen for the tree just when the conditions on it and on all its ancestors hold, and none of them was removed. An implied case, input or output also has to hold something. `--explain` finds something ruling out just the nodes that fail those conditions or were removed. | That expanding makes a node for everything that's written, in the right place. The order of the rows, and the printed text. |
+| Each `if-feature` on a node is a condition on it. One on a use or an augment is a condition on each node that it adds, or on an ancestor. One on a refine is a condition on the node that its path names. No later step takes a condition away. | That a node gets no other conditions. Reading expressions and paths, resolving prefixes, and finding the right grouping. |
+| A feature is supported just when it's listed and its prerequisites hold. Those include every `if-feature` in its definition. It counts as listed just when an entry names it or a wildcard covers it. | Splitting a list into entries, and gathering the features and the modules that they belong to. |
+| A deviation changes only the node that its path names, and adds, drops or moves none. The removed nodes are just those that are declared `not-supported`. | Gathering the deviations and reading their paths. What `add`, `replace` and `delete` do to the target, and conflicts between modules. |
+| Expanding a use changes no node that was already in the tree, and its refines change only the nodes that their paths name. The first rests on a check of every refine at run time, which refuses a path that leads outside its own use. | What a refine does to its target's properties, and that later uses start from the unrefined grouping. |
+| The same files in any order give the same tree, explanations and warnings, or the same mistake in a module. | That renaming the files doesn't change the tree. |
+| No part of a tree or an explanation is printed until all of it has been worked out, and a mistake in a module or a feature list exits with 1. | That the message has the right file and line. |
+
+The tests go beyond written examples in three ways:
+- **A plain model** (src/model.tests) gives the exact tree, the warnings about keys, default cases and
+  prerequisites, and each field's causes of absence, for generated modules (src/generator.tests). Those
+  have submodules, shuffled prefixes, prerequisites, lists, choices, operations, nested groupings,
+  refines, augments and deviations. `when`, `must`, `status`, revisions and the rest of an explanation
+  have only examples.
+- **Wrong modules.** A mistake that's planted on a line of a generated module has to be reported at that
+  line. A module that's cut off has to be refused, and any other damage has to give an answer, or else
+  just a file and a line.
+- **The built tool** runs on a model of 200,000 nodes, and at the deepest nesting that's allowed.
+
+It isn't proved that the tool never crashes. Nothing limits a tree's size, so a few dozen groupings that
+each use the last one twice can use up time or memory. The model and the tool share one reading of
+RFC 7950, and neither has been compared with another YANG tool.
