@@ -56,3 +56,15 @@ test "an import of another revision gets a warning" {
       .map(warning => warning.message)
     == ["this asks for d 2024-01-01, but the one supplied is 2025-01-01"]
 }
+
+test "a statement with a colon is skipped only if it may be an extension" {
+  library = module("b", "include s; grouping g \{ anyxml x; }")
+  part = submodule("s", "b", "extension hint;")
+  expect problem_in([module("a", "container p \{ b:g; }"), library, part])
+    == "a.yang:2: unknown statement b:g, since b has no such extension"
+  expect problem_in([module("a", "feature f; container p \{ if-feature:f; }")])
+    == "a.yang:2: unknown statement if-feature:f, since that prefix isn't declared"
+
+  // The module c isn't supplied, so it may define anything.
+  expect problem_in([module("a", "b:hint \{ odd:inner; } c:hint;"), library, part]) == "no problem"
+}
