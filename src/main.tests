@@ -102,7 +102,14 @@ fn fault(result: CommandResult) -> (Text, Int) {
   (file.trim(), line.to_int() else panic("{result.stderr}"))
 }
 
-type Mistake = misspelling | lost_brace | missing_name | missing_prefix | repeated_name
+type Mistake =
+  | misspelling
+  | lost_keyword
+  | colon_for_space
+  | lost_brace
+  | missing_name
+  | missing_prefix
+  | repeated_name
 
 // Returns a generated line with the mistake in it, or none if it doesn't suit that statement.
 fn with_mistake(line: Str, mistake: Mistake) -> Text? {
@@ -111,8 +118,13 @@ fn with_mistake(line: Str, mistake: Mistake) -> Text? {
   root = if argument.starts_with("/") { "/" } else { "" }
   end = if line.ends_with(";") { ";" } else { " \{" }
   is_reference = keyword is "uses" | "if-feature" | "refine" | "augment" | "deviation"
+
+  // Without one of these, it's the statement around it that's at fault.
+  is_required = keyword is "prefix" | "belongs-to" | "type" | "deviate"
   match mistake {
     :misspelling => "x{line}"
+    :lost_keyword if is_reference => "{try rest}"
+    :colon_for_space if not is_required => "{keyword}:{try rest}"
     :lost_brace if end != ";" => "{line.trim_suffix(end)} description lost;"
     :missing_name if is_reference or keyword is "include" | "deviate" =>
       "{keyword} {root}missing{end}"
