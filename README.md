@@ -68,7 +68,8 @@ groupings, `refine`, `augment`, `if-feature` expressions and all four kinds of `
 
 It isn't a validator. Types are shown as they're written, so typedefs, identities and leafrefs aren't
 followed, and an enumeration's values aren't listed. `when` and `must` are shown by `--explain`, but
-not evaluated. Extensions are skipped.
+not evaluated. Extensions are skipped, but one that its module doesn't define is refused as a typo,
+unless that module wasn't supplied.
 
 ## What's proved, and what's tested
 

@@ -1,6 +1,6 @@
 // Gathers the supplied files into a set of modules, and resolves names across them.
 import ./keywords { Keyword }
-import ./syntax { Place, Problem, Statement }
+import ./syntax { Extension, Place, Problem, Statement }
 
 // A module or a feature list, as it was read.
 pub data Source { file: Text, contents: List<u8> }
@@ -36,21 +36,32 @@ pub type Modules {
   pub readonly units: List<Frozen<Unit>>,
   units_by_name: Map<Text, Frozen<Unit>>,
   definitions: Map<(Keyword, Name), Definition> = Map(),
+  // The top-level definitions that matter only by their names.
+  names: Set<(Keyword, Name)> = Set(),
 }
 
 pub fn load(sources: [Source]) -> Modules {
   var units_by_name = Map<Text, Frozen<Unit>>(), texts = Set<Text>()
+  var extensions = List<(Text, Extension)>()
   for source in sources {
     text = source.text()
     if texts.has(text) { continue }  // The same module was supplied twice.
     texts.add(text)
 
-    root = syntax.parse(source.file, text)
+    parsed = syntax.parse(source.file, text)
+    root = parsed.root
     if units_by_name.get(root.argument) is some(other) {
       fail root.problem("{root.argument} is also defined, differently, at {other.root.place}")
     }
 
-    units_by_name[root.argument] = Frozen.of(read_unit(root))
+    unit = read_unit(root)
+    for extension in parsed.extensions {
+      module = unit.modules_by_prefix.get(extension.prefix)
+        else fail unknown(extension, "that prefix isn't declared")
+      extensions.push((module, extension))
+    }
+
+    units_by_name[root.argument] = Frozen.of(unit)
   }
 
   units = units_by_name.values()
@@ -58,7 +69,20 @@ pub fn load(sources: [Source]) -> Modules {
   var modules = Modules { units, units_by_name }
   modules.check_links()
   for unit in units { modules.add_definitions(unit) }
+  for (module, extension) in extensions { modules.check_extension(module, extension) }
   modules
+}
+
+// A typo such as `common:group;` looks like an extension, and skipping it would leave a wrong tree.
+fn Modules.check_extension(self, module: Str, extension: Extension) {
+  if @has(module) and not @names.has((:extension, Name { module, local: extension.name })) {
+    fail unknown(extension, "{module} has no such extension")
+  }
+}
+
+fn unknown(extension: Extension, reason: Str) -> Problem {
+  message = "unknown statement {extension.prefix}:{extension.name}, since {reason}"
+  Problem { place: extension.place, message }
 }
 
 fn read_unit(root: Frozen<Statement>) -> Unit {
@@ -103,9 +127,10 @@ fn Modules.check_links(self) {
 
 fn Modules.add_definitions(edit self, unit: Frozen<Unit>) {
   for statement in unit.root.children {
+    key = (statement.keyword, Name { module: unit.module, local: statement.argument })
+    if statement.keyword is :extension { @names.add(key) }
     if statement.keyword is not :grouping | :feature { continue }
 
-    key = (statement.keyword, Name { module: unit.module, local: statement.argument })
     if @definitions.get(key) is some(other) { fail defined_twice(statement, other.statement) }
     @definitions[key] = Definition { statement, unit }
   }

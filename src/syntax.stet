@@ -34,10 +34,20 @@ const word_end = ascii_set(" \t\r\n;\{}\"'")
 const quote_or_escape = ascii_set("\"\\")
 const tab_width = 8
 
-type Parser { input: scan.Scanner, lines: scan.LineIndex, file: Frozen<Text> }
+// A statement such as `vendor:hint`, which was left out of the module with all that it holds.
+pub data Extension { prefix: Text, name: Text, place: Place }
 
-// Returns the one module or submodule that a file holds.
-pub fn parse(file: Str, text: Str) -> Frozen<Statement> {
+pub data Parsed { root: Frozen<Statement>, extensions: List<Extension> }
+
+type Parser {
+  input: scan.Scanner,
+  lines: scan.LineIndex,
+  file: Frozen<Text>,
+  extensions: List<Extension> = [],
+}
+
+// Reads the one module or submodule that a file holds.
+pub fn parse(file: Str, text: Str) -> Parsed {
   var parser = Parser {
     input: scan.new(text.trim_prefix("\u{feff}")),
     lines: scan.LineIndex.new(text.trim_prefix("\u{feff}")),
@@ -59,7 +69,7 @@ pub fn parse(file: Str, text: Str) -> Frozen<Statement> {
   parser.skip_blanks()
   if not parser.input.is_at_end() { fail parser.problem("unexpected text after the module") }
 
-  root
+  Parsed { root, extensions: parser.extensions }
 }
 
 fn Parser.place(self) -> Place {
@@ -69,7 +79,7 @@ fn Parser.place(self) -> Place {
 
 fn Parser.problem(self, message: Str) -> Problem { Problem { place: @place(), message } }
 
-// Returns none for an extension such as `vendor:hint`, whose contents can be anything.
+// Returns none for an extension, whose contents can be anything.
 fn Parser.statement(edit self, is_in_extension: Bool = false) -> Frozen<Statement>? {
   max_depth 1000
 
@@ -77,7 +87,12 @@ fn Parser.statement(edit self, is_in_extension: Bool = false) -> Frozen<Statemen
   word = @word()
   if word.is_empty() { fail @problem("expected a statement") }
 
-  is_skipped = is_in_extension or is_extension(word)
+  var is_skipped = is_in_extension
+  if not is_in_extension and as_extension(word, place) is some(extension) {
+    @extensions.push(extension)
+    is_skipped = true
+  }
+
   known = keywords.find(word)
   if known is none and not is_skipped {
     fail Problem { place, message: "unknown statement {word}" }
@@ -135,9 +150,10 @@ fn Statement.check_children(self) {
   }
 }
 
-fn is_extension(word: Str) -> Bool {
-  (prefix, some(name)) = word.cut(':') else return false
-  keywords.is_identifier(prefix) and keywords.is_identifier(name)
+fn as_extension(word: Str, place: Place) -> Extension? {
+  (prefix, some(name)) = word.cut(':') else return none
+  if not keywords.is_identifier(prefix) or not keywords.is_identifier(name) { return none }
+  Extension { prefix, name, place }
 }
 
 fn Parser.skip_blanks(edit self) {

@@ -1,5 +1,5 @@
 fn description_of(argument: Str) -> Text {
-  root = parse("m.yang", "module m \{ prefix m;\ndescription {argument}; }")
+  root = parse("m.yang", "module m \{ prefix m;\ndescription {argument}; }").root
   root.child(:description)?.argument else panic("the sample has a description")
 }
 
@@ -9,7 +9,8 @@ fn problem_in(text: Str) -> Text {
 }
 
 test "statements nest, and each knows its line" {
-  root = parse("m.yang", "\u{feff}// A model\r\nmodule m \{\r\n prefix m;\r\n container c\{}\r\n}")
+  root =
+    parse("m.yang", "\u{feff}// A model\r\nmodule m \{\r\n prefix m;\r\n container c\{}\r\n}").root
   expect root.keyword == :module and root.argument == "m"
   expect root.children.map(child => "{child.place} {child.keyword.text} {child.argument}")
     == ["m.yang:3 prefix m", "m.yang:4 container c"]
@@ -32,7 +33,7 @@ test "a double-quoted string loses its layout" {
 }
 
 test "an extension is skipped with all that it holds" {
-  root = parse("m.yang", "module m \{ prefix m; x:note 'a' \{ leaf b; odd; } x:flag; }")
+  root = parse("m.yang", "module m \{ prefix m; x:note 'a' \{ leaf b; odd; } x:flag; }").root
   expect root.children.size == 1
 }
 
