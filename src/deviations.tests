@@ -116,3 +116,11 @@ test "a malformed deviate is at fault, and not a sound one that differs from it"
   expect power_line([on_power("b", "deviate not-supported \{ default 1; }"), sound])
     == "b.yang:2: default isn't allowed in deviate not-supported"
 }
+
+test "two modules' own typedefs are different types, even if they share a name" {
+  deviation = "deviation /a:one/a:power \{ deviate replace \{ type level; } }"
+  expect power_line([
+    module("b", "typedef level \{ type int8; } {deviation}"),
+    module("c", "typedef level \{ type string; } {deviation}"),
+  ]) == "c.yang:2: this type conflicts with the deviation at b.yang:2"
+}
