@@ -1,3 +1,4 @@
+import random
 import ./modules { Source }
 import ./samples { drawn, module }
 
@@ -123,4 +124,44 @@ test "two modules' own typedefs are different types, even if they share a name" 
     module("b", "typedef level \{ type int8; } {deviation}"),
     module("c", "typedef level \{ type string; } {deviation}"),
   ]) == "c.yang:2: this type conflicts with the deviation at b.yang:2"
+}
+
+// Each place where a deviation names something, which stands at the @.
+const mentions: List<Text> = [
+  "type @;",
+  "type union \{ type int8; type @; }",
+  "type identityref \{ base @; }",
+  "type enumeration \{ enum e \{ if-feature 'not (@)'; } }",
+  "type leafref \{ path '/@[k = current()/../k]/k'; }",
+  "default @;",
+]
+
+// A module that deviates the power, and has its own prefixes for the modules a, b and c.
+fn naming(name: Str, mention: Str, owner: Str, edit rng: random.Rng) -> Source {
+  var prefixes: List<Text> = ["a", "b", "c", "p"], head = "", by_module = Map<Text, Text>()
+  rng.shuffle(edit prefixes)
+  for index, other in ["a", "b", "c"] {
+    prefix = "prefix {prefixes[index]};"
+    head += if other == name { prefix } else { "import {other} \{ {prefix} }" }
+    by_module[other] = prefixes[index]
+  }
+
+  // A bare name in a path is in the leaf's module, and not in the one that wrote it.
+  is_bare = owner == name and not mention.contains("path") and rng.below(2) == 0
+  property = mention.replace("@", if is_bare { "n" } else { "{by_module[owner]}:n" })
+  body = "typedef n \{ type int8; } identity n; feature n;"
+    + "deviation /{by_module["a"]}:one/{by_module["a"]}:power \{ deviate replace \{ {property} } }"
+  Source("{name}.yang", "module {name} \{ {head}\n{body} }")
+}
+
+test "two deviations agree just when they name the same things, however they spell them" (
+  seed: u64,
+) {
+  var rng = random.new(seed)
+  for mention in mentions {
+    (one, other) = (["a", "b", "c"][rng.below(3)], ["a", "b", "c"][rng.below(3)])
+    (first, second) = (naming("b", mention, one, edit rng), naming("c", mention, other, edit rng))
+    expected = if one == other { "+--rw power" } else { "conflicts with the deviation at b.yang:2" }
+    expect power_line([first, second]).contains(expected)
+  }
 }
