@@ -1,8 +1,9 @@
 // Applies a device's declared exceptions to the expanded tree (RFC 7950, section 7.20.3).
+import scan
 import ./amend { Deviate }
 import ./expand
 import ./keywords { Keyword }
-import ./modules { Definition, Modules }
+import ./modules { Definition, Modules, Name, Unit }
 import ./syntax { Statement }
 import ./tree { Details, Id, Node, Tree, path_names_one_node }
 
@@ -65,7 +66,7 @@ pub fn apply(edit tree: Tree, all: Modules) {
     }
   }
 
-  apply_each(edit tree, deviations, find_authors(deviations))
+  apply_each(edit tree, deviations, find_authors(deviations, all))
 }
 
 fn with_targets(tree: Tree, all: Modules, definitions: [Definition]) -> List<Deviation> {
@@ -178,7 +179,7 @@ fn is_repeat(property: Statement, deviation: Deviation, authors: Authors) -> Boo
 data Account { deviate: Frozen<Statement>, property: Frozen<Statement>, gist: List<Text> = [] }
 
 // Fails if two modules say different things about a property, since neither has precedence.
-fn find_authors(deviations: [Deviation]) -> Authors {
+fn find_authors(deviations: [Deviation], all: Modules) -> Authors {
   var accounts = Map<(Id, Keyword, Text), Account>()
   for deviation in deviations {
     for deviate in deviation.definition.statement.all(:deviate) {
@@ -186,7 +187,12 @@ fn find_authors(deviations: [Deviation]) -> Authors {
         if property.keyword is :must | :unique { continue }  // These add up.
         key = (deviation.target, property.keyword, deviation.definition.unit.module)
         edit account = accounts.get_or_insert(key, Account { deviate, property })
-        account.gist += [deviate.argument] + words(property)
+        account.gist.push(deviate.argument)
+        account.gist += if deviate.argument == "delete" {
+          [property.argument]  // This is spelled as in the module that it's deleted from.
+        } else {
+          words(property, deviation.definition.unit, all)
+        }
       }
     }
   }
@@ -205,7 +211,39 @@ fn find_authors(deviations: [Deviation]) -> Authors {
   authors
 }
 
-fn words(statement: Statement) -> List<Text> {
-  ["{statement.keyword.text} {statement.argument}"]
-    + statement.children.flat_map(child => words(child))
+// What a statement says, in words that don't depend on the file that it's written in.
+fn words(statement: Statement, unit: Unit, all: Modules) -> List<Text> {
+  ["{statement.keyword.text} {with_full_names(statement, unit, all)}"]
+    + statement.children.flat_map(child => words(child, unit, all))
+}
+
+const name_bytes = ascii_set_where(c => keywords.identifier_bytes.has(c) or c == ':')
+
+// Returns the argument, with each name that it refers to written as module:name.
+fn with_full_names(statement: Statement, unit: Unit, all: Modules) -> Text {
+  // A name with no prefix is the module's own if it defines one of this kind.
+  kind: Keyword? = match statement.keyword {
+    :type => :typedef
+    :base | :default => :identity
+    :if_feature => :feature
+    :path => none
+    else => return statement.argument
+  }
+
+  var input = scan.new(statement.argument), text = ""
+  while not input.is_at_end() {
+    text += input.eat_until_one_of(name_bytes)
+    word = input.eat_while(name_bytes)
+    own = Name { module: unit.module, local: word }
+    if word.cut(':') is (prefix, some(local))
+        and unit.modules_by_prefix.get(prefix) is some(module) {
+      text += "{Name { module, local }}"
+    } else if kind is some(keyword) and all.defines(keyword, own) {
+      text += "{own}"
+    } else {
+      text += word
+    }
+  }
+
+  text
 }

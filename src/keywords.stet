@@ -78,7 +78,7 @@ const by_text: Map<Text, Keyword> = Map.of(Keyword.all, keyword => ("{keyword.te
 
 pub fn find(word: Str) -> Keyword? { by_text.get(word) }
 
-const identifier_bytes =
+pub const identifier_bytes =
   ascii_set_where(c => c is 'a'..='z' | 'A'..='Z' | '0'..='9' | '_' | '-' | '.')
 
 pub fn is_identifier(word: Str) -> Bool {

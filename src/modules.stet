@@ -36,7 +36,7 @@ pub type Modules {
   pub readonly units: List<Frozen<Unit>>,
   units_by_name: Map<Text, Frozen<Unit>>,
   definitions: Map<(Keyword, Name), Definition> = Map(),
-  // The top-level definitions that matter only by their names.
+  // Every top-level extension, typedef, identity and feature.
   names: Set<(Keyword, Name)> = Set(),
 }
 
@@ -75,7 +75,7 @@ pub fn load(sources: [Source]) -> Modules {
 
 // A typo such as `common:group;` looks like an extension, and skipping it would leave a wrong tree.
 fn Modules.check_extension(self, module: Str, extension: Extension) {
-  if @has(module) and not @names.has((:extension, Name { module, local: extension.name })) {
+  if @has(module) and not @defines(:extension, Name { module, local: extension.name }) {
     fail unknown(extension, "{module} has no such extension")
   }
 }
@@ -128,7 +128,7 @@ fn Modules.check_links(self) {
 fn Modules.add_definitions(edit self, unit: Frozen<Unit>) {
   for statement in unit.root.children {
     key = (statement.keyword, Name { module: unit.module, local: statement.argument })
-    if statement.keyword is :extension { @names.add(key) }
+    if statement.keyword is :extension | :typedef | :identity | :feature { @names.add(key) }
     if statement.keyword is not :grouping | :feature { continue }
 
     if @definitions.get(key) is some(other) { fail defined_twice(statement, other.statement) }
@@ -143,6 +143,8 @@ pub fn defined_twice(statement: Statement, earlier: Statement) -> Problem {
 pub fn Modules.has(self, module: Str) -> Bool {
   @units_by_name.get(module) is some(unit) and unit.root.keyword is :module
 }
+
+pub fn Modules.defines(self, keyword: Keyword, name: Name) -> Bool { @names.has((keyword, name)) }
 
 pub fn Modules.prefix_of(self, module: Str) -> Text? {
   (try @units_by_name.get(module)).root.child(:prefix)?.argument
