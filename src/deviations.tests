@@ -110,6 +110,15 @@ test "all that two modules say about a property is compared, and not just their 
     == "c.yang:2: this default conflicts with the deviation at b.yang:2"
 }
 
+test "two modules may both delete a must, but neither may replace the other's" {
+  delete = "deviate delete \{ must a; }"
+  expect power_line([on_power("b", delete), on_power("c", delete)]) == "+--rw power?   int8 = 20"
+  expect power_line([
+    on_power("b", "deviate replace \{ must p; }"),
+    on_power("c", "deviate replace \{ must q; }"),
+  ]) == "b.yang:2: must isn't allowed in deviate replace"
+}
+
 test "a malformed deviate is at fault, and not a sound one that differs from it" {
   sound = on_power("c", "deviate replace \{ default 1; }")
   expect power_line([on_power("b", "deviate repalce \{ default 1; }"), sound])
