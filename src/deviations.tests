@@ -1,4 +1,5 @@
 import random
+import ./amend
 import ./modules { Source }
 import ./samples { drawn, module }
 
@@ -173,4 +174,44 @@ test "two deviations agree just when they name the same things, however they spe
     expected = if one == other { "+--rw power" } else { "conflicts with the deviation at b.yang:2" }
     expect power_line([first, second]).contains(expected)
   }
+}
+
+table Target | definition: Str                          | properties: Str {
+  leaf       | "leaf x \{ type t; default p; must p; }" | "default must units"
+  leaf_list  | "leaf-list x \{ type t; default p; }"    | "default must"
+  list       | "list x \{ unique p; must p; }"          | "unique must"
+}
+
+type Value = p | q
+data Edit { how: amend.Deviate, property: u8, value: Value }
+type Edits = List<Edit> where 1 <= it.size <= 2
+
+// Returns the target's properties once b, and then c, have made their edits, or none if refused.
+fn edited(target: Target, by_module: [Edits]) -> List<Text>? {
+  keywords = target.properties.words().list()
+  var sources: List<Source> = [module("a", target.definition)]
+  for index, edits in by_module {
+    deviates = edits.map(change => {
+      keyword = keywords[Int(change.property) % keywords.size]
+      "deviate {change.how.name} \{ {keyword} {change.value.name}; }"
+    })
+
+    sources.push(module(["b", "c"][index], "deviation /a:x \{ {deviates.join(" ")} }"))
+  }
+
+  lines = drawn(sources, explain: "x").lines().map(line => "{line.cut('(').0}")
+  if lines[0] != "/a:x is present" { return none }
+  lines.filter(line => not line.contains(" was deviated ")).sorted()
+}
+
+test "a module that repeats another's deviation changes nothing" (target: Target, edits: Edits) {
+  expect edited(target, [edits, edits]) == edited(target, [edits])
+}
+
+test "it doesn't matter which of two modules has which deviation" (
+  target: Target,
+  one: Edits,
+  other: Edits,
+) {
+  expect edited(target, [one, other]) == edited(target, [other, one])
 }
