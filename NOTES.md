@@ -32,9 +32,11 @@
 - An outer use's refine overrides an inner one's, and a deviation overrides both.
 - `deviate replace` may set a property that wasn't written, since it may have come from a typedef or a
   parent. `deviate add` can't overwrite one, and `deviate delete` has to match it.
-- Two modules that deviate the same property of a node in different ways are refused, apart from
-  `must` and `unique`. To agree, they have to make the same changes to it in the same order. Names
-  are compared by what they refer to, so two modules' own typedefs differ even if they look alike.
+- Two modules that deviate the same property of a node in different ways are refused. To agree, they
+  have to make the same changes to it in the same order. Names are compared by what they refer to, so
+  two modules' own typedefs differ even if they look alike.
+- Each `must` and each `unique` counts as a property of its own. It can be added or deleted, but not
+  replaced.
 - Everything under `config false` is read-only, even if it says `config true`.
 - A case, an input or an output that was only implied is left out of the tree when it's empty.
   `--explain` still calls such an input or output present.

@@ -9,8 +9,16 @@ import ./tree { Details, Id, Node, Tree, path_names_one_node }
 
 data Deviation { target: Id, definition: Definition }
 
-// The module whose deviations of each node's property are applied. Any others only repeat them.
-type Authors = Map<(Id, Keyword), Text>
+// One property of one node. Each must and each unique counts as a property of its own.
+data Subject { target: Id, keyword: Keyword, rule: Text? }
+
+fn Deviation.subject(self, property: Statement) -> Subject {
+  rule = if property.keyword is :must | :unique { property.argument } else { none }
+  Subject { target: @target, keyword: property.keyword, rule }
+}
+
+// The module whose deviations of each property are applied. Any others only repeat them.
+type Authors = Map<Subject, Text>
 
 // The deviation's path names this node.
 pub spec fn targets(deviation: Definition, tree: Tree, id: Int) -> Bool {
@@ -171,7 +179,7 @@ fn deviated(target: Node, deviation: Deviation, authors: Authors) -> Details {
 }
 
 fn is_repeat(property: Statement, deviation: Deviation, authors: Authors) -> Bool {
-  authors.get((deviation.target, property.keyword)) is some(author)
+  authors.get(deviation.subject(property)) is some(author)
     and author != deviation.definition.unit.module
 }
 
@@ -180,14 +188,16 @@ data Account { deviate: Frozen<Statement>, property: Frozen<Statement>, gist: Li
 
 // Fails if two modules say different things about a property, since neither has precedence.
 fn find_authors(deviations: [Deviation], all: Modules) -> Authors {
-  var accounts = Map<(Id, Keyword, Text), Account>()
+  var accounts = Map<(Subject, Text), Account>()
   for deviation in deviations {
     for deviate in deviation.definition.statement.all(:deviate) {
       for property in deviate.children {
-        if property.keyword is :must | :unique { continue }  // These add up.
-        key = (deviation.target, property.keyword, deviation.definition.unit.module)
+        subject = deviation.subject(property)
+        key = (subject, deviation.definition.unit.module)
         edit account = accounts.get_or_insert(key, Account { deviate, property })
         account.gist.push(deviate.argument)
+        if subject.rule is not none { continue }  // The subject says all the rest.
+
         account.gist += if deviate.argument == "delete" {
           [property.argument]  // This is spelled as in the module that it's deleted from.
         } else {
@@ -198,12 +208,12 @@ fn find_authors(deviations: [Deviation], all: Modules) -> Authors {
   }
 
   var authors: Authors = Map()
-  for (target, keyword, module), account in accounts {
-    author = authors.get_or_insert((target, keyword), module)
-    first = accounts.get((target, keyword, author)) else panic("an author has an account")
+  for (subject, module), account in accounts {
+    author = authors.get_or_insert(subject, module)
+    first = accounts.get((subject, author)) else panic("an author has an account")
     if account.gist != first.gist {
       fail account.property.problem(
-        "this {keyword.text} conflicts with the deviation at {first.deviate.place}"
+        "this {subject.keyword.text} conflicts with the deviation at {first.deviate.place}"
       )
     }
   }

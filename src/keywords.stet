@@ -182,6 +182,11 @@ pub fn Keyword.may_hold(self, child: Keyword) -> Bool {
   }
 }
 
+// A node may have several musts and uniques, and a replace couldn't say which one it meant.
+pub fn may_deviate(how: Str, property: Keyword) -> Bool {
+  how != "not-supported" and not (how == "replace" and property is :must | :unique)
+}
+
 pub fn Keyword.may_hold_several(self, child: Keyword) -> Bool {
   match child {
     :type => self is :type

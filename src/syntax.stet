@@ -134,8 +134,8 @@ fn Statement.check_children(self) {
       fail child.problem("{child.keyword.text} isn't allowed in {@keyword.text}")
     }
 
-    if @keyword is :deviate and @argument == "not-supported" {
-      fail child.problem("{child.keyword.text} isn't allowed in deviate not-supported")
+    if @keyword is :deviate and not keywords.may_deviate(@argument, child.keyword) {
+      fail child.problem("{child.keyword.text} isn't allowed in deviate {@argument}")
     }
 
     if seen.has(child.keyword) and not @keyword.may_hold_several(child.keyword) {
