@@ -47,3 +47,15 @@ test "a default may be a case that another module added, but a key may not" {
   expect messages([base, device], "a:f") == [no_key]
   expect messages([base, device], "") == ["/a:c is present, but its default x isn't", no_key]
 }
+
+test "another module's case doesn't stand in for a lost default of the same name" {
+  base = module("a", "feature f; choice c \{ container x; }")
+  device = module(
+    "b",
+    `
+      augment /a:c { container x { if-feature a:f; } }
+      deviation /a:c { deviate add { default b:x; } }
+      `,
+  )
+  expect messages([base, device], "") == ["/a:c is present, but its default x isn't"]
+}
