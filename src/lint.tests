@@ -59,3 +59,32 @@ test "another module's case doesn't stand in for a lost default of the same name
   )
   expect messages([base, device], "") == ["/a:c is present, but its default x isn't"]
 }
+
+type Standing = unwritten | absent | present
+
+test "a deviated default gets a warning just when the very case that it names isn't there" {
+  standings = [each(Standing.all), each(Standing.all), each(Standing.all)]
+  var sources = List<Source>()
+  for index, name in ["a", "b", "c"] {
+    case = match standings[index] {
+      :unwritten => ""
+      :absent => "augment /a:c \{ case x \{ if-feature a:f; } }"
+      :present => "augment /a:c \{ case x; }"
+    }
+
+    sources.push(module(name, if name == "a" { "feature f; choice c; {case}" } else { case }))
+  }
+
+  // The device's prefixes aren't the modules' own.
+  named = each(0..3)
+  prefix = ["b", "c", "p"][named]
+  imports = "import a \{ prefix b; } import b \{ prefix c; } import c \{ prefix p; }"
+  deviation = "deviation /b:c \{ deviate add \{ default {prefix}:x; } }"
+  sources.push(Source("d.yang", "module d \{ prefix d; {imports} {deviation} }"))
+  expect messages(sources, "").is_empty() == (standings[named] is :present)
+}
+
+test "a default in a grouping names a case in the module that uses it" {
+  library = module("b", "grouping g \{ choice c \{ default b:x; case x; } }")
+  expect messages([module("a", "uses b:g;"), library], "").is_empty()
+}
