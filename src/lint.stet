@@ -1,6 +1,6 @@
 // Warns where features or deviations leave a tree that a device can't really have.
 import ./modules { Modules, Name }
-import ./syntax { Problem }
+import ./syntax { Problem, Statement }
 import ./tree { Id, Tree }
 
 // Finds each list that's shown without a key leaf, and each choice that's shown without its default
@@ -12,9 +12,9 @@ pub fn dangling_names(tree: Tree, all: Modules, is_shown: [Bool]) -> List<Proble
 
     statement = node.property(if node.kind is :list { :key } else { :default }) else continue
     for word in statement.argument.words() {
-      local = word.cut(':').1 else word
-      if named_child(tree, all, id, local) is some(child) and is_shown[child] { continue }
+      if named_child(tree, all, id, statement, word) is some(child) and is_shown[child] { continue }
 
+      local = word.cut(':').1 else word
       warnings.push(
         statement.problem(
           "{tree.path(id)} is present, but its {statement.keyword.text} {local} isn't"
@@ -27,8 +27,20 @@ pub fn dangling_names(tree: Tree, all: Modules, is_shown: [Bool]) -> List<Proble
 }
 
 // A key is always in its list's module, but a default may name a case that another module added.
-fn named_child(tree: Tree, all: Modules, id: Id, local: Str) -> Id? {
+fn named_child(tree: Tree, all: Modules, id: Id, statement: Statement, word: Str) -> Id? {
   node = tree.nodes[id]
+  (first, second) = word.cut(':')
+  local = second else first
+
+  // Only a deviation's prefix says whose case it is. A grouping's nodes move to the using module.
+  is_deviated = node.details.changes.any(
+    change => change.by.keyword is :deviate and change.keyword == statement.keyword
+  )
+  if is_deviated and second is not none {
+    module = try all.unit_of(statement).modules_by_prefix.get(first)
+    return tree.child(id, Name { module, local })
+  }
+
   if tree.child(id, Name { module: node.name.module, local }) is some(own) { return own }
   if node.kind is :list { return none }
   all.units.filter_map(unit => tree.child(id, Name { module: unit.module, local })).first()

@@ -146,6 +146,11 @@ pub fn Modules.has(self, module: Str) -> Bool {
 
 pub fn Modules.defines(self, keyword: Keyword, name: Name) -> Bool { @names.has((keyword, name)) }
 
+pub fn Modules.unit_of(self, statement: Statement) -> Frozen<Unit> {
+  @units.first_where(unit => unit.root.place.file == statement.place.file)
+    else panic("every statement was read from a unit's file")
+}
+
 pub fn Modules.prefix_of(self, module: Str) -> Text? {
   (try @units_by_name.get(module)).root.child(:prefix)?.argument
 }
