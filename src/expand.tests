@@ -161,3 +161,9 @@ test "a use or an augment can't put an operation where it couldn't be written" {
 
   expect expanded([module("a", groups + body)]) == refusal
 }
+
+test "the use that misplaces an operation is at fault, and not the sound grouping" {
+  library = module("b", "grouping g \{ action go; }")
+  expect expanded([module("a", "container fine \{ uses b:g; }\nuses b:g;"), library])
+    == "a.yang:3: action (b.yang:2) isn't allowed in module"
+}
