@@ -167,3 +167,30 @@ test "the use that misplaces an operation is at fault, and not the sound groupin
   expect expanded([module("a", "container fine \{ uses b:g; }\nuses b:g;"), library])
     == "a.yang:3: action (b.yang:2) isn't allowed in module"
 }
+
+// Where a use can stand, at the @, and what may be put there.
+table Spot     | text: Str                     | allows: Str = "" {
+  top          | "@"                           | "notification"
+  container    | "container p \{ @ }"          | "action notification"
+  list         | "choice c \{ list l \{ @ } }" | "action notification"
+  case         | "choice c \{ case k \{ @ } }"
+  added_case   | "choice c; augment /c \{ @ }"
+  input        | "rpc r \{ input \{ @ } }"
+  added_output | "rpc r; augment /r/output \{ @ }"
+  notification | "notification n \{ @ }"
+  used_case    | "grouping h \{ choice c \{ case k \{ @ } } } uses h;"
+  added_in_use | "grouping h \{ choice c \{ case k; } } uses h \{ augment c/k \{ @ } }"
+}
+
+test "an operation is refused just where it can't be, at the use that put it there" {
+  (spot, kind) = (each(Spot.all), each("action", "notification"))
+  library =
+    module("b", "grouping direct \{ {kind} go; } grouping chained \{ anyxml x; uses direct; }")
+  use = "\nuses b:{each("direct", "chained")};\n"
+  outcome = expanded([module("a", spot.text.replace("@", use)), library])
+  if spot.allows.contains(kind) {
+    expect outcome.words().any(path => path.ends_with("go"))
+  } else {
+    expect outcome.starts_with("a.yang:3: {kind} (b.yang:2) isn't allowed in ")
+  }
+}
