@@ -3,7 +3,7 @@ import ./amend
 import ./conditions
 import ./keywords { Keyword }
 import ./modules { Definition, Modules, Name, Unit }
-import ./syntax { Statement }
+import ./syntax { Problem, Statement }
 import ./tree { Details, Id, Node, Tree, covers_route, paths_follow_shape }
 
 // What surrounds the statements that are being expanded.
@@ -193,13 +193,8 @@ fn add_node(
     are_added(tree, (old tree).nodes.size, parent, context.route)
   }
 
-  // The parser has only seen where it's written, and a uses or an augment can put it elsewhere.
+  check_placement(tree, parent, statement, context)
   kind = statement.keyword
-  surrounding = if parent is some(id) { tree.nodes[id].kind } else { Keyword.module }
-  if not surrounding.may_hold(kind) {
-    fail statement.problem("{kind.text} isn't allowed in {surrounding.text}")
-  }
-
   local = if kind is :input | :output { kind.text } else { statement.argument }
   var node = Node {
     name: Name { module: context.namespace, local },
@@ -229,6 +224,27 @@ fn add_node(
       if statement.child(side) is none { _ = tree.add(implied(node, side, side.text, id)) }
     }
   }
+}
+
+// The parser has only seen where a node is written, and a uses or an augment can put it elsewhere.
+fn check_placement(tree: Tree, parent: Id?, statement: Statement, context: Context) {
+  if not kind_of(tree, parent).may_hold(statement.keyword) {
+    fail misplaced(tree, parent, statement, context)
+  }
+}
+
+fn kind_of(tree: Tree, holder: Id?) -> Keyword {
+  if holder is some(id) { tree.nodes[id].kind } else { :module }
+}
+
+// Blames the use that brought the statement into `holder`, if one did, since its grouping is sound.
+fn misplaced(tree: Tree, holder: Id?, statement: Statement, context: Context) -> Problem {
+  (kind, complaint) = (statement.keyword.text, "isn't allowed in {kind_of(tree, holder).text}")
+  use = context.route
+      .filter(step => not (holder is some(id) and tree.nodes[id].route.has(step)))
+      .first_where(step => step.keyword is :uses)
+    else return statement.problem("{kind} {complaint}")
+  use.problem("{kind} ({statement.place}) {complaint}")
 }
 
 fn is_choice(tree: Tree, parent: Id?) -> Bool {

@@ -153,10 +153,14 @@ test "a use or an augment can't put an operation where it couldn't be written" {
     == "l l/go l/go/input l/go/output n"
 
   (body, refusal) = match each(0..4) {
-    0 => ("uses g;", "a.yang:2: action isn't allowed in module")
-    1 => ("choice c \{ case k \{ uses h; } }", "a.yang:2: notification isn't allowed in case")
+    0 => ("uses g;", "a.yang:3: action (a.yang:2) isn't allowed in module")
+    1 => (
+      "choice c \{ case k \{ uses h; } }",
+      "a.yang:3: notification (a.yang:2) isn't allowed in case",
+    )
     2 => ("choice c; augment /c \{ action go; }", "a.yang:3: action isn't allowed in choice")
-    else => ("rpc r; augment /r/input \{ uses g; }", "a.yang:2: action isn't allowed in input")
+    else =>
+      ("rpc r; augment /r/input \{ uses g; }", "a.yang:3: action (a.yang:2) isn't allowed in input")
   }
 
   expect expanded([module("a", groups + body)]) == refusal
