@@ -198,3 +198,8 @@ test "an operation is refused just where it can't be, at the use that put it the
     expect outcome.starts_with("a.yang:3: {kind} (b.yang:2) isn't allowed in ")
   }
 }
+
+test "an action can't be inside an rpc, at any depth" {
+  expect expanded([module("a", "rpc r \{ input \{ container c \{\naction go; } } }")])
+    == "a.yang:3: action isn't allowed in rpc"
+}
