@@ -184,6 +184,10 @@ table Spot     | text: Str                     | allows: Str = "" {
   notification | "notification n \{ @ }"
   used_case    | "grouping h \{ choice c \{ case k \{ @ } } } uses h;"
   added_in_use | "grouping h \{ choice c \{ case k; } } uses h \{ augment c/k \{ @ } }"
+  below_input  | "rpc r \{ input \{ container p \{ @ } } }"
+  below_output | "list l \{ action r \{ output \{ list m \{ container p \{ @ } } } } }"
+  below_event  | "notification n \{ choice c \{ container p \{ @ } } }"
+  added_below  | "notification n \{ container p; } augment /n/p \{ @ }"
 }
 
 test "an operation is refused just where it can't be, at the use that put it there" {

@@ -22,7 +22,18 @@ data Grouping { module: Text, name: Text, fields: List<Field> }
 data Piece { yang: Text = "", fields: List<Field> = [] }
 
 // Where a statement is written.
-data Scope { file: File, groupings: List<Grouping>, depth: Int = 0 }
+data Scope { file: File, groupings: List<Grouping>, depth: Int = 0, is_in_operation: Bool = false }
+
+fn is_operation(step: Step) -> Bool { step.kind is :rpc | :action | :notification }
+
+fn Scope.at(self, path: [Step]) -> Scope {
+  Scope { ..self, is_in_operation: @is_in_operation or path.any(step => is_operation(step)) }
+}
+
+// No operation may be inside another, however deep.
+fn Scope.may_use(self, grouping: Grouping) -> Bool {
+  not (@is_in_operation and grouping.fields.any(field => is_operation(field.step())))
+}
 
 pub type World {
   rng: random.Rng,
@@ -212,7 +223,8 @@ fn World.add_top_level(edit self) {
 fn World.add_augment(edit self) {
   scope = @top_of_any_file()
   target = @pick(@fields.filter(field => field.step().kind.can_be_augmented))
-  added = @augment(scope, "/{@spelled_path(scope.file, target.path)}", target.step().kind)
+  path = "/{@spelled_path(scope.file, target.path)}"
+  added = @augment(scope.at(target.path), path, target.step().kind)
   if @add_below(target.path, scope.file, added) is some(yang) { @write(scope.file, yang) }
 }
 
@@ -273,7 +285,7 @@ fn World.body(edit self, outer: Scope, kind: Kind) -> Piece {
   for _ in 0..@rng.between(1, 3) {
     item = match kind {
       :choice if @one_in(3) => @holder(scope, :case, @body(scope, :case))
-      :container | :list if @one_in(8) => @operation(scope, :action)
+      :container | :list if not scope.is_in_operation and @one_in(8) => @operation(scope, :action)
       else => @item(scope)
     }
 
@@ -306,7 +318,7 @@ fn Piece.followed_by(self, next: Piece) -> Piece {
 }
 
 fn World.item(edit self, scope: Scope) -> Piece {
-  small = scope.groupings.filter(grouping => grouping.fields.size <= 12)
+  small = scope.groupings.filter(grouping => grouping.fields.size <= 12 and scope.may_use(grouping))
   if scope.depth < 3 and not small.is_empty() and @one_in(3) {
     @use(scope, @pick(small))
   } else {
@@ -351,7 +363,8 @@ fn World.choice(edit self, outer: Scope) -> Piece {
 }
 
 // A notification, or else an operation of this kind, whose input and output may be only implied.
-fn World.operation(edit self, scope: Scope, kind: Kind) -> Piece {
+fn World.operation(edit self, outer: Scope, kind: Kind) -> Piece {
+  scope = Scope { ..outer, is_in_operation: true }
   if @one_in(3) {
     return @holder(scope, :notification, @scoped_body(scope, :notification))
   }
@@ -423,7 +436,8 @@ fn World.use(edit self, scope: Scope, grouping: Grouping) -> Piece {
   while @one_in(3) {
     target = @pick(fields)
     if not target.step().kind.can_be_augmented { continue }
-    added = @augment(scope, @spelled_path(scope.file, target.path), target.step().kind)
+    path = @spelled_path(scope.file, target.path)
+    added = @augment(scope.at(target.path), path, target.step().kind)
     more = model.inserted(fields, target.path, added.fields, 0)
     if model.has_clash(more) { continue }
     fields = more
