@@ -27,6 +27,7 @@
   its module wasn't supplied.
 - Modules and feature lists have to be UTF-8. Any other byte is a mistake at its line, even in a comment.
 - An unknown or misplaced statement is refused, even if it's a use or an augment that misplaces it.
+  That includes an action or a notification at any depth below another, or below an rpc.
   Names and paths in a grouping that's never used aren't checked.
 - Siblings can't share a name, even if their features exclude each other.
 - An outer use's refine overrides an inner one's, and a deviation overrides both.

@@ -231,6 +231,15 @@ fn check_placement(tree: Tree, parent: Id?, statement: Statement, context: Conte
   if not kind_of(tree, parent).may_hold(statement.keyword) {
     fail misplaced(tree, parent, statement, context)
   }
+
+  // No operation may be inside another, however deep (RFC 7950, sections 7.15 and 7.16).
+  if statement.keyword is :action | :notification and parent is some(id) {
+    for above in tree.lineage(id) {
+      if tree.nodes[above].kind is :rpc | :action | :notification {
+        fail misplaced(tree, above, statement, context)
+      }
+    }
+  }
 }
 
 fn kind_of(tree: Tree, holder: Id?) -> Keyword {
