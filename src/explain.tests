@@ -93,3 +93,12 @@ test "a path that no module defines gets pointers to the name" {
   expect drawn(models(), explain: "/noise")
     == "/noise isn't defined\n  no supplied module puts noise at the top level"
 }
+
+test "an input that the tree leaves out says why" {
+  body = "feature f; rpc r;\naugment /r/input \{ if-feature f; anyxml x; }"
+  expect drawn([module("a", body)], explain: "/r/input") == """
+    /a:r/input is present
+      left out of the tree, because it's only implied and holds nothing
+      implied by rpc r (a.yang:2)
+    """
+}
