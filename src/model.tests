@@ -130,6 +130,10 @@ fn shown(fields: [Field]) -> List<Field> {
   )
 }
 
+pub fn shown_paths(fields: [Field]) -> Set<Text> {
+  Set.of(shown(fields).map(field => full_path(field.path)))
+}
+
 // Each key and each default case that the tree names, but doesn't show.
 pub fn warnings(fields: [Field]) -> List<Text> {
   visible = shown(fields)

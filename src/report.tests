@@ -42,6 +42,19 @@ test "every field's explanation gives just the model's causes" (seed: u64, steps
   }
 }
 
+test "an explanation gives a reason just when its field isn't in the tree" (
+  seed: u64,
+  steps: StepCount,
+) {
+  world = World(seed, steps)
+  in_tree = model.shown_paths(world.fields)
+  names = Set.of(world.fields.map(field => field.step().name)).keys().join(" ")
+  for paragraph in drawn(world.sources(), world.list_text(), names).split_text("\n\n") {
+    lines = paragraph.lines()
+    expect lines[1].contains("because ") == not in_tree.has(lines[0].cut(' ').0)
+  }
+}
+
 test "the warnings are just the model's" (seed: u64, steps: StepCount) {
   world = World(seed, steps)
   made = make(world.sources(), [Source("list", world.list_text())], [])
