@@ -40,7 +40,7 @@
   replaced.
 - Everything under `config false` is read-only, even if it says `config true`.
 - A case, an input or an output that was only implied is left out of the tree when it's empty.
-  `--explain` still calls such an input or output present.
+  `--explain` calls such an input or output present, and says why the tree leaves it out.
 - A list whose key is absent, or a choice whose default case is, is printed with a warning. An implied
   case that's left out counts as absent.
 - Statements, uses or `if-feature` expressions that nest deeper than 1,000 levels are refused, so that

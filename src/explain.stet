@@ -9,11 +9,16 @@ import ./presence
 import ./syntax { Statement }
 import ./tree { Change, Id, Node, Tree }
 
-// Explains one node that the modules define.
-pub fn node(tree: Tree, id: Id, device: Features) -> Text {
+// Explains one node that the modules define. `has_row` says whether the tree shows it.
+pub fn node(tree: Tree, id: Id, device: Features, has_row: Bool) -> Text {
   blockers = presence.blockers(tree, id, device.supported)
   subject = tree.nodes[id]
-  var lines = blockers.flat_map(blocker => reasons(tree, id, blocker, device)) + origin(subject)
+  var lines = blockers.flat_map(blocker => reasons(tree, id, blocker, device))
+  if blockers.is_empty() and not has_row {
+    lines.push("left out of the tree, because it's only implied and holds nothing")
+  }
+
+  lines += origin(subject)
   if blockers.is_empty() { lines += conditions_met(tree, id) + properties(tree, id) }
   lines += subject.details.changes.map(change => change_line(change))
 

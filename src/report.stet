@@ -74,19 +74,19 @@ fn make_from_sorted(sources: [Source], feature_lists: [Source], queries: [Query]
       }
   }
 
-  claim before explain.node(explained, _, used) {
+  claim before explain.node(explained, id, used, is_drawn) {
     last modules.load(_) returned all
       and follows_deviations(explained, all)
       and last features.resolve(_, _) returned device
       and identical(used, device)
+      and is_drawn == presence.is_shown(explained, id, device.supported)
   }
 
   all = modules.load(sources)
   device = features.resolve(all, feature_lists)
   tree = deviated_tree(all)
-  warnings = all.revision_warnings()
-    + device.warnings
-    + lint.dangling_names(tree, all, presence.shown(tree, device.supported))
+  has_row = presence.shown(tree, device.supported)
+  warnings = all.revision_warnings() + device.warnings + lint.dangling_names(tree, all, has_row)
   if queries.is_empty() {
     return Report { text: outline.draw(tree, presence.rows(tree, device.supported)), warnings }
   }
@@ -94,7 +94,7 @@ fn make_from_sorted(sources: [Source], feature_lists: [Source], queries: [Query]
   var paragraphs = List<Text>(), has_undefined_path = false
   for query in queries {
     match lookup.find(tree, all, query) {
-      :found(ids) => paragraphs += ids.map(id => explain.node(tree, id, device))
+      :found(ids) => paragraphs += ids.map(id => explain.node(tree, id, device, has_row[id]))
       :stuck(missing, reached) => {
         paragraphs.push(explain.undefined(tree, all, query, missing, reached))
         has_undefined_path = true
