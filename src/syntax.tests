@@ -26,6 +26,12 @@ test "an argument may be unquoted, quoted or joined" {
   expect description_of(`""`) == ""
 }
 
+test "an unquoted argument may have quotes inside it, except in YANG 1.1" {
+  must = "anyxml x \{ must ../mode='tdd'; }"
+  expect problem_with(each("", "yang-version 1;") + must) == "no problem"
+  expect problem_with("yang-version 1.1; {must}") == "m.yang:2: expected ; or \{ to end this must"
+}
+
 test "a double-quoted string loses its layout" {
   expect description_of("\"one  \r\n             two\n               three\n  four \"")
     == "one\ntwo\n  three\nfour "
