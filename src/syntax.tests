@@ -32,6 +32,30 @@ test "an unquoted argument may have quotes inside it, except in YANG 1.1" {
   expect problem_with("yang-version 1.1; {must}") == "m.yang:2: expected ; or \{ to end this must"
 }
 
+// The characters that mean something to the parser, and two that don't.
+const alphabet = "aé'\"\\/*+;\{} \t\n"
+
+type Picks = List<u8> where it.size <= 6
+
+// Each way that RFC 6020, section 6.1.3, allows this text to be written.
+fn spellings(text: Str) -> List<Text> {
+  escaped =
+    text.replace("\\", "\\\\").replace("\"", "\\\"").replace("\n", "\\n").replace("\t", "\\t")
+  var ways: List<Text> = ["\"{escaped}\"", "'' + \"{escaped}\""]
+  if not text.contains("'") { ways.push("'{text}'") }
+
+  needs_quotes = text.get(0) is none | some('\'' | '"')
+    or [" ", "\t", "\n", ";", "\{", "}", "//", "/*", "*/"].any(mark => text.contains(mark))
+  if not needs_quotes { ways.push(text) }
+  ways
+}
+
+test "any text is read back, in each way that it may be written" (picks: Picks) {
+  characters = alphabet.char_list()
+  text = picks.map(pick => "{characters[Int(pick) % characters.size]}").join("")
+  for spelling in spellings(text) { expect description_of(spelling) == text }
+}
+
 test "a double-quoted string loses its layout" {
   expect description_of("\"one  \r\n             two\n               three\n  four \"")
     == "one\ntwo\n  three\nfour "
