@@ -31,6 +31,7 @@ pub fn Statement.problem(self, message: Str) -> Problem { Problem { place: @plac
 
 const blank = ascii_set(" \t\r\n")
 const word_end = ascii_set(" \t\r\n;\{}\"'")
+const old_argument_end = ascii_set(" \t\r\n;\{}")  // YANG 1.0 allows quotes inside one.
 const quote_or_escape = ascii_set("\"\\")
 const tab_width = 8
 
@@ -44,6 +45,7 @@ type Parser {
   lines: scan.LineIndex,
   file: Frozen<Text>,
   extensions: List<Extension> = [],
+  argument_end: AsciiSet = old_argument_end,
 }
 
 // Reads the one module or submodule that a file holds.
@@ -84,7 +86,7 @@ fn Parser.statement(edit self, is_in_extension: Bool = false) -> Frozen<Statemen
   max_depth 1000
 
   place = @place()
-  word = @word()
+  word = @word(word_end)
   if word.is_empty() { fail @problem("expected a statement") }
 
   var is_skipped = is_in_extension
@@ -120,6 +122,8 @@ fn Parser.statement(edit self, is_in_extension: Bool = false) -> Frozen<Statemen
   if keyword.form.unmet_by(argument) is some(wanted) {
     fail Problem { place, message: "{word} takes {wanted}" }
   }
+
+  if keyword is :yang_version and argument == "1.1" { @argument_end = word_end }
 
   statement = Statement { keyword, argument: argument else "", place, children }
   statement.check_children()
@@ -173,10 +177,10 @@ fn Parser.skip_blanks(edit self) {
 }
 
 // Reads a keyword or an unquoted argument, which a comment may follow with no space.
-fn Parser.word(edit self) -> Text {
+fn Parser.word(edit self, ends: AsciiSet) -> Text {
   rest = @input.rest
   var end = 0
-  while end < rest.size and not word_end.has(rest[end]) {
+  while end < rest.size and not ends.has(rest[end]) {
     if rest[end] == '/' and rest.get(end + 1) is some('/' | '*') { break }
     end += 1
   }
@@ -190,7 +194,7 @@ fn Parser.word(edit self) -> Text {
 fn Parser.argument(edit self) -> Text? {
   @skip_blanks()
   var text = @quoted() else {
-    word = @word()
+    word = @word(@argument_end)
     @skip_blanks()
     return if word.is_empty() { none } else { word }
   }
