@@ -100,6 +100,11 @@ test "an argument has to suit its keyword" {
   expect problem_with("list l \{ min-elements 0; max-elements unbounded; }") == "no problem"
 }
 
+test "a misspelled status isn't taken for current" {
+  expect problem_with("container c \{ status obselete; }")
+    == "m.yang:2: status takes current, deprecated or obsolete"
+}
+
 test "a misplaced, repeated or missing statement is refused" {
   expect problem_with("grouping g \{ if-feature f; }")
     == "m.yang:2: if-feature isn't allowed in grouping"
