@@ -56,3 +56,21 @@ test "a value can't add a line or control the terminal" {
   expect drawn([module("a", "leaf x \{ type t; default 'a\nb\u{1b}'; }")])
     == "module: a\n  +--rw x?   t = \"a\\nb\u{fffd}\""
 }
+
+test "each word that picks a mark is refused if any letter of it is lost" {
+  (keyword, word) = each(
+    ("config", "true"),
+    ("config", "false"),
+    ("mandatory", "true"),
+    ("mandatory", "false"),
+    ("status", "current"),
+    ("status", "deprecated"),
+    ("status", "obsolete"),
+  )
+  body = "anyxml x \{ {keyword} @; }"
+  expect drawn([module("a", body.replace("@", word))]).starts_with("module: a")
+
+  at = each(0..word.size)
+  expect drawn([module("a", body.replace("@", word[..at] + word[at + 1..]))])
+    .starts_with("a.yang:2: {keyword} takes ")
+}
