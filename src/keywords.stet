@@ -1,7 +1,7 @@
 // YANG's keywords, and the grammar of where each may stand (RFC 7950, section 14).
 
 // What has to follow a keyword.
-pub type Form = nothing | identifier | boolean | count | limit | deviate | any_text
+pub type Form = nothing | identifier | boolean | count | limit | deviate | status | any_text
 
 pub table Keyword  | text: Str          | form: Form = :any_text | may_repeat: Bool = false {
   action           | "action"           | :identifier            | true
@@ -61,7 +61,7 @@ pub table Keyword  | text: Str          | form: Form = :any_text | may_repeat: B
   revision         | "revision"         | _                      | true
   revision_date    | "revision-date"
   rpc              | "rpc"              | :identifier            | true
-  status           | "status"
+  status           | "status"           | :status
   submodule        | "submodule"        | :identifier
   type             | "type"
   typedef          | "typedef"          | :identifier            | true
@@ -97,6 +97,8 @@ pub fn Form.unmet_by(self, argument: Str?) -> Text? {
     :limit if not is_count and text != "unbounded" => "a whole number or unbounded"
     :deviate if text is not "not-supported" | "add" | "replace" | "delete" =>
       "not-supported, add, replace or delete"
+    :status if text is not "current" | "deprecated" | "obsolete" =>
+      "current, deprecated or obsolete"
     else => none
   }
 }
