@@ -28,6 +28,11 @@ test "a submodule and its module need each other" {
     == "a.yang:2: s isn't a submodule of a"
 }
 
+test "submodules that only include each other aren't part of the module" {
+  strays = [submodule("s", "a", "include t; anyxml x;"), submodule("t", "a", "include s;")]
+  expect problem_in([module("a", "")] + strays) == "s.yang:1: a doesn't include s"
+}
+
 test "a prefix or a definition can't be declared twice" {
   expect problem_in([module("a", "import d \{ prefix b; }")])
     == "a.yang:2: the prefix b is declared twice"
