@@ -33,6 +33,29 @@ test "submodules that only include each other aren't part of the module" {
   expect problem_in([module("a", "")] + strays) == "s.yang:1: a doesn't include s"
 }
 
+type Part = s | t | u
+
+// `includes` says which submodule, or else the module itself, includes which.
+test "submodules are accepted just when includes lead from the module to them all" (
+  includes: List<(Part?, Part)>,
+) {
+  var sources = List<Source>(), reached: List<Part?> = [none]
+  for holder in reached + Part.all.map(part => some(part)) {
+    body = includes.filter(link => link.0 == holder).map(link => "include {link.1.name};").join("")
+    sources.push(
+      if holder is some(part) { submodule(part.name, "a", body) } else { module("a", body) }
+    )
+  }
+
+  for _ in Part.all {
+    for (holder, part) in includes {
+      if reached.has(holder) { reached.push_unique(part) }
+    }
+  }
+
+  expect (problem_in(sources) == "no problem") == (reached.size == sources.size)
+}
+
 test "a prefix or a definition can't be declared twice" {
   expect problem_in([module("a", "import d \{ prefix b; }")])
     == "a.yang:2: the prefix b is declared twice"
