@@ -103,7 +103,6 @@ fn read_unit(root: Frozen<Statement>) -> Unit {
 // An import may be missing until something is needed from it, since many only supply types. A
 // submodule may not, since its fields would silently be left out.
 fn Modules.check_links(self) {
-  var included = Set<Text>()
   for unit in @units {
     for include in unit.root.all(:include) {
       other = @units_by_name.get(include.argument)
@@ -111,11 +110,10 @@ fn Modules.check_links(self) {
       if other.root.keyword is :module or other.module != unit.module {
         fail include.problem("{include.argument} isn't a submodule of {unit.module}")
       }
-
-      included.add(include.argument)
     }
   }
 
+  included = @included_names()
   for unit in @units {
     if unit.root.keyword is :module { continue }
     @check_supplied(unit.module, unit.root)
@@ -123,6 +121,20 @@ fn Modules.check_links(self) {
       fail unit.root.problem("{unit.module} doesn't include {unit.root.argument}")
     }
   }
+}
+
+// The submodules that a module includes, directly or through others.
+fn Modules.included_names(self) -> Set<Text> {
+  var included = Set<Text>(), pending = @units.filter(unit => unit.root.keyword is :module)
+  while pending.pop() is some(unit) {
+    for include in unit.root.all(:include) {
+      if included.has(include.argument) { continue }
+      included.add(include.argument)
+      pending.push(@units_by_name[include.argument])
+    }
+  }
+
+  included
 }
 
 fn Modules.add_definitions(edit self, unit: Frozen<Unit>) {
