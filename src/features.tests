@@ -1,4 +1,4 @@
-import ./samples { module }
+import ./samples { module, submodule }
 
 // Returns the supported features, and then any warnings, or else the problem.
 fn resolved(list: Str, extra: Str = "") -> Text {
@@ -44,4 +44,10 @@ test "features can't depend on each other" {
     == "a.yang:2: features depend on each other: a:x needs a:y needs a:x"
   expect resolved("", "feature x \{ if-feature x; }")
     == "a.yang:2: features depend on each other: a:x needs a:x"
+}
+
+test "an entry that names a submodule is pointed to its module" {
+  all = modules.load([module("a", "include s;"), submodule("s", "a", "feature f;")])
+  expect resolve(all, [Source("list", "s:f")]).warnings.map(warning => warning.message)
+    == ["s:f is ignored, because s is a submodule of a"]
 }
