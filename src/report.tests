@@ -2,7 +2,7 @@
 import random
 import ./generator { StepCount, World }
 import ./model
-import ./samples { drawn }
+import ./samples { drawn, module, submodule }
 
 fn World.list_text(self) -> Text { @feature_list.join("\n") }
 
@@ -74,4 +74,24 @@ test "neither the order of the files nor their names change the tree" (
     renamed = List.filled_by(sources.size, at => Source("{at}.yang", sources[at].contents))
     expect drawn(renamed, world.list_text()) == expected
   }
+}
+
+test "a file is called missing just when it is, whatever needs it" {
+  name = each("s", "absent")
+  (body, list) = each(
+    ("uses x:g;", ""),
+    ("anyxml n \{ if-feature x:f; }", ""),
+    ("augment /x:p;", ""),
+    ("deviation /x:p \{ deviate not-supported; }", ""),
+    ("", "{name}:f"),
+    ("", "{name}:*"),
+  )
+  sources = [
+    module("a", "include s;"),
+    submodule("s", "a", "grouping g; feature f; container p;"),
+    module("b", "import {name} \{ prefix x; } {body}"),
+  ]
+  problems = make(sources, [Source("list", list)], []).warnings catch problem { [problem] }
+  expect problems.size == 1
+  expect problems[0].message.contains("wasn't supplied") == (name == "absent")
 }
