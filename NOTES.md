@@ -24,7 +24,7 @@
   that asks for another revision gets a warning, and uses the one supplied.
 - A listed feature whose own `if-feature` fails is off, with a warning unless a wildcard listed it.
 - A feature list's entry is refused if its module has no such feature, and ignored with a warning if
-  its module wasn't supplied.
+  its module wasn't supplied. A submodule's features are listed under its module's name.
 - Modules and feature lists have to be UTF-8. Any other byte is a mistake at its line, even in a comment.
 - An unknown or misplaced statement is refused, even if it's a use or an augment that misplaces it.
   That includes an action or a notification at any depth below another, or below an rpc.

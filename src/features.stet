@@ -173,7 +173,7 @@ fn add_entry(
   if not all.has(module) {
     warnings.push(Problem {
       place,
-      message: "{entry} is ignored, because {module} wasn't supplied",
+      message: "{entry} is ignored, because {module} {all.why_missing(module)}",
     })
 
     return none

@@ -169,8 +169,14 @@ pub fn Modules.prefix_of(self, module: Str) -> Text? {
 
 pub fn Modules.check_supplied(self, module: Str, needed_by: Statement) {
   if not @has(module) {
-    fail needed_by.problem("the module {module} wasn't supplied")
+    fail needed_by.problem("the module {module} {@why_missing(module)}")
   }
+}
+
+// Finishes a sentence about a name that no supplied module has.
+pub fn Modules.why_missing(self, name: Str) -> Text {
+  unit = @units_by_name.get(name) else return "wasn't supplied"
+  "is a submodule of {unit.module}"
 }
 
 // Returns every top-level statement of one kind.
