@@ -36,7 +36,6 @@ pub type Modules {
   pub readonly units: List<Frozen<Unit>>,
   units_by_name: Map<Text, Frozen<Unit>>,
   definitions: Map<(Keyword, Name), Definition> = Map(),
-  // Every top-level extension, typedef, identity and feature.
   names: Set<(Keyword, Name)> = Set(),
 }
 
@@ -156,6 +155,7 @@ pub fn Modules.has(self, module: Str) -> Bool {
   @units_by_name.get(module) is some(unit) and unit.root.keyword is :module
 }
 
+// Whether there's a top-level extension, typedef, identity or feature of this name.
 pub fn Modules.defines(self, keyword: Keyword, name: Name) -> Bool { @names.has((keyword, name)) }
 
 pub fn Modules.unit_of(self, statement: Statement) -> Frozen<Unit> {

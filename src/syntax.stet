@@ -31,7 +31,7 @@ pub fn Statement.problem(self, message: Str) -> Problem { Problem { place: @plac
 
 const blank = ascii_set(" \t\r\n")
 const word_end = ascii_set(" \t\r\n;\{}\"'")
-const old_argument_end = ascii_set(" \t\r\n;\{}")  // YANG 1.0 allows quotes inside one.
+const argument_end_in_1_0 = ascii_set(" \t\r\n;\{}")  // Only YANG 1.1 forbids quotes inside one.
 const quote_or_escape = ascii_set("\"\\")
 const tab_width = 8
 
@@ -45,7 +45,7 @@ type Parser {
   lines: scan.LineIndex,
   file: Frozen<Text>,
   extensions: List<Extension> = [],
-  argument_end: AsciiSet = old_argument_end,
+  argument_end: AsciiSet = argument_end_in_1_0,
 }
 
 // Reads the one module or submodule that a file holds.
