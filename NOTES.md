@@ -2,9 +2,19 @@
 
 ## Open questions
 - **Which features does a device have if no list is given?** The spec doesn't say. Here it has none,
-  so the tree never promises a setting that nobody said the device supports.
+  so a setting that needs a feature is left out, and one that needs `not` a feature is shown.
 - **What are "declared exceptions"?** They're taken to be YANG `deviation` statements, in modules
   that are supplied with the rest.
+- **Should a module that's supplied only for its groupings add its own settings?** Here every supplied
+  module counts as implemented, so its nodes, augments and deviations all apply. The alternative is a
+  way to mark a module as only imported, which could also allow two revisions of it.
+- **Should the values that a setting allows be worked out?** Here they aren't, so a deviation that
+  narrows an enumeration is explained as "from enumeration to enumeration", with its line. Nor is there
+  a warning for a default whose `enum` is turned off, a leafref to an absent field, or a mandatory
+  choice with no case left. The alternative is to follow typedefs and leafrefs, and list the values.
+- **Should a tree's size be limited?** The spec gives no limit, so there's none. Twenty groupings that
+  each use the last one twice make 3 million nodes, which take 8 s and 2.7 GB, and each further one
+  doubles that. The alternative is to refuse a model above a size that the owner picks.
 
 ## Rules that must always hold
 1. Refining one use of a group never changes another use.
@@ -17,7 +27,6 @@
 ## Other rules
 - Modules are printed by name, each followed by its submodules' nodes. A module with no nodes on the
   device gets no heading. Added nodes follow their target's own, in the order of their modules' names.
-- Every supplied module counts as implemented, so its nodes, augments and deviations all apply.
 - An imported module may be left out, unless a grouping, a feature or a target is needed from it. A
   submodule and its module have to be supplied together.
 - A module may be supplied twice if the text is the same. Two versions of it are refused. An import
@@ -26,6 +35,7 @@
 - A feature list's entry is refused if its module has no such feature, and ignored with a warning if
   its module wasn't supplied. A submodule's features are listed under its module's name.
 - Modules and feature lists have to be UTF-8. Any other byte is a mistake at its line, even in a comment.
+  A line ends with LF or CR LF, so a comment runs on past a lone CR.
 - An unknown or misplaced statement is refused, even if it's a use or an augment that misplaces it.
   That includes an action or a notification at any depth below another, or below an rpc.
   Names and paths in a grouping that's never used aren't checked.
@@ -38,6 +48,7 @@
   two modules' own typedefs differ even if they look alike.
 - Each `must` and each `unique` counts as a property of its own. It can be added or deleted, but not
   replaced.
+- A node's own `status` wins over that of its use or augment, even if theirs is `obsolete`.
 - Everything under `config false` is read-only, even if it says `config true`.
 - A case, an input or an output that was only implied is left out of the tree when it's empty.
   `--explain` calls such an input or output present, and says why the tree leaves it out.

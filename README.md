@@ -74,19 +74,19 @@ unless that module wasn't supplied.
 ## What's proved, and what's tested
 
 The proofs cover runs that don't crash, and all but the last two start from the parsed statements.
-None of them says that a valid model is accepted, which is tested.
+None of them says that a valid model is accepted, or that a wrong one is refused. Both are tested.
 
 | Proved | Where the proof stops, and tests take over |
 |-|-|
-| A node is chosen for the tree just when the conditions on it and on all its ancestors hold, and none of them was removed. An implied case, input or output also has to hold something. `--explain` finds something ruling out just the nodes that fail those conditions or were removed. | That expanding makes a node for everything that's written, in the right place. The order of the rows, and the printed text. |
+| A node is chosen for the tree just when the conditions on it and on all its ancestors hold, and none of them was removed. An implied case, input or output also has to hold something. `--explain` finds something ruling out just the nodes that fail those conditions or were removed. | That expanding makes a node for everything that's written, in the right place. The order of the rows, and the printed text, including an explanation's "present" or "absent". |
 | Each `if-feature` on a node is a condition on it. One on a use or an augment is a condition on each node that it adds, or on an ancestor. One on a refine is a condition on the node that its path names. No later step takes a condition away. | That a node gets no other conditions. Reading expressions and paths, resolving prefixes, and finding the right grouping. |
-| A feature is supported just when it's listed and its prerequisites hold. Those include every `if-feature` in its definition. It counts as listed just when an entry names it or a wildcard covers it. | Splitting a list into entries, and gathering the features and the modules that they belong to. |
+| A feature is supported just when it's listed and its prerequisites hold. Those include every `if-feature` in its definition. It counts as listed just when an entry names it or a wildcard covers it. | That a feature gets no other prerequisites. Splitting a list into entries, and gathering the features and the modules that they belong to. |
 | A deviation changes only the node that its path names, and adds, drops or moves none. The removed nodes are just those that are declared `not-supported`. | Gathering the deviations and reading their paths. What `add`, `replace` and `delete` do to the target, and conflicts between modules. |
 | Expanding a use changes no node that was already in the tree, and its refines change only the nodes that their paths name. The first rests on a check of every refine at run time, which refuses a path that leads outside its own use. | What a refine does to its target's properties, and that later uses start from the unrefined grouping. |
 | The same files in any order give the same tree, explanations and warnings, or the same mistake in a module. | That renaming the files doesn't change the tree. |
 | No part of a tree or an explanation is printed until all of it has been worked out, and a mistake in a module or a feature list exits with 1. | That the message has the right file and line. |
 
-The tests go beyond written examples in three ways:
+The tests go beyond written examples in four ways:
 - **A plain model** (src/model.tests) gives the exact tree, the warnings about keys, default cases and
   prerequisites, and each field's causes of absence, for generated modules (src/generator.tests). Those
   have submodules, shuffled prefixes, prerequisites, lists, choices, operations, nested groupings,
@@ -95,6 +95,8 @@ The tests go beyond written examples in three ways:
 - **Wrong modules.** A mistake that's planted on a line of a generated module has to be reported at that
   line. A module that's cut off has to be refused, and any other damage has to give an answer, or else
   just a file and a line.
+- **Laws.** Two modules' deviations have to agree just when they name the same things, and repeating or
+  swapping them has to change nothing. Any text has to be read back, however it's quoted.
 - **The built tool** runs on a model of 200,000 nodes, and at the deepest nesting that's allowed.
 
 It isn't proved that the tool never crashes. Nothing limits a tree's size, so a few dozen groupings that
