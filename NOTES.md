@@ -1,36 +1,35 @@
 # Notes
 
 ## Open questions
-- **Which features does a device have if no list is given?** The spec doesn't say. Here it has none,
-  so a setting that needs a feature is left out, and one that needs `not` a feature is shown.
-- **What are "declared exceptions"?** They're taken to be YANG `deviation` statements, in modules
-  that are supplied with the rest.
-- **Should a module that's supplied only for its groupings add its own settings?** Here every supplied
-  module counts as implemented, so its nodes, augments and deviations all apply. The alternative is a
-  way to mark a module as only imported, which could also allow two revisions of it.
-- **Should the values that a setting allows be worked out?** Here they aren't, so a deviation that
-  narrows an enumeration is explained as "from enumeration to enumeration", with its line. Nor is there
-  a warning for a default whose `enum` is turned off, a leafref to an absent field, or a mandatory
-  choice with no case left. The alternative is to follow typedefs and leafrefs, and list the values.
-- **Should a tree's size be limited?** The spec gives no limit, so there's none. Twenty groupings that
-  each use the last one twice make 3 million nodes, which take 8 s and 2.7 GB, and each further one
-  doubles that. The alternative is to refuse a model above a size that the owner picks.
+None.
 
 ## Rules that must always hold
 1. Refining one use of a group never changes another use.
 2. A field appears only when its own feature conditions and all its ancestors' conditions hold.
-3. The order in which I supply modules never changes the tree.
+3. The order of the modules and of the `--import-only` options never changes the tree.
 4. A field that the device declares unsupported never appears, and nor does anything under it.
-5. No field goes missing without a reason: it's in the tree, or `explain` says what took it out.
+5. No field goes missing without a reason: it's in the tree, or `explain` says what took it out. That
+   includes every field that marking a module as only imported takes out.
 6. If the modules can't be expanded, I get the file and line at fault, and never part of a tree.
+7. A module that's only imported never puts a node of its own in the tree, and its deviations never
+   change the tree.
 
 ## Other rules
+- The spec's "declared exceptions" are `deviation` statements, in modules that are supplied with the rest.
+- With no feature list, no feature is on, so a setting that needs `not` a feature is shown.
 - Modules are printed by name, each followed by its submodules' nodes. A module with no nodes on the
   device gets no heading. Added nodes follow their target's own, in the order of their modules' names.
 - An imported module may be left out, unless a grouping, a feature or a target is needed from it. A
   submodule and its module have to be supplied together.
-- A module may be supplied twice if the text is the same. Two versions of it are refused. An import
-  that asks for another revision gets a warning, and uses the one supplied.
+- A module may be supplied twice if the text is the same. Two versions of it are refused, even if it's
+  only imported. An import that asks for another revision gets a warning, and uses the one supplied.
+- The nodes of a module that's only imported still have to expand, so what they need must be supplied.
+  Its deviations have to be well-formed statements, but their paths aren't read.
+- Other modules may augment or deviate those nodes, by the usual rules. What they add there is absent.
+- `--explain` says "only imported" once, of the highest node on the path that belongs to such a module,
+  even an implied case. That comes before the node's other reasons.
+- An `--import-only` name that isn't a supplied module's, even a submodule's, is ignored with a warning.
+  Giving a name twice is the same as giving it once.
 - A listed feature whose own `if-feature` fails is off, with a warning unless a wildcard listed it.
 - A feature list's entry is refused if its module has no such feature, and ignored with a warning if
   its module wasn't supplied. A submodule's features are listed under its module's name.
@@ -54,5 +53,8 @@
   `--explain` calls such an input or output present, and says why the tree leaves it out.
 - A list whose key is absent, or a choice whose default case is, is printed with a warning. An implied
   case that's left out counts as absent.
+- A choice that's present and `mandatory true`, after refines and deviations, gets a warning at that
+  statement if none of its fields is present. Any node but a case or a choice is a field. It's the same
+  for a choice that never had a field, and for one in state data, an operation or another choice.
 - Statements, uses or `if-feature` expressions that nest deeper than 1,000 levels are refused, so that
   they can't overflow the stack. Top-level augments may still build a deeper tree.
