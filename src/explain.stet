@@ -5,15 +5,18 @@ import ./features { Features }
 import ./lookup { Query, Step }
 import ./modules { Modules, Name }
 import ./outline { one_line, quoted }
-import ./presence
+import ./presence { Profile }
 import ./syntax { Statement }
 import ./tree { Change, Id, Node, Tree }
 
 // Explains one node that the modules define. `has_row` says whether the tree shows it.
-pub fn node(tree: Tree, id: Id, device: Features, has_row: Bool) -> Text {
-  blockers = presence.blockers(tree, id, device.supported)
+pub fn node(tree: Tree, id: Id, device: Features, profile: Profile, has_row: Bool) -> Text {
+  blockers = presence.blockers(tree, id, profile)
   subject = tree.nodes[id]
-  var lines = blockers.flat_map(blocker => reasons(tree, id, blocker, device))
+  highest_imported =
+    blockers.first_where(blocker => profile.import_only.has(tree.nodes[blocker].name.module))
+  var lines =
+    blockers.flat_map(blocker => reasons(tree, id, blocker, device, highest_imported == blocker))
   if blockers.is_empty() and not has_row {
     lines.push("left out of the tree, because it's only implied and holds nothing")
   }
@@ -32,10 +35,20 @@ fn paragraph(heading: Str, lines: [Text]) -> Text {
 }
 
 // Lists what rules out `blocker`, which is the node `id` or one of its ancestors.
-fn reasons(tree: Tree, id: Id, blocker: Id, device: Features) -> List<Text> {
+fn reasons(
+  tree: Tree,
+  id: Id,
+  blocker: Id,
+  device: Features,
+  is_highest_imported: Bool,
+) -> List<Text> {
   who = if blocker == id { "it" } else { "its ancestor {tree.path(blocker)}" }
   details = tree.nodes[blocker].details
   var lines = List<Text>()
+  if is_highest_imported {
+    lines.push("because {who} belongs to {tree.nodes[blocker].name.module}, which is only imported")
+  }
+
   for condition in details.conditions {
     if condition.expression.holds(device.supported) { continue }
     lines.push("because {who} needs {condition_text(condition)}")

@@ -12,6 +12,7 @@ data Options {
   files: Files,  // the modules, submodules and deviation modules, in any order
   feature_files: List<cli.File>,  // read the device's feature list from FILE
   features: List<Text>,  // add module:feature, module:* or * to that list
+  import_only: List<Text>,  // use this module's groupings, but not its nodes or deviations
   paths: List<Text>,  // say where a field came from or why it's absent, in place of the tree
 }
 
@@ -21,6 +22,7 @@ Options is cli.Cli {
   files as "MODULE",
   feature_files as "-f --features FILE",
   features as "-e --enable FEATURE",
+  import_only as "-i --import-only NAME",
   paths as "-x --explain PATH"
 }
 
@@ -30,7 +32,8 @@ fn make_report(options: Options, queries: [Query]) -> report.Report {
   // A message about the second --enable then begins with "--enable:2".
   enabled = Source("--enable", options.features.join("\n"))
   feature_lists = options.feature_files.map(file => read_source(file)) + [enabled]
-  report.make(options.files.map(file => read_source(file)), feature_lists, queries)
+  sources = options.files.map(file => read_source(file))
+  report.make(sources, feature_lists, queries, options.import_only)
 }
 
 fn stop(exit_code: u8, message: Str) -> u8 {

@@ -12,6 +12,10 @@ fn with_tool(scene: fn()) {
   )
 }
 
+fn printed(lines: Str, stderr: Str = "") -> CommandResult {
+  CommandResult { stdout: "{lines}\n", stderr }
+}
+
 test "the tree is printed" with scenarios {
   with_tool(() => {
     expect run_command("a.yang") == CommandResult { stdout: "module: a\n  +--rw x?   string\n" }
@@ -45,6 +49,92 @@ test "a path is explained, and one that no module defines exits with 4" with sce
     expect run_command("a.yang -x /") == CommandResult {
       exit_code: 2,
       stderr: "yangtree: --explain takes a name or a path such as /radio/cell/id, not \"/\"\n",
+    }
+  })
+}
+
+const common_body = `
+  feature sleep;
+  grouping transmitter {
+    leaf power { type int8; default 20; }
+    leaf sleep-after { if-feature sleep; type uint16; }
+  }
+  container lab {
+    leaf test-tone { type boolean; }
+  }
+  rpc calibrate;
+  `
+
+// Writes a module whose prefix is its first letter, and whose body starts on line 5.
+fn write_module(name: Str, body: [Str]) {
+  head = "yang-version 1.1;\nnamespace \"urn:example:{name}\";\nprefix {name[..1]};"
+  write_file("{name}.yang", "module {name} \{\n{head}\n{body.join("\n")}\n}\n")
+}
+
+fn write_radio() {
+  write_module("common", [common_body.trim()])
+  write_module("radio", [`import common { prefix c; }`, `container cell { uses c:transmitter; }`])
+}
+
+test "a module that's only imported lends its groupings and its features" with scenarios {
+  with_tool(() => {
+    write_radio()
+    expect run_command("common.yang radio.yang --import-only common -e common:sleep") == printed("""
+      module: radio
+        +--rw cell
+           +--rw power?         int8 = 20
+           +--rw sleep-after?   uint16
+      """)
+  })
+}
+
+test "an imported module's nodes, and those added to them, are explained as absent" with scenarios {
+  with_tool(() => {
+    write_module("common", [common_body.trim()])
+    write_module("probe", [
+      `import common { prefix c; }`,
+      `augment "/c:lab" {`,
+      `leaf level { type int8; } }`,
+    ])
+    expect run_command("probe.yang common.yang -i common -x test-tone -x level") == printed("""
+      /common:lab/test-tone is absent
+        because its ancestor /common:lab belongs to common, which is only imported
+        defined as leaf test-tone (common.yang:11)
+
+      /common:lab/probe:level is absent
+        because its ancestor /common:lab belongs to common, which is only imported
+        defined as leaf level (probe.yang:7)
+        brought in by augment /c:lab (probe.yang:6)
+      """)
+  })
+}
+
+test "marking a module, once or twice, marks its submodules too" with scenarios {
+  with_tool(() => {
+    write_module("kit", [`include kit-parts;`, `leaf kit-name { type string; }`])
+    write_file(
+      "kit-parts.yang",
+      `
+        submodule kit-parts {
+          yang-version 1.1;
+          belongs-to kit { prefix k; }
+          grouping port { leaf speed { type uint32; } }
+          container spares { uses port; }
+        }
+        `,
+    )
+    write_module("switch", [`import kit { prefix k; }`, `container uplink { uses k:port; }`])
+    expect run_command("kit.yang kit-parts.yang switch.yang {each("-i kit", "-i kit -i kit")}")
+      == printed("module: switch\n  +--rw uplink\n     +--rw speed?   uint32")
+  })
+}
+
+test "two versions of a module are refused, marked or not" with scenarios {
+  with_tool(() => {
+    write_file("b.yang", "module a \{ prefix a; }")
+    expect run_command("a.yang b.yang {each("", "-i a")}") == CommandResult {
+      exit_code: 1,
+      stderr: "yangtree: b.yang:1: a is also defined, differently, at a.yang:1\n",
     }
   })
 }

@@ -34,12 +34,14 @@ pub data Definition { statement: Frozen<Statement>, unit: Frozen<Unit> }
 pub type Modules {
   // Ordered by the names of the modules, each followed by its submodules.
   pub readonly units: List<Frozen<Unit>>,
+  // The names that are marked as only imported. One that no module has matches no unit or node.
+  pub readonly import_only: Set<Text>,
   units_by_name: Map<Text, Frozen<Unit>>,
   definitions: Map<(Keyword, Name), Definition> = Map(),
   names: Set<(Keyword, Name)> = Set(),
 }
 
-pub fn load(sources: [Source]) -> Modules {
+pub fn load(sources: [Source], import_only: [Text] = []) -> Modules {
   var units_by_name = Map<Text, Frozen<Unit>>(), texts = Set<Text>()
   var extensions = List<(Text, Extension)>()
   for source in sources {
@@ -65,7 +67,7 @@ pub fn load(sources: [Source]) -> Modules {
 
   units = units_by_name.values()
     .sorted_by(unit => (unit.module[..], unit.root.keyword is :submodule, unit.root.argument[..]))
-  var modules = Modules { units, units_by_name }
+  var modules = Modules { units, import_only: Set.of(import_only), units_by_name }
   modules.check_links()
   for unit in units { modules.add_definitions(unit) }
   for (module, extension) in extensions { modules.check_extension(module, extension) }

@@ -2,38 +2,59 @@
 import ./deviations
 import ./expand
 import ./explain
-import ./features
+import ./features { Features }
 import ./lint
 import ./lookup { Query }
 import ./modules { Modules, Source }
 import ./outline
-import ./presence
+import ./presence { Profile }
 import ./syntax { Problem }
 import ./tree { Tree }
 
 pub data Report { text: Text, warnings: List<Problem>, has_undefined_path: Bool = false }
 
 // Explains the fields that `queries` name, or draws the tree if there are none.
-pub fn make(sources: [Source], feature_lists: [Source], queries: [Query]) -> Report {
+pub fn make(
+  sources: [Source],
+  feature_lists: [Source],
+  queries: [Query],
+  import_only: [Text] = [],
+) -> Report {
   // With this, even the choice of which problem to report is the same for any order.
-  make_from_sorted(sources.sorted(), feature_lists, queries)
+  make_from_sorted(sources.sorted(), feature_lists, queries, import_only.sorted())
 }
 
-pub proof fn order_is_ignored(one: [Source], other: [Source], lists: [Source], queries: [Query]) {
-  require is_permutation(one, other)
+pub proof fn order_is_ignored(
+  one: [Source],
+  other: [Source],
+  lists: [Source],
+  queries: [Query],
+  one_marks: [Text],
+  other_marks: [Text],
+) {
+  require is_permutation(one, other) and is_permutation(one_marks, other_marks)
 
-  claim if outcome(one, lists, queries) returns first {
-    if outcome(other, lists, queries) returns second { first == second }
+  claim if outcome(one, lists, queries, one_marks) returns first {
+    if outcome(other, lists, queries, other_marks) returns second { first == second }
   }
 
   prove identical(one.sorted(), other.sorted())
+  prove identical(one_marks.sorted(), other_marks.sorted())
 }
 
 type Outcome = made(Report) | refused(Problem)
 
 // Lets a claim compare two runs, even if they fail.
-fn outcome(sources: [Source], feature_lists: [Source], queries: [Query]) -> Outcome {
-  made = make(sources, feature_lists, queries) catch problem { return :refused(problem) }
+fn outcome(
+  sources: [Source],
+  feature_lists: [Source],
+  queries: [Query],
+  import_only: [Text],
+) -> Outcome {
+  made = make(sources, feature_lists, queries, import_only) catch problem {
+    return :refused(problem)
+  }
+
   :made(made)
 }
 
@@ -60,41 +81,54 @@ fn deviated_tree(all: Modules) -> Tree {
   tree
 }
 
-fn make_from_sorted(sources: [Source], feature_lists: [Source], queries: [Query]) -> Report {
+fn profile_of(all: Modules, device: Features) -> Profile {
+  Profile { features: device.supported, import_only: all.import_only }
+}
+
+fn make_from_sorted(
+  sources: [Source],
+  feature_lists: [Source],
+  queries: [Query],
+  import_only: [Text],
+) -> Report {
   // What's drawn or explained is the deviated tree of these modules, under this device's features.
   claim before outline.draw(drawn, ids) {
-    last modules.load(loaded) returned all
+    last modules.load(loaded, marks) returned all
       and loaded == sources
+      and marks == import_only
       and last features.resolve(resolved, lists) returned device
       and identical(resolved, all)
       and lists == feature_lists
       and follows_deviations(drawn, all)
       and every id in 0..drawn.nodes.size {
-        ids.has(id) == presence.is_shown(drawn, id, device.supported)
+        ids.has(id) == presence.is_shown(drawn, id, profile_of(all, device))
       }
   }
 
-  claim before explain.node(explained, id, used, is_drawn) {
-    last modules.load(_) returned all
+  claim before explain.node(explained, id, used, used_profile, is_drawn) {
+    last modules.load(_, _) returned all
       and follows_deviations(explained, all)
       and last features.resolve(_, _) returned device
       and identical(used, device)
-      and is_drawn == presence.is_shown(explained, id, device.supported)
+      and identical(used_profile, profile_of(all, device))
+      and is_drawn == presence.is_shown(explained, id, used_profile)
   }
 
-  all = modules.load(sources)
+  all = modules.load(sources, import_only)
   device = features.resolve(all, feature_lists)
   tree = deviated_tree(all)
-  has_row = presence.shown(tree, device.supported)
+  profile = profile_of(all, device)
+  has_row = presence.shown(tree, profile)
   warnings = all.revision_warnings() + device.warnings + lint.dangling_names(tree, all, has_row)
   if queries.is_empty() {
-    return Report { text: outline.draw(tree, presence.rows(tree, device.supported)), warnings }
+    return Report { text: outline.draw(tree, presence.rows(tree, profile)), warnings }
   }
 
   var paragraphs = List<Text>(), has_undefined_path = false
   for query in queries {
     match lookup.find(tree, all, query) {
-      :found(ids) => paragraphs += ids.map(id => explain.node(tree, id, device, has_row[id]))
+      :found(ids) =>
+        paragraphs += ids.map(id => explain.node(tree, id, device, profile, has_row[id]))
       :stuck(missing, reached) => {
         paragraphs.push(explain.undefined(tree, all, query, missing, reached))
         has_undefined_path = true

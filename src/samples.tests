@@ -23,10 +23,16 @@ pub fn expanded(sources: [Source]) -> Text {
 }
 
 // Returns the tree or the explanation without its last line break, or else the problem.
-pub fn drawn(sources: [Source], features: Str = "", explain: Str = "") -> Text {
+pub fn drawn(
+  sources: [Source],
+  features: Str = "",
+  explain: Str = "",
+  import_only: Str = "",
+) -> Text {
   queries =
     explain.words().map(path => lookup.parse(path) else panic("a test's path is well formed"))
-  made = report.make(sources, [Source("list", features)], queries) catch e {
+  marks = import_only.words().map(name => "{name}")
+  made = report.make(sources, [Source("list", features)], queries, marks) catch e {
     return "{e.place}: {e.message}"
   }
 
