@@ -35,10 +35,17 @@ pub spec fn says_unsupported(deviation: Statement) -> Bool {
   }
 }
 
-// Some module has a deviation that declares this node not supported.
+// The deviation's module isn't only imported.
+pub spec fn counts(deviation: Definition, all: Modules) -> Bool {
+  not all.import_only.has(deviation.unit.module)
+}
+
+// An implemented module has a deviation that declares this node not supported.
 pub spec fn is_declared_unsupported(all: Modules, tree: Tree, id: Int) -> Bool {
   any deviation in all.all(:deviation) {
-    targets(deviation, tree, id) and says_unsupported(deviation.statement)
+    counts(deviation, all)
+      and targets(deviation, tree, id)
+      and says_unsupported(deviation.statement)
   }
 }
 
@@ -50,11 +57,12 @@ pub fn apply(edit tree: Tree, all: Modules) {
     }
   }
 
-  // Only a deviation's target changes.
+  // Only the target of an implemented module's deviation changes.
   claim if succeeds {
     every id, node in tree.nodes {
-      node == (old tree).nodes[id]
-        or any deviation in all.all(:deviation) { targets(deviation, old tree, id) }
+      node == (old tree).nodes[id] or any deviation in all.all(:deviation) {
+        counts(deviation, all) and targets(deviation, old tree, id)
+      }
     }
   }
 
@@ -66,7 +74,7 @@ pub fn apply(edit tree: Tree, all: Modules) {
     }
   }
 
-  definitions = all.all(:deviation)
+  definitions = all.all(:deviation).filter(each => not all.import_only.has(each.unit.module))
   deviations = with_targets(tree, all, definitions)
   prove every id in 0..tree.nodes.size {
     every at, deviation in deviations {

@@ -1,7 +1,7 @@
 import random
 import ./amend
 import ./modules { Source }
-import ./samples { drawn, module }
+import ./samples { drawn, module, submodule }
 
 fn base() -> Source {
   module(
@@ -214,4 +214,26 @@ test "it doesn't matter which of two modules has which deviation" (
   other: Edits,
 ) {
   expect edited(target, [one, other]) == edited(target, [other, one])
+}
+
+test "an imported module's deviations are ignored, even ones that would be refused" {
+  deviation = each(
+    "deviation /a:one \{ deviate not-supported; }",
+    "deviation /a:two/a:power \{ deviate replace \{ default 1; } }",
+    "deviation /a:one/a:power \{ deviate replace \{ default 2; } }",
+    "deviation /a:one/a:power \{ deviate replace \{ default 5; } }",
+    "deviation /a:one/a:power \{ deviate delete \{ units dBm; } }",
+    "deviation /a:missing \{ deviate not-supported; }",
+    "deviation /unknown:one \{ deviate not-supported; }",
+  )
+  imported: List<Source> = if each(false, true) {
+    [module("b", "include s;"), submodule("s", "b", "import a \{ prefix a; } {deviation}")]
+  } else {
+    [module("b", deviation)]
+  }
+
+  implemented = [base(), on_power("c", "deviate replace \{ default 5; }")]
+  explain = each("", "power")
+  expect drawn(implemented + imported, "", explain, import_only: "b")
+    == drawn(implemented, "", explain)
 }

@@ -109,6 +109,47 @@ test "an imported module's nodes, and those added to them, are explained as abse
   })
 }
 
+fn write_base_and_other() {
+  write_module("base", [
+    `container cell {`,
+    `leaf power { type int8; default 20; }`,
+    `leaf tilt { type uint8; } }`,
+  ])
+  write_module("other", [
+    `import base { prefix b; }`,
+    `augment "/b:cell" {`,
+    `leaf boost { type boolean; } }`,
+    `deviation "/b:cell/b:tilt" { deviate not-supported; }`,
+    `deviation "/b:cell/b:power" { deviate replace { default 30; } }`,
+  ])
+}
+
+test "an imported module's deviations change nothing and conflict with nothing" with scenarios {
+  with_tool(() => {
+    write_base_and_other()
+    write_module("unit", [
+      `import base { prefix b; }`,
+      `deviation "/b:cell/b:power" { deviate replace { default 10; } }`,
+    ])
+    expect run_command("-i other unit.yang other.yang base.yang") == printed("""
+      module: base
+        +--rw cell
+           +--rw power?   int8 = 10
+           +--rw tilt?    uint8
+      """)
+    expect run_command("base.yang other.yang -i other -x boost -x tilt") == printed("""
+      /base:cell/other:boost is absent
+        because it belongs to other, which is only imported
+        defined as leaf boost (other.yang:7)
+        brought in by augment /b:cell (other.yang:6)
+
+      /base:cell/tilt is present
+        defined as leaf tilt (base.yang:7)
+        type uint8 (base.yang:7)
+      """)
+  })
+}
+
 test "marking a module, once or twice, marks its submodules too" with scenarios {
   with_tool(() => {
     write_module("kit", [`include kit-parts;`, `leaf kit-name { type string; }`])
