@@ -170,6 +170,41 @@ test "marking a module, once or twice, marks its submodules too" with scenarios 
   })
 }
 
+test "a marked name that no module has is ignored with a warning" with scenarios {
+  with_tool(() => {
+    write_radio()
+    expect run_command("common.yang radio.yang {each("-i commmon", "-i commmon -i commmon")}")
+      == printed(
+        """
+          module: common
+            +--rw lab
+            |  +--rw test-tone?   boolean
+            +---x calibrate
+
+          module: radio
+            +--rw cell
+               +--rw power?   int8 = 20
+          """,
+        stderr: "yangtree: --import-only: warning: commmon is ignored, because it wasn't supplied\n",
+      )
+  })
+}
+
+test "a submodule can't be marked, and nor can a prefix or a file" with scenarios {
+  with_tool(() => {
+    write_module("kit", [`include parts;`])
+    write_file("parts.yang", `submodule parts { belongs-to kit { prefix k; } container spares; }`)
+    options = each("-i k -i kit.yang -i parts", "-i parts -i k -i parts -i kit.yang")
+    expect run_command("kit.yang parts.yang {options}")
+      == printed("module: kit\n  +--rw spares", stderr: """
+        yangtree: --import-only: warning: k is ignored, because it wasn't supplied
+        yangtree: --import-only: warning: kit.yang is ignored, because it wasn't supplied
+        yangtree: --import-only: warning: parts is ignored, because it is a submodule of kit
+
+        """)
+  })
+}
+
 test "two versions of a module are refused, marked or not" with scenarios {
   with_tool(() => {
     write_file("b.yang", "module a \{ prefix a; }")

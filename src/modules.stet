@@ -217,3 +217,11 @@ pub fn Modules.revision_warnings(self) -> List<Problem> {
     )
   })
 }
+
+// Warns once of each name that's marked as only imported, but isn't a supplied module's.
+pub fn Modules.import_only_warnings(self) -> List<Problem> {
+  place = Place { file: Frozen.of("--import-only"), line: none }
+  @import_only.keys()
+    .filter(name => not @has(name))
+    .map(name => Problem { place, message: "{name} is ignored, because it {@why_missing(name)}" })
+}

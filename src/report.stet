@@ -119,7 +119,10 @@ fn make_from_sorted(
   tree = deviated_tree(all)
   profile = profile_of(all, device)
   has_row = presence.shown(tree, profile)
-  warnings = all.revision_warnings() + device.warnings + lint.dangling_names(tree, all, has_row)
+  warnings = all.revision_warnings()
+    + all.import_only_warnings()
+    + device.warnings
+    + lint.dangling_names(tree, all, has_row)
   if queries.is_empty() {
     return Report { text: outline.draw(tree, presence.rows(tree, profile)), warnings }
   }

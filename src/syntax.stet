@@ -2,11 +2,14 @@
 import scan
 import ./keywords { Keyword }
 
-// Where something was written. The offset tells apart two statements on one line.
-pub data Place { file: Frozen<Text>, line: Int, offset: Int = 0 }
+// Where something was written. The offset tells apart two statements on one line. An option of the
+// command may stand in for the file, with no line.
+pub data Place { file: Frozen<Text>, line: Int?, offset: Int = 0 }
 
 pub Place is Shown {
-  fn text(self) -> Text { "{@file}:{@line}" }
+  fn text(self) -> Text {
+    if @line is some(line) { "{@file}:{line}" } else { "{@file}" }
+  }
 }
 
 // A mistake in the input, which stops the run.
