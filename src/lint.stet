@@ -43,5 +43,8 @@ fn named_child(tree: Tree, all: Modules, id: Id, statement: Statement, word: Str
 
   if tree.child(id, Name { module: node.name.module, local }) is some(own) { return own }
   if node.kind is :list { return none }
-  all.units.filter_map(unit => tree.child(id, Name { module: unit.module, local })).first()
+  all.units
+    .filter(unit => not all.import_only.has(unit.module))
+    .filter_map(unit => tree.child(id, Name { module: unit.module, local }))
+    .first()
 }

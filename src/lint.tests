@@ -2,8 +2,8 @@ import ./modules { Source }
 import ./report
 import ./samples { module }
 
-fn messages(sources: [Source], features: Str) -> List<Text> {
-  made = report.make(sources, [Source("list", features)], [])
+fn messages(sources: [Source], features: Str, import_only: [Text] = []) -> List<Text> {
+  made = report.make(sources, [Source("list", features)], [], import_only)
   made.warnings.map(warning => warning.message)
 }
 
@@ -87,4 +87,14 @@ test "a deviated default gets a warning just when the very case that it names is
 test "a default in a grouping names a case in the module that uses it" {
   library = module("b", "grouping g \{ choice c \{ default b:x; case x; } }")
   expect messages([module("a", "uses b:g;"), library], "").is_empty()
+}
+
+test "an imported module's case isn't taken for the one that a default names" {
+  added = "augment /a:c \{ case x; }"
+  sources = [
+    module("a", "choice c;"),
+    module("b", added),
+    module("c", "{added} deviation /a:c \{ deviate add \{ default x; } }"),
+  ]
+  expect messages(sources, "", import_only: ["b"]).is_empty()
 }
