@@ -44,6 +44,7 @@ pub type World {
   groupings: List<Grouping> = [],
   deviated: Set<(List<Step>, Text)> = Set(),
   counter: Int = 0,
+  pub readonly import_only: List<Text> = [],
   pub readonly feature_list: List<Text> = [],
   pub readonly feature_warnings: List<Text> = [],
   pub readonly fields: List<Field> = [],
@@ -52,8 +53,13 @@ pub type World {
 pub type StepCount = Int where 0 <= it <= 24
 
 // A smaller count gives the same world without its last statements, so a failure can be shrunk.
-pub fn World.new(seed: u64, steps: StepCount) -> World {
+pub fn World.new(seed: u64, steps: StepCount, has_imports: Bool = false) -> World {
   var world = World { rng: random.new(seed) }
+  if has_imports {
+    count = world.rng.between(1, 2)
+    world.import_only = world.rng.sample(module_names, count)
+  }
+
   for file in File.all {
     var pool: List<Text> = ["a", "b", "c", "p"]
     world.rng.shuffle(edit pool)
@@ -75,6 +81,7 @@ pub fn World.new(seed: u64, steps: StepCount) -> World {
     }
   }
 
+  world.fields = model.with_imports(world.fields, world.import_only)
   world
 }
 
@@ -257,7 +264,14 @@ fn World.add_deviation(edit self) {
   at = @rng.below(@fields.size)
   field = copy @fields[at]
   var deviate = "deviate not-supported;\n"
-  files = if @one_in(4) { @rng.sample([File.z, File.b, File.c], 2) } else { [@pick(File.all)] }
+  var files = if @one_in(4) { @rng.sample([File.z, File.b, File.c], 2) } else { [@pick(File.all)] }
+  for file in files {
+    if @import_only.has(file.module) { @add_ignored_deviation(file, field) }
+  }
+
+  files.retain(file => not @import_only.has(file.module))
+  if files.is_empty() { return }
+
   if not @one_in(3)
       and @setting(field.step().kind, false) is some((keyword, value))
       and not @deviated.has((field.path, keyword)) {
@@ -276,6 +290,18 @@ fn World.add_deviation(edit self) {
   for file in files {
     @write(file, block("deviation /{@spelled_path(file, field.path)}", deviate))
   }
+}
+
+// An imported module's deviation may conflict with another, or have no target.
+fn World.add_ignored_deviation(edit self, file: File, field: Field) {
+  path = "/{@spelled_path(file, field.path)}{if @one_in(4) { "/missing" } else { "" }}"
+  deviate = if @one_in(2) and @setting(field.step().kind, false) is some((keyword, value)) {
+    block("deviate {@pick(["add", "replace", "delete"])}", "{keyword} {value};\n")
+  } else {
+    "deviate not-supported;\n"
+  }
+
+  @write(file, block("deviation {path}", deviate))
 }
 
 // What a node of this kind may hold. A grouping holds what a case does, so it can be used anywhere.

@@ -108,6 +108,18 @@ pub fn fits(asked: [Step], path: [Step]) -> Bool {
     or (path[0].kind is :choice | :case and fits(asked, path[1..]))
 }
 
+// Rules out the highest field on each path that belongs to a module that's only imported.
+pub fn with_imports(fields: [Field], import_only: [Text]) -> List<Field> {
+  fields.map(field => {
+    if field.path.find_where(step => import_only.has(step.module)) != field.path.size - 1 {
+      return field
+    }
+
+    reason = "belongs to {field.step().module}, which is only imported"
+    Field { ..field, reasons: field.reasons + [reason] }
+  })
+}
+
 // Everything that rules out the field or one of its ancestors.
 fn causes(fields: [Field], field: Field) -> List<Text> {
   fields.filter(above => field.is_within(above.path)).flat_map(above => {

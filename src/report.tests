@@ -6,9 +6,13 @@ import ./samples { drawn, module, submodule }
 
 fn World.list_text(self) -> Text { @feature_list.join("\n") }
 
+fn World.drawn(self, explain: Str = "") -> Text {
+  drawn(@sources(), @list_text(), explain, @import_only.join(" "))
+}
+
 test "the tree is just the model's, line for line" (seed: u64, steps: StepCount) {
-  world = World(seed, steps)
-  expect drawn(world.sources(), world.list_text()) == model.tree(world.fields).trim_end()
+  world = World(seed, steps, has_imports: each(false, true))
+  expect world.drawn() == model.tree(world.fields).trim_end()
 }
 
 // Cuts off the place that a cause or a warning points to.
@@ -26,12 +30,12 @@ fn verdict_in(paragraph: Str) -> List<Text> {
 }
 
 test "every field's explanation gives just the model's causes" (seed: u64, steps: StepCount) {
-  world = World(seed, steps)
+  world = World(seed, steps, has_imports: each(false, true))
 
   // An implied case can't be asked about, since its path means its field.
   fields = world.fields.filter(field => not (field.is_implied and field.step().kind is :case))
   paths = fields.map(field => field.path.map(step => "/{step.module}:{step.name}").join(""))
-  paragraphs = drawn(world.sources(), world.list_text(), paths.join(" ")).split_text("\n\n").list()
+  paragraphs = world.drawn(paths.join(" ")).split_text("\n\n").list()
   expected = fields
     .flat_map(asked => fields.filter(field => model.fits(asked.path, field.path)))
     .map(field => model.verdict(world.fields, field))
@@ -46,33 +50,34 @@ test "an explanation gives a reason just when its field isn't in the tree" (
   seed: u64,
   steps: StepCount,
 ) {
-  world = World(seed, steps)
+  world = World(seed, steps, has_imports: each(false, true))
   in_tree = model.shown_paths(world.fields)
   names = Set.of(world.fields.map(field => field.step().name)).keys().join(" ")
-  for paragraph in drawn(world.sources(), world.list_text(), names).split_text("\n\n") {
+  for paragraph in world.drawn(names).split_text("\n\n") {
     lines = paragraph.lines()
     expect lines[1].contains("because ") == not in_tree.has(lines[0].cut(' ').0)
   }
 }
 
 test "the warnings are just the model's" (seed: u64, steps: StepCount) {
-  world = World(seed, steps)
-  made = make(world.sources(), [Source("list", world.list_text())], [])
+  world = World(seed, steps, has_imports: each(false, true))
+  made = make(world.sources(), [Source("list", world.list_text())], [], world.import_only)
   messages = made.warnings.map(warning => without_place(warning.message))
   expect messages.sorted() == (world.feature_warnings + model.warnings(world.fields)).sorted()
 }
 
-test "neither the order of the files nor their names change the tree" (
+test "neither the order of the files and marks nor the files' names change the tree" (
   seed: u64,
   steps: StepCount,
 ) {
-  world = World(seed, steps)
-  var sources = world.sources(), rng = random.new(seed)
-  expected = drawn(sources, world.list_text())
+  world = World(seed, steps, has_imports: each(false, true))
+  var sources = world.sources(), marks = copy world.import_only, rng = random.new(seed)
+  expected = world.drawn()
   for _ in 0..5 {
     rng.shuffle(edit sources)
+    rng.shuffle(edit marks)
     renamed = List.filled_by(sources.size, at => Source("{at}.yang", sources[at].contents))
-    expect drawn(renamed, world.list_text()) == expected
+    expect drawn(renamed, world.list_text(), import_only: marks.join(" ")) == expected
   }
 }
 
