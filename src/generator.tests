@@ -385,6 +385,7 @@ fn World.choice(edit self, outer: Scope) -> Piece {
 
   var settings = Map<Text, Text>()
   if not @one_in(3) { settings["default"] = @pick(cases.fields).path[0].name }
+  if @one_in(2) { settings["mandatory"] = "{not @one_in(4)}" }
   @node(scope, :choice, settings, cases)
 }
 

@@ -48,3 +48,33 @@ fn named_child(tree: Tree, all: Modules, id: Id, statement: Statement, word: Str
     .filter_map(unit => tree.child(id, Name { module: unit.module, local }))
     .first()
 }
+
+// Finds each mandatory choice that's shown without any field, and so can't be made.
+pub fn empty_choices(tree: Tree, is_shown: [Bool]) -> List<Problem> {
+  has_field = with_fields(tree, is_shown)
+  var warnings = List<Problem>()
+  for id, node in tree.nodes {
+    if not is_shown[id] or node.kind is not :choice or has_field[id] { continue }
+
+    if node.property(:mandatory) is some(mandatory) and mandatory.argument == "true" {
+      warnings.push(
+        mandatory.problem("{tree.path(id)} is mandatory, but none of its fields is present")
+      )
+    }
+  }
+
+  warnings
+}
+
+// Says for each node whether a field is shown below it. A case or a choice isn't a field.
+fn with_fields(tree: Tree, is_shown: [Bool]) -> List<Bool> {
+  var has_field = List.filled(tree.nodes.size, false)
+
+  // Going backward, each node is reached after all that's under it.
+  for id, node in reverse tree.nodes {
+    is_field = is_shown[id] and not node.is_transparent()
+    if (is_field or has_field[id]) and node.parent is some(parent) { has_field[parent] = true }
+  }
+
+  has_field
+}

@@ -98,3 +98,82 @@ test "an imported module's case isn't taken for the one that a default names" {
   ]
   expect messages(sources, "", import_only: ["b"]).is_empty()
 }
+
+const unmakeable = "is mandatory, but none of its fields is present"
+
+test "a mandatory choice gets a warning if it's left with only cases and choices, or nothing" {
+  inside = each(
+    "",
+    "anyxml x \{ if-feature f; }",
+    "case k \{ anyxml x \{ if-feature f; } }",
+    "case k \{ if-feature f; anyxml x; }",
+    "choice inner \{ case k \{ choice deeper \{ anyxml x \{ if-feature f; } } } }",
+  )
+  expect warnings("choice c \{ mandatory true; {inside} }") == ["/a:c {unmakeable}"]
+  expect warnings(
+    "choice c \{ {each("", "mandatory false;", "mandatory true; if-feature f;")} {inside} }"
+  ).is_empty()
+}
+
+test "any other node is a field, however deep it is among cases and choices" {
+  field = each("container x;", "list x;", "anydata x;", "anyxml x;", "leaf-list x \{ type t; }")
+  around = each("@", "case k \{ @ }", "choice inner \{ case k \{ choice deeper \{ @ } } }")
+  expect warnings("choice c \{ mandatory true; case empty; {around.replace("@", field)} }")
+    .is_empty()
+}
+
+test "each choice is judged by its own fields, and only if it's present" {
+  inner = "choice inner \{ mandatory true; anyxml x \{ if-feature f; } }"
+  expect warnings("choice c \{ mandatory true; case k \{ {inner} anyxml y; } }")
+    == ["/a:c/k/inner {unmakeable}"]
+  expect warnings("choice c \{ mandatory true; case k \{ {inner} } }")
+    == ["/a:c {unmakeable}", "/a:c/k/inner {unmakeable}"]
+  expect warnings("rpc r \{ input \{ {inner} } }") == ["/a:r/input/inner {unmakeable}"]
+  expect warnings("container p \{ if-feature f; {inner} }").is_empty()
+}
+
+test "a deviation or a mark can take a mandatory choice's last field" {
+  sources = [
+    module("a", "choice c \{ mandatory true; }"),
+    module("b", "augment /a:c \{ anyxml x; }"),
+  ]
+  removal = module("c", "deviation /a:c/b:x/b:x \{ deviate not-supported; }")
+  expect messages(sources, "").is_empty()
+  expect messages(sources + [removal], "") == ["/a:c {unmakeable}"]
+  expect messages(sources + [removal], "", import_only: ["c"]).is_empty()
+  expect messages(sources, "", import_only: ["b"]) == ["/a:c {unmakeable}"]
+  expect messages(sources, "", import_only: ["a"]).is_empty()
+}
+
+test "the warning is at the mandatory that stands after refines and deviations" {
+  base = module(
+    "a",
+    `
+      grouping required { choice c {
+        mandatory true; } }
+      grouping optional { choice c; }
+      container kept { uses required; }
+      container relaxed { uses required { refine c { mandatory false; } } }
+      container refined { uses optional { refine c {
+        mandatory true; } } }
+      container deleted { uses required; }
+      container replaced { uses optional { refine c { mandatory true; } } }
+      container added { uses optional; }
+      `,
+  )
+  device = module(
+    "b",
+    `
+      deviation /a:deleted/a:c { deviate delete { mandatory true; } }
+      deviation /a:replaced/a:c { deviate replace { mandatory false; } }
+      deviation /a:added/a:c { deviate add {
+        mandatory true; } }
+      `,
+  )
+  expect report.make([base, device], [], []).warnings.map(each => "{each.place}: {each.message}")
+    == [
+      "a.yang:3: /a:kept/c {unmakeable}",
+      "a.yang:8: /a:refined/c {unmakeable}",
+      "b.yang:5: /a:added/c {unmakeable}",
+    ]
+}

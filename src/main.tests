@@ -215,6 +215,25 @@ test "two versions of a module are refused, marked or not" with scenarios {
   })
 }
 
+test "a mandatory choice with no field left is printed with a warning" with scenarios {
+  with_tool(() => {
+    write_module("mgmt", [
+      `feature ssh;`,
+      `feature tls;`,
+      `container listen { choice transport {`,
+      `mandatory true;`,
+      `leaf ssh-port { if-feature ssh; type uint16; }`,
+      `case tls { leaf tls-port { if-feature tls; type uint16; } } } }`,
+    ])
+    warning = "/mgmt:listen/transport is mandatory, but none of its fields is present"
+    expect run_command("mgmt.yang") == printed(
+      "module: mgmt\n  +--rw listen\n     +--rw (transport)\n        +--:(tls)",
+      stderr: "yangtree: mgmt.yang:8: warning: {warning}\n",
+    )
+    expect run_command("mgmt.yang -e mgmt:{each("ssh", "tls")}").stderr == ""
+  })
+}
+
 test "a mistake in a module exits with 1, and prints no tree" with scenarios {
   with_tool(() => {
     write_file("b.yang", "module b \{ prefix b;\n leef y; }")

@@ -146,9 +146,25 @@ pub fn shown_paths(fields: [Field]) -> Set<Text> {
   Set.of(shown(fields).map(field => full_path(field.path)))
 }
 
-// Each key and each default case that the tree names, but doesn't show.
 pub fn warnings(fields: [Field]) -> List<Text> {
   visible = shown(fields)
+  dangling_names(visible) + empty_choices(visible)
+}
+
+// Each mandatory choice that the tree shows with nothing but cases and choices in it.
+fn empty_choices(visible: [Field]) -> List<Text> {
+  visible
+    .filter(field => field.step().kind is :choice and field.settings.get("mandatory") == "true")
+    .filter(
+      choice => visible.all(
+        field => field.step().kind is :choice | :case or not field.is_within(choice.path)
+      )
+    )
+    .map(choice => "{full_path(choice.path)} is mandatory, but none of its fields is present")
+}
+
+// Each key and each default case that the tree names, but doesn't show.
+fn dangling_names(visible: [Field]) -> List<Text> {
   visible.filter_map(field => {
     keyword = if field.step().kind is :choice { "default" } else { "key" }
     name = try field.settings.get(keyword)

@@ -123,6 +123,7 @@ fn make_from_sorted(
     + all.import_only_warnings()
     + device.warnings
     + lint.dangling_names(tree, all, has_row)
+    + lint.empty_choices(tree, has_row)
   if queries.is_empty() {
     return Report { text: outline.draw(tree, presence.rows(tree, profile)), warnings }
   }
