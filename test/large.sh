@@ -31,3 +31,23 @@ test "$(grep -c ' = 2$' out)" -eq 2000
 
 "$PROGRAM" --enable '*' --explain x7 ./*.yang > out
 test "$(grep -c ' is absent$' out)" -eq 2000
+
+"$PROGRAM" --enable '*' --import-only library --import-only device ./*.yang > out
+test "$(wc -l < out)" -eq 202001
+test "$(grep -c ' x7? ' out)" -eq 2000
+
+"$PROGRAM" --enable '*' --import-only base --explain y ./*.yang > out
+test "$(grep -c ' belongs to base, which is only imported$' out)" -eq 2000
+
+# Each of 2,000 mandatory choices has 100 fields, which all need the same feature.
+cat > choices.yang <<END
+module choices { prefix c; import library { prefix l; }
+  $(repeat 2000 'container c@ { choice pick { mandatory true; case only { uses l:g; } } }')
+}
+END
+
+"$PROGRAM" library.yang choices.yang > out 2> err
+test "$(grep -c ' is mandatory, but none of its fields is present$' err)" -eq 2000
+
+"$PROGRAM" --enable '*' library.yang choices.yang > out 2> err
+test ! -s err
