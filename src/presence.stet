@@ -120,5 +120,9 @@ pub fn blockers(tree: Tree, id: Id, profile: Profile) -> List<Id> {
     tree.is_within(id, blocker) and not qualifies(tree.nodes[blocker], profile)
   }
 
+  claim every above, node in tree.nodes {
+    if tree.is_within(id, above) and not qualifies(node, profile) { result.has(above) }
+  }
+
   tree.lineage(id).filter(step => not is_allowed(tree.nodes[step], profile))
 }

@@ -82,6 +82,8 @@ fn deviated_tree(all: Modules) -> Tree {
 }
 
 fn profile_of(all: Modules, device: Features) -> Profile {
+  claim result.features == device.supported and result.import_only == all.import_only
+
   Profile { features: device.supported, import_only: all.import_only }
 }
 
@@ -103,6 +105,15 @@ fn make_from_sorted(
       and every id in 0..drawn.nodes.size {
         ids.has(id) == presence.is_shown(drawn, id, profile_of(all, device))
       }
+  }
+
+  // No row is a node of a module that's only imported, or is under one.
+  claim before outline.draw(drawn, ids) {
+    every id in ids {
+      every above, node in drawn.nodes {
+        if drawn.is_within(id, above) { not import_only.has(node.name.module) }
+      }
+    }
   }
 
   claim before explain.node(explained, id, used, used_profile, is_drawn) {
