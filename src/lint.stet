@@ -1,7 +1,7 @@
 // Warns where features or deviations leave a tree that a device can't really have.
 import ./modules { Modules, Name }
 import ./syntax { Problem, Statement }
-import ./tree { Id, Tree }
+import ./tree { Id, Tree, is_within_parent, reaches_ancestors }
 
 // Finds each list that's shown without a key leaf, and each choice that's shown without its default
 // case.
@@ -66,14 +66,62 @@ pub fn empty_choices(tree: Tree, is_shown: [Bool]) -> List<Problem> {
   warnings
 }
 
-// Says for each node whether a field is shown below it. A case or a choice isn't a field.
+// The tree shows this node, and it isn't a case or a choice.
+spec fn is_field(tree: Tree, is_shown: [Bool], id: Int) -> Bool {
+  0 <= id < min(tree.nodes.size, is_shown.size)
+    and is_shown[id]
+    and tree.nodes[id].kind is not :choice | :case
+}
+
+// Says for each node whether a field is shown at it or below it.
 fn with_fields(tree: Tree, is_shown: [Bool]) -> List<Bool> {
-  var has_field = List.filled(tree.nodes.size, false)
+  require is_shown.size == tree.nodes.size
+  claim result.size == tree.nodes.size
+  claim every id in 0..result.size {
+    result[id] == any below in 0..result.size {
+      is_field(tree, is_shown, below) and tree.is_within(below, id)
+    }
+  }
+
+  var has_field =
+    List.filled_by(tree.nodes.size, id => is_shown[id] and not tree.nodes[id].is_transparent())
 
   // Going backward, each node is reached after all that's under it.
   for id, node in reverse tree.nodes {
-    is_field = is_shown[id] and not node.is_transparent()
-    if (is_field or has_field[id]) and node.parent is some(parent) { has_field[parent] = true }
+    invariant has_field.size == tree.nodes.size
+    invariant every at in 0..has_field.size {
+      if is_field(tree, is_shown, at) { has_field[at] }
+    }
+
+    invariant every at in id..has_field.size {
+      if has_field[at] and tree.nodes[at].parent is some(parent) { has_field[parent] }
+    }
+
+    invariant every at in 0..has_field.size {
+      if has_field[at] {
+        any below in 0..has_field.size {
+          is_field(tree, is_shown, below) and tree.is_within(below, at)
+        }
+      }
+    }
+
+    if has_field[id] and node.parent is some(parent) {
+      prove every below in 0..has_field.size {
+        if tree.is_within(below, id) { tree.is_within(below, parent) }
+      } by {
+        is_within_parent(tree, below, id, parent)
+      }
+
+      has_field[parent] = true
+    }
+  }
+
+  prove every id in 0..has_field.size {
+    every below in 0..has_field.size {
+      if has_field[below] and tree.is_within(below, id) { has_field[id] }
+    }
+  } by {
+    reaches_ancestors(tree, has_field, below, id)
   }
 
   has_field

@@ -42,7 +42,9 @@ pub type Modules {
 }
 
 pub fn load(sources: [Source], import_only: [Text] = []) -> Modules {
-  claim if succeeds { every name: Text { result.import_only.has(name) == import_only.has(name) } }
+  claim if succeeds {
+    every name: Text { result.import_only.has(name) == import_only.has(name) }
+  }
 
   var units_by_name = Map<Text, Frozen<Unit>>(), texts = Set<Text>()
   var extensions = List<(Text, Extension)>()

@@ -201,6 +201,36 @@ pub spec fn Tree.is_within(self, id: Int, above: Int) -> Bool {
   id == above or (@nodes[id].parent is some(parent) and parent < id and @is_within(parent, above))
 }
 
+// What's under a node is under its parent too.
+pub proof fn is_within_parent(tree: Tree, below: Int, id: Int, parent: Int) {
+  require 0 <= id < tree.nodes.size
+    and tree.nodes[id].parent == parent
+    and tree.is_within(below, id)
+  decreases max(below, 0)
+
+  claim tree.is_within(below, parent)
+
+  if below != id and tree.nodes[below].parent is some(next) {
+    is_within_parent(tree, next, id, parent)
+  }
+}
+
+// A flag that each node passes to its parent reaches all of the node's ancestors.
+pub proof fn reaches_ancestors(tree: Tree, flags: [Bool], below: Int, above: Int) {
+  require flags.size == tree.nodes.size and every id, node in tree.nodes {
+    if flags[id] and node.parent is some(parent) { flags[parent] }
+  }
+
+  require tree.is_within(below, above) and 0 <= below < flags.size and flags[below]
+  decreases max(below, 0)
+
+  claim 0 <= above < flags.size and flags[above]
+
+  if below != above and tree.nodes[below].parent is some(parent) {
+    reaches_ancestors(tree, flags, parent, above)
+  }
+}
+
 // Each use and augment that brought a node here has its conditions on that node or an ancestor.
 pub proof fn route_is_covered(tree: Tree, id: Int, step: Frozen<Statement>) {
   require 0 <= id < tree.nodes.size and tree.nodes[id].route.has(step)
