@@ -88,11 +88,11 @@ fn with_fields(tree: Tree, is_shown: [Bool]) -> List<Bool> {
 
   // Going backward, each node is reached after all that's under it.
   for id, node in reverse tree.nodes {
-    invariant has_field.size == tree.nodes.size
     invariant every at in 0..has_field.size {
       if is_field(tree, is_shown, at) { has_field[at] }
     }
 
+    // The nodes that are done have told their parents.
     invariant every at in id..has_field.size {
       if has_field[at] and tree.nodes[at].parent is some(parent) { has_field[parent] }
     }
