@@ -37,6 +37,23 @@ A feature list has entries such as `beams:beamforming`, `beams:*` or `*`, separa
 or commas, and `#` begins a comment. `--enable ENTRY` adds one from the command line. **A feature
 that isn't listed is off.**
 
+A `mandatory true` choice with none of its fields present is printed with a warning, since no
+configuration can satisfy it. Usually a feature is missing from the list.
+
+## Modules that are only imported
+
+Every supplied module counts as implemented. If the device only borrows a module's groupings, mark it
+with `--import-only NAME`, or `-i NAME`, which can be repeated. That covers its submodules too. Its own
+nodes, and those that its top-level augments add, are absent with all that's under them, and its
+deviations are ignored. Its groupings still serve other modules, and the feature list still decides
+its features.
+
+    $ out/yangtree -f example/indoor-unit.features example/*.yang -i beams --explain antenna
+    /radio:cell/beams:antenna is absent
+      because it belongs to beams, which is only imported
+      defined as container antenna (example/beams.yang:13)
+      brought in by augment /radio:cell (example/beams.yang:11)
+
 ## Explaining a field
 
     $ out/yangtree -f example/indoor-unit.features example/*.yang --explain /cell/beacon/power
@@ -78,20 +95,21 @@ None of them says that a valid model is accepted, or that a wrong one is refused
 
 | Proved | Where the proof stops, and tests take over |
 |-|-|
-| A node is chosen for the tree just when the conditions on it and on all its ancestors hold, and none of them was removed. An implied case, input or output also has to hold something. `--explain` finds something ruling out just the nodes that fail those conditions or were removed. | That expanding makes a node for everything that's written, in the right place. The order of the rows, and the printed text, including an explanation's "present" or "absent". |
+| A node is chosen for the tree just when the conditions on it and on all its ancestors hold, and none of them was removed or belongs to a module that's only imported. An implied case, input or output also has to hold something. `--explain` finds something ruling out just the nodes that fail this, and it finds every node on the path that's at fault. | That expanding makes a node for everything that's written, in the right place and the right module. Reading the options. The order of the rows, and the printed text, including an explanation's "present" or "absent" and its reasons. |
 | Each `if-feature` on a node is a condition on it. One on a use or an augment is a condition on each node that it adds, or on an ancestor. One on a refine is a condition on the node that its path names. No later step takes a condition away. | That a node gets no other conditions. Reading expressions and paths, resolving prefixes, and finding the right grouping. |
 | A feature is supported just when it's listed and its prerequisites hold. Those include every `if-feature` in its definition. It counts as listed just when an entry names it or a wildcard covers it. | That a feature gets no other prerequisites. Splitting a list into entries, and gathering the features and the modules that they belong to. |
-| A deviation changes only the node that its path names, and adds, drops or moves none. The removed nodes are just those that are declared `not-supported`. | Gathering the deviations and reading their paths. What `add`, `replace` and `delete` do to the target, and conflicts between modules. |
+| Deviations change only the nodes that those of implemented modules name, and add, drop or move none. The removed nodes are just those that an implemented module declares `not-supported`. | Gathering the deviations and reading their paths. What `add`, `replace` and `delete` do to the target, and conflicts between modules. That an imported module's deviation causes no refusal, and leaves alone a node that an implemented module also deviates. |
 | Expanding a use changes no node that was already in the tree, and its refines change only the nodes that their paths name. The first rests on a check of every refine at run time, which refuses a path that leads outside its own use. | What a refine does to its target's properties, and that later uses start from the unrefined grouping. |
-| The same files in any order give the same tree, explanations and warnings, or the same mistake in a module. | That renaming the files doesn't change the tree. |
+| A choice counts as having a field just when the tree shows something in it other than a case or a choice. | Warning of just the present, mandatory choices that have none, and at which line. |
+| The same files and `--import-only` names in any order give the same tree, explanations and warnings, or the same mistake in a module. | That renaming the files doesn't change the tree. |
 | No part of a tree or an explanation is printed until all of it has been worked out, and a mistake in a module or a feature list exits with 1. | That the message has the right file and line. |
 
 The tests go beyond written examples in four ways:
-- **A plain model** (src/model.tests) gives the exact tree, the warnings about keys, default cases and
-  prerequisites, and each field's causes of absence, for generated modules (src/generator.tests). Those
-  have submodules, shuffled prefixes, prerequisites, lists, choices, operations, nested groupings,
-  refines, augments and deviations. `when`, `must`, `status`, revisions and the rest of an explanation
-  have only examples.
+- **A plain model** (src/model.tests) gives the exact tree, the warnings about keys, default cases,
+  mandatory choices and prerequisites, and each field's causes of absence, for generated modules
+  (src/generator.tests). Those have submodules, shuffled prefixes, prerequisites, lists, choices,
+  operations, nested groupings, refines, augments and deviations, and are tried with and without
+  `--import-only`. `when`, `must`, `status`, revisions and the rest of an explanation have only examples.
 - **Wrong modules.** A mistake that's planted on a line of a generated module has to be reported at that
   line. A module that's cut off has to be refused, and any other damage has to give an answer, or else
   just a file and a line.
