@@ -1,7 +1,9 @@
 # Notes
 
 ## Open questions
-None.
+- Should `--types` warn of an identity whose only bases are in a module that wasn't supplied? That module
+  might derive them from a field's base, and then the field's list lacks the identity. For now there's
+  no warning, since nothing ties it to a present field, and only those can cause trouble.
 
 ## Rules that must always hold
 1. Refining one use of a group never changes another use.
@@ -13,6 +15,10 @@ None.
 6. If the modules can't be expanded, I get the file and line at fault, and never part of a tree.
 7. A module that's only imported never puts a node of its own in the tree, and its deviations never
    change the tree.
+8. A value is listed only when all its feature conditions hold, and every value left out has its reason
+   in `--explain`.
+9. Narrowing one field's type never changes what another field accepts.
+10. `--types` never adds, removes or moves a row.
 
 ## Other rules
 - The spec's "declared exceptions" are `deviation` statements, in modules that are supplied with the rest.
@@ -56,5 +62,22 @@ None.
 - A choice that's present and `mandatory true`, after refines and deviations, gets a warning at that
   statement if none of its fields is present. Any node but a case or a choice is a field. It's the same
   for a choice that never had a field, and for one in state data, an operation or another choice.
-- Statements, uses or `if-feature` expressions that nest deeper than 1,000 levels are refused, so that
-  they can't overflow the stack. Top-level augments may still build a deeper tree.
+- Statements, uses, `if-feature` expressions or, with `--types`, unions that nest deeper than 1,000
+  levels are refused, so that they can't overflow the stack. Top-level augments may still build a deeper
+  tree.
+- `--types` follows every present field's type, with its warnings and mistakes, even if `--explain` asks
+  about other fields.
+- A typedef that's reached is a mistake if it has no `type`. So is a typedef or an identity that's
+  reached and is defined twice in one scope. A built-in type's bare name never means a typedef.
+- An identityref reaches its bases, what's derived from any of them, and all that those are based on.
+  Trouble in any other identity is ignored.
+- If the module of an identityref's own base wasn't supplied, it's shown as `identityref`, with no list.
+  If it's the module of an identity's base, the list is still shown. Both get the warning.
+- An identity is listed even if one that it's derived from is left out.
+- A value that a nearer list adds, which YANG forbids, is listed. If it's left out, its reason comes
+  after those of the further lists' values.
+- Each member of a union gives its own `without` lines, even if another member lists the value or has
+  the same line.
+- When a default is checked, a `min` or `max` that stays is the limit of the built-in integer type. For
+  any other type it rules nothing out. A whole number with a leading zero is octal, except in a
+  `decimal64`, and so isn't checked. Nor are lengths, bits or identities.
