@@ -1,4 +1,6 @@
-// Warns where features or deviations leave a tree that a device can't really have.
+// Warns where features or deviations leave a tree that a device can't really have, or where
+// a type can't be followed.
+import ./effective { Fields }
 import ./modules { Modules, Name }
 import ./syntax { Problem, Statement }
 import ./tree { Id, Tree, is_within_parent, reaches_ancestors }
@@ -47,6 +49,23 @@ fn named_child(tree: Tree, all: Modules, id: Id, statement: Statement, word: Str
     .filter(unit => not all.import_only.has(unit.module))
     .filter_map(unit => tree.child(id, Name { module: unit.module, local }))
     .first()
+}
+
+// Warns once of each module that the fields' types lead to, but that wasn't supplied.
+pub fn missing_modules(fields: Fields, all: Modules) -> List<Problem> {
+  var warnings = List<Problem>(), named = Set<Text>()
+  for _, field in fields {
+    for gap in field.type.gaps {
+      if not named.add(gap.module) { continue }
+
+      reason = all.why_missing(gap.module)
+      warnings.push(
+        gap.needed_by.problem("types aren't followed into {gap.module}, because it {reason}")
+      )
+    }
+  }
+
+  warnings
 }
 
 // Finds each mandatory choice that's shown without any field, and so can't be made.

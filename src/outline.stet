@@ -1,5 +1,6 @@
 // Draws the tree, in the notation of RFC 8340.
 import printf
+import ./effective { Field, Fields }
 import ./syntax { Statement }
 import ./tree { Id, Node, Tree }
 
@@ -12,8 +13,9 @@ fn family(node: Node) -> Family {
   if node.parent is some(parent) { :node(parent) } else { :module(node.name.module) }
 }
 
-// Draws a line for each of these nodes, which are in depth-first order.
-pub fn draw(tree: Tree, ids: [Id]) -> Text {
+// Draws a line for each of these nodes, which are in depth-first order. Those in `fields` show
+// their effective types.
+pub fn draw(tree: Tree, ids: [Id], fields: Fields) -> Text {
   var families = Map<Family, Siblings>()
   for id in ids {
     edit siblings =
@@ -36,19 +38,28 @@ pub fn draw(tree: Tree, ids: [Id]) -> Text {
 
     siblings = families.get(family(node)) else panic("every row was measured")
     indent = indents.get(node.parent) else panic("a parent is drawn before its children")
-    text += "{indent}{printf.replace_control_chars(line(tree, id, siblings.name_width))}\n"
+    text += "{indent}{printf.replace_control_chars(line(tree, id, siblings.name_width, fields))}\n"
     indents[id] = indent + if siblings.last == id { "   " } else { "|  " }
   }
 
   text
 }
 
-fn line(tree: Tree, id: Id, name_width: Int) -> Text {
+fn line(tree: Tree, id: Id, name_width: Int, fields: Fields) -> Text {
   node = tree.nodes[id]
   name = marked_name(tree, id)
   var text = "{status_mark(node)}--{flags(tree, id)}"
-  text += if type_text(node) is some(shown) { "{name.pad_end(name_width)}   {shown}" } else { name }
-  if not node.keys().is_empty() { text += " [{node.keys().join(" ")}]" }
+  if fields.get(id) is some(field) {
+    text += "{name.pad_end(name_width)}   {field_text(field)}"
+  } else {
+    text += if type_text(node) is some(shown) {
+      "{name.pad_end(name_width)}   {shown}"
+    } else {
+      name
+    }
+
+    if not node.keys().is_empty() { text += " [{node.keys().join(" ")}]" }
+  }
 
   defaults = node.values(:default)
   if not defaults.is_empty() {
@@ -119,6 +130,8 @@ pub fn type_summary(written: Statement) -> Text {
 
   text
 }
+
+fn field_text(field: Field) -> Text { field.type.name }
 
 pub fn one_line(text: Str) -> Text { text.words().list().join(" ") }
 

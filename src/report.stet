@@ -1,5 +1,6 @@
 // All that the command does between reading its files and printing.
 import ./deviations
+import ./effective { Fields, Library }
 import ./expand
 import ./explain
 import ./features { Features }
@@ -19,9 +20,10 @@ pub fn make(
   feature_lists: [Source],
   queries: [Query],
   import_only: [Text] = [],
+  shows_types: Bool = false,
 ) -> Report {
   // With this, even the choice of which problem to report is the same for any order.
-  make_from_sorted(sources.sorted(), feature_lists, queries, import_only.sorted())
+  make_from_sorted(sources.sorted(), feature_lists, queries, import_only.sorted(), shows_types)
 }
 
 pub proof fn order_is_ignored(
@@ -31,11 +33,12 @@ pub proof fn order_is_ignored(
   queries: [Query],
   one_marks: [Text],
   other_marks: [Text],
+  shows_types: Bool,
 ) {
   require is_permutation(one, other) and is_permutation(one_marks, other_marks)
 
-  claim if outcome(one, lists, queries, one_marks) returns first {
-    if outcome(other, lists, queries, other_marks) returns second { first == second }
+  claim if outcome(one, lists, queries, one_marks, shows_types) returns first {
+    if outcome(other, lists, queries, other_marks, shows_types) returns second { first == second }
   }
 
   prove identical(one.sorted(), other.sorted())
@@ -50,8 +53,9 @@ fn outcome(
   feature_lists: [Source],
   queries: [Query],
   import_only: [Text],
+  shows_types: Bool,
 ) -> Outcome {
-  made = make(sources, feature_lists, queries, import_only) catch problem {
+  made = make(sources, feature_lists, queries, import_only, shows_types) catch problem {
     return :refused(problem)
   }
 
@@ -92,9 +96,10 @@ fn make_from_sorted(
   feature_lists: [Source],
   queries: [Query],
   import_only: [Text],
+  shows_types: Bool,
 ) -> Report {
   // What's drawn or explained is the deviated tree of these modules, under this device's features.
-  claim before outline.draw(drawn, ids) {
+  claim before outline.draw(drawn, ids, _) {
     last modules.load(loaded, marks) returned all
       and loaded == sources
       and marks == import_only
@@ -108,7 +113,7 @@ fn make_from_sorted(
   }
 
   // No row is a node of a module that's only imported, or is under one.
-  claim before outline.draw(drawn, ids) {
+  claim before outline.draw(drawn, ids, _) {
     every id in ids {
       every above, node in drawn.nodes {
         if drawn.is_within(id, above) { not import_only.has(node.name.module) }
@@ -130,13 +135,15 @@ fn make_from_sorted(
   tree = deviated_tree(all)
   profile = profile_of(all, device)
   has_row = presence.shown(tree, profile)
+  fields: Fields = if shows_types { effective.fields(tree, has_row, Library(all)) } else { Map() }
   warnings = all.revision_warnings()
     + all.import_only_warnings()
     + device.warnings
     + lint.dangling_names(tree, all, has_row)
     + lint.empty_choices(tree, has_row)
+    + lint.missing_modules(fields, all)
   if queries.is_empty() {
-    return Report { text: outline.draw(tree, presence.rows(tree, profile)), warnings }
+    return Report { text: outline.draw(tree, presence.rows(tree, profile), fields), warnings }
   }
 
   var paragraphs = List<Text>(), has_undefined_path = false

@@ -28,13 +28,32 @@ pub fn drawn(
   features: Str = "",
   explain: Str = "",
   import_only: Str = "",
+  shows_types: Bool = false,
 ) -> Text {
   queries =
     explain.words().map(path => lookup.parse(path) else panic("a test's path is well formed"))
   marks = import_only.words().map(name => "{name}")
-  made = report.make(sources, [Source("list", features)], queries, marks) catch e {
+  made = report.make(sources, [Source("list", features)], queries, marks, shows_types) catch e {
     return "{e.place}: {e.message}"
   }
 
   made.text.trim_end()
 }
+
+// Returns each field's name and what --types shows for it, and then the warnings, or else the
+// problem.
+pub fn typed(sources: [Source], features: Str = "", import_only: Str = "") -> List<Text> {
+  marks = import_only.words().map(name => "{name}")
+  made = report.make(sources, [Source("list", features)], [], marks, shows_types: true) catch e {
+    return ["{e.place}: {e.message}"]
+  }
+
+  rows = made.text.lines().filter_map(line => {
+    (name, shown) = (try line.cut_text("+--").1)[3..].cut_text("   ")
+    "{name.trim_chars(marks_after_name)}: {(try shown).trim()}"
+  })
+
+  rows + made.warnings.map(warning => "{warning.place}: {warning.message}")
+}
+
+const marks_after_name = ascii_set("?*")
