@@ -1,4 +1,5 @@
 // Works out what each present leaf and leaf-list accepts on the device.
+import ./keywords { Keyword }
 import ./modules { Modules }
 import ./syntax { Statement }
 import ./tree { Id, Node, Tree }
@@ -16,7 +17,7 @@ pub data Type {
   gaps: List<Gap>,
 }
 
-pub data Field { type: Type }
+pub data Field { type: Type, units: Frozen<Statement>?, defaults: List<Frozen<Statement>> }
 
 pub type Fields = Map<Id, Field>
 
@@ -24,15 +25,37 @@ pub type Fields = Map<Id, Field>
 pub fn fields(tree: Tree, is_shown: [Bool], library: Library) -> Fields {
   var found: Fields = Map()
   for id, node in tree.nodes {
-    if is_shown[id] and node.kind is :leaf | :leaf_list { found[id] = field(node, library) }
+    if is_shown[id] and node.kind is :leaf | :leaf_list {
+      found[id] = field(node, tree.is_key(node), library)
+    }
   }
 
   found
 }
 
-fn field(node: Node, library: Library) -> Field {
+fn field(node: Node, is_key: Bool, library: Library) -> Field {
   written = node.property(:type) else panic("a type is required, and can't be deleted")
-  Field { type: resolve(written, library) }
+  resolved = resolve(written, library)
+  var defaults = node.details.all(:default)
+  if defaults.is_empty()
+      and not is_key
+      and not is_required(node)
+      and resolved.inherited(:default) is some(default) {
+    defaults.push(default)
+  }
+
+  units = node.details.all(:units).first() else resolved.inherited(:units)
+  Field { type: resolved, units, defaults }
+}
+
+// A count is only read as digits, since it may be too large for an Int.
+fn is_required(node: Node) -> Bool {
+  node.values(:mandatory).has("true")
+    or node.values(:min_elements).any(count => count.bytes.any(digit => digit != '0'))
+}
+
+fn Type.inherited(self, keyword: Keyword) -> Frozen<Statement>? {
+  @typedefs.flat_map(typedef => typedef.all(keyword)).first()
 }
 
 fn resolve(written: Frozen<Statement>, library: Library) -> Type {

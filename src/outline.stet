@@ -59,11 +59,7 @@ fn line(tree: Tree, id: Id, name_width: Int, fields: Fields) -> Text {
     }
 
     if not node.keys().is_empty() { text += " [{node.keys().join(" ")}]" }
-  }
-
-  defaults = node.values(:default)
-  if not defaults.is_empty() {
-    text += " = {defaults.map(value => quoted(value)).join(", ")}"
+    text += defaults_text(node.details.all(:default))
   }
 
   if node.property(:when) is not none { text += " \{when}" }
@@ -95,7 +91,7 @@ fn flags(tree: Tree, id: Id) -> Text {
 fn marked_name(tree: Tree, id: Id) -> Text {
   node = tree.nodes[id]
   name = tree.label(id)
-  optional = if node.values(:mandatory).has("true") or is_key(tree, node) { "" } else { "?" }
+  optional = if node.values(:mandatory).has("true") or tree.is_key(node) { "" } else { "?" }
   match node.kind {
     :case => "({name})"
     :choice => "({name}){optional}"
@@ -104,11 +100,6 @@ fn marked_name(tree: Tree, id: Id) -> Text {
     :container if node.property(:presence) is not none => "{name}!"
     else => name
   }
-}
-
-fn is_key(tree: Tree, node: Node) -> Bool {
-  list = tree.nodes[node.parent else return false]
-  list.name.module == node.name.module and list.keys().has(node.name.local)
 }
 
 fn type_text(node: Node) -> Text? {
@@ -131,7 +122,15 @@ pub fn type_summary(written: Statement) -> Text {
   text
 }
 
-fn field_text(field: Field) -> Text { field.type.name }
+fn field_text(field: Field) -> Text {
+  units = if field.units is some(statement) { " [{one_line(statement.argument)}]" } else { "" }
+  "{field.type.name}{units}{defaults_text(field.defaults)}"
+}
+
+fn defaults_text(defaults: [Frozen<Statement>]) -> Text {
+  if defaults.is_empty() { return "" }
+  " = {defaults.map(default => quoted(default.argument)).join(", ")}"
+}
 
 pub fn one_line(text: Str) -> Text { text.words().list().join(" ") }
 

@@ -303,3 +303,8 @@ pub fn Node.keys(self) -> List<Text> {
   key = @property(:key) else return []
   key.argument.words().map(word => "{word.cut(':').1 else word}")
 }
+
+pub fn Tree.is_key(self, node: Node) -> Bool {
+  list = @nodes[node.parent else return false]
+  list.name.module == node.name.module and list.keys().has(node.name.local)
+}

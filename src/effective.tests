@@ -1,0 +1,67 @@
+import ./samples { drawn, module, typed }
+
+const levels = `
+  typedef far { type int8; units dBm; default 1; }
+  typedef near { type far; default 2; }
+  `
+
+test "units and defaults are the field's own, or else the nearest typedef's" {
+  body = `
+    typedef timer { type b:ticks; units "1/100
+      s"; default "very long"; }
+    leaf far { type far; }
+    leaf near { type near; }
+    leaf own { type near; units dB; default 3; }
+    leaf-list several { type near; default 4; default 5; }
+    leaf timer { type timer; }
+    `
+  expect typed([module("a", levels + body)]).first_items(5) == [
+    "far: int8 [dBm] = 1",
+    "near: int8 [dBm] = 2",
+    "own: int8 [dB] = 3",
+    "several: int8 [dBm] = 4, 5",
+    `timer: b:ticks [1/100 s] = "very long"`,
+  ]
+}
+
+test "a field that has to be given inherits no default, but keeps its own" {
+  (body, is_required) = each(
+    (`leaf x { type near; mandatory true; @ }`, true),
+    (`leaf x { type near; mandatory false; @ }`, false),
+    (`list l { key a:x; leaf x { type near; @ } }`, true),
+    (`list l { key x; container p { leaf x { type near; @ } } }`, false),
+    (`leaf-list x { type near; min-elements 1; @ }`, true),
+    (`leaf-list x { type near; min-elements 100000000000000000000; @ }`, true),
+    (`leaf-list x { type near; min-elements 00; @ }`, false),
+  )
+  expect typed([module("a", levels + body.replace("@", ""))])[0]
+    == if is_required { "x: int8 [dBm]" } else { "x: int8 [dBm] = 2" }
+  expect typed([module("a", levels + body.replace("@", "default 3;"))])[0] == "x: int8 [dBm] = 3"
+}
+
+test "refines and deviations decide what's inherited" {
+  body = `
+    grouping g { leaf x { type near; } }
+    container p { uses g { refine x { mandatory true; } } }
+    container q { uses g; }
+    leaf y { type near; units dB; default 3; }
+    leaf z { type near; }
+    `
+  device = `
+    deviation /a:y { deviate delete { units dB; default 3; } }
+    deviation /a:z { deviate replace { type string; } }
+    `
+  expect typed([module("a", levels + body), module("b", device)])
+    == ["x: int8 [dBm]", "x: int8 [dBm] = 2", "y: int8 [dBm] = 2", "z: string"]
+}
+
+test "a row keeps its other marks" {
+  body = `list l { key x; leaf x { type far; } leaf y { type far; when "../x"; } anydata z; }`
+  expect drawn([module("a", levels + body)], shows_types: true) == """
+    module: a
+      +--rw l* [x]
+         +--rw x    int8 [dBm]
+         +--rw y?   int8 [dBm] = 1 \{when}
+         +--rw z?   <anydata>
+    """
+}
