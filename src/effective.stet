@@ -1,6 +1,7 @@
 // Works out what each present leaf and leaf-list accepts on the device.
 import ./keywords { Keyword }
 import ./modules { Modules }
+import ./ranges { Range }
 import ./syntax { Statement }
 import ./tree { Id, Node, Tree }
 import ./typedefs { Gap, Typedefs }
@@ -13,6 +14,8 @@ pub fn Library.new(all: Modules) -> Library { Library { all, typedefs: Typedefs(
 pub data Type {
   // The built-in type's name, or the last that was reached before a gap.
   name: Text,
+  range: Range?,
+  length: Range?,
   typedefs: List<Frozen<Statement>>,
   gaps: List<Gap>,
 }
@@ -62,6 +65,8 @@ fn resolve(written: Frozen<Statement>, library: Library) -> Type {
   chain = library.typedefs.follow(written, library.all)
   Type {
     name: chain.furthest().argument,
+    range: ranges.nearest(chain.all(:range)),
+    length: ranges.nearest(chain.all(:length)),
     typedefs: chain.typedefs,
     gaps: if chain.gap is some(gap) { [gap] } else { [] },
   }

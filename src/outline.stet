@@ -1,6 +1,6 @@
 // Draws the tree, in the notation of RFC 8340.
 import printf
-import ./effective { Field, Fields }
+import ./effective { Field, Fields, Type }
 import ./syntax { Statement }
 import ./tree { Id, Node, Tree }
 
@@ -124,7 +124,14 @@ pub fn type_summary(written: Statement) -> Text {
 
 fn field_text(field: Field) -> Text {
   units = if field.units is some(statement) { " [{one_line(statement.argument)}]" } else { "" }
-  "{field.type.name}{units}{defaults_text(field.defaults)}"
+  "{effective_text(field.type)}{units}{defaults_text(field.defaults)}"
+}
+
+fn effective_text(shown: Type) -> Text {
+  var text = copy shown.name
+  if shown.range is some(range) { text += " ({range})" }
+  if shown.length is some(length) { text += " (length {length})" }
+  text
 }
 
 fn defaults_text(defaults: [Frozen<Statement>]) -> Text {

@@ -1,4 +1,5 @@
 // Follows a type through its typedefs, looking up each name where it's written.
+import ./keywords { Keyword }
 import ./modules { Modules, Name, Unit }
 import ./syntax { Place, Statement }
 
@@ -71,6 +72,11 @@ pub data Chain {
 }
 
 pub fn Chain.furthest(self) -> Frozen<Statement> { @types[@types.size - 1] }
+
+// Returns what the type statements hold of one kind, nearest first.
+pub fn Chain.all(self, keyword: Keyword) -> List<Frozen<Statement>> {
+  @types.flat_map(written => written.all(keyword))
+}
 
 pub fn Typedefs.follow(self, start: Frozen<Statement>, all: Modules) -> Chain {
   var chain = Chain { types: [start] }, written = start, followed = Set<Place>()
