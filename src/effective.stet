@@ -1,24 +1,30 @@
 // Works out what each present leaf and leaf-list accepts on the device.
 import ./keywords { Keyword }
-import ./modules { Modules }
+import ./modules { Definition, Modules, Name }
 import ./ranges { Range }
 import ./syntax { Statement }
 import ./tree { Id, Node, Tree }
-import ./typedefs { Gap, Typedefs }
+import ./typedefs { Chain, Gap, Typedefs }
+import ./values { Listing, Values }
 
 // All that a type's meaning depends on, apart from its own statement.
-pub data Library { all: read Modules, typedefs: Typedefs }
+pub data Library { all: read Modules, supported: read Set<Name>, typedefs: Typedefs }
 
-pub fn Library.new(all: Modules) -> Library { Library { all, typedefs: Typedefs(all) } }
+pub fn Library.new(all: Modules, supported: Set<Name>) -> Library {
+  Library { all, supported, typedefs: Typedefs(all) }
+}
 
 pub data Type {
   // The built-in type's name, or the last that was reached before a gap.
   name: Text,
+  form: Form,
   range: Range?,
   length: Range?,
   typedefs: List<Frozen<Statement>>,
   gaps: List<Gap>,
 }
+
+pub type Form = plain | enumeration(Values) | bits(Values)
 
 pub data Field { type: Type, units: Frozen<Statement>?, defaults: List<Frozen<Statement>> }
 
@@ -65,9 +71,35 @@ fn resolve(written: Frozen<Statement>, library: Library) -> Type {
   chain = library.typedefs.follow(written, library.all)
   Type {
     name: chain.furthest().argument,
+    form: form_of(chain, library),
     range: ranges.nearest(chain.all(:range)),
     length: ranges.nearest(chain.all(:length)),
     typedefs: chain.typedefs,
     gaps: if chain.gap is some(gap) { [gap] } else { [] },
   }
+}
+
+fn form_of(chain: Chain, library: Library) -> Form {
+  // Before a gap, only the values that were found can say what kind of type it is.
+  has_gap = chain.gap is not none
+  match chain.furthest().argument {
+    "enumeration" => :enumeration(listed_in(chain, :enum, library))
+    "bits" => :bits(listed_in(chain, :bit, library))
+    _ if has_gap and not chain.all(:enum).is_empty() =>
+      :enumeration(listed_in(chain, :enum, library))
+    _ if has_gap and not chain.all(:bit).is_empty() => :bits(listed_in(chain, :bit, library))
+    else => :plain
+  }
+}
+
+fn listed_in(chain: Chain, keyword: Keyword, library: Library) -> Values {
+  lists = chain.types.filter(written => written.child(keyword) is not none).map(written => {
+    unit = library.typedefs.unit_of(written)
+    Listing {
+      written,
+      values: written.all(keyword).map(statement => Definition { statement, unit }),
+    }
+  })
+
+  values.of_lists(lists, library.all, library.supported)
 }

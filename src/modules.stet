@@ -28,7 +28,7 @@ pub Name is Shown {
 // A module, or one of its submodules. Each has prefixes of its own.
 pub data Unit { root: Frozen<Statement>, module: Text, modules_by_prefix: Map<Text, Text> }
 
-// A statement at the top level of a unit.
+// A statement, and the unit that it's written in.
 pub data Definition { statement: Frozen<Statement>, unit: Frozen<Unit> }
 
 pub type Modules {

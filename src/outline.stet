@@ -128,7 +128,12 @@ fn field_text(field: Field) -> Text {
 }
 
 fn effective_text(shown: Type) -> Text {
-  var text = copy shown.name
+  var text = match shown.form {
+    :plain => shown.name
+    :enumeration(values) | :bits(values) =>
+      "{shown.name} ({values.listed.map(value => quoted(value)).join(", ")})"
+  }
+
   if shown.range is some(range) { text += " ({range})" }
   if shown.length is some(length) { text += " (length {length})" }
   text

@@ -135,7 +135,12 @@ fn make_from_sorted(
   tree = deviated_tree(all)
   profile = profile_of(all, device)
   has_row = presence.shown(tree, profile)
-  fields: Fields = if shows_types { effective.fields(tree, has_row, Library(all)) } else { Map() }
+  fields: Fields = if shows_types {
+    effective.fields(tree, has_row, Library(all, device.supported))
+  } else {
+    Map()
+  }
+
   warnings = all.revision_warnings()
     + all.import_only_warnings()
     + device.warnings
