@@ -2,7 +2,7 @@
 import ./keywords { Keyword }
 import ./modules { Definition, Modules, Name }
 import ./ranges { Range }
-import ./syntax { Statement }
+import ./syntax { Place, Statement }
 import ./tree { Id, Node, Tree }
 import ./typedefs { Chain, Gap, Typedefs }
 import ./values { Listing, Values }
@@ -20,11 +20,25 @@ pub data Type {
   form: Form,
   range: Range?,
   length: Range?,
+  // These two leave out those of a union's members.
   typedefs: List<Frozen<Statement>>,
   gaps: List<Gap>,
 }
 
-pub type Form = plain | enumeration(Values) | bits(Values)
+pub type Form = plain | enumeration(Values) | bits(Values) | leafref(Text) | union(List<Type>)
+
+// Returns the type and its members at any depth, in the order that they were followed.
+pub fn Type.with_members(self) -> List<read Type> {
+  var found = List<read Type>(), pending: List<read Type> = [self]
+  while pending.pop() is some(next) {
+    found.push(next)
+    if next.form is :union(members) {
+      for member in reverse members { pending.push(member) }
+    }
+  }
+
+  found
+}
 
 pub data Field { type: Type, units: Frozen<Statement>?, defaults: List<Frozen<Statement>> }
 
@@ -44,7 +58,10 @@ pub fn fields(tree: Tree, is_shown: [Bool], library: Library) -> Fields {
 
 fn field(node: Node, is_key: Bool, library: Library) -> Field {
   written = node.property(:type) else panic("a type is required, and can't be deleted")
-  resolved = resolve(written, library)
+  resolved = resolve(written, library, []) catch TooDeep {
+    fail written.problem("this type's unions are nested too deeply")
+  }
+
   var defaults = node.details.all(:default)
   if defaults.is_empty()
       and not is_key
@@ -67,11 +84,16 @@ fn Type.inherited(self, keyword: Keyword) -> Frozen<Statement>? {
   @typedefs.flat_map(typedef => typedef.all(keyword)).first()
 }
 
-fn resolve(written: Frozen<Statement>, library: Library) -> Type {
+// `unions` holds the type statements of the unions that this type is a member of, at any depth.
+fn resolve(written: Frozen<Statement>, library: Library, unions: [Place]) -> Type {
+  max_depth 1000
+
   chain = library.typedefs.follow(written, library.all)
+  if unions.has(chain.furthest().place) { fail typedefs.cycle(written) }
+
   Type {
     name: chain.furthest().argument,
-    form: form_of(chain, library),
+    form: form_of(chain, library, unions),
     range: ranges.nearest(chain.all(:range)),
     length: ranges.nearest(chain.all(:length)),
     typedefs: chain.typedefs,
@@ -79,12 +101,18 @@ fn resolve(written: Frozen<Statement>, library: Library) -> Type {
   }
 }
 
-fn form_of(chain: Chain, library: Library) -> Form {
+fn form_of(chain: Chain, library: Library, unions: [Place]) -> Form {
   // Before a gap, only the values that were found can say what kind of type it is.
   has_gap = chain.gap is not none
-  match chain.furthest().argument {
+  furthest = chain.furthest()
+  match furthest.argument {
     "enumeration" => :enumeration(listed_in(chain, :enum, library))
     "bits" => :bits(listed_in(chain, :bit, library))
+    "leafref" if furthest.child(:path) is some(path) => :leafref(path.argument)
+    "union" => {
+      within = unions + [furthest.place]
+      :union(furthest.all(:type).map(member => resolve(member, library, within)))
+    }
     _ if has_gap and not chain.all(:enum).is_empty() =>
       :enumeration(listed_in(chain, :enum, library))
     _ if has_gap and not chain.all(:bit).is_empty() => :bits(listed_in(chain, :bit, library))

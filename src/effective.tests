@@ -65,3 +65,36 @@ test "a row keeps its other marks" {
          +--rw z?   <anydata>
     """
 }
+
+test "a union shows each member, but takes no units or default from one" {
+  body = `
+    typedef either { type union { type near { range 1..5; } type far; } units dB; default 7; }
+    leaf x { type union { type far; type either; type enumeration { enum auto; } type b:t; } }
+    leaf y { type either; }
+    `
+  expect typed([module("a", levels.trim() + body)]) == [
+    "x: union (int8, union (int8 (1..5), int8), enumeration (auto), b:t)",
+    "y: union (int8 (1..5), int8) [dB] = 7",
+    "a.yang:4: types aren't followed into b, because it wasn't supplied",
+  ]
+}
+
+test "a union can't hold itself, however indirectly" {
+  body = """
+    leaf x \{ type t; } typedef t \{ type union \{ type int8; type union \{
+    type u; } } } typedef u \{ type a:t; }
+    """
+  expect typed([module("a", body)]) == ["a.yang:3: the typedef u ends up using itself"]
+}
+
+test "a leafref shows its path, and takes nothing from its target" {
+  body = `
+    typedef link { type leafref { path "/l[k = current()/../k]
+      /x"; } default 9; }
+    leaf x { type near; }
+    leaf y { type leafref { path ../x; } }
+    leaf z { type link { require-instance false; } }
+    `
+  expect typed([module("a", levels + body)])
+    == ["x: int8 [dBm] = 2", "y: -> ../x", "z: -> /l[k = current()/../k] /x = 9"]
+}

@@ -55,7 +55,7 @@ fn named_child(tree: Tree, all: Modules, id: Id, statement: Statement, word: Str
 pub fn missing_modules(fields: Fields, all: Modules) -> List<Problem> {
   var warnings = List<Problem>(), named = Set<Text>()
   for _, field in fields {
-    for gap in field.type.gaps {
+    for gap in field.type.with_members().flat_map(member => member.gaps) {
       if not named.add(gap.module) { continue }
 
       reason = all.why_missing(gap.module)

@@ -130,6 +130,8 @@ fn field_text(field: Field) -> Text {
 fn effective_text(shown: Type) -> Text {
   var text = match shown.form {
     :plain => shown.name
+    :leafref(path) => "-> {one_line(path)}"
+    :union(members) => "union ({members.map(member => effective_text(member)).join(", ")})"
     :enumeration(values) | :bits(values) =>
       "{shown.name} ({values.listed.map(value => quoted(value)).join(", ")})"
   }

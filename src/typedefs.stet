@@ -1,7 +1,7 @@
 // Follows a type through its typedefs, looking up each name where it's written.
 import ./keywords { Keyword }
 import ./modules { Modules, Name, Unit }
-import ./syntax { Place, Statement }
+import ./syntax { Place, Problem, Statement }
 
 const built_in_names: Set<Text> = Set.of([
   "binary", "bits", "boolean", "decimal64", "empty", "enumeration", "identityref",
@@ -88,9 +88,7 @@ pub fn Typedefs.follow(self, start: Frozen<Statement>, all: Modules) -> Chain {
     }
 
     typedef = @find(name, written)
-    if not followed.add(typedef.place) {
-      fail written.problem("the typedef {typedef.argument} ends up using itself")
-    }
+    if not followed.add(typedef.place) { fail cycle(written) }
 
     written = typedef.child(:type) else fail typedef.problem("this typedef has no type")
     chain.typedefs.push(typedef)
@@ -98,4 +96,8 @@ pub fn Typedefs.follow(self, start: Frozen<Statement>, all: Modules) -> Chain {
   }
 
   chain
+}
+
+pub fn cycle(written: Statement) -> Problem {
+  written.problem("the typedef {written.argument} ends up using itself")
 }

@@ -78,3 +78,20 @@ expect_text err 'deep.yang:1001: statements are nested too deeply'
 nested 998 1000 > deep.yang
 expect_exit 1 "$PROGRAM" deep.yang
 expect_text err 'deep.yang:1000: this if-feature is nested too deeply'
+
+# Typedefs can nest unions more deeply than statements can.
+unions() {
+  echo 'module deep { prefix d; leaf x { type t0; }'
+  awk -v count="$1" 'BEGIN {
+    for (i = 0; i < count; i++) print "typedef t" i " { type union { type t" i + 1 "; } }"
+  }'
+  echo "typedef t$1 { type int8; } }"
+}
+
+unions 999 > deep.yang
+expect_exit 0 "$PROGRAM" --types deep.yang
+expect_text out 'union (union (int8))'
+
+unions 1000 > deep.yang
+expect_exit 1 "$PROGRAM" --types deep.yang
+expect_text err "deep.yang:1: this type's unions are nested too deeply"
