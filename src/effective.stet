@@ -1,4 +1,5 @@
 // Works out what each present leaf and leaf-list accepts on the device.
+import ./identities { Identities }
 import ./keywords { Keyword }
 import ./modules { Definition, Modules, Name }
 import ./ranges { Range }
@@ -8,10 +9,15 @@ import ./typedefs { Chain, Gap, Typedefs }
 import ./values { Listing, Values }
 
 // All that a type's meaning depends on, apart from its own statement.
-pub data Library { all: read Modules, supported: read Set<Name>, typedefs: Typedefs }
+pub data Library {
+  all: read Modules,
+  supported: read Set<Name>,
+  typedefs: Typedefs,
+  identities: Identities,
+}
 
 pub fn Library.new(all: Modules, supported: Set<Name>) -> Library {
-  Library { all, supported, typedefs: Typedefs(all) }
+  Library { all, supported, typedefs: Typedefs(all), identities: Identities(all) }
 }
 
 pub data Type {
@@ -25,7 +31,13 @@ pub data Type {
   gaps: List<Gap>,
 }
 
-pub type Form = plain | enumeration(Values) | bits(Values) | leafref(Text) | union(List<Type>)
+pub type Form =
+  | plain
+  | enumeration(Values)
+  | bits(Values)
+  | identityref(Values)
+  | leafref(Text)
+  | union(List<Type>)
 
 // Returns the type and its members at any depth, in the order that they were followed.
 pub fn Type.with_members(self) -> List<read Type> {
@@ -91,23 +103,32 @@ fn resolve(written: Frozen<Statement>, library: Library, unions: [Place]) -> Typ
   chain = library.typedefs.follow(written, library.all)
   if unions.has(chain.furthest().place) { fail typedefs.cycle(written) }
 
+  var gaps: List<Gap> = if chain.gap is some(gap) { [gap] } else { [] }
+  form = form_of(chain, library, unions, edit gaps)
   Type {
     name: chain.furthest().argument,
-    form: form_of(chain, library, unions),
+    form,
     range: ranges.nearest(chain.all(:range)),
     length: ranges.nearest(chain.all(:length)),
     typedefs: chain.typedefs,
-    gaps: if chain.gap is some(gap) { [gap] } else { [] },
+    gaps,
   }
 }
 
-fn form_of(chain: Chain, library: Library, unions: [Place]) -> Form {
+fn form_of(chain: Chain, library: Library, unions: [Place], edit gaps: List<Gap>) -> Form {
   // Before a gap, only the values that were found can say what kind of type it is.
   has_gap = chain.gap is not none
   furthest = chain.furthest()
   match furthest.argument {
     "enumeration" => :enumeration(listed_in(chain, :enum, library))
     "bits" => :bits(listed_in(chain, :bit, library))
+    "identityref" => {
+      written = Definition { statement: furthest, unit: library.typedefs.unit_of(furthest) }
+      derived = library.identities.derived(written, library.all)
+      gaps += derived.gaps
+      found = derived.identities else return :plain
+      :identityref(values.of_identities(found, library.all, library.supported))
+    }
     "leafref" if furthest.child(:path) is some(path) => :leafref(path.argument)
     "union" => {
       within = unions + [furthest.place]

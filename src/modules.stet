@@ -31,6 +31,8 @@ pub data Unit { root: Frozen<Statement>, module: Text, modules_by_prefix: Map<Te
 // A statement, and the unit that it's written in.
 pub data Definition { statement: Frozen<Statement>, unit: Frozen<Unit> }
 
+pub fn Definition.name(self) -> Name { Name { module: @unit.module, local: @statement.argument } }
+
 pub type Modules {
   // Ordered by the names of the modules, each followed by its submodules.
   pub readonly units: List<Frozen<Unit>>,

@@ -132,7 +132,7 @@ fn effective_text(shown: Type) -> Text {
     :plain => shown.name
     :leafref(path) => "-> {one_line(path)}"
     :union(members) => "union ({members.map(member => effective_text(member)).join(", ")})"
-    :enumeration(values) | :bits(values) =>
+    :enumeration(values) | :bits(values) | :identityref(values) =>
       "{shown.name} ({values.listed.map(value => quoted(value)).join(", ")})"
   }
 

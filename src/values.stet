@@ -6,13 +6,14 @@ import ./syntax { Statement }
 pub type Reason =
   // The nearest type statement with a list leaves it out.
   | unlisted(Frozen<Statement>)
+  | imported(module: Text)
   | unmet(Condition)
 
 pub data Omission { value: Text, reason: Reason }
 
 pub data Values { listed: List<Text> = [], left_out: List<Omission> = [] }
 
-// Returns the first if-feature on an enum or a bit that fails.
+// Returns the first if-feature on an enum, a bit or an identity that fails.
 fn first_unmet(value: Definition, all: Modules, supported: Set<Name>) -> Condition? {
   conditions.written_in(value.statement, value.unit, all)
     .first_where(condition => not condition.expression.holds(supported))
@@ -50,4 +51,21 @@ pub fn of_lists(lists: [Listing], all: Modules, supported: Set<Name>) -> Values 
       Omission { value, reason }
     }),
   }
+}
+
+pub fn of_identities(identities: [Definition], all: Modules, supported: Set<Name>) -> Values {
+  var values = Values {}
+  for identity in identities {
+    value = "{identity.name()}"
+    unmet = first_unmet(identity, all, supported)
+    if all.import_only.has(identity.unit.module) {
+      values.left_out.push(Omission { value, reason: :imported(identity.unit.module) })
+    } else if unmet is some(condition) {
+      values.left_out.push(Omission { value, reason: :unmet(condition) })
+    } else {
+      values.listed.push(value)
+    }
+  }
+
+  values
 }
