@@ -6,7 +6,7 @@ import ./ranges { Range }
 import ./syntax { Place, Statement }
 import ./tree { Id, Node, Tree }
 import ./typedefs { Chain, Gap, Typedefs }
-import ./values { Listing, Values }
+import ./values { Listing, Omission, Values }
 
 // All that a type's meaning depends on, apart from its own statement.
 pub data Library {
@@ -38,6 +38,13 @@ pub type Form =
   | identityref(Values)
   | leafref(Text)
   | union(List<Type>)
+
+pub fn Type.left_out(self) -> List<Omission> {
+  match @form {
+    :enumeration(own) | :bits(own) | :identityref(own) => own.left_out
+    :plain | :leafref(_) | :union(_) => []
+  }
+}
 
 // Returns the type and its members at any depth, in the order that they were followed.
 pub fn Type.with_members(self) -> List<read Type> {

@@ -1,16 +1,25 @@
 // Says where a field came from, and why a device has it or doesn't.
 import printf
 import ./conditions { Condition }
+import ./effective { Field, Fields }
 import ./features { Features }
 import ./lookup { Query, Step }
 import ./modules { Modules, Name }
 import ./outline { one_line, quoted }
 import ./presence { Profile }
-import ./syntax { Statement }
+import ./syntax { Place, Statement }
 import ./tree { Change, Id, Node, Tree }
+import ./values { Reason }
 
 // Explains one node that the modules define. `has_row` says whether the tree shows it.
-pub fn node(tree: Tree, id: Id, device: Features, profile: Profile, has_row: Bool) -> Text {
+pub fn node(
+  tree: Tree,
+  id: Id,
+  device: Features,
+  profile: Profile,
+  has_row: Bool,
+  fields: Fields,
+) -> Text {
   blockers = presence.blockers(tree, id, profile)
   subject = tree.nodes[id]
   highest_imported =
@@ -24,6 +33,7 @@ pub fn node(tree: Tree, id: Id, device: Features, profile: Profile, has_row: Boo
   lines += origin(subject)
   if blockers.is_empty() { lines += conditions_met(tree, id) + properties(tree, id) }
   lines += subject.details.changes.map(change => change_line(change))
+  if fields.get(id) is some(field) { lines += accepted(field) }
 
   paragraph("{tree.path(id)} is {if blockers.is_empty() { "present" } else { "absent" }}", lines)
 }
@@ -144,6 +154,28 @@ fn change_line(change: Change) -> Text {
 
 fn values_text(values: [Frozen<Statement>]) -> Text {
   if values.is_empty() { "(not set)" } else { values.map(value => value_text(value)).join(", ") }
+}
+
+fn accepted(field: Field) -> List<Text> {
+  types = field.type.with_members()
+  var lines: List<Text> = ["accepts {outline.field_text(field)}"], followed = Set<Place>()
+  for typedef in types.flat_map(member => member.typedefs) {
+    if followed.add(typedef.place) { lines.push("through {title(typedef)} ({typedef.place})") }
+  }
+
+  for omission in types.flat_map(member => member.left_out()) {
+    lines.push("without {quoted(omission.value)}, because {reason_text(omission.reason)}")
+  }
+
+  lines
+}
+
+fn reason_text(reason: Reason) -> Text {
+  match reason {
+    :unlisted(written) => "{title(written)} doesn't list it ({written.place})"
+    :imported(module) => "it belongs to {module}, which is only imported"
+    :unmet(condition) => "it needs if-feature {condition.text()} ({condition.statement.place})"
+  }
 }
 
 // Explains a path that no module defines. `reached` holds the nodes that it led to before

@@ -122,7 +122,8 @@ pub fn type_summary(written: Statement) -> Text {
   text
 }
 
-fn field_text(field: Field) -> Text {
+// A field's effective type, units and default.
+pub fn field_text(field: Field) -> Text {
   units = if field.units is some(statement) { " [{one_line(statement.argument)}]" } else { "" }
   "{effective_text(field.type)}{units}{defaults_text(field.defaults)}"
 }

@@ -121,7 +121,7 @@ fn make_from_sorted(
     }
   }
 
-  claim before explain.node(explained, id, used, used_profile, is_drawn) {
+  claim before explain.node(explained, id, used, used_profile, is_drawn, _) {
     last modules.load(_, _) returned all
       and follows_deviations(explained, all)
       and last features.resolve(_, _) returned device
@@ -155,7 +155,7 @@ fn make_from_sorted(
   for query in queries {
     match lookup.find(tree, all, query) {
       :found(ids) =>
-        paragraphs += ids.map(id => explain.node(tree, id, device, profile, has_row[id]))
+        paragraphs += ids.map(id => explain.node(tree, id, device, profile, has_row[id], fields))
       :stuck(missing, reached) => {
         paragraphs.push(explain.undefined(tree, all, query, missing, reached))
         has_undefined_path = true
