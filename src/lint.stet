@@ -1,7 +1,8 @@
 // Warns where features or deviations leave a tree that a device can't really have, or where
 // a type can't be followed.
-import ./effective { Fields }
+import ./effective { Fields, Type }
 import ./modules { Modules, Name }
+import ./outline { quoted }
 import ./syntax { Problem, Statement }
 import ./tree { Id, Tree, is_within_parent, reaches_ancestors }
 
@@ -66,6 +67,29 @@ pub fn missing_modules(fields: Fields, all: Modules) -> List<Problem> {
   }
 
   warnings
+}
+
+// Finds each default that its field's enumeration or range leaves out.
+pub fn stranded_defaults(tree: Tree, fields: Fields) -> List<Problem> {
+  var warnings = List<Problem>()
+  for id, field in fields {
+    for default in field.defaults {
+      if not rules_out(field.type, default.argument) { continue }
+
+      value = quoted(default.argument)
+      warnings.push(default.problem("{tree.path(id)} doesn't accept its default {value}"))
+    }
+  }
+
+  warnings
+}
+
+fn rules_out(shown: Type, value: Str) -> Bool {
+  match shown.form {
+    :enumeration(values) => not values.listed.has(value)
+    :union(_) => false
+    else => shown.range is some(range) and range.excludes(value, shown.name)
+  }
 }
 
 // Finds each mandatory choice that's shown without any field, and so can't be made.

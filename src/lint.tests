@@ -1,6 +1,6 @@
 import ./modules { Source }
 import ./report
-import ./samples { module }
+import ./samples { module, typed }
 
 fn messages(sources: [Source], features: Str, import_only: [Text] = []) -> List<Text> {
   made = report.make(sources, [Source("list", features)], [], import_only)
@@ -176,4 +176,53 @@ test "the warning is at the mandatory that stands after refines and deviations" 
       "a.yang:8: /a:refined/c {unmakeable}",
       "b.yang:5: /a:added/c {unmakeable}",
     ]
+}
+
+// Says which of these defaults get a warning, in a leaf-list of this type.
+fn stranded(written: Str, defaults: Str) -> Text {
+  statements = defaults.words().map(value => "default {value};").join(" ")
+  typed([module("a", "feature f; leaf-list x \{ type {written} {statements} }")])
+    .filter_map(line => line.strip_prefix("a.yang:2: /a:x doesn't accept its default "))
+    .join(" ")
+}
+
+test "a plain decimal default has to be in the range that's shown" {
+  expect stranded(`int8 { range "-5..-1 | 3 | 7..9"; }`, "-6 -5 -1 0 2 3 +3 4 7 9 +10")
+    == "-6 0 2 4 +10"
+  expect stranded(`decimal64 { range "0..23.5"; }`, "-0.1 -0.0 3 23.50 23.51 030")
+    == "-0.1 23.51 030"
+  expect stranded(
+    `uint64 { range "0..18446744073709551614"; }`,
+    "18446744073709551614 18446744073709551615",
+  ) == "18446744073709551615"
+  expect stranded(`b:port { range "1024..max"; }`, "80 1024 99999") == "80"
+  expect stranded(`uint8 { range "1..9"; }`, "0x10 011 1e3 12. .5 ten - ''") == ""
+}
+
+test "a min or max that stays is an integer type's own limit, and is otherwise unknown" {
+  expect stranded(`uint8 { range "1..max"; }`, "0 1 255 256") == "0 256"
+  expect stranded(`int8 { range "min | 0 | max"; }`, "-128 -127 0 126 127") == "-127 126"
+  expect stranded(`decimal64 { range "min..0 | max"; }`, "-1000 1000") == ""
+}
+
+test "an enumeration's default has to be listed, and other types aren't checked" {
+  values = `{ enum p; enum q { if-feature f; } }`
+  expect stranded("{each("enumeration", "b:t")} {values}", "p q r 'x,y'") == `q r "x,y"`
+  expect stranded("union \{ type enumeration {values} type int8 \{ range 1; } }", "q 2") == ""
+  expect stranded(each("uint8;", `string { length 1; }`, `bits { bit p; }`), "300") == ""
+}
+
+test "an inherited default is blamed at its own statement, for each field that strands it" {
+  body = """
+    typedef t \{ type int8;
+    default 9; }
+    grouping g \{ leaf x \{ type t \{ range 0..5; } } }
+    container p \{ uses g; } container q \{ uses g \{ refine x \{ mandatory true; } } }
+    container r \{ uses g \{ refine x \{ default 5; } } } container s \{ uses g; }
+    """
+  expect typed([module("a", body)]).last_items(3) == [
+    "x: int8 (0..5) = 9",
+    "a.yang:3: /a:p/x doesn't accept its default 9",
+    "a.yang:3: /a:s/x doesn't accept its default 9",
+  ]
 }

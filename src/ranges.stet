@@ -48,12 +48,39 @@ fn Range.with_ends(self, ends: Ends) -> Range {
   }
 }
 
+// Whether `value` is a plain decimal number, and is outside this range of the named type.
+pub fn Range.excludes(self, value: Str, type_name: Str) -> Bool {
+  digits = unsigned(value)
+  is_octal = type_name != "decimal64" and digits.size > 1 and digits[0] == '0' and is_digits(digits)
+  if is_octal { return false }
+
+  ends = if IntegerType.from_name(type_name) is some(integer) {
+    Ends { lowest: integer.lowest, highest: integer.highest }
+  } else {
+    Ends { lowest: "min", highest: "max" }
+  }
+
+  @with_ends(ends).parts
+    .all(part => is_below(value, part[0]) or is_below(part[part.size - 1], value))
+}
+
+table IntegerType | lowest: Str            | highest: Str {
+  int8            | "-128"                 | "127"
+  int16           | "-32768"               | "32767"
+  int32           | "-2147483648"          | "2147483647"
+  int64           | "-9223372036854775808" | "9223372036854775807"
+  uint8           | "0"                    | "255"
+  uint16          | "0"                    | "65535"
+  uint32          | "0"                    | "4294967295"
+  uint64          | "0"                    | "18446744073709551615"
+}
+
 // Numbers are compared by their digits, since no number type holds both a uint64 and a decimal64.
 // There are no zeros before `whole` or after `fraction`, and zero isn't negative.
 data Number { is_negative: Bool, whole: Text, fraction: Text }
 
 fn number(text: Str) -> Number? {
-  (whole, after_point) = (text.strip_prefix("-") else text.trim_prefix("+")).cut('.')
+  (whole, after_point) = unsigned(text).cut('.')
   var fraction = after_point else "0"
   if not is_digits(whole) or not is_digits(fraction) { return none }
 
@@ -62,6 +89,8 @@ fn number(text: Str) -> Number? {
   is_zero = digits.is_empty() and fraction.is_empty()
   Number { is_negative: text.starts_with("-") and not is_zero, whole: digits, fraction }
 }
+
+fn unsigned(text: Str) -> Str { text.strip_prefix("-") else text.trim_prefix("+") }
 
 fn is_digits(text: Str) -> Bool {
   not text.is_empty() and text.bytes.all(byte => byte.is_digit())

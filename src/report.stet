@@ -147,6 +147,7 @@ fn make_from_sorted(
     + lint.dangling_names(tree, all, has_row)
     + lint.empty_choices(tree, has_row)
     + lint.missing_modules(fields, all)
+    + lint.stranded_defaults(tree, fields)
   if queries.is_empty() {
     return Report { text: outline.draw(tree, presence.rows(tree, profile), fields), warnings }
   }
