@@ -234,6 +234,228 @@ test "a mandatory choice with no field left is printed with a warning" with scen
   })
 }
 
+test "--types shows limits, units and defaults from an imported module's typedefs" with scenarios {
+  with_tool(() => {
+    write_module("kinds", [
+      `typedef power { type int8 { range "-30 .. 46"; } units dBm; default 10; }`,
+      `typedef indoor-power { type power { range "min..23"; } default 5; }`,
+      `typedef slot { type uint8 { range "1..max"; } default 1; }`,
+      `typedef label { type string { length "1..32"; pattern "[a-z]+"; } }`,
+    ])
+    write_module("radio", [
+      `import kinds { prefix k; }`,
+      `grouping transmitter { leaf gain { type k:indoor-power; } }`,
+      `list cell {`,
+      `key id;`,
+      `leaf id { type k:slot; }`,
+      `leaf name { type k:label { length "4..max"; } }`,
+      `leaf limit { type k:power; mandatory true; }`,
+      `leaf boost { type k:indoor-power { range "min..0 | 20..max"; } units dB; default 0; }`,
+      `leaf-list used { type k:slot; min-elements 1; }`,
+      `leaf-list spare { type k:slot; }`,
+      `container data { uses transmitter; }`,
+      `container beacon { uses transmitter { refine gain { default -3; } } }`,
+      `}`,
+    ])
+    expect run_command("--types radio.yang kinds.yang -i kinds") == printed("""
+      module: radio
+        +--rw cell* [id]
+           +--rw id       uint8 (1..max)
+           +--rw name?    string (length 4..32)
+           +--rw limit    int8 (-30..46) [dBm]
+           +--rw boost?   int8 (-30..0|20..23) [dB] = 0
+           +--rw used*    uint8 (1..max)
+           +--rw spare*   uint8 (1..max) = 1
+           +--rw data
+           |  +--rw gain?   int8 (-30..23) [dBm] = 5
+           +--rw beacon
+              +--rw gain?   int8 (-30..23) [dBm] = -3
+      """)
+  })
+}
+
+test "--types shows and explains the values that features and a deviation leave" with scenarios {
+  with_tool(() => {
+    write_module("carrier", [
+      `feature fr2;`,
+      `feature sleep;`,
+      `typedef scs {`,
+      `type enumeration {`,
+      `enum khz15;`,
+      `enum khz30;`,
+      `enum khz60;`,
+      `enum khz120 { if-feature fr2; }`,
+      `}`,
+      `default khz30;`,
+      `}`,
+      `typedef width { type uint8 { range "5|10|20"; } units MHz; default 10; }`,
+      `typedef port-ref { type leafref { path "/c:port"; } }`,
+      `grouping numerology { leaf spacing { type scs; } }`,
+      `leaf port { type string; }`,
+      `container tx { uses numerology; }`,
+      `container rx { uses numerology; }`,
+      `leaf bandwidth { type union { type width; type enumeration { enum "best fit"; enum wide { if-feature fr2; } } } }`,
+      `leaf saving { type bits { bit doze { if-feature sleep; } bit off { if-feature "not sleep"; } } }`,
+      `leaf band { type enumeration { enum n258 { if-feature fr2; } } }`,
+      `leaf uplink { type port-ref; }`,
+    ])
+    write_module("vendor", [
+      `import carrier { prefix c; }`,
+      `deviation "/c:tx/c:spacing" {`,
+      `deviate replace { type c:scs { enum khz120; enum khz60; enum khz15; } }`,
+      `}`,
+    ])
+    warning =
+      "yangtree: carrier.yang:14: warning: /carrier:tx/spacing doesn't accept its default khz30\n"
+    expect run_command("-t vendor.yang carrier.yang -e carrier:sleep") == printed(
+      """
+        module: carrier
+          +--rw port?        string
+          +--rw tx
+          |  +--rw spacing?   enumeration (khz60, khz15) = khz30
+          +--rw rx
+          |  +--rw spacing?   enumeration (khz15, khz30, khz60) = khz30
+          +--rw bandwidth?   union (uint8 (5|10|20), enumeration ("best fit"))
+          +--rw saving?      bits (doze)
+          +--rw band?        enumeration ()
+          +--rw uplink?      -> /c:port
+        """,
+      stderr: warning,
+    )
+    expect run_command("-t carrier.yang vendor.yang -x /tx/spacing -x bandwidth") == printed(
+      """
+        /carrier:tx/spacing is present
+          defined as leaf spacing (carrier.yang:18)
+          brought in by uses numerology (carrier.yang:20)
+          type c:scs (vendor.yang:7)
+          type was deviated from scs to c:scs (vendor.yang:7)
+          accepts enumeration (khz60, khz15) = khz30
+          through typedef scs (carrier.yang:7)
+          without khz30, because type c:scs doesn't list it (vendor.yang:7)
+          without khz120, because it needs if-feature "fr2" (carrier.yang:12)
+
+        /carrier:bandwidth is present
+          defined as leaf bandwidth (carrier.yang:22)
+          type union (carrier.yang:22)
+          accepts union (uint8 (5|10|20), enumeration ("best fit"))
+          through typedef width (carrier.yang:16)
+          without wide, because it needs if-feature "fr2" (carrier.yang:22)
+        """,
+      stderr: warning,
+    )
+  })
+}
+
+test "--types explains an identityref across modules" with scenarios {
+  with_tool(() => {
+    write_module("timing", [
+      `feature gnss;`,
+      `identity source;`,
+      `identity packet;`,
+      `identity ptp { base source; base packet; }`,
+      `identity gps { base source; if-feature gnss; }`,
+      `identity holdover { base source; }`,
+      `leaf source { type identityref { base source; } }`,
+      `leaf backup { type identityref { base source; base packet; } }`,
+    ])
+    write_module("lab", [`import timing { prefix t; }`, `identity bench { base t:source; }`])
+    write_module("acme", [
+      `import timing { prefix t; }`,
+      `import lab { prefix l; }`,
+      `identity white-rabbit { base t:ptp; }`,
+      `identity rubidium { base l:bench; }`,
+    ])
+    expect run_command("-t timing.yang lab.yang acme.yang -i lab -x source -x backup")
+      == printed("""
+        /timing:source is present
+          defined as leaf source (timing.yang:11)
+          type identityref (timing.yang:11)
+          accepts identityref (acme:rubidium, acme:white-rabbit, timing:holdover, timing:ptp)
+          without lab:bench, because it belongs to lab, which is only imported
+          without timing:gps, because it needs if-feature "gnss" (timing.yang:9)
+
+        /timing:backup is present
+          defined as leaf backup (timing.yang:12)
+          type identityref (timing.yang:12)
+          accepts identityref (acme:white-rabbit, timing:ptp)
+        """)
+  })
+}
+
+test "--types tells apart three typedefs of one name, and warns of a stranded default"
+    with scenarios {
+  with_tool(() => {
+    write_module("common", [
+      `typedef level { type decimal64 { fraction-digits 1; range "0..46.0"; } units dBm; default 30.0; }`,
+      `grouping transmitter { leaf power { type level; } }`,
+    ])
+    write_module("radio", [
+      `import common { prefix c; }`,
+      `container macro {`,
+      `typedef level { type uint8 { range "0..7"; } }`,
+      `uses c:transmitter;`,
+      `leaf log { type level; }`,
+      `}`,
+      `container indoor { uses c:transmitter; }`,
+    ])
+    write_module("vendor", [
+      `import common { prefix c; }`,
+      `import radio { prefix r; }`,
+      `typedef level { type c:level { range "min..23.5"; } }`,
+      `deviation "/r:indoor/r:power" { deviate replace { type level; } }`,
+    ])
+    expect run_command("-t common.yang radio.yang vendor.yang") == printed(
+      """
+        module: radio
+          +--rw macro
+          |  +--rw power?   decimal64 (0..46.0) [dBm] = 30.0
+          |  +--rw log?     uint8 (0..7)
+          +--rw indoor
+             +--rw power?   decimal64 (0..23.5) [dBm] = 30.0
+        """,
+      stderr: "yangtree: common.yang:5: warning: /radio:indoor/power doesn't accept its default 30.0\n",
+    )
+  })
+}
+
+test "--types warns of a missing module, and refuses a present field's undefined type"
+    with scenarios {
+  with_tool(() => {
+    write_module("mgmt", [
+      `import ietf-inet-types { prefix inet; }`,
+      `feature tls;`,
+      `typedef service-port { type inet:port-number { range "1024..max"; } default 4334; }`,
+      `container call-home {`,
+      `leaf address { type inet:ip-address; }`,
+      `leaf port { type service-port; }`,
+      `leaf cipher { if-feature tls; type cypher-suite; }`,
+      `}`,
+    ])
+    warning = "types aren't followed into ietf-inet-types, because it wasn't supplied"
+    expect run_command("-t mgmt.yang") == printed(
+      """
+        module: mgmt
+          +--rw call-home
+             +--rw address?   inet:ip-address
+             +--rw port?      inet:port-number (1024..max) = 4334
+        """,
+      stderr: "yangtree: mgmt.yang:9: warning: {warning}\n",
+    )
+    expect run_command("-t mgmt.yang -e mgmt:tls") == CommandResult {
+      exit_code: 1,
+      stderr: "yangtree: mgmt.yang:11: mgmt has no typedef named cypher-suite\n",
+    }
+
+    expect run_command("mgmt.yang -e mgmt:tls") == printed("""
+      module: mgmt
+        +--rw call-home
+           +--rw address?   inet:ip-address
+           +--rw port?      service-port
+           +--rw cipher?    cypher-suite
+      """)
+  })
+}
+
 test "a mistake in a module exits with 1, and prints no tree" with scenarios {
   with_tool(() => {
     write_file("b.yang", "module b \{ prefix b;\n leef y; }")
