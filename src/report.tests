@@ -2,7 +2,8 @@
 import random
 import ./generator { StepCount, World }
 import ./model
-import ./samples { drawn, module, submodule }
+import ./samples { drawn, module, submodule, typed }
+import ./type_model { Device, LeafCount }
 
 fn World.list_text(self) -> Text { @feature_list.join("\n") }
 
@@ -99,4 +100,24 @@ test "a file is called missing just when it is, whatever needs it" {
   problems = make(sources, [Source("list", list)], []).warnings catch problem { [problem] }
   expect problems.size == 1
   expect problems[0].message.contains("wasn't supplied") == (name == "absent")
+}
+
+test "each leaf accepts just what the model's does, for the same reasons" (
+  seed: u64,
+  leaves: LeafCount,
+) {
+  device = Device(seed, leaves)
+  paths = device.leaves.keys().join(" ")
+  explained = drawn(device.sources(), type_model.feature_list, paths, "c", shows_types: true)
+  endings = explained.split_text("\n\n").map(paragraph => {
+    ending = paragraph.cut_text("  accepts ").1 else panic("{paragraph}")
+    "accepts {ending}".lines().map(line => "{line.trim()}")
+  })
+
+  expect endings == device.leaves.map((_, meaning) => meaning.lines())
+
+  rows = device.leaves.map((_, meaning) => "x: {meaning.lines()[0].trim_prefix("accepts ")}")
+  warnings = device.leaves.filter_map((path, meaning) => meaning.warning(path))
+  expect typed(device.sources(), type_model.feature_list, "c").sorted()
+    == (rows + warnings).sorted()
 }
