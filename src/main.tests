@@ -2,6 +2,7 @@
 import random
 import server/scenarios { CommandResult, run_command, start_command, write_file }
 import ./generator { StepCount, World }
+import ./type_model { Device, LeafCount }
 
 fn with_tool(scene: fn()) {
   scenarios.run(
@@ -605,15 +606,41 @@ test "damaged modules give an answer, or else just a file and a line" (
   damages: Damages,
   is_explaining: Bool,
 ) with scenarios {
-  var sources = World(seed, steps).sources(), rng = random.new(seed)
+  check_damaged(
+    World(seed, steps).sources(),
+    seed,
+    damages,
+    "",
+    if is_explaining { "n2" } else { none },
+  )
+}
+
+test "damaged typedefs and identities give an answer, or else just a file and a line" (
+  seed: u64,
+  leaves: LeafCount,
+  damages: Damages,
+  is_explaining: Bool,
+) with scenarios {
+  check_damaged(
+    Device(seed, leaves).sources(),
+    seed,
+    damages,
+    "--types",
+    if is_explaining { "x" } else { none },
+  )
+}
+
+fn check_damaged(sound: [Source], seed: u64, damages: [Damage], options: Str, explained: Str?) {
+  var sources = copy sound, rng = random.new(seed)
   for damage in damages {
     edit source = sources[rng.below(sources.size)]
     source.contents = damaged(source.contents, damage, edit rng)
   }
 
   with_tool(() => {
-    result = run_on(sources, if is_explaining { "-e '*' -x n2" } else { "-e '*'" })
-    if result.exit_code == 0 or (is_explaining and result.exit_code == 4) {
+    explain = if explained is some(path) { "-x {path}" } else { "" }
+    result = run_on(sources, "{options} -e '*' {explain}")
+    if result.exit_code == 0 or (explained is not none and result.exit_code == 4) {
       expect result.stderr.lines().all(line => line.contains(": warning: "))
     } else {
       (file, line) = fault(result)

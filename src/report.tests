@@ -121,3 +121,28 @@ test "each leaf accepts just what the model's does, for the same reasons" (
   expect typed(device.sources(), type_model.feature_list, "c").sorted()
     == (rows + warnings).sorted()
 }
+
+// Every generated type becomes an enumeration, whose one value is the name that the type had.
+fn with_enumerations(source: Source) -> Source {
+  lines = source.text().lines().map(line => {
+    rest = line.strip_prefix("type ") else return "{line}"
+    "type enumeration \{ enum {rest} }"
+  })
+
+  Source(source.file, lines.join("\n"))
+}
+
+test "--types changes no row but for its type, and each field keeps its own" (
+  seed: u64,
+  steps: StepCount,
+) {
+  world = World(seed, steps, has_imports: each(false, true))
+  var fields = copy world.fields
+  for edit field in fields {
+    if edit field.settings.get("type") is some(name) { name = "enumeration ({name})" }
+  }
+
+  sources = world.sources().map(source => with_enumerations(source))
+  expect drawn(sources, world.list_text(), "", world.import_only.join(" "), shows_types: true)
+    == model.tree(fields).trim_end()
+}
