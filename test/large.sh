@@ -51,3 +51,35 @@ test "$(grep -c ' is mandatory, but none of its fields is present$' err)" -eq 20
 
 "$PROGRAM" --enable '*' library.yang choices.yang > out 2> err
 test ! -s err
+
+# Each of 200,000 fields goes through two typedefs, and 2,000 of them are narrowed past their default.
+cat > kinds.yang <<END
+module kinds { prefix k; feature f;
+  typedef wide { type int16 { range "0..9999"; } units dB; default 5000; }
+  typedef level { type wide { range "1..max"; } }
+  typedef mode { type enumeration { enum on; $(repeat 20 'enum v@ { if-feature f; }') } }
+  grouping g { $(repeat 50 'leaf x@ { type level; } leaf y@ { type union { type level; type mode; } }') }
+  $(repeat 2000 'container c@ { uses g; } deviation /c@/x7 { deviate replace { type level { range min..@; } } }')
+}
+END
+
+"$PROGRAM" --types kinds.yang > out 2> err
+test "$(grep -c ' int16 (1..9999) \[dB\] = 5000$' out)" -eq 98000
+test "$(grep -c ' union (int16 (1..9999), enumeration (on))$' out)" -eq 100000
+test "$(grep -c "/x7 doesn't accept its default 5000$" err)" -eq 2000
+
+"$PROGRAM" --types --explain y7 kinds.yang > out 2> err
+test "$(grep -c '^  without ' out)" -eq 40000
+
+# Chains of typedefs and of bases may be of any length.
+awk 'BEGIN {
+  print "module chains { prefix c; typedef t0 { type int8 { range 1..9; } } identity i0;"
+  for (i = 1; i <= 100000; i++) {
+    print "typedef t" i " { type t" i - 1 " { range min..max; } } identity i" i " { base i" i - 1 "; }"
+  }
+  print "leaf x { type t100000; } leaf y { type identityref { base i0; } } }"
+}' > chains.yang
+
+"$PROGRAM" --types chains.yang > out
+grep -q ' int8 (1..9)$' out
+test "$(tr ' ' '\n' < out | grep -c 'chains:i')" -eq 100000
