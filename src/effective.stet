@@ -65,6 +65,22 @@ pub type Fields = Map<Id, Field>
 
 // Returns an entry for each leaf and leaf-list that's shown.
 pub fn fields(tree: Tree, is_shown: [Bool], library: Library) -> Fields {
+  require is_shown.size == tree.nodes.size
+  claim if succeeds {
+    every id, node in tree.nodes {
+      result.has(id) == (is_shown[id] and node.kind is :leaf | :leaf_list)
+    }
+  }
+
+  // What a field accepts depends on no other node, but for whether its list names it as a key.
+  claim if succeeds {
+    every id, entry in result {
+      id < tree.nodes.size
+        and field(tree.nodes[id], tree.is_key(tree.nodes[id]), library) returns own
+        and entry == own
+    }
+  }
+
   var found: Fields = Map()
   for id, node in tree.nodes {
     if is_shown[id] and node.kind is :leaf | :leaf_list {

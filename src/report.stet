@@ -112,6 +112,26 @@ fn make_from_sorted(
       }
   }
 
+  // With or without types, the same rows are drawn in the same order.
+  claim before outline.draw(drawn, ids, _) {
+    last modules.load(_, _) returned all
+      and last features.resolve(_, _) returned device
+      and ids == presence.rows(drawn, profile_of(all, device))
+  }
+
+  // Types are followed for just the nodes that are shown, with this device's modules and features.
+  claim before effective.fields(typed, is_shown, library) {
+    shows_types
+      and last modules.load(_, _) returned all
+      and last features.resolve(_, _) returned device
+      and follows_deviations(typed, all)
+      and identical(library.all, all)
+      and identical(library.supported, device.supported)
+      and every id in 0..typed.nodes.size {
+        is_shown[id] == presence.is_shown(typed, id, profile_of(all, device))
+      }
+  }
+
   // No row is a node of a module that's only imported, or is under one.
   claim before outline.draw(drawn, ids, _) {
     every id in ids {
