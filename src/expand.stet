@@ -353,6 +353,7 @@ fn add_refines(
 
   refines = use.all(:refine)
   for index, refine in refines {
+    // So far, only nodes that a refine names have changed.
     invariant every id, node in tree.nodes {
       node == (old tree).nodes[id]
         or any earlier in refines { names(earlier, old tree, id, parent, context) }
