@@ -2,7 +2,7 @@
 
 Prints the settings tree that one device supports. It expands YANG modules through their groupings,
 refines and augments, applies the device's deviations, and leaves out what its features don't allow.
-It can also say where any field came from, or why it's absent.
+It can also show what each field accepts, and say where any field came from, or why it's absent.
 
 Build it with `stet release -o out/yangtree`.
 
@@ -78,15 +78,52 @@ names, choices, cases and list keys such as `[id='1']` are optional.
 The exit code is 0 for an answer, 1 for a mistake in a module or a feature list, 2 for a wrong command
 line or an unreadable file, 3 if the output was lost, and 4 if no module defines a path to explain.
 
+## What a setting accepts
+
+With `--types`, or `-t`, each leaf and leaf-list shows its effective type in place of the written one.
+That's the built-in type that its typedefs lead to, after refines and deviations, with the nearest range,
+length or list of values, and then its `[units]` and its default. A mandatory leaf, a list's key and a
+leaf-list with `min-elements` above 0 inherit no default. A union shows each member, and inherits nothing
+from them.
+
+    $ out/yangtree --types example/types/carrier.yang
+    module: carrier
+      +--rw gain?      int8 (-30..23) [dBm] = 10
+      +--rw spacing?   enumeration (khz15, khz30) = khz30
+      +--rw clock?     identityref (carrier:gnss, carrier:ptp)
+
+A value is left out if one of its `if-feature`s fails, or if it's an identity of a module that's only
+imported. Such a module still lends its typedefs. `--explain` gives each reason.
+
+    $ out/yangtree --types example/types/carrier.yang --explain spacing
+    /carrier:spacing is present
+      defined as leaf spacing (example/types/carrier.yang:23)
+      type spacing (example/types/carrier.yang:23)
+      accepts enumeration (khz15, khz30) = khz30
+      through typedef spacing (example/types/carrier.yang:13)
+      without khz120, because it needs if-feature "fr2" (example/types/carrier.yang:17)
+
+A default that isn't among an enumeration's listed values, or is a plain decimal number outside the range
+shown, is printed with a warning. Unions aren't checked. A typedef or a base that its module doesn't
+define is a mistake, and so is a loop of them.
+
+It doesn't follow:
+- a leafref, which is shown as `-> path`
+- patterns, which aren't shown, so a string may accept less than its row suggests
+- the type of an absent field
+- a name into a module that wasn't supplied. That gets one warning, and the row shows the last name
+  reached, with what was found on the way. An identity that's derived only by way of such a module isn't
+  listed, and gets no warning, so supply every module that defines identities.
+
 ## The subset
 
 It reads YANG 1.0 and 1.1: imports, submodules, every kind of data node, rpcs, actions, notifications,
 groupings, `refine`, `augment`, `if-feature` expressions and all four kinds of `deviate`.
 
-It isn't a validator. Types are shown as they're written, so typedefs, identities and leafrefs aren't
-followed, and an enumeration's values aren't listed. `when` and `must` are shown by `--explain`, but
-not evaluated. Extensions are skipped, but one that its module doesn't define is refused as a typo,
-unless that module wasn't supplied.
+It isn't a validator. Without `--types`, types are shown as they're written, and their names aren't
+checked. With it, nothing checks that a type only narrows its typedef. `when` and `must` are shown by
+`--explain`, but not evaluated. Extensions are skipped, but one that its module doesn't define is refused
+as a typo, unless that module wasn't supplied.
 
 ## What's proved, and what's tested
 
@@ -101,6 +138,9 @@ None of them says that a valid model is accepted, or that a wrong one is refused
 | Deviations change only the nodes that those of implemented modules name, and add, drop or move none. The removed nodes are just those that an implemented module declares `not-supported`. | Gathering the deviations and reading their paths. What `add`, `replace` and `delete` do to the target, and conflicts between modules. That an imported module's deviation causes no refusal, and leaves alone a node that an implemented module also deviates. |
 | Expanding a use changes no node that was already in the tree, and its refines change only the nodes that their paths name. The first rests on a check of every refine at run time, which refuses a path that leads outside its own use. | What a refine does to its target's properties, and that later uses start from the unrefined grouping. |
 | A choice counts as having a field just when the tree shows something in it other than a case or a choice. | Warning of just the present, mandatory choices that have none, and at which line. |
+| Given a type's lists of enums or bits, a value is listed just when the nearest list has it and its conditions hold in every list. Given the derived identities, one is listed just when its module is implemented and its own conditions hold. Every other value is given a reason, and the reason is true. | Following typedefs, gathering their lists and finding the derived identities. The order of the values, which of several reasons is given, and printing them. Ranges, units, defaults and the warnings. |
+| Types are followed for just the leaves and leaf-lists that are shown. What one accepts is worked out from its own node, the modules' definitions and the features. No other node counts, except that its list may name it as a key. | That each name is looked up where it's written, and that a row prints its own field's type. |
+| With or without `--types`, the same nodes are chosen for the tree, in the same order. | That each is printed as one row, with the same marks. |
 | The same files and `--import-only` names in any order give the same tree, explanations and warnings, or the same mistake in a module. | That renaming the files doesn't change the tree. |
 | No part of a tree or an explanation is printed until all of it has been worked out, and a mistake in a module or a feature list exits with 1. | That the message has the right file and line. |
 
@@ -110,6 +150,9 @@ The tests go beyond written examples in four ways:
   (src/generator.tests). Those have submodules, shuffled prefixes, prerequisites, lists, choices,
   operations, nested groupings, refines, augments and deviations, and are tried with and without
   `--import-only`. `when`, `must`, `status`, revisions and the rest of an explanation have only examples.
+  A second model (src/type_model.tests) gives what each leaf accepts, the lines that explain it and the
+  warnings about defaults, for generated typedefs, scopes, ranges, enumerations, bits, identities, unions
+  and deviations. Lengths, leafrefs, missing modules and mistakes in types have only examples.
 - **Wrong modules.** A mistake that's planted on a line of a generated module has to be reported at that
   line. A module that's cut off has to be refused, and any other damage has to give an answer, or else
   just a file and a line.
@@ -118,5 +161,5 @@ The tests go beyond written examples in four ways:
 - **The built tool** runs on a model of 200,000 nodes, and at the deepest nesting that's allowed.
 
 It isn't proved that the tool never crashes. Nothing limits a tree's size, so a few dozen groupings that
-each use the last one twice can use up time or memory. The model and the tool share one reading of
-RFC 7950, and neither has been compared with another YANG tool.
+each use the last one twice can use up time or memory, and so can such unions under `--types`. The models
+and the tool share one reading of RFC 7950, and none has been compared with another YANG tool.

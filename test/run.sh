@@ -46,6 +46,15 @@ diff expected out
 expect_exit 0 "$PROGRAM" --features example/indoor-unit.features example/*.yang --explain interval
 expect_text out "beams:tracking isn't in the device's feature list"
 
+cat > expected <<'END'
+module: carrier
+  +--rw gain?      int8 (-30..23) [dBm] = 10
+  +--rw spacing?   enumeration (khz15, khz30) = khz30
+  +--rw clock?     identityref (carrier:gnss, carrier:ptp)
+END
+expect_exit 0 "$PROGRAM" --types example/types/carrier.yang
+diff expected out
+
 expect_exit 4 "$PROGRAM" example/*.yang --explain /cell/gain
 expect_text out 'no supplied module puts gain in /radio:cell'
 
