@@ -1,14 +1,16 @@
 # Notes
 
 ## Open questions
-- Should `--types` warn of an identity whose only bases are in a module that wasn't supplied? That module
-  might derive them from a field's base, and then the field's list lacks the identity. For now there's
-  no warning, since nothing ties it to a present field, and only those can cause trouble.
+- Should `--prefer` be able to bring back a node that another module declares `not-supported`? Its ticket
+  sets the others' deviations aside whole, but rule 4 says that such a node never appears. For now rule 4
+  wins: the `not-supported` stands, and `--explain` gives it as the reason.
+- Does rule 11 cover what a node inherits? For now it doesn't. If a container's `config false` is set
+  aside, the nodes below keep their own properties, but are no longer read-only because of it.
 
 ## Rules that must always hold
 1. Refining one use of a group never changes another use.
 2. A field appears only when its own feature conditions and all its ancestors' conditions hold.
-3. The order of the modules and of the `--import-only` options never changes the tree.
+3. The order of the modules and of the `--import-only` and `--prefer` options never changes the tree.
 4. A field that the device declares unsupported never appears, and nor does anything under it.
 5. No field goes missing without a reason: it's in the tree, or `explain` says what took it out. That
    includes every field that marking a module as only imported takes out.
@@ -19,6 +21,8 @@
    in `--explain`.
 9. Narrowing one field's type never changes what another field accepts.
 10. `--types` never adds, removes or moves a row.
+11. Preferring a module never changes a node that it doesn't deviate.
+12. Every deviation that's set aside is named in its node's explanation.
 
 ## Other rules
 - The spec's "declared exceptions" are `deviation` statements, in modules that are supplied with the rest.
@@ -34,8 +38,8 @@
 - Other modules may augment or deviate those nodes, by the usual rules. What they add there is absent.
 - `--explain` says "only imported" once, of the highest node on the path that belongs to such a module,
   even an implied case. That comes before the node's other reasons.
-- An `--import-only` name that isn't a supplied module's, even a submodule's, is ignored with a warning.
-  Giving a name twice is the same as giving it once.
+- An `--import-only` or `--prefer` name that isn't a supplied module's, even a submodule's, is ignored
+  with a warning. Giving a name twice is the same as giving it once.
 - A listed feature whose own `if-feature` fails is off, with a warning unless a wildcard listed it.
 - A feature list's entry is refused if its module has no such feature, and ignored with a warning if
   its module wasn't supplied. A submodule's features are listed under its module's name.
@@ -48,9 +52,19 @@
 - An outer use's refine overrides an inner one's, and a deviation overrides both.
 - `deviate replace` may set a property that wasn't written, since it may have come from a typedef or a
   parent. `deviate add` can't overwrite one, and `deviate delete` has to match it.
-- Two modules that deviate the same property of a node in different ways are refused. To agree, they
-  have to make the same changes to it in the same order. Names are compared by what they refer to, so
-  two modules' own typedefs differ even if they look alike.
+- Two modules that deviate the same property of a node in different ways are refused, unless `--prefer`
+  sets either aside. To agree, they have to make the same changes to it in the same order. Names are
+  compared by what they refer to, so two modules' own typedefs differ even if they look alike.
+- Where a preferred module deviates a node, the deviations of that node by modules that aren't preferred
+  are set aside, even ones that agree with it. Their paths have to lead to the node, but what they'd do
+  to it isn't checked.
+- A `not-supported` is set aside only if a preferred module declares the same node not supported. If one
+  that stands shares its deviation with other `deviate` statements, those are set aside, and `--explain`
+  names the deviation both as a reason and as set aside.
+- A module that's both preferred and only imported sets nothing aside. An imported module's deviations
+  are ignored, and aren't named as set aside.
+- `--explain` names what was set aside even if the node is absent. An implied case's path means its
+  field, so what was set aside on the case is named in that field's explanation.
 - Each `must` and each `unique` counts as a property of its own. It can be added or deleted, but not
   replaced.
 - A node's own `status` wins over that of its use or augment, even if theirs is `obsolete`.
