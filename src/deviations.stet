@@ -82,7 +82,34 @@ pub fn apply(edit tree: Tree, all: Modules) {
     }
   }
 
-  apply_each(edit tree, deviations, find_authors(deviations, all))
+  preferred = preferred_targets(deviations, all)
+  applied = deviations.filter(each => not each.is_outranked(preferred, all))
+  apply_each(edit tree, applied, find_authors(applied, all))
+  set_aside_each(edit tree, deviations.filter(each => each.is_outranked(preferred, all)))
+}
+
+fn Deviation.is_preferred(self, all: Modules) -> Bool { all.preferred.has(@definition.unit.module) }
+
+// Returns the nodes that a preferred module deviates.
+fn preferred_targets(deviations: [Deviation], all: Modules) -> Set<Id> {
+  Set.of(deviations.filter(each => each.is_preferred(all)).map(each => each.target))
+}
+
+fn Deviation.is_outranked(self, preferred: Set<Id>, all: Modules) -> Bool {
+  preferred.has(@target) and not @is_preferred(all)
+}
+
+fn Deviation.removes(self) -> Bool {
+  @definition.statement.all(:deviate).any(deviate => deviate.argument == "not-supported")
+}
+
+// No preference can give the device a node that it doesn't have, so a not-supported stands.
+fn set_aside_each(edit tree: Tree, outranked: [Deviation]) {
+  for deviation in outranked {
+    var details = copy tree.nodes[deviation.target].details
+    if deviation.removes() { details.removed_by.push(deviation.definition.statement) }
+    tree.set_details(deviation.target, details)
+  }
 }
 
 fn with_targets(tree: Tree, all: Modules, definitions: [Definition]) -> List<Deviation> {

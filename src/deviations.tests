@@ -21,8 +21,10 @@ fn on_power(name: Str, deviates: Str) -> Source {
 }
 
 // Returns the line for /one/power, or else the problem.
-fn power_line(deviations: [Source]) -> Text {
-  lines = drawn([base()] + deviations).lines().map(line => "{line.trim_chars(ascii_set(" |"))}")
+fn power_line(deviations: [Source], prefer: Str = "") -> Text {
+  lines = drawn([base()] + deviations, prefer: prefer)
+    .lines()
+    .map(line => "{line.trim_chars(ascii_set(" |"))}")
   lines.get(2) else lines[0]
 }
 
@@ -236,4 +238,71 @@ test "an imported module's deviations are ignored, even ones that would be refus
   explain = each("", "power")
   expect drawn(implemented + imported, "", explain, import_only: "b")
     == drawn(implemented, "", explain)
+}
+
+test "a preferred module's deviations of a node are applied in place of all the others'" {
+  sources = [
+    on_power("b", "deviate replace \{ type uint8; default 5; } deviate add \{ config false; }"),
+    on_power("c", "deviate replace \{ type int16; }"),
+    on_power("d", "deviate replace \{ default 6; }"),
+  ]
+  expect power_line(sources, prefer: "b") == "+--ro power?   uint8 = 5"
+  expect power_line(sources, prefer: each("c", "c c")) == "+--rw power?   int16 = 20"
+  expect power_line(sources, prefer: each("c d", "d c")) == "+--rw power?   int16 = 6"
+  expect power_line(sources, prefer: each("", "a", "b c", "c b"))
+    == "c.yang:2: this type conflicts with the deviation at b.yang:2"
+}
+
+test "a preferred add or delete is checked against the refined node, before any deviation" {
+  (vendor, site) = each(("b", "c"), ("c", "b"))
+  theirs = on_power(vendor, "deviate delete \{ default 20; } deviate add \{ units dB; }")
+  line = power_line(
+    [theirs, on_power(site, "deviate delete \{ default 20; } deviate add \{ units dBm; }")],
+    prefer: site,
+  )
+  expect line == "+--rw power?   int8"
+  expect power_line([theirs, on_power(site, "deviate add \{ default 5; }")], prefer: site)
+    == "{site}.yang:2: power already has this default, at a.yang:4, so use deviate replace"
+  expect power_line([theirs, on_power(site, "deviate delete \{ units dB; }")], prefer: site)
+    == "{site}.yang:2: power has no units dB to delete"
+}
+
+test "a deviation that's set aside needs a target, but needn't suit it" {
+  site = on_power("c", "deviate replace \{ default 5; }")
+  expect power_line([on_power("b", "deviate delete \{ units dBm; }"), site], prefer: "c")
+    == "+--rw power?   int8 = 5"
+  expect power_line([module("b", "deviation /a:one/a:gain \{ deviate add; }"), site], prefer: "c")
+    == "b.yang:2: /a:one has no a:gain"
+}
+
+test "the nodes above and below a preferred deviation, and other uses, are deviated as before" {
+  (mine, theirs) = each(("one", "one/a:power"), ("one/a:power", "one"), ("two/a:power", "one"))
+  site = module("c", "deviation /a:{mine} \{ deviate add \{ must m; } }")
+  vendor = module("b", "deviation /a:{theirs} \{ deviate add \{ config false; } }")
+  patch = module("d", "deviation /a:{theirs} \{ deviate add \{ config true; } }")
+  expect power_line([site, vendor], prefer: "c") == "+--ro power?   int8 = 20"
+  expect power_line([site, vendor, patch], prefer: "c")
+    == "d.yang:2: this config conflicts with the deviation at b.yang:2"
+}
+
+test "what's below a node inherits from the deviations that are applied to it" {
+  vendor = module("b", "deviation /a:one \{ deviate add \{ config false; } }")
+  site = module("c", "deviation /a:one \{ deviate add \{ must m; } }")
+  expect power_line([vendor, site], prefer: "c") == "+--rw power?   int8 = 20"
+}
+
+test "preferring a module never brings back what another declares not supported" {
+  also = each("", "deviate add \{ config true; }")
+  vendor = module("b", "deviation /a:one \{ deviate not-supported; {also} }")
+  site = module("c", "deviation /a:one \{ deviate add \{ config false; } }")
+  expect drawn([base(), vendor, site], prefer: "c")
+    == "module: a\n  +--rw two\n     +--rw power?   int8 = 10"
+}
+
+test "a preferred module that's only imported sets nothing aside" {
+  sources = [base(), on_power("b", "deviate replace \{ default 5; }")]
+  site = on_power("c", "deviate replace \{ default 6; }")
+  explain = each("", "power")
+  expect drawn(sources + [site], "", explain, import_only: "c", prefer: "c")
+    == drawn(sources, "", explain)
 }

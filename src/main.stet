@@ -13,6 +13,7 @@ data Options {
   feature_files: List<cli.File>,  // read the device's feature list from FILE
   features: List<Text>,  // add module:feature, module:* or * to that list
   import_only: List<Text>,  // use this module's groupings, but not its nodes or deviations
+  preferred: List<Text>,  // where this module deviates a node, set the others' deviations aside
   types: Bool,  // show what each field accepts, in place of its written type
   paths: List<Text>,  // say where a field came from or why it's absent, in place of the tree
 }
@@ -24,6 +25,7 @@ Options is cli.Cli {
   feature_files as "-f --features FILE",
   features as "-e --enable FEATURE",
   import_only as "-i --import-only NAME",
+  preferred as "-p --prefer NAME",
   types as "-t --types",
   paths as "-x --explain PATH"
 }
@@ -35,7 +37,9 @@ fn make_report(options: Options, queries: [Query]) -> report.Report {
   enabled = Source("--enable", options.features.join("\n"))
   feature_lists = options.feature_files.map(file => read_source(file)) + [enabled]
   sources = options.files.map(file => read_source(file))
-  report.make(sources, feature_lists, queries, options.import_only, options.types)
+  report.make(
+    sources, feature_lists, queries, options.import_only, options.preferred, options.types,
+  )
 }
 
 fn stop(exit_code: u8, message: Str) -> u8 {

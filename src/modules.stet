@@ -38,14 +38,20 @@ pub type Modules {
   pub readonly units: List<Frozen<Unit>>,
   // The names that are marked as only imported. One that no module has matches no unit or node.
   pub readonly import_only: Set<Text>,
+  // The names of the modules whose deviations take precedence.
+  pub readonly preferred: Set<Text>,
   units_by_name: Map<Text, Frozen<Unit>>,
   definitions: Map<(Keyword, Name), Definition> = Map(),
   names: Set<(Keyword, Name)> = Set(),
 }
 
-pub fn load(sources: [Source], import_only: [Text] = []) -> Modules {
+pub fn load(sources: [Source], import_only: [Text] = [], preferred: [Text] = []) -> Modules {
   claim if succeeds {
     every name: Text { result.import_only.has(name) == import_only.has(name) }
+  }
+
+  claim if succeeds {
+    every name: Text { result.preferred.has(name) == preferred.has(name) }
   }
 
   var units_by_name = Map<Text, Frozen<Unit>>(), texts = Set<Text>()
@@ -73,7 +79,13 @@ pub fn load(sources: [Source], import_only: [Text] = []) -> Modules {
 
   units = units_by_name.values()
     .sorted_by(unit => (unit.module[..], unit.root.keyword is :submodule, unit.root.argument[..]))
-  var modules = Modules { units, import_only: Set.of(import_only), units_by_name }
+  var modules = Modules {
+    units,
+    import_only: Set.of(import_only),
+    preferred: Set.of(preferred),
+    units_by_name,
+  }
+
   modules.check_links()
   for unit in units { modules.add_definitions(unit) }
   for (module, extension) in extensions { modules.check_extension(module, extension) }

@@ -20,10 +20,18 @@ pub fn make(
   feature_lists: [Source],
   queries: [Query],
   import_only: [Text] = [],
+  preferred: [Text] = [],
   shows_types: Bool = false,
 ) -> Report {
   // With this, even the choice of which problem to report is the same for any order.
-  make_from_sorted(sources.sorted(), feature_lists, queries, import_only.sorted(), shows_types)
+  make_from_sorted(
+    sources.sorted(),
+    feature_lists,
+    queries,
+    import_only.sorted(),
+    preferred.sorted(),
+    shows_types,
+  )
 }
 
 pub proof fn order_is_ignored(
@@ -33,16 +41,22 @@ pub proof fn order_is_ignored(
   queries: [Query],
   one_marks: [Text],
   other_marks: [Text],
+  one_preferred: [Text],
+  other_preferred: [Text],
   shows_types: Bool,
 ) {
   require is_permutation(one, other) and is_permutation(one_marks, other_marks)
+  require is_permutation(one_preferred, other_preferred)
 
-  claim if outcome(one, lists, queries, one_marks, shows_types) returns first {
-    if outcome(other, lists, queries, other_marks, shows_types) returns second { first == second }
+  claim if outcome(one, lists, queries, one_marks, one_preferred, shows_types) returns first {
+    if outcome(other, lists, queries, other_marks, other_preferred, shows_types) returns second {
+      first == second
+    }
   }
 
   prove identical(one.sorted(), other.sorted())
   prove identical(one_marks.sorted(), other_marks.sorted())
+  prove identical(one_preferred.sorted(), other_preferred.sorted())
 }
 
 type Outcome = made(Report) | refused(Problem)
@@ -53,9 +67,10 @@ fn outcome(
   feature_lists: [Source],
   queries: [Query],
   import_only: [Text],
+  preferred: [Text],
   shows_types: Bool,
 ) -> Outcome {
-  made = make(sources, feature_lists, queries, import_only, shows_types) catch problem {
+  made = make(sources, feature_lists, queries, import_only, preferred, shows_types) catch problem {
     return :refused(problem)
   }
 
@@ -96,13 +111,15 @@ fn make_from_sorted(
   feature_lists: [Source],
   queries: [Query],
   import_only: [Text],
+  preferred: [Text],
   shows_types: Bool,
 ) -> Report {
   // What's drawn or explained is the deviated tree of these modules, under this device's features.
   claim before outline.draw(drawn, ids, _) {
-    last modules.load(loaded, marks) returned all
+    last modules.load(loaded, marks, favorites) returned all
       and loaded == sources
       and marks == import_only
+      and favorites == preferred
       and last features.resolve(resolved, lists) returned device
       and identical(resolved, all)
       and lists == feature_lists
@@ -114,7 +131,7 @@ fn make_from_sorted(
 
   // With or without types, the same rows are drawn in the same order.
   claim before outline.draw(drawn, ids, _) {
-    last modules.load(_, _) returned all
+    last modules.load(_, _, _) returned all
       and last features.resolve(_, _) returned device
       and ids == presence.rows(drawn, profile_of(all, device))
   }
@@ -122,7 +139,7 @@ fn make_from_sorted(
   // Types are followed for just the nodes that are shown, with this device's modules and features.
   claim before effective.fields(typed, is_shown, library) {
     shows_types
-      and last modules.load(_, _) returned all
+      and last modules.load(_, _, _) returned all
       and last features.resolve(_, _) returned device
       and follows_deviations(typed, all)
       and identical(library.all, all)
@@ -142,7 +159,7 @@ fn make_from_sorted(
   }
 
   claim before explain.node(explained, id, used, used_profile, is_drawn, _) {
-    last modules.load(_, _) returned all
+    last modules.load(_, _, _) returned all
       and follows_deviations(explained, all)
       and last features.resolve(_, _) returned device
       and identical(used, device)
@@ -150,7 +167,7 @@ fn make_from_sorted(
       and is_drawn == presence.is_shown(explained, id, used_profile)
   }
 
-  all = modules.load(sources, import_only)
+  all = modules.load(sources, import_only, preferred)
   device = features.resolve(all, feature_lists)
   tree = deviated_tree(all)
   profile = profile_of(all, device)

@@ -28,12 +28,15 @@ pub fn drawn(
   features: Str = "",
   explain: Str = "",
   import_only: Str = "",
+  prefer: Str = "",
   shows_types: Bool = false,
 ) -> Text {
   queries =
     explain.words().map(path => lookup.parse(path) else panic("a test's path is well formed"))
   marks = import_only.words().map(name => "{name}")
-  made = report.make(sources, [Source("list", features)], queries, marks, shows_types) catch e {
+  preferred = prefer.words().map(name => "{name}")
+  lists = [Source("list", features)]
+  made = report.make(sources, lists, queries, marks, preferred, shows_types) catch e {
     return "{e.place}: {e.message}"
   }
 
