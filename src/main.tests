@@ -457,6 +457,30 @@ test "--types warns of a missing module, and refuses a present field's undefined
   })
 }
 
+test "a submodule can't be preferred, and nor can a prefix or a file" with scenarios {
+  with_tool(() => {
+    write_module("kit", [`include parts;`, `deviation /x { deviate replace { type int8; } }`])
+    write_file(
+      "parts.yang",
+      `
+        submodule parts { belongs-to kit { prefix k; }
+          leaf x { type string; }
+          deviation /x { deviate add { default 1; } }
+        }
+        `,
+    )
+    options = each("-p k -p kit.yang -p parts -i z", "-i z -p parts -p k -p parts -p kit.yang")
+    expect run_command("kit.yang parts.yang {options}")
+      == printed("module: kit\n  +--rw x?   int8 = 1", stderr: """
+        yangtree: --import-only: warning: z is ignored, because it wasn't supplied
+        yangtree: --prefer: warning: k is ignored, because it wasn't supplied
+        yangtree: --prefer: warning: kit.yang is ignored, because it wasn't supplied
+        yangtree: --prefer: warning: parts is ignored, because it is a submodule of kit
+
+        """)
+  })
+}
+
 test "a mistake in a module exits with 1, and prints no tree" with scenarios {
   with_tool(() => {
     write_file("b.yang", "module b \{ prefix b;\n leef y; }")

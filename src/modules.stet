@@ -236,10 +236,15 @@ pub fn Modules.revision_warnings(self) -> List<Problem> {
   })
 }
 
-// Warns once of each name that's marked as only imported, but isn't a supplied module's.
-pub fn Modules.import_only_warnings(self) -> List<Problem> {
-  place = Place { file: Frozen.of("--import-only"), line: none }
-  @import_only.keys()
+// Warns once of each name that's marked as only imported or preferred, but isn't a supplied
+// module's.
+pub fn Modules.option_warnings(self) -> List<Problem> {
+  @ignored_names("--import-only", @import_only) + @ignored_names("--prefer", @preferred)
+}
+
+fn Modules.ignored_names(self, option: Text, names: Set<Text>) -> List<Problem> {
+  place = Place { file: Frozen.of(option), line: none }
+  names.keys()
     .filter(name => not @has(name))
     .map(name => Problem { place, message: "{name} is ignored, because it {@why_missing(name)}" })
 }

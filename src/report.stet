@@ -179,7 +179,7 @@ fn make_from_sorted(
   }
 
   warnings = all.revision_warnings()
-    + all.import_only_warnings()
+    + all.option_warnings()
     + device.warnings
     + lint.dangling_names(tree, all, has_row)
     + lint.empty_choices(tree, has_row)
