@@ -85,7 +85,10 @@ pub fn apply(edit tree: Tree, all: Modules) {
   preferred = preferred_targets(deviations, all)
   applied = deviations.filter(each => not each.is_outranked(preferred, all))
   apply_each(edit tree, applied, find_authors(applied, all))
-  set_aside_each(edit tree, deviations.filter(each => each.is_outranked(preferred, all)))
+
+  outranked = deviations.filter(each => each.is_outranked(preferred, all))
+  removed = Set.of(applied.filter(each => each.removes()).map(each => each.target))
+  set_aside_each(edit tree, outranked, removed)
 }
 
 fn Deviation.is_preferred(self, all: Modules) -> Bool { all.preferred.has(@definition.unit.module) }
@@ -103,13 +106,26 @@ fn Deviation.removes(self) -> Bool {
   @definition.statement.all(:deviate).any(deviate => deviate.argument == "not-supported")
 }
 
-// No preference can give the device a node that it doesn't have, so a not-supported stands.
-fn set_aside_each(edit tree: Tree, outranked: [Deviation]) {
+// `removed` holds the nodes that the deviations which were applied declare not supported.
+fn set_aside_each(edit tree: Tree, outranked: [Deviation], removed: Set<Id>) {
   for deviation in outranked {
-    var details = copy tree.nodes[deviation.target].details
-    if deviation.removes() { details.removed_by.push(deviation.definition.statement) }
-    tree.set_details(deviation.target, details)
+    details = tree.nodes[deviation.target].details
+    tree.set_details(deviation.target, set_aside(details, deviation, removed.has(deviation.target)))
   }
+}
+
+// Returns the node's details once the deviation has given way. No preference can give the device a
+// node that it lacks, so a not-supported stands, unless the node is removed without it.
+fn set_aside(before: Details, deviation: Deviation, is_removed: Bool) -> Details {
+  statement = deviation.definition.statement
+  stands = deviation.removes() and not is_removed
+  var details = copy before
+  if stands { details.removed_by.push(statement) }
+  if not stands or statement.all(:deviate).any(deviate => deviate.argument != "not-supported") {
+    details.set_aside.push(statement)
+  }
+
+  details
 }
 
 fn with_targets(tree: Tree, all: Modules, definitions: [Definition]) -> List<Deviation> {

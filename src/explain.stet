@@ -33,6 +33,7 @@ pub fn node(
   lines += origin(subject)
   if blockers.is_empty() { lines += conditions_met(tree, id) + properties(tree, id) }
   lines += subject.details.changes.map(change => change_line(change))
+  lines += set_aside(tree, id).map(deviation => set_aside_line(deviation))
   if fields.get(id) is some(field) { lines += accepted(field) }
 
   paragraph("{tree.path(id)} is {if blockers.is_empty() { "present" } else { "absent" }}", lines)
@@ -154,6 +155,24 @@ fn change_line(change: Change) -> Text {
 
 fn values_text(values: [Frozen<Statement>]) -> Text {
   if values.is_empty() { "(not set)" } else { values.map(value => value_text(value)).join(", ") }
+}
+
+// An implied case's path means its field, so the field has to answer for both.
+fn set_aside(tree: Tree, id: Id) -> List<Frozen<Statement>> {
+  subject = tree.nodes[id]
+  var deviations = copy subject.details.set_aside
+  if subject.parent is some(parent) {
+    above = tree.nodes[parent]
+    if above.is_implied and above.kind is :case and above.name == subject.name {
+      deviations += above.details.set_aside
+    }
+  }
+
+  deviations.sorted_by(deviation => (deviation.place.file[..], deviation.place.offset))
+}
+
+fn set_aside_line(deviation: Statement) -> Text {
+  "the deviation at {deviation.place} was set aside by --prefer"
 }
 
 fn accepted(field: Field) -> List<Text> {

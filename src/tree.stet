@@ -27,6 +27,8 @@ pub data Details {
   changes: List<Change> = [],
   // The deviations that declare it not supported.
   removed_by: List<Frozen<Statement>> = [],
+  // The deviations that gave way to a preferred module's.
+  set_aside: List<Frozen<Statement>> = [],
 }
 
 // What a refine or a deviate statement did to one property.
