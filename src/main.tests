@@ -457,6 +457,139 @@ test "--types warns of a missing module, and refuses a present field's undefined
   })
 }
 
+// Writes a module that deviates the radio, and whose body starts on line 3.
+fn write_deviations(name: Str, body: [Str]) {
+  head = "yang-version 1.1; namespace \"urn:{name}\"; prefix {name}; import radio \{ prefix r; }"
+  write_file("{name}.yang", "module {name} \{\n{head}\n{body.join("\n")}\n}\n")
+}
+
+fn write_site_and_vendor() {
+  write_file(
+    "radio.yang",
+    `
+      module radio {
+        yang-version 1.1; namespace "urn:radio"; prefix r;
+        container cell {
+          leaf power { type int8 { range "-10..40"; } default 10; }
+          leaf band { type uint16; }
+          leaf tilt { type int8; }
+        }
+      }
+      `,
+  )
+  write_deviations("site", [
+    `deviation /r:cell/r:power { deviate replace { type int8 { range "0..17"; } } }`,
+  ])
+  write_deviations("vendor", [
+    `deviation /r:cell/r:power { deviate replace { type int8 { range "0..23"; } default 20; } }`,
+    `deviation /r:cell/r:band { deviate replace { type uint16 { range "48|78"; } } }`,
+    `deviation /r:cell/r:power { deviate add { units dBm; } }`,
+  ])
+}
+
+// The radio's tree, with the vendor's band and this power.
+fn cell_with(power: Str) -> Text {
+  """
+    module: radio
+      +--rw cell
+         +--rw power?   {power}
+         +--rw band?    uint16 (48|78)
+         +--rw tilt?    int8
+    """
+}
+
+test "either the site's limits or the vendor's can take precedence" with scenarios {
+  with_tool(() => {
+    write_site_and_vendor()
+    expect run_command("radio.yang site.yang vendor.yang --prefer site")
+      == printed(cell_with("int8 (0..17) = 10"))
+    expect run_command("vendor.yang site.yang radio.yang -p vendor -p vendor -t")
+      == printed(cell_with("int8 (0..23) [dBm] = 20"))
+  })
+}
+
+test "an explanation names the deviations that --prefer set aside" with scenarios {
+  with_tool(() => {
+    write_site_and_vendor()
+    write_deviations("patch", [
+      `deviation /r:cell/r:power { deviate replace { type int8 { range "0..21"; } } }`,
+    ])
+    expect run_command("radio.yang vendor.yang site.yang patch.yang -p site -t -x power -x band")
+      == printed("""
+        /radio:cell/power is present
+          defined as leaf power (radio.yang:4)
+          default 10 (radio.yang:4)
+          type int8 (0..17) (site.yang:3)
+          type was deviated from int8 (-10..40) to int8 (0..17) (site.yang:3)
+          the deviation at patch.yang:3 was set aside by --prefer
+          the deviation at vendor.yang:3 was set aside by --prefer
+          the deviation at vendor.yang:5 was set aside by --prefer
+          accepts int8 (0..17) = 10
+
+        /radio:cell/band is present
+          defined as leaf band (radio.yang:5)
+          type uint16 (48|78) (vendor.yang:4)
+          type was deviated from uint16 to uint16 (48|78) (vendor.yang:4)
+          accepts uint16 (48|78)
+        """)
+  })
+}
+
+test "preferring a module prefers its submodules too" with scenarios {
+  with_tool(() => {
+    write_site_and_vendor()
+    write_deviations("site", [`include site-power;`])
+    write_file(
+      "site-power.yang",
+      `
+        submodule site-power {
+          yang-version 1.1; belongs-to site { prefix site; } import radio { prefix r; }
+          deviation /r:cell/r:power { deviate delete { default 10; } deviate add { units "dBm/MHz"; } }
+        }
+        `,
+    )
+    expect run_command("radio.yang site.yang site-power.yang vendor.yang -p site -t")
+      == printed(cell_with("int8 (-10..40) [dBm/MHz]"))
+  })
+}
+
+test "a preferred deviation of a container leaves those of its fields" with scenarios {
+  with_tool(() => {
+    write_site_and_vendor()
+    write_deviations("site", [`deviation /r:cell { deviate add { must "band = 78"; } }`])
+    expect run_command("radio.yang site.yang vendor.yang -p site")
+      == printed(cell_with("int8 (0..23) = 20"))
+  })
+}
+
+test "a conflict between preferred modules, or on another node, is still refused" with scenarios {
+  with_tool(() => {
+    write_site_and_vendor()
+    write_deviations("patch", [
+      `deviation /r:cell/r:band { deviate replace { type uint16 { range "78"; } } }`,
+    ])
+    expect run_command("radio.yang site.yang vendor.yang -p site -p vendor") == CommandResult {
+      exit_code: 1,
+      stderr: "yangtree: vendor.yang:3: this type conflicts with the deviation at site.yang:3\n",
+    }
+
+    expect run_command("radio.yang site.yang vendor.yang patch.yang -p site") == CommandResult {
+      exit_code: 1,
+      stderr: "yangtree: vendor.yang:4: this type conflicts with the deviation at patch.yang:3\n",
+    }
+  })
+}
+
+test "a preferred name that no module has is ignored with a warning" with scenarios {
+  with_tool(() => {
+    write_site_and_vendor()
+    expect run_command("radio.yang vendor.yang -p campus") == printed(
+      cell_with("int8 (0..23) = 20"),
+      stderr: "yangtree: --prefer: warning: campus is ignored, because it wasn't supplied\n",
+    )
+  })
+}
+
 test "a submodule can't be preferred, and nor can a prefix or a file" with scenarios {
   with_tool(() => {
     write_module("kit", [`include parts;`, `deviation /x { deviate replace { type int8; } }`])
