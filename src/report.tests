@@ -2,6 +2,7 @@
 import random
 import ./generator { StepCount, World }
 import ./model
+import ./prefer_model { DeviationCount, Site }
 import ./samples { drawn, module, submodule, typed }
 import ./type_model { Device, LeafCount }
 
@@ -145,4 +146,39 @@ test "--types changes no row but for its type, and each field keeps its own" (
   sources = world.sources().map(source => with_enumerations(source))
   expect drawn(sources, world.list_text(), "", world.import_only.join(" "), shows_types: true)
     == model.tree(fields).trim_end()
+}
+
+test "--prefer gives just what editing the other modules by hand does, and says what it took out" (
+  seed: u64,
+  count: DeviationCount,
+) {
+  site = Site(seed, count)
+  for path in [""] + prefer_model.paths { expect site.drawn(path) == site.expected(path) }
+}
+
+// Leaves out what an explanation says about the node's ancestors.
+fn own_lines(paragraph: Str) -> List<Text> {
+  paragraph.lines().filter(line => not line.contains("its ancestor")).map(line => "{line}")
+}
+
+test "preferring a module never changes a node that it doesn't deviate" (
+  seed: u64,
+  count: DeviationCount,
+) {
+  site = Site(seed, count)
+  for path in prefer_model.paths.filter(path => not site.has_preference_at(path)) {
+    (before, after) = (site.without_preferences().drawn(path), site.drawn(path))
+    if before.starts_with("/") and after.starts_with("/") {
+      expect own_lines(after) == own_lines(before)
+    }
+  }
+}
+
+test "preferring modules makes no field present or absent" (seed: u64, steps: StepCount) {
+  world = World(seed, steps, has_imports: each(false, true))
+  names = Set.of(world.fields.map(field => field.step().name)).keys().join(" ")
+  (marks, prefer) = (world.import_only.join(" "), ["a", "b", "c", "a c"][Int(seed % 4)])
+  explained = drawn(world.sources(), world.list_text(), names, marks, prefer)
+  expect explained.lines().filter(line => not line.starts_with(" "))
+    == world.drawn(names).lines().filter(line => not line.starts_with(" "))
 }
