@@ -39,6 +39,27 @@ test "$(grep -c ' x7? ' out)" -eq 2000
 "$PROGRAM" --enable '*' --import-only base --explain y ./*.yang > out
 test "$(grep -c ' belongs to base, which is only imported$' out)" -eq 2000
 
+# A site and a vendor disagree about 20,000 fields, and 20,000 more deviations give way on one of them.
+deviations() {
+  echo "module $1 { prefix $1; import base { prefix b; }"
+  for leaf in 10 11 12 13 14 15 16 17 18 19; do
+    repeat 2000 "deviation /b:c@/b:x$leaf { deviate replace { default $2; } }"
+  done
+  repeat "$3" 'deviation /b:c1/b:x10 { deviate add { units u@; } }'
+  echo '}'
+}
+
+mkdir limits
+deviations site 17 0 > limits/site.yang
+deviations vendor 23 20000 > limits/vendor.yang
+
+"$PROGRAM" --enable '*' --prefer site ./*.yang limits/*.yang > out
+test "$(wc -l < out)" -eq 202001
+test "$(grep -c ' = 17$' out)" -eq 20000
+
+"$PROGRAM" --enable '*' --prefer site --explain x10 ./*.yang limits/*.yang > out
+test "$(grep -c ' was set aside by --prefer$' out)" -eq 22000
+
 # Each of 2,000 mandatory choices has 100 fields, which all need the same feature.
 cat > choices.yang <<END
 module choices { prefix c; import library { prefix l; }
