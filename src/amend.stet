@@ -26,7 +26,9 @@ pub type Deviate = add | replace | delete
 // Returns the node's details once `deviate` has been applied.
 pub fn deviated(node: Node, deviate: Frozen<Statement>, how: Deviate) -> Details {
   claim if succeeds {
-    result.conditions == node.details.conditions and result.removed_by == node.details.removed_by
+    result.conditions == node.details.conditions
+      and result.removed_by == node.details.removed_by
+      and result.set_aside == node.details.set_aside
   }
 
   var details = copy node.details

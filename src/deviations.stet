@@ -49,6 +49,29 @@ pub spec fn is_declared_unsupported(all: Modules, tree: Tree, id: Int) -> Bool {
   }
 }
 
+// An implemented module that's preferred deviates this node.
+spec fn has_preference(all: Modules, tree: Tree, id: Int) -> Bool {
+  any deviation in all.all(:deviation) {
+    counts(deviation, all)
+      and targets(deviation, tree, id)
+      and all.preferred.has(deviation.unit.module)
+  }
+}
+
+// The deviation is recorded as set aside, or else all it says is not-supported, and that stands.
+spec fn is_recorded(deviation: Frozen<Statement>, details: Details) -> Bool {
+  details.set_aside.has(deviation)
+    or (details.removed_by.has(deviation) and only_says_unsupported(deviation))
+}
+
+spec fn only_says_unsupported(deviation: Statement) -> Bool {
+  opaque
+
+  every child in deviation.children {
+    if child.keyword is :deviate { child.argument == "not-supported" }
+  }
+}
+
 pub fn apply(edit tree: Tree, all: Modules) {
   // No node is added, lost or moved, and none gains or loses a condition.
   claim if succeeds {
@@ -66,11 +89,34 @@ pub fn apply(edit tree: Tree, all: Modules) {
     }
   }
 
-  // The nodes that it marks as removed are just those that are declared not supported.
+  // The nodes that it marks as removed are just those that are declared not supported, whichever
+  // modules are preferred.
   claim if succeeds {
     every id, node in tree.nodes {
       node.is_removed()
         == ((old tree).nodes[id].is_removed() or is_declared_unsupported(all, old tree, id))
+    }
+  }
+
+  // Nothing is set aside on a node that no preferred module deviates.
+  claim if succeeds {
+    every id, node in tree.nodes {
+      node.details.set_aside == (old tree).nodes[id].details.set_aside
+        or has_preference(all, old tree, id)
+    }
+  }
+
+  // A node that a preferred module deviates has a record of each of the others' deviations.
+  claim if succeeds {
+    every id, node in tree.nodes {
+      every deviation in all.all(:deviation) {
+        if has_preference(all, old tree, id)
+            and counts(deviation, all)
+            and targets(deviation, old tree, id)
+            and not all.preferred.has(deviation.unit.module) {
+          is_recorded(deviation.statement, node.details)
+        }
+      }
     }
   }
 
@@ -82,11 +128,51 @@ pub fn apply(edit tree: Tree, all: Modules) {
     }
   }
 
+  apply_by_rank(edit tree, deviations, all)
+}
+
+// A preferred module deviates the same node, and this deviation's own module isn't preferred.
+spec fn gives_way(deviation: Deviation, deviations: [Deviation], all: Modules) -> Bool {
+  not all.preferred.has(deviation.definition.unit.module) and any other in deviations {
+    other.target == deviation.target and all.preferred.has(other.definition.unit.module)
+  }
+}
+
+fn apply_by_rank(edit tree: Tree, deviations: [Deviation], all: Modules) {
+  proved require every deviation in deviations { deviation.target < tree.nodes.size }
+  claim if succeeds { are_applied(deviations, old tree, tree) }
+
+  // Just the deviations that don't give way are applied, in order, and only they can conflict.
+  claim before apply_each(_, chosen, authors) {
+    chosen == deviations.filter(each => not gives_way(each, deviations, all))
+      and last find_authors(compared, _) returned found
+      and compared == chosen
+      and identical(authors, found)
+  }
+
+  claim if succeeds {
+    every deviation in deviations {
+      if gives_way(deviation, deviations, all) {
+        is_recorded(deviation.definition.statement, tree.nodes[deviation.target].details)
+      }
+    }
+  }
+
+  claim if succeeds {
+    every id, node in tree.nodes {
+      node.details.set_aside == (old tree).nodes[id].details.set_aside
+        or any deviation in deviations {
+          deviation.target == id and gives_way(deviation, deviations, all)
+        }
+    }
+  }
+
   preferred = preferred_targets(deviations, all)
   applied = deviations.filter(each => not each.is_outranked(preferred, all))
   apply_each(edit tree, applied, find_authors(applied, all))
 
   outranked = deviations.filter(each => each.is_outranked(preferred, all))
+  prove every each in outranked { deviations.has(each) and gives_way(each, deviations, all) }
   removed = Set.of(applied.filter(each => each.removes()).map(each => each.target))
   set_aside_each(edit tree, outranked, removed)
 }
@@ -95,6 +181,10 @@ fn Deviation.is_preferred(self, all: Modules) -> Bool { all.preferred.has(@defin
 
 // Returns the nodes that a preferred module deviates.
 fn preferred_targets(deviations: [Deviation], all: Modules) -> Set<Id> {
+  claim every id: Id {
+    result.has(id) == any each in deviations { each.target == id and each.is_preferred(all) }
+  }
+
   Set.of(deviations.filter(each => each.is_preferred(all)).map(each => each.target))
 }
 
@@ -103,12 +193,38 @@ fn Deviation.is_outranked(self, preferred: Set<Id>, all: Modules) -> Bool {
 }
 
 fn Deviation.removes(self) -> Bool {
+  claim result == says_unsupported(@definition.statement)
+
   @definition.statement.all(:deviate).any(deviate => deviate.argument == "not-supported")
+}
+
+// Each of these deviations is recorded on its target. No property and no other node has changed.
+spec fn are_set_aside(outranked: [Deviation], removed: Set<Id>, before: Tree, after: Tree) -> Bool {
+  after.has_shape_of(before)
+    and (every deviation in outranked {
+      deviation.target < after.nodes.size
+        and is_recorded(deviation.definition.statement, after.nodes[deviation.target].details)
+    })
+    and every id, node in after.nodes {
+      (node == before.nodes[id] or any deviation in outranked { deviation.target == id })
+        and node.details.properties == before.nodes[id].details.properties
+        and node.details.conditions == before.nodes[id].details.conditions
+        and node.is_removed()
+          == (before.nodes[id].is_removed()
+            or (not removed.has(id) and any deviation in outranked {
+              deviation.target == id and says_unsupported(deviation.definition.statement)
+            }))
+    }
 }
 
 // `removed` holds the nodes that the deviations which were applied declare not supported.
 fn set_aside_each(edit tree: Tree, outranked: [Deviation], removed: Set<Id>) {
-  for deviation in outranked {
+  proved require every deviation in outranked { deviation.target < tree.nodes.size }
+  claim are_set_aside(outranked, removed, old tree, tree)
+
+  for at, deviation in outranked {
+    invariant are_set_aside(outranked[..at], removed, old tree, tree)
+
     details = tree.nodes[deviation.target].details
     tree.set_details(deviation.target, set_aside(details, deviation, removed.has(deviation.target)))
   }
@@ -117,6 +233,13 @@ fn set_aside_each(edit tree: Tree, outranked: [Deviation], removed: Set<Id>) {
 // Returns the node's details once the deviation has given way. No preference can give the device a
 // node that it lacks, so a not-supported stands, unless the node is removed without it.
 fn set_aside(before: Details, deviation: Deviation, is_removed: Bool) -> Details {
+  claim result.keeps(before) and every earlier in before.set_aside { result.set_aside.has(earlier) }
+  claim result.properties == before.properties and result.conditions == before.conditions
+  claim is_recorded(deviation.definition.statement, result)
+  claim (result.removed_by.size > 0)
+    == (before.removed_by.size > 0
+      or (not is_removed and says_unsupported(deviation.definition.statement)))
+
   statement = deviation.definition.statement
   stands = deviation.removes() and not is_removed
   var details = copy before
@@ -176,6 +299,11 @@ spec fn are_applied(deviations: [Deviation], before: Tree, after: Tree) -> Bool 
 fn apply_each(edit tree: Tree, deviations: [Deviation], authors: Authors) {
   proved require every deviation in deviations { deviation.target < tree.nodes.size }
   claim if succeeds { are_applied(deviations, old tree, tree) }
+  claim if succeeds {
+    every id, node in tree.nodes {
+      node.details.set_aside == (old tree).nodes[id].details.set_aside
+    }
+  }
 
   for at, deviation in deviations {
     invariant are_applied(deviations[..at], old tree, tree)
@@ -202,7 +330,9 @@ proof fn has_one_target(deviation: Definition, tree: Tree, one: Int, other: Int)
 // Returns the node's details once the deviation has been applied.
 fn deviated(target: Node, deviation: Deviation, authors: Authors) -> Details {
   claim if succeeds {
-    result.keeps(target.details) and result.conditions == target.details.conditions
+    result.keeps(target.details)
+      and result.conditions == target.details.conditions
+      and result.set_aside == target.details.set_aside
   }
 
   claim if succeeds {

@@ -20,6 +20,11 @@ pub fn node(
   has_row: Bool,
   fields: Fields,
 ) -> Text {
+  // Each deviation that was set aside has its line, whether the node is present or absent.
+  claim before paragraph(_, written) {
+    every deviation in tree.nodes[id].details.set_aside { written.has(set_aside_line(deviation)) }
+  }
+
   blockers = presence.blockers(tree, id, profile)
   subject = tree.nodes[id]
   highest_imported =
