@@ -78,6 +78,30 @@ names, choices, cases and list keys such as `[id='1']` are optional.
 The exit code is 0 for an answer, 1 for a mistake in a module or a feature list, 2 for a wrong command
 line or an unreadable file, 3 if the output was lost, and 4 if no module defines a path to explain.
 
+## Letting a module take precedence
+
+Two modules that deviate the same property of a node in different ways are refused. To have one of them
+win, such as your site's limits over a vendor's, name it with `--prefer NAME`, or `-p NAME`. That covers
+its submodules too. Where it deviates a node, the other modules' deviations of that node are set aside
+whole, whichever properties they touch, and `--explain` names each one.
+
+    $ out/yangtree example/*.yang example/site/licence.yang --prefer licence --explain data/power
+    /radio:cell/data/power is present
+      defined as leaf power (example/ran-common.yang:9)
+      brought in by uses common:transmitter (example/radio.yang:17)
+      units dBm (example/ran-common.yang:11)
+      default 20 (example/ran-common.yang:12)
+      type int8 (0..20) (example/site/licence.yang:10)
+      type was deviated from int8 (-10..40) to int8 (0..20) (example/site/licence.yang:9)
+      the deviation at example/indoor-unit.yang:8 was set aside by --prefer
+
+So a preferred `add` or `delete` is checked against the node as it was before any deviation. Every other
+node is deviated as usual, even one above or below. The option can be repeated, and preferred modules
+rank equally, so a conflict between two of them is still refused.
+
+**A preference never brings back a node that another module declares `not-supported`.** The device
+doesn't have it, so it stays absent, and `--explain` gives that deviation as the reason.
+
 ## What a setting accepts
 
 With `--types`, or `-t`, each leaf and leaf-list shows its effective type in place of the written one.
@@ -135,13 +159,14 @@ None of them says that a valid model is accepted, or that a wrong one is refused
 | A node is chosen for the tree just when the conditions on it and on all its ancestors hold, and none of them was removed or belongs to a module that's only imported. An implied case, input or output also has to hold something. `--explain` finds something ruling out just the nodes that fail this, and it finds every node on the path that's at fault. | That expanding makes a node for everything that's written, in the right place and the right module. Reading the options. The order of the rows, and the printed text, including an explanation's "present" or "absent" and its reasons. |
 | Each `if-feature` on a node is a condition on it. One on a use or an augment is a condition on each node that it adds, or on an ancestor. One on a refine is a condition on the node that its path names. No later step takes a condition away. | That a node gets no other conditions. Reading expressions and paths, resolving prefixes, and finding the right grouping. |
 | A feature is supported just when it's listed and its prerequisites hold. Those include every `if-feature` in its definition. It counts as listed just when an entry names it or a wildcard covers it. | That a feature gets no other prerequisites. Splitting a list into entries, and gathering the features and the modules that they belong to. |
-| Deviations change only the nodes that those of implemented modules name, and add, drop or move none. The removed nodes are just those that an implemented module declares `not-supported`. | Gathering the deviations and reading their paths. What `add`, `replace` and `delete` do to the target, and conflicts between modules. That an imported module's deviation causes no refusal, and leaves alone a node that an implemented module also deviates. |
+| Deviations change only the nodes that those of implemented modules name, and add, drop or move none. The removed nodes are just those that an implemented module declares `not-supported`, whichever modules are preferred. | Gathering the deviations and reading their paths. What `add`, `replace` and `delete` do to the target, and conflicts between modules. That an imported module's deviation causes no refusal, and leaves alone a node that an implemented module also deviates. |
+| A deviation gives way just when its module isn't preferred and a preferred one deviates the same node. Just the rest are applied, in order, and compared for conflicts. Each one that gives way is recorded on its node as set aside, unless all it says is `not-supported` and it's recorded as a reason. Nothing is set aside on any other node. An explanation has a line for each one that its node records as set aside. | That a node which no preferred module deviates comes out just as it does without `--prefer`. Which `not-supported` is a reason and which is set aside. That the records reach the explanation unchanged, and the lines' wording and order. The warning. |
 | Expanding a use changes no node that was already in the tree, and its refines change only the nodes that their paths name. The first rests on a check of every refine at run time, which refuses a path that leads outside its own use. | What a refine does to its target's properties, and that later uses start from the unrefined grouping. |
 | A choice counts as having a field just when the tree shows something in it other than a case or a choice. | Warning of just the present, mandatory choices that have none, and at which line. |
 | Given a type's lists of enums or bits, a value is listed just when the nearest list has it and its conditions hold in every list. Given the derived identities, one is listed just when its module is implemented and its own conditions hold. Every other value is given a reason, and the reason is true. | Following typedefs, gathering their lists and finding the derived identities. The order of the values, which of several reasons is given, and printing them. Ranges, units, defaults and the warnings. |
 | Types are followed for just the leaves and leaf-lists that are shown. What one accepts is worked out from its own node, the modules' definitions and the features. No other node counts, except that its list may name it as a key. | That each name is looked up where it's written, and that a row prints its own field's type. |
 | With or without `--types`, the same nodes are chosen for the tree, in the same order. | That each is printed as one row, with the same marks. |
-| The same files and `--import-only` names in any order give the same tree, explanations and warnings, or the same mistake in a module. | That renaming the files doesn't change the tree. |
+| The same files, `--import-only` names and `--prefer` names in any order give the same tree, explanations and warnings, or the same mistake in a module. | That renaming the files doesn't change the tree. |
 | No part of a tree or an explanation is printed until all of it has been worked out, and a mistake in a module or a feature list exits with 1. | That the message has the right file and line. |
 
 The tests go beyond written examples in four ways:
@@ -153,6 +178,8 @@ The tests go beyond written examples in four ways:
   A second model (src/type_model.tests) gives what each leaf accepts, the lines that explain it and the
   warnings about defaults, for generated typedefs, scopes, ranges, enumerations, bits, identities, unions
   and deviations. Lengths, leafrefs, missing modules and mistakes in types have only examples.
+  A third (src/prefer_model.tests) edits generated deviations as one would by hand, and `--prefer` has to
+  give the same tree, explanation or refusal, and name what was taken out.
 - **Wrong modules.** A mistake that's planted on a line of a generated module has to be reported at that
   line. A module that's cut off has to be refused, and any other damage has to give an answer, or else
   just a file and a line.

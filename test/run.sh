@@ -55,6 +55,13 @@ END
 expect_exit 0 "$PROGRAM" --types example/types/carrier.yang
 diff expected out
 
+expect_exit 1 "$PROGRAM" example/*.yang example/site/licence.yang
+expect_text err 'this type conflicts with the deviation at example/indoor-unit.yang:9'
+
+expect_exit 0 "$PROGRAM" example/*.yang example/site/licence.yang --prefer licence --explain data/power
+expect_text out 'type int8 (0..20) (example/site/licence.yang:10)'
+expect_text out 'the deviation at example/indoor-unit.yang:8 was set aside by --prefer'
+
 expect_exit 4 "$PROGRAM" example/*.yang --explain /cell/gain
 expect_text out 'no supplied module puts gain in /radio:cell'
 
