@@ -160,7 +160,7 @@ None of them says that a valid model is accepted, or that a wrong one is refused
 | Each `if-feature` on a node is a condition on it. One on a use or an augment is a condition on each node that it adds, or on an ancestor. One on a refine is a condition on the node that its path names. No later step takes a condition away. | That a node gets no other conditions. Reading expressions and paths, resolving prefixes, and finding the right grouping. |
 | A feature is supported just when it's listed and its prerequisites hold. Those include every `if-feature` in its definition. It counts as listed just when an entry names it or a wildcard covers it. | That a feature gets no other prerequisites. Splitting a list into entries, and gathering the features and the modules that they belong to. |
 | Deviations change only the nodes that those of implemented modules name, and add, drop or move none. The removed nodes are just those that an implemented module declares `not-supported`, whichever modules are preferred. | Gathering the deviations and reading their paths. What `add`, `replace` and `delete` do to the target, and conflicts between modules. That an imported module's deviation causes no refusal, and leaves alone a node that an implemented module also deviates. |
-| A deviation gives way just when its module isn't preferred and a preferred one deviates the same node. Just the rest are applied, in order, and compared for conflicts. Each one that gives way is recorded on its node as set aside, unless all it says is `not-supported` and it's recorded as a reason. Nothing is set aside on any other node. An explanation has a line for each one that its node records as set aside. | That a node which no preferred module deviates comes out just as it does without `--prefer`. Which `not-supported` is a reason and which is set aside. That the records reach the explanation unchanged, and the lines' wording and order. The warning. |
+| Of the implemented modules' deviations, one gives way just when its module isn't preferred and a preferred one deviates the same node. Just the rest are applied, in order, and compared for conflicts. Each one that gives way is recorded on its node as set aside, unless all it says is `not-supported` and it's recorded as a reason. Nothing is set aside on any other node. An explanation has a line for each one that its node records as set aside. | That a node which no preferred module deviates comes out just as it does without `--prefer`. Which `not-supported` is a reason and which is set aside. That the records reach the explanation unchanged, and the lines' wording and order. The warning. |
 | Expanding a use changes no node that was already in the tree, and its refines change only the nodes that their paths name. The first rests on a check of every refine at run time, which refuses a path that leads outside its own use. | What a refine does to its target's properties, and that later uses start from the unrefined grouping. |
 | A choice counts as having a field just when the tree shows something in it other than a case or a choice. | Warning of just the present, mandatory choices that have none, and at which line. |
 | Given a type's lists of enums or bits, a value is listed just when the nearest list has it and its conditions hold in every list. Given the derived identities, one is listed just when its module is implemented and its own conditions hold. Every other value is given a reason, and the reason is true. | Following typedefs, gathering their lists and finding the derived identities. The order of the values, which of several reasons is given, and printing them. Ranges, units, defaults and the warnings. |
