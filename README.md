@@ -99,6 +99,9 @@ So a preferred `add` or `delete` is checked against the node as it was before an
 node is deviated as usual, even one above or below. The option can be repeated, and preferred modules
 rank equally, so a conflict between two of them is still refused.
 
+What the nodes below inherit can still change. If a vendor's `config false` on a container is set aside,
+the fields in it are shown as `rw`, and only the container's explanation names that deviation.
+
 **A preference never brings back a node that another module declares `not-supported`.** The device
 doesn't have it, so it stays absent, and `--explain` gives that deviation as the reason.
 
@@ -151,23 +154,65 @@ as a typo, unless that module wasn't supplied.
 
 ## What's proved, and what's tested
 
-The proofs cover runs that don't crash, and all but the last two start from the parsed statements.
-None of them says that a valid model is accepted, or that a wrong one is refused. Both are tested.
+The proofs are about what the tool decides between reading and printing. These jobs are only tested, for
+all the rules below:
+- **Reading** the options, the modules and the feature list, including paths and `if-feature` expressions,
+  and finding the definition that each name refers to.
+- **Expanding** everything that's written into a node, in the right place and the right module.
+- **Printing** the rows, explanations, warnings and mistakes, with the right words, order, file and line.
+- **Accepting** a valid model, and refusing a wrong one.
 
-| Proved | Where the proof stops, and tests take over |
-|-|-|
-| A node is chosen for the tree just when the conditions on it and on all its ancestors hold, and none of them was removed or belongs to a module that's only imported. An implied case, input or output also has to hold something. `--explain` finds something ruling out just the nodes that fail this, and it finds every node on the path that's at fault. | That expanding makes a node for everything that's written, in the right place and the right module. Reading the options. The order of the rows, and the printed text, including an explanation's "present" or "absent" and its reasons. |
-| Each `if-feature` on a node is a condition on it. One on a use or an augment is a condition on each node that it adds, or on an ancestor. One on a refine is a condition on the node that its path names. No later step takes a condition away. | That a node gets no other conditions. Reading expressions and paths, resolving prefixes, and finding the right grouping. |
-| A feature is supported just when it's listed and its prerequisites hold. Those include every `if-feature` in its definition. It counts as listed just when an entry names it or a wildcard covers it. | That a feature gets no other prerequisites. Splitting a list into entries, and gathering the features and the modules that they belong to. |
-| Deviations change only the nodes that those of implemented modules name, and add, drop or move none. The removed nodes are just those that an implemented module declares `not-supported`, whichever modules are preferred. | Gathering the deviations and reading their paths. What `add`, `replace` and `delete` do to the target, and conflicts between modules. That an imported module's deviation causes no refusal, and leaves alone a node that an implemented module also deviates. |
-| Of the implemented modules' deviations, one gives way just when its module isn't preferred and a preferred one deviates the same node. Just the rest are applied, in order, and compared for conflicts. Each one that gives way is recorded on its node as set aside, unless all it says is `not-supported` and it's recorded as a reason. Nothing is set aside on any other node. An explanation has a line for each one that its node records as set aside. | That a node which no preferred module deviates comes out just as it does without `--prefer`. Which `not-supported` is a reason and which is set aside. That the records reach the explanation unchanged, and the lines' wording and order. The warning. |
-| Expanding a use changes no node that was already in the tree, and its refines change only the nodes that their paths name. The first rests on a check of every refine at run time, which refuses a path that leads outside its own use. | What a refine does to its target's properties, and that later uses start from the unrefined grouping. |
-| A choice counts as having a field just when the tree shows something in it other than a case or a choice. | Warning of just the present, mandatory choices that have none, and at which line. |
-| Given a type's lists of enums or bits, a value is listed just when the nearest list has it and its conditions hold in every list. Given the derived identities, one is listed just when its module is implemented and its own conditions hold. Every other value is given a reason, and the reason is true. | Following typedefs, gathering their lists and finding the derived identities. The order of the values, which of several reasons is given, and printing them. Ranges, units, defaults and the warnings. |
-| Types are followed for just the leaves and leaf-lists that are shown. What one accepts is worked out from its own node, the modules' definitions and the features. No other node counts, except that its list may name it as a key. | That each name is looked up where it's written, and that a row prints its own field's type. |
-| With or without `--types`, the same nodes are chosen for the tree, in the same order. | That each is printed as one row, with the same marks. |
-| The same files, `--import-only` names and `--prefer` names in any order give the same tree, explanations and warnings, or the same mistake in a module. | That renaming the files doesn't change the tree. |
-| No part of a tree or an explanation is printed until all of it has been worked out, and a mistake in a module or a feature list exits with 1. | That the message has the right file and line. |
+What's proved about the tree:
+- **Which nodes appear.** A node appears just when its own feature conditions and all its ancestors' hold,
+  and none of those nodes is `not-supported` or belongs to a module that's only imported. An implied case,
+  input or output also has to hold something.
+- **Why a node is absent.** `--explain` finds just the nodes on its path that rule it out. Turning those
+  into "present" or "absent" and the reasons is only tested, and so is finding the nodes that you asked
+  about.
+- **No `if-feature` is lost.** One on a node, a use, an augment or a refine is a condition for each node
+  that the statement defines, adds or names. That a node gets no other conditions is only tested.
+- **Which features are on.** A feature is on just when it's listed, by name or by a wildcard, and its
+  prerequisites hold. Those include every `if-feature` in its definition. That it has no others is only
+  tested.
+- **Refines stay in their use.** A use's refines change only the nodes that their paths name. Each path is
+  checked on every run, and refused if it leads outside its use, so a use never changes a node that was
+  already in the tree. What a refine does to its node, and that later uses start from the unrefined
+  grouping, are only tested.
+- **Empty choices.** A choice counts as empty just when the tree shows nothing in it but cases and choices.
+  That just the present, mandatory ones get the warning is only tested.
+
+About deviations:
+- **They change only the nodes that they name.** A node's own properties change only if an implemented
+  module deviates it, and no node is added or moved. A node counts as `not-supported` just when an
+  implemented module says so, whichever modules are preferred. What `add`, `replace` and `delete` do, and
+  which deviations conflict, are only tested. So is the rest of ignoring a module that's only imported: that
+  its deviations cause no refusal, and don't touch a node that an implemented module also deviates.
+- **Which give way to `--prefer`.** Among implemented modules, a deviation gives way just when its module
+  isn't preferred and a preferred one deviates the same node. Just the rest are applied and checked for
+  conflicts. That every other node keeps the same properties of its own as without the option is only
+  tested.
+- **Each one that gives way is recorded** on its node as set aside, unless it only says `not-supported`
+  and is kept as a reason for the node's absence. An explanation has a line for each one that its node
+  records as set aside. Which `not-supported` is kept, and that the records reach the explanation, including
+  an implied case's, are only tested.
+
+About `--types`:
+- **Which values are listed.** An enum or a bit is listed just when the nearest list has it and its
+  conditions hold in every list along the typedefs. A derived identity is listed just when its module is
+  implemented and its own conditions hold. Every other value is given a true reason. Gathering the lists and
+  the derived identities is only tested, and so are ranges, units, defaults and the warnings.
+- **Fields don't affect each other.** Types are followed for just the leaves and leaf-lists that appear.
+  What one accepts is worked out from that field, the modules and the features. No other node counts,
+  except that its list may make it a key.
+- **Rows are picked and ordered by the same rule** with or without `--types`. That the two runs then print
+  the same rows is only tested.
+
+About a whole run:
+- **Order doesn't matter.** The same module files, `--import-only` names and `--prefer` names in any order
+  give the same tree, explanations and warnings, or the same mistake. That renaming the files doesn't change
+  the tree is only tested.
+- **A mistake never leaves part of a tree.** No tree or explanation is printed until all of it has been
+  worked out, and a mistake that's found in a module or a feature list exits with 1.
 
 The tests go beyond written examples in four ways:
 - **A plain model** (src/model.tests) gives the exact tree, the warnings about keys, default cases,
@@ -187,6 +232,7 @@ The tests go beyond written examples in four ways:
   swapping them has to change nothing. Any text has to be read back, however it's quoted.
 - **The built tool** runs on a model of 200,000 nodes, and at the deepest nesting that's allowed.
 
-It isn't proved that the tool never crashes. Nothing limits a tree's size, so a few dozen groupings that
-each use the last one twice can use up time or memory, and so can such unions under `--types`. The models
-and the tool share one reading of RFC 7950, and none has been compared with another YANG tool.
+It isn't proved that the tool never crashes, and the proofs cover only runs that don't. Nothing limits a
+tree's size, so a few dozen groupings that each use the last one twice can use up time or memory, and so
+can such unions under `--types`. The models and the tool share one reading of RFC 7950, and none has been
+compared with another YANG tool.
