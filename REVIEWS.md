@@ -1,5 +1,77 @@
 # Reviews
 
+## 2027-01-07, second review, at d6f5a1b
+
+**Two bugs found.** Both need two modules that deviate the same node. The inputs use radio.yang:
+
+    module radio { namespace "urn:radio"; prefix r;
+      leaf mode { type enumeration { enum auto; enum manual; } default manual; }
+      leaf server { type string; default none; }
+      list cell { key id; leaf id { type uint8; } leaf power { type int8; } } }
+
+They also use site.yang and vendor.yang, each of this form:
+
+    module NAME { namespace "urn:NAME"; prefix dev; import radio { prefix r; } BODY }
+
+### Bug 1: a `must` or a `unique` is lost if another module adds a different one that's spelled the same
+
+Give both modules this BODY, and run `yangtree radio.yang site.yang vendor.yang -x power -x cell`.
+
+    augment /r:cell { leaf limit { type int8; } }
+    deviation /r:cell/r:power { deviate add { must ". <= ../dev:limit"; } }
+    deviation /r:cell { deviate add { unique "dev:limit"; } }
+
+- **Right:** `power` has two `must`s and `cell` has two `unique`s, since one `dev:limit` is `site:limit`
+  and the other is `vendor:limit`. NOTES.md says "Names are compared by what they refer to".
+- **Seen:** only the site's are shown, with exit 0 and no warning. Neither explanation mentions
+  vendor.yang. Renaming the vendor's prefix to `v`, which changes no meaning, brings its rules back.
+
+### Bug 2: identical defaults can conflict, and different ones can agree
+
+Each BODY is `deviation /r:LEAF { deviate replace { default VALUE; } }`, after anything under "Also".
+Run `yangtree radio.yang site.yang vendor.yang`.
+
+| LEAF | Site's VALUE | Vendor's VALUE | Also | Right | Seen |
+|-|-|-|-|-|-|
+| `mode` | `auto` | `auto` | vendor has `identity auto;` | `= auto` | refused |
+| `server` | `"ntp://10.0.0.1"` | the same | site has `import ietf-ntp { prefix ntp; }` | `= ntp://10.0.0.1` | refused |
+| `server` | `"dev:830"` | the same | | `= dev:830` | refused |
+| `server` | `"r:830"` | `"radio:830"` | | refused | `= r:830`, exit 0, no warning |
+
+Each refusal is `this default conflicts with the deviation at site.yang:…`, with exit 1 and no tree.
+README.md and NOTES.md refuse just the modules that deviate a property "in different ways". An enum or a
+string refers to nothing, so the first three pairs are the same value and the last isn't. Without the
+unrelated identity, the first pair is accepted.
+
+### What else I tried
+
+I found no bug in:
+- one prefix, typedef, grouping or feature name that means different things in a module, its submodule,
+  an import and an inner scope, with refines, augments and deviations across them
+- deleting a `must` of several lines that was written with tabs and CR LF
+- `--explain` through top-level and nested choices, repeated names and list keys
+- joined and empty options, `-`, a folder, and file names that aren't UTF-8
+- 3,000 modules that augment and deviate each other, 100,000 fields on one line, 10,000 local groupings,
+  5,000 fields of 2,000 enums, and a deep `if-feature` in a deep tree. Each took about 1 s or less.
+  Adding 2,000 `must`s to one node took 13 s, but 500 took 0.2 s, and no real model has that many.
+
+### For the owner to decide
+
+The worst is first. None gives a warning.
+
+1. **`--types` can show values that a typedef rules out.** With a typedef of `1..3|9..11`, a field with
+   `range "min..max"` and `default 5` reads `uint8 (1..11) = 5`. That follows the ticket, and README.md says
+   that narrowing isn't checked. Should a range that's wider than its typedef's get a warning?
+2. **A mandatory leaf can be left with nothing to accept.** A missing feature leaves `enumeration ()` under
+   `--types`, or a leafref to an absent leaf. Should these be warned of, as an empty mandatory choice is?
+3. **`--explain` doesn't mention skipped extensions.** A leaf `delay` inside `tailf:action` "isn't
+   defined", and a schema mount point is an empty container. Should it say what was skipped?
+4. **The same range, written two ways, is a conflict.** Two modules that replace a type with the ranges
+   `0..23` and `0 .. 23` are refused, and so are two whose ranges differ only by a `description`.
+   Should they agree?
+5. **An explanation can hide a difference.** `must ". != 'a  b'"` is shown with one blank in the literal,
+   and a shortened list reads `type was deviated from enumeration to enumeration`. Should they be exact?
+
 ## 2027-01-07, at f15424e
 
 **No bug found.**
