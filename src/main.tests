@@ -459,7 +459,7 @@ test "--types warns of a missing module, and refuses a present field's undefined
 
 // Writes a module that deviates the radio, and whose body starts on line 3.
 fn write_deviations(name: Str, body: [Str]) {
-  head = "yang-version 1.1; namespace \"urn:{name}\"; prefix {name}; import radio \{ prefix r; }"
+  head = "yang-version 1.1; namespace \"urn:{name}\"; prefix dev; import radio \{ prefix r; }"
   write_file("{name}.yang", "module {name} \{\n{head}\n{body.join("\n")}\n}\n")
 }
 
@@ -611,6 +611,42 @@ test "a submodule can't be preferred, and nor can a prefix or a file" with scena
         yangtree: --prefer: warning: parts is ignored, because it is a submodule of kit
 
         """)
+  })
+}
+
+// Writes the module radio, whose body starts on line 3.
+fn write_radio_of(body: [Str]) {
+  head = `yang-version 1.1; namespace "urn:radio"; prefix r;`
+  write_file("radio.yang", "module radio \{\n{head}\n{body.join("\n")}\n}\n")
+}
+
+fn write_tx_and_rx() {
+  write_radio_of([
+    `container tx {`,
+    `  leaf power { type int8 { range "-10..40"; } default 10; }`,
+    `}`,
+    `container rx { leaf gain { type int8; } }`,
+  ])
+}
+
+test "a vendor's config gives way only to a preferred config" with scenarios {
+  with_tool(() => {
+    write_tx_and_rx()
+    write_deviations("site", [
+      `deviation /r:tx { deviate add { must "r:power <= 20"; } }`,
+      `deviation /r:rx { deviate add { config true; } }`,
+    ])
+    write_deviations("vendor", [
+      `deviation /r:tx { deviate add { config false; } }`,
+      `deviation /r:rx { deviate add { config false; } }`,
+    ])
+    expect run_command("radio.yang site.yang vendor.yang --prefer site") == printed("""
+      module: radio
+        +--ro tx
+        |  +--ro power?   int8 (-10..40) = 10
+        +--rw rx
+           +--rw gain?   int8
+      """)
   })
 }
 
