@@ -1,5 +1,5 @@
 // Writes random deviations of a few nodes, with a plain model of --prefer. The model does what its
-// users did by hand: it deletes the deviations that give way, and runs the tool without the option.
+// users did by hand: it deletes what gives way, and runs the tool without the option.
 import random
 import ./modules { Source }
 import ./samples
@@ -20,19 +20,48 @@ const base = `
   container two { uses g; }
   `
 
-// The first three suit a container too.
-const changes: List<Text> = [
-  "deviate add \{ must m; }",
-  "deviate replace \{ config false; }",
-  "deviate replace \{ config true; }",
-  "deviate replace \{ type uint8; }",
-  "deviate replace \{ default 1; }",
-  "deviate replace \{ type int16; default 2; }",
-  "deviate add \{ units dB; }",
-  "deviate delete \{ default 20; }",
+// A deviate statement.
+data Change { how: Text, properties: List<Text> }
+
+const container_changes: List<Change> = [
+  Change { how: "add", properties: [] },
+  Change { how: "add", properties: ["must m"] },
+  Change { how: "add", properties: ["must n", "config false", "must m"] },
+  Change { how: "replace", properties: ["config false"] },
+  Change { how: "replace", properties: ["config true"] },
 ]
 
-data Deviation { file: File, line: Int, path: Text, removes: Bool, change: Text }
+const leaf_changes: List<Change> = container_changes + [
+  Change { how: "replace", properties: ["type uint8"] },
+  Change { how: "replace", properties: ["default 1"] },
+  Change { how: "replace", properties: ["type int16", "default 2"] },
+  Change { how: "replace", properties: ["config false", "default 1"] },
+  Change { how: "add", properties: ["units dB"] },
+  Change { how: "delete", properties: ["default 20"] },
+]
+
+data Deviation { file: File, line: Int, path: Text, removes: Bool, change: Change? }
+
+fn Deviation.properties(self) -> List<Text> { @change?.properties else [] }
+
+fn is_config(property: Str) -> Bool { property.starts_with("config") }
+
+fn Deviation.has_config(self) -> Bool { @properties().any(property => is_config(property)) }
+
+fn Deviation.with_only(self, is_kept: fn(Str) -> Bool) -> Deviation {
+  change = @change else return self
+  properties = change.properties.filter(property => is_kept(property))
+  Deviation { ..self, change: Change { ..change, properties } }
+}
+
+fn Deviation.text(self) -> Text {
+  var body = if @removes { "deviate not-supported;" } else { "" }
+  if @change is some(change) {
+    body += " deviate {change.how} \{ {change.properties.map(each => "{each};").join(" ")} }"
+  }
+
+  "deviation {@path} \{ {body} }"
+}
 
 pub type Site { deviations: List<Deviation>, preferred: List<Text>, import_only: List<Text> }
 
@@ -46,8 +75,8 @@ pub fn Site.new(seed: u64, count: DeviationCount) -> Site {
   for at in 0..count {
     (file, path) = (File.all[rng.below(4)], paths[rng.below(3)])
     removes = rng.below(5) == 0
-    suitable = if path == "/a:one" { 3 } else { changes.size }
-    change = if removes and rng.below(3) > 0 { "" } else { changes[rng.below(suitable)] }
+    suitable = if path == "/a:one" { container_changes } else { leaf_changes }
+    change: Change? = if removes and rng.below(3) > 0 { none } else { rng.choice(suitable) }
     deviations.push(Deviation { file, line: at + 2, path, removes, change })
   }
 
@@ -60,8 +89,7 @@ pub fn Site.drawn(self, path: Str) -> Text {
   for file in File.all {
     var lines = List<Text>.filled(12, "")
     for deviation in @deviations.filter(each => each.file == file) {
-      removal = if deviation.removes { "deviate not-supported;" } else { "" }
-      lines[deviation.line - 2] = "deviation {deviation.path} \{ {removal} {deviation.change} }"
+      lines[deviation.line - 2] = deviation.text()
     }
 
     body = lines.join("\n")
@@ -77,6 +105,16 @@ pub fn Site.drawn(self, path: Str) -> Text {
 
 pub fn Site.without_preferences(self) -> Site { Site { ..self, preferred: [] } }
 
+// The same site, but this module deviates no config, and is preferred or not.
+pub fn Site.without_config_in(self, module: Str, is_preferred: Bool) -> Site {
+  deviations = @deviations.map(
+    each => each.with_only(property => each.file.module != module or not is_config(property))
+  )
+  var preferred = @preferred.filter(name => name != module)
+  if is_preferred { preferred.push(module) }
+  Site { ..self, deviations, preferred }
+}
+
 fn Site.preferred_at(self, path: Str) -> List<Deviation> {
   @deviations.filter(
     each => each.path == path
@@ -88,17 +126,22 @@ fn Site.preferred_at(self, path: Str) -> List<Deviation> {
 pub fn Site.has_preference_at(self, path: Str) -> Bool { not @preferred_at(path).is_empty() }
 
 // What's left of a deviation once the files have been edited by hand.
-fn Site.left_of(self, deviation: Deviation) -> Deviation? {
+fn Site.left_of(self, deviation: Deviation) -> Deviation {
   module = deviation.file.module
   winners = @preferred_at(deviation.path)
   if winners.is_empty() or @preferred.has(module) or @import_only.has(module) { return deviation }
-  if not deviation.removes or winners.any(winner => winner.removes) { return none }
-  Deviation { ..deviation, change: "" }
+
+  keeps_config = not winners.any(winner => winner.has_config())
+  Deviation {
+    ..deviation.with_only(property => keeps_config and is_config(property)),
+    removes: deviation.removes and not winners.any(winner => winner.removes),
+  }
 }
 
 // What `drawn` should return.
 pub fn Site.expected(self, path: Str) -> Text {
-  edited = Site { ..self, deviations: @deviations.filter_map(each => @left_of(each)) }
+  left = @deviations.map(each => @left_of(each))
+  edited = Site { ..self, deviations: left.filter(each => each.removes or each.change is not none) }
   text = edited.without_preferences().drawn(path)
   if not text.starts_with("/") { return text }
 

@@ -174,6 +174,25 @@ test "preferring a module never changes a node that it doesn't deviate" (
   }
 }
 
+// Returns each row's rw or ro and its name.
+fn access_marks(tree: Str) -> List<Text> {
+  tree.lines().filter_map(line => "{(try line.cut_text("+--").1).cut('?').0}")
+}
+
+test "preferring a module that deviates no config never changes which fields are writable" (
+  seed: u64,
+  count: DeviationCount,
+) {
+  site = Site(seed, count)
+  for name in ["b", "c", "d"] {
+    before = site.without_config_in(name, is_preferred: false).drawn("")
+    after = site.without_config_in(name, is_preferred: true).drawn("")
+    if before.starts_with("module:") and after.starts_with("module:") {
+      expect access_marks(after) == access_marks(before)
+    }
+  }
+}
+
 test "preferring modules makes no field present or absent" (seed: u64, steps: StepCount) {
   world = World(seed, steps, has_imports: each(false, true))
   names = Set.of(world.fields.map(field => field.step().name)).keys().join(" ")
