@@ -1,11 +1,7 @@
 # Notes
 
 ## Open questions
-- Should `--prefer` be able to bring back a node that another module declares `not-supported`? Its ticket
-  sets the others' deviations aside whole, but rule 4 says that such a node never appears. For now rule 4
-  wins: the `not-supported` stands, and `--explain` gives it as the reason.
-- Does rule 11 cover what a node inherits? For now it doesn't. If a container's `config false` is set
-  aside, the nodes below keep their own properties, but are no longer read-only because of it.
+None.
 
 ## Rules that must always hold
 1. Refining one use of a group never changes another use.
@@ -21,8 +17,10 @@
    in `--explain`.
 9. Narrowing one field's type never changes what another field accepts.
 10. `--types` never adds, removes or moves a row.
-11. Preferring a module never changes a node that it doesn't deviate.
+11. Preferring a module never changes a node that it doesn't deviate, except that the nodes below
+    inherit a `config` that it deviates itself.
 12. Every deviation that's set aside is named in its node's explanation.
+13. Preferring a module that deviates no `config` never changes which fields are writable.
 
 ## Other rules
 - The spec's "declared exceptions" are `deviation` statements, in modules that are supplied with the rest.
@@ -55,12 +53,12 @@
 - Two modules that deviate the same property of a node in different ways are refused, unless `--prefer`
   sets either aside. To agree, they have to make the same changes to it in the same order. Names are
   compared by what they refer to, so two modules' own typedefs differ even if they look alike.
-- Where a preferred module deviates a node, the deviations of that node by modules that aren't preferred
-  are set aside, even ones that agree with it. Their paths have to lead to the node, but what they'd do
-  to it isn't checked.
+- What `--prefer` sets aside includes changes that agree with the preferred module's. Their paths have to
+  lead to the node, but what they'd do to it isn't checked. A `config` that stands is applied and checked
+  even if the node is absent. An empty `deviate` has nothing to set aside, so it isn't named.
 - A `not-supported` is set aside only if a preferred module declares the same node not supported. If one
-  that stands shares its deviation with other `deviate` statements, those are set aside, and `--explain`
-  names the deviation both as a reason and as set aside.
+  that stands shares its deviation with properties that are set aside, `--explain` names the deviation
+  both as a reason and as set aside.
 - A module that's both preferred and only imported sets nothing aside. An imported module's deviations
   are ignored, and aren't named as set aside.
 - `--explain` names what was set aside even if the node is absent. An implied case's path means its

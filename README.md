@@ -82,8 +82,9 @@ line or an unreadable file, 3 if the output was lost, and 4 if no module defines
 
 Two modules that deviate the same property of a node in different ways are refused. To have one of them
 win, such as your site's limits over a vendor's, name it with `--prefer NAME`, or `-p NAME`. That covers
-its submodules too. Where it deviates a node, the other modules' deviations of that node are set aside
-whole, whichever properties they touch, and `--explain` names each one.
+its submodules too. Where it deviates a node, the other modules' deviations of that node are set aside,
+whichever properties they touch, apart from `config` and `not-supported`. `--explain` names each deviation
+that had something set aside.
 
     $ out/yangtree example/*.yang example/site/licence.yang --prefer licence --explain data/power
     /radio:cell/data/power is present
@@ -99,8 +100,9 @@ So a preferred `add` or `delete` is checked against the node as it was before an
 node is deviated as usual, even one above or below. The option can be repeated, and preferred modules
 rank equally, so a conflict between two of them is still refused.
 
-What the nodes below inherit can still change. If a vendor's `config false` on a container is set aside,
-the fields in it are shown as `rw`, and only the container's explanation names that deviation.
+Another module's `config` is set aside only if a preferred module deviates that node's `config` too, and
+then the nodes below inherit the preferred one. Otherwise it's applied, and can conflict, as without the
+option.
 
 **A preference never brings back a node that another module declares `not-supported`.** The device
 doesn't have it, so it stays absent, and `--explain` gives that deviation as the reason.

@@ -58,17 +58,36 @@ spec fn has_preference(all: Modules, tree: Tree, id: Int) -> Bool {
   }
 }
 
-// The deviation is recorded as set aside, or else all it says is not-supported, and that stands.
-spec fn is_recorded(deviation: Frozen<Statement>, details: Details) -> Bool {
-  details.set_aside.has(deviation)
-    or (details.removed_by.has(deviation) and only_says_unsupported(deviation))
-}
-
-spec fn only_says_unsupported(deviation: Statement) -> Bool {
+spec fn says_config(deviation: Statement) -> Bool {
   opaque
 
-  every child in deviation.children {
-    if child.keyword is :deviate { child.argument == "not-supported" }
+  any deviate in deviation.all(:deviate) {
+    any property in deviate.children { property.keyword is :config }
+  }
+}
+
+// An implemented module that's preferred deviates this node's config.
+spec fn has_config_preference(all: Modules, tree: Tree, id: Int) -> Bool {
+  any deviation in all.all(:deviation) {
+    counts(deviation, all)
+      and targets(deviation, tree, id)
+      and all.preferred.has(deviation.unit.module)
+      and says_config(deviation.statement)
+  }
+}
+
+// The deviation is recorded as set aside, or else all that it says stands.
+spec fn is_recorded(deviation: Frozen<Statement>, keeps_config: Bool, details: Details) -> Bool {
+  details.set_aside.has(deviation)
+    or (not loses_property(deviation, keeps_config)
+      and if says_unsupported(deviation) { details.removed_by.has(deviation) })
+}
+
+spec fn loses_property(deviation: Statement, keeps_config: Bool) -> Bool {
+  opaque
+
+  any deviate in deviation.all(:deviate) {
+    any property in deviate.children { not keeps_config or property.keyword is not :config }
   }
 }
 
@@ -114,7 +133,11 @@ pub fn apply(edit tree: Tree, all: Modules) {
             and counts(deviation, all)
             and targets(deviation, old tree, id)
             and not all.preferred.has(deviation.unit.module) {
-          is_recorded(deviation.statement, node.details)
+          is_recorded(
+            deviation.statement,
+            not has_config_preference(all, old tree, id),
+            node.details,
+          )
         }
       }
     }
@@ -138,13 +161,31 @@ spec fn gives_way(deviation: Deviation, deviations: [Deviation], all: Modules) -
   }
 }
 
+// No preferred module deviates this node's config.
+spec fn config_stands(id: Int, deviations: [Deviation], all: Modules) -> Bool {
+  not any other in deviations {
+    other.target == id
+      and all.preferred.has(other.definition.unit.module)
+      and says_config(other.definition.statement)
+  }
+}
+
 fn apply_by_rank(edit tree: Tree, deviations: [Deviation], all: Modules) {
   proved require every deviation in deviations { deviation.target < tree.nodes.size }
   claim if succeeds { are_applied(deviations, old tree, tree) }
 
-  // Just the deviations that don't give way are applied, in order, and only they can conflict.
+  // The deviations are applied in order, but only the remainder of one that gives way. Just what's
+  // applied can conflict.
   claim before apply_each(_, chosen, authors) {
-    chosen == deviations.filter(each => not gives_way(each, deviations, all))
+    chosen.size == deviations.size
+      and (every at, each in deviations {
+        chosen[at]
+          == if gives_way(each, deviations, all) {
+            each.remainder(config_stands(each.target, deviations, all))
+          } else {
+            each
+          }
+      })
       and last find_authors(compared, _) returned found
       and compared == chosen
       and identical(authors, found)
@@ -153,7 +194,11 @@ fn apply_by_rank(edit tree: Tree, deviations: [Deviation], all: Modules) {
   claim if succeeds {
     every deviation in deviations {
       if gives_way(deviation, deviations, all) {
-        is_recorded(deviation.definition.statement, tree.nodes[deviation.target].details)
+        is_recorded(
+          deviation.definition.statement,
+          config_stands(deviation.target, deviations, all),
+          tree.nodes[deviation.target].details,
+        )
       }
     }
   }
@@ -167,29 +212,62 @@ fn apply_by_rank(edit tree: Tree, deviations: [Deviation], all: Modules) {
     }
   }
 
-  preferred = preferred_targets(deviations, all)
-  applied = deviations.filter(each => not each.is_outranked(preferred, all))
+  preferences = Preferences(deviations.filter(each => each.is_preferred(all)))
+  applied = deviations.map(each => if each.is_outranked(preferences, all) {
+    each.remainder(preferences.keeps_config(each.target))
+  } else {
+    each
+  })
+
   apply_each(edit tree, applied, find_authors(applied, all))
 
-  outranked = deviations.filter(each => each.is_outranked(preferred, all))
+  outranked = deviations.filter(each => each.is_outranked(preferences, all))
   prove every each in outranked { deviations.has(each) and gives_way(each, deviations, all) }
-  removed = Set.of(applied.filter(each => each.removes()).map(each => each.target))
-  set_aside_each(edit tree, outranked, removed)
+  set_aside_each(edit tree, outranked, preferences)
 }
 
 fn Deviation.is_preferred(self, all: Modules) -> Bool { all.preferred.has(@definition.unit.module) }
 
-// Returns the nodes that a preferred module deviates.
-fn preferred_targets(deviations: [Deviation], all: Modules) -> Set<Id> {
-  claim every id: Id {
-    result.has(id) == any each in deviations { each.target == id and each.is_preferred(all) }
-  }
+// The nodes that the preferred modules deviate, those whose config they deviate, and those that
+// they declare not supported.
+data Preferences { nodes: Set<Id>, configured: Set<Id>, removed: Set<Id> }
 
-  Set.of(deviations.filter(each => each.is_preferred(all)).map(each => each.target))
+fn Preferences.new(preferred: [Deviation]) -> Preferences {
+  Preferences {
+    nodes: Set.of(preferred.map(each => each.target)),
+    configured: Set.of(preferred.filter(each => each.has_config()).map(each => each.target)),
+    removed: Set.of(preferred.filter(each => each.removes()).map(each => each.target)),
+  }
 }
 
-fn Deviation.is_outranked(self, preferred: Set<Id>, all: Modules) -> Bool {
-  preferred.has(@target) and not @is_preferred(all)
+// Whether other modules' deviations of this node's config stand.
+fn Preferences.keeps_config(self, id: Id) -> Bool { not @configured.has(id) }
+
+fn Deviation.is_outranked(self, preferences: Preferences, all: Modules) -> Bool {
+  preferences.nodes.has(@target) and not @is_preferred(all)
+}
+
+fn Deviation.has_config(self) -> Bool {
+  claim result == says_config(@definition.statement)
+
+  @definition.statement.all(:deviate).any(deviate => deviate.child(:config) is not none)
+}
+
+// Whether a property is still applied when its deviation is outranked.
+fn stands(property: Statement, keeps_config: Bool) -> Bool {
+  keeps_config and property.keyword is :config
+}
+
+// Returns an outranked deviation with just the properties that stand. Any not-supported is left to
+// `set_aside`.
+fn Deviation.remainder(self, keeps_config: Bool) -> Deviation {
+  deviates = @definition.statement.all(:deviate)
+    .filter(deviate => deviate.argument != "not-supported")
+    .map(
+      deviate => deviate.with_children(deviate.children.filter(each => stands(each, keeps_config)))
+    )
+  statement = @definition.statement.with_children(deviates)
+  Deviation { target: @target, definition: Definition { statement, unit: @definition.unit } }
 }
 
 fn Deviation.removes(self) -> Bool {
@@ -199,11 +277,20 @@ fn Deviation.removes(self) -> Bool {
 }
 
 // Each of these deviations is recorded on its target. No property and no other node has changed.
-spec fn are_set_aside(outranked: [Deviation], removed: Set<Id>, before: Tree, after: Tree) -> Bool {
+spec fn are_set_aside(
+  outranked: [Deviation],
+  preferences: Preferences,
+  before: Tree,
+  after: Tree,
+) -> Bool {
   after.has_shape_of(before)
     and (every deviation in outranked {
       deviation.target < after.nodes.size
-        and is_recorded(deviation.definition.statement, after.nodes[deviation.target].details)
+        and is_recorded(
+          deviation.definition.statement,
+          preferences.keeps_config(deviation.target),
+          after.nodes[deviation.target].details,
+        )
     })
     and every id, node in after.nodes {
       (node == before.nodes[id] or any deviation in outranked { deviation.target == id })
@@ -211,40 +298,47 @@ spec fn are_set_aside(outranked: [Deviation], removed: Set<Id>, before: Tree, af
         and node.details.conditions == before.nodes[id].details.conditions
         and node.is_removed()
           == (before.nodes[id].is_removed()
-            or (not removed.has(id) and any deviation in outranked {
+            or (not preferences.removed.has(id) and any deviation in outranked {
               deviation.target == id and says_unsupported(deviation.definition.statement)
             }))
     }
 }
 
-// `removed` holds the nodes that the deviations which were applied declare not supported.
-fn set_aside_each(edit tree: Tree, outranked: [Deviation], removed: Set<Id>) {
+fn set_aside_each(edit tree: Tree, outranked: [Deviation], preferences: Preferences) {
   proved require every deviation in outranked { deviation.target < tree.nodes.size }
-  claim are_set_aside(outranked, removed, old tree, tree)
+  claim are_set_aside(outranked, preferences, old tree, tree)
 
   for at, deviation in outranked {
-    invariant are_set_aside(outranked[..at], removed, old tree, tree)
+    invariant are_set_aside(outranked[..at], preferences, old tree, tree)
 
     details = tree.nodes[deviation.target].details
-    tree.set_details(deviation.target, set_aside(details, deviation, removed.has(deviation.target)))
+    tree.set_details(deviation.target, set_aside(details, deviation, preferences))
   }
 }
 
 // Returns the node's details once the deviation has given way. No preference can give the device a
 // node that it lacks, so a not-supported stands, unless the node is removed without it.
-fn set_aside(before: Details, deviation: Deviation, is_removed: Bool) -> Details {
+fn set_aside(before: Details, deviation: Deviation, preferences: Preferences) -> Details {
   claim result.keeps(before) and every earlier in before.set_aside { result.set_aside.has(earlier) }
   claim result.properties == before.properties and result.conditions == before.conditions
-  claim is_recorded(deviation.definition.statement, result)
+  claim is_recorded(
+    deviation.definition.statement,
+    preferences.keeps_config(deviation.target),
+    result,
+  )
   claim (result.removed_by.size > 0)
     == (before.removed_by.size > 0
-      or (not is_removed and says_unsupported(deviation.definition.statement)))
+      or (not preferences.removed.has(deviation.target)
+        and says_unsupported(deviation.definition.statement)))
 
   statement = deviation.definition.statement
-  stands = deviation.removes() and not is_removed
+  keeps_config = preferences.keeps_config(deviation.target)
+  is_removed = preferences.removed.has(deviation.target)
   var details = copy before
-  if stands { details.removed_by.push(statement) }
-  if not stands or statement.all(:deviate).any(deviate => deviate.argument != "not-supported") {
+  if deviation.removes() and not is_removed { details.removed_by.push(statement) }
+  if (deviation.removes() and is_removed)
+      or statement.all(:deviate)
+        .any(deviate => deviate.children.any(each => not stands(each, keeps_config))) {
     details.set_aside.push(statement)
   }
 
@@ -353,7 +447,7 @@ fn deviated(target: Node, deviation: Deviation, authors: Authors) -> Details {
 
     how = Deviate.from_name(statement.argument) else panic("the grammar allows no other")
     children = statement.children.filter(property => not is_repeat(property, deviation, authors))
-    node.details = amend.deviated(node, Frozen.of(Statement { ..statement.value, children }), how)
+    node.details = amend.deviated(node, statement.with_children(children), how)
   }
 
   node.details

@@ -240,15 +240,15 @@ test "an imported module's deviations are ignored, even ones that would be refus
     == drawn(implemented, "", explain)
 }
 
-test "a preferred module's deviations of a node are applied in place of all the others'" {
+test "a preferred module's deviations of a node displace all of the others' but their config" {
   sources = [
     on_power("b", "deviate replace \{ type uint8; default 5; } deviate add \{ config false; }"),
     on_power("c", "deviate replace \{ type int16; }"),
     on_power("d", "deviate replace \{ default 6; }"),
   ]
   expect power_line(sources, prefer: "b") == "+--ro power?   uint8 = 5"
-  expect power_line(sources, prefer: each("c", "c c")) == "+--rw power?   int16 = 20"
-  expect power_line(sources, prefer: each("c d", "d c")) == "+--rw power?   int16 = 6"
+  expect power_line(sources, prefer: each("c", "c c")) == "+--ro power?   int16 = 20"
+  expect power_line(sources, prefer: each("c d", "d c")) == "+--ro power?   int16 = 6"
   expect power_line(sources, prefer: each("", "a", "b c", "c b"))
     == "c.yang:2: this type conflicts with the deviation at b.yang:2"
 }
@@ -288,7 +288,19 @@ test "the nodes above and below a preferred deviation, and other uses, are devia
 test "what's below a node inherits from the deviations that are applied to it" {
   vendor = module("b", "deviation /a:one \{ deviate add \{ config false; } }")
   site = module("c", "deviation /a:one \{ deviate add \{ must m; } }")
-  expect power_line([vendor, site], prefer: "c") == "+--rw power?   int8 = 20"
+  expect power_line([vendor, site], prefer: "c") == "+--ro power?   int8 = 20"
+
+  writable = module("c", "deviation /a:one \{ deviate add \{ config true; } }")
+  expect power_line([vendor, writable], prefer: "c") == "+--rw power?   int8 = 20"
+}
+
+test "a config that stands is checked, and can conflict, as without --prefer" {
+  site = on_power("c", each("deviate add \{ must m; }", "deviate not-supported;"))
+  vendor = on_power("b", "deviate add \{ config false; }")
+  expect power_line([vendor, site, on_power("d", "deviate add \{ config true; }")], prefer: "c")
+    == "d.yang:2: this config conflicts with the deviation at b.yang:2"
+  expect power_line([on_power("b", "deviate delete \{ config false; }"), site], prefer: "c")
+    == "b.yang:2: power has no config false to delete"
 }
 
 test "preferring a module never brings back what another declares not supported" {

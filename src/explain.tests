@@ -226,12 +226,13 @@ test "a not-supported that stands is a reason, and only what comes with it is se
     """
 }
 
-test "a preferred not-supported sets aside every other deviation, even a not-supported" {
+test "a preferred not-supported sets aside all but a config, even a not-supported" {
   remove = "deviate not-supported;"
-  expect explained_after([remove, "deviate add \{ config false; }", remove]) == """
+  expect explained_after([remove, "deviate add \{ config false; must m; }", remove]) == """
     /a:x is absent
       because it is declared not supported, by the deviation at d.yang:2
       defined as anyxml x (a.yang:2)
+      config was deviated from (not set) to false (c.yang:3)
       the deviation at b.yang:2 was set aside by --prefer
       the deviation at c.yang:2 was set aside by --prefer
     """
