@@ -1,24 +1,21 @@
 // Applies a device's declared exceptions to the expanded tree (RFC 7950, section 7.20.3).
-import scan
+import ./agreement { Authors, Edit }
 import ./amend { Deviate }
 import ./expand
-import ./keywords { Keyword }
-import ./modules { Definition, Modules, Name, Unit }
+import ./modules { Definition, Modules }
 import ./syntax { Statement }
 import ./tree { Details, Id, Node, Tree, path_names_one_node }
 
 data Deviation { target: Id, definition: Definition }
 
-// One property of one node. Each must and each unique counts as a property of its own.
-data Subject { target: Id, keyword: Keyword, rule: Text? }
-
-fn Deviation.subject(self, property: Statement) -> Subject {
-  rule = if property.keyword is :must | :unique { property.argument } else { none }
-  Subject { target: @target, keyword: property.keyword, rule }
+fn Deviation.edits(self) -> List<Edit> {
+  @definition.statement.all(:deviate)
+    .flat_map(deviate => deviate.children.map(property => @edit_of(deviate, property)))
 }
 
-// The module whose deviations of each property are applied. Any others only repeat them.
-type Authors = Map<Subject, Text>
+fn Deviation.edit_of(self, deviate: Frozen<Statement>, property: Frozen<Statement>) -> Edit {
+  Edit { target: @target, unit: @definition.unit, deviate, property }
+}
 
 // The deviation's path names this node.
 pub spec fn targets(deviation: Definition, tree: Tree, id: Int) -> Bool {
@@ -446,89 +443,15 @@ fn deviated(target: Node, deviation: Deviation, authors: Authors) -> Details {
     }
 
     how = Deviate.from_name(statement.argument) else panic("the grammar allows no other")
-    children = statement.children.filter(property => not is_repeat(property, deviation, authors))
+    children = statement.children.filter(
+      property => not deviation.edit_of(statement, property).is_repeat(authors)
+    )
     node.details = amend.deviated(node, statement.with_children(children), how)
   }
 
   node.details
 }
 
-fn is_repeat(property: Statement, deviation: Deviation, authors: Authors) -> Bool {
-  authors.get(deviation.subject(property)) is some(author)
-    and author != deviation.definition.unit.module
-}
-
-// All that one module says about one property of a node, and where it first says so.
-data Account { deviate: Frozen<Statement>, property: Frozen<Statement>, gist: List<Text> = [] }
-
-// Fails if two modules say different things about a property, since neither has precedence.
 fn find_authors(deviations: [Deviation], all: Modules) -> Authors {
-  var accounts = Map<(Subject, Text), Account>()
-  for deviation in deviations {
-    for deviate in deviation.definition.statement.all(:deviate) {
-      for property in deviate.children {
-        subject = deviation.subject(property)
-        key = (subject, deviation.definition.unit.module)
-        edit account = accounts.get_or_insert(key, Account { deviate, property })
-        account.gist.push(deviate.argument)
-        if subject.rule is not none { continue }  // The subject says all the rest.
-
-        account.gist += if deviate.argument == "delete" {
-          [property.argument]  // This is spelled as in the module that it's deleted from.
-        } else {
-          words(property, deviation.definition.unit, all)
-        }
-      }
-    }
-  }
-
-  var authors: Authors = Map()
-  for (subject, module), account in accounts {
-    author = authors.get_or_insert(subject, module)
-    first = accounts.get((subject, author)) else panic("an author has an account")
-    if account.gist != first.gist {
-      fail account.property.problem(
-        "this {subject.keyword.text} conflicts with the deviation at {first.deviate.place}"
-      )
-    }
-  }
-
-  authors
-}
-
-// What a statement says, in words that don't depend on the file that it's written in.
-fn words(statement: Statement, unit: Unit, all: Modules) -> List<Text> {
-  ["{statement.keyword.text} {with_full_names(statement, unit, all)}"]
-    + statement.children.flat_map(child => words(child, unit, all))
-}
-
-const name_bytes = ascii_set_where(c => keywords.identifier_bytes.has(c) or c == ':')
-
-// Returns the argument, with each name that it refers to written as module:name.
-fn with_full_names(statement: Statement, unit: Unit, all: Modules) -> Text {
-  // A name with no prefix is the module's own if it defines one of this kind.
-  kind: Keyword? = match statement.keyword {
-    :type => :typedef
-    :base | :default => :identity
-    :if_feature => :feature
-    :path => none
-    else => return statement.argument
-  }
-
-  var input = scan.new(statement.argument), text = ""
-  while not input.is_at_end() {
-    text += input.eat_until_one_of(name_bytes)
-    word = input.eat_while(name_bytes)
-    own = Name { module: unit.module, local: word }
-    if word.cut(':') is (prefix, some(local))
-        and unit.modules_by_prefix.get(prefix) is some(module) {
-      text += "{Name { module, local }}"
-    } else if kind is some(keyword) and all.defines(keyword, own) {
-      text += "{own}"
-    } else {
-      text += word
-    }
-  }
-
-  text
+  agreement.find_authors(deviations.flat_map(each => each.edits()), all)
 }

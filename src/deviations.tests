@@ -185,8 +185,8 @@ table Target | definition: Str                          | properties: Str {
 }
 
 type Value = p | q
-data Edit { how: amend.Deviate, property: u8, value: Value }
-type Edits = List<Edit> where 1 <= it.size <= 2
+data DrawnEdit { how: amend.Deviate, property: u8, value: Value }
+type Edits = List<DrawnEdit> where 1 <= it.size <= 2
 
 // Returns the target's properties once b, and then c, have made their edits, or none if refused.
 fn edited(target: Target, by_module: [Edits]) -> List<Text>? {
