@@ -650,6 +650,69 @@ test "a vendor's config gives way only to a preferred config" with scenarios {
   })
 }
 
+test "a limit that --prefer drops gets a warning" with scenarios {
+  with_tool(() => {
+    write_tx_and_rx()
+    write_deviations("site", [`deviation /r:tx/r:power { deviate replace { default 30; } }`])
+    write_deviations("vendor", [
+      `deviation /r:tx/r:power {`,
+      `  deviate replace {`,
+      `    default 20;`,
+      `    type int8 { range "0..23"; } } }`,
+    ])
+    tree = """
+      module: radio
+        +--rw tx
+        |  +--rw power?   int8 (-10..40) = 30
+        +--rw rx
+           +--rw gain?   int8
+      """
+    expect run_command("radio.yang site.yang vendor.yang -p site") == printed(
+      tree,
+      stderr: "yangtree: vendor.yang:6: warning: --prefer drops this type of /radio:tx/power\n",
+    )
+  })
+}
+
+test "a deviation is named as set aside only if something in it was" with scenarios {
+  with_tool(() => {
+    write_tx_and_rx()
+    write_deviations("site", [
+      `deviation /r:tx { deviate add { must "r:power <= 20"; } }`,
+      `deviation /r:rx { deviate add { must "r:gain <= 9"; } }`,
+    ])
+    write_deviations("vendor", [
+      `deviation /r:tx {`,
+      `  deviate add {`,
+      `    config false;`,
+      `    must "r:power >= 0";`,
+      `  }`,
+      `}`,
+      `deviation /r:rx { deviate add { config false; } }`,
+    ])
+    explained = """
+      /radio:tx is present
+        defined as container tx (radio.yang:3)
+        must "r:power <= 20" (site.yang:3)
+        config false (vendor.yang:5)
+        must was deviated from (not set) to "r:power <= 20" (site.yang:3)
+        config was deviated from (not set) to false (vendor.yang:4)
+        the deviation at vendor.yang:3 was set aside by --prefer
+
+      /radio:rx is present
+        defined as container rx (radio.yang:6)
+        must "r:gain <= 9" (site.yang:4)
+        config false (vendor.yang:9)
+        must was deviated from (not set) to "r:gain <= 9" (site.yang:4)
+        config was deviated from (not set) to false (vendor.yang:9)
+      """
+    expect run_command("radio.yang site.yang vendor.yang -p site -x tx -x rx") == printed(
+      explained,
+      stderr: "yangtree: vendor.yang:6: warning: --prefer drops this must of /radio:tx\n",
+    )
+  })
+}
+
 test "a mistake in a module exits with 1, and prints no tree" with scenarios {
   with_tool(() => {
     write_file("b.yang", "module b \{ prefix b;\n leef y; }")
