@@ -83,8 +83,7 @@ pub fn Site.new(seed: u64, count: DeviationCount) -> Site {
   Site { deviations, preferred, import_only }
 }
 
-// Returns the tree, the explanation of a path, or the problem.
-pub fn Site.drawn(self, path: Str) -> Text {
+fn Site.sources(self) -> List<Source> {
   var sources: List<Source> = [samples.module("a", base)]
   for file in File.all {
     var lines = List<Text>.filled(12, "")
@@ -100,7 +99,16 @@ pub fn Site.drawn(self, path: Str) -> Text {
     })
   }
 
-  samples.drawn(sources, "", path, @import_only.join(" "), @preferred.join(" "))
+  sources
+}
+
+// Returns the tree, the explanation of a path, or the problem.
+pub fn Site.drawn(self, path: Str) -> Text {
+  samples.drawn(@sources(), "", path, @import_only.join(" "), @preferred.join(" "))
+}
+
+pub fn Site.warnings(self) -> List<Text>? {
+  samples.warnings(@sources(), "", @import_only, @preferred)
 }
 
 pub fn Site.without_preferences(self) -> Site { Site { ..self, preferred: [] } }
@@ -151,4 +159,32 @@ pub fn Site.expected(self, path: Str) -> Text {
       .map(each => "\n  the deviation at {file.name}.yang:{each.line} was set aside by --prefer")
   )
   text + lines.join("")
+}
+
+// Each must is a property of its own.
+fn property_name(property: Str) -> Str {
+  if property.starts_with("must") { property } else { property.cut(' ').0 }
+}
+
+// What `warnings` should return, if the modules aren't refused. Each property in an implemented
+// module's deviation of a present node is left in, is one that a preferred module deviates there,
+// or gets a warning.
+pub fn Site.expected_warnings(self) -> List<Text> {
+  implemented = @deviations.filter(each => not @import_only.has(each.file.module))
+  var warnings = List<Text>()
+  for deviation in implemented {
+    if implemented.any(each => each.removes and deviation.path.starts_with(each.path)) { continue }
+
+    preferred = @preferred_at(deviation.path).flat_map(each => each.properties())
+    path = "/a:{deviation.path[1..].replace("a:", "")}"
+    for property in deviation.properties() {
+      if @left_of(deviation).properties().has(property) { continue }
+      if preferred.any(each => property_name(each) == property_name(property)) { continue }
+
+      place = "{deviation.file.name}.yang:{deviation.line}"
+      warnings.push("{place}: --prefer drops this {property.cut(' ').0} of {path}")
+    }
+  }
+
+  warnings.sorted()
 }

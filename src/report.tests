@@ -156,6 +156,14 @@ test "--prefer gives just what editing the other modules by hand does, and says 
   for path in [""] + prefer_model.paths { expect site.drawn(path) == site.expected(path) }
 }
 
+test "no deviation of a present node is dropped unnoticed, and nothing else is warned of" (
+  seed: u64,
+  count: DeviationCount,
+) {
+  site = Site(seed, count)
+  if site.warnings() is some(warnings) { expect warnings == site.expected_warnings() }
+}
+
 // Leaves out what an explanation says about the node's ancestors.
 fn own_lines(paragraph: Str) -> List<Text> {
   paragraph.lines().filter(line => not line.contains("its ancestor")).map(line => "{line}")

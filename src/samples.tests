@@ -43,6 +43,20 @@ pub fn drawn(
   made.text.trim_end()
 }
 
+// Returns the warnings, sorted, or none if the modules are refused.
+pub fn warnings(
+  sources: [Source],
+  features: Str = "",
+  import_only: [Text] = [],
+  preferred: [Text] = [],
+) -> List<Text>? {
+  made = report.make(sources, [Source("list", features)], [], import_only, preferred) catch _ {
+    return none
+  }
+
+  made.warnings.map(warning => "{warning.place}: {warning.message}").sorted()
+}
+
 // Returns each field's name and what --types shows for it, and then the warnings, or else the
 // problem.
 pub fn typed(sources: [Source], features: Str = "", import_only: Str = "") -> List<Text> {
