@@ -21,6 +21,9 @@ None.
     inherit a `config` that it deviates itself.
 12. Every deviation that's set aside is named in its node's explanation.
 13. Preferring a module that deviates no `config` never changes which fields are writable.
+14. No implemented module's deviation of a present node is dropped unnoticed: each property is applied,
+    agrees with one that is, gives way to a preferred module's deviation of that property, or gets a
+    warning.
 
 ## Other rules
 - The spec's "declared exceptions" are `deviation` statements, in modules that are supplied with the rest.
@@ -56,6 +59,8 @@ None.
 - What `--prefer` sets aside includes changes that agree with the preferred module's. Their paths have to
   lead to the node, but what they'd do to it isn't checked. A `config` that stands is applied and checked
   even if the node is absent. An empty `deviate` has nothing to set aside, so it isn't named.
+- Each statement that `--prefer` drops gets its own warning, even if `--explain` asks about other fields.
+  An implied input or output that's left out of the tree is present, so it gets them too.
 - A `not-supported` is set aside only if a preferred module declares the same node not supported. If one
   that stands shares its deviation with properties that are set aside, `--explain` names the deviation
   both as a reason and as set aside.

@@ -100,6 +100,11 @@ So a preferred `add` or `delete` is checked against the node as it was before an
 node is deviated as usual, even one above or below. The option can be repeated, and preferred modules
 rank equally, so a conflict between two of them is still refused.
 
+**The tree can then show a value that the device refuses.** If you only replace a default, the vendor's
+narrower range is set aside too. So each set-aside property that no preferred module deviates on that node
+gets a warning at its line, such as `--prefer drops this type of /radio:tx/power`. Each `must` and `unique`
+is a property of its own, and an absent node gets no warning.
+
 Another module's `config` is set aside only if a preferred module deviates that node's `config` too, and
 then the nodes below inherit the preferred one. Otherwise it's applied, and can conflict, as without the
 option.

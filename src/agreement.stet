@@ -21,6 +21,15 @@ pub fn Edit.subject(self) -> Subject {
   Subject { target: @target, keyword: @property.keyword, rule }
 }
 
+// The properties that some edits are about.
+pub type Edited { subjects: Set<Subject> }
+
+pub fn Edited.new(edits: [Edit]) -> Edited {
+  Edited { subjects: Set.of(edits.map(each => each.subject())) }
+}
+
+pub fn Edited.has(self, other: Edit) -> Bool { @subjects.has(other.subject()) }
+
 // The module whose deviations of each property are applied. Any others only repeat them.
 pub type Authors = Map<Subject, Text>
 

@@ -1,5 +1,5 @@
 // Applies a device's declared exceptions to the expanded tree (RFC 7950, section 7.20.3).
-import ./agreement { Authors, Edit }
+import ./agreement { Authors, Edit, Edited }
 import ./amend { Deviate }
 import ./expand
 import ./modules { Definition, Modules }
@@ -7,6 +7,8 @@ import ./syntax { Statement }
 import ./tree { Details, Id, Node, Tree, path_names_one_node }
 
 data Deviation { target: Id, definition: Definition }
+
+fn edits_in(deviations: [Deviation]) -> List<Edit> { deviations.flat_map(each => each.edits()) }
 
 fn Deviation.edits(self) -> List<Edit> {
   @definition.statement.all(:deviate)
@@ -88,7 +90,8 @@ spec fn loses_property(deviation: Statement, keeps_config: Bool) -> Bool {
   }
 }
 
-pub fn apply(edit tree: Tree, all: Modules) {
+// Returns the edits that were dropped: set aside, with no preferred edit of their property.
+pub fn apply(edit tree: Tree, all: Modules) -> List<Edit> {
   // No node is added, lost or moved, and none gains or loses a condition.
   claim if succeeds {
     tree.has_shape_of(old tree) and every id, node in tree.nodes {
@@ -167,7 +170,7 @@ spec fn config_stands(id: Int, deviations: [Deviation], all: Modules) -> Bool {
   }
 }
 
-fn apply_by_rank(edit tree: Tree, deviations: [Deviation], all: Modules) {
+fn apply_by_rank(edit tree: Tree, deviations: [Deviation], all: Modules) -> List<Edit> {
   proved require every deviation in deviations { deviation.target < tree.nodes.size }
   claim if succeeds { are_applied(deviations, old tree, tree) }
 
@@ -183,8 +186,8 @@ fn apply_by_rank(edit tree: Tree, deviations: [Deviation], all: Modules) {
             each
           }
       })
-      and last find_authors(compared, _) returned found
-      and compared == chosen
+      and last agreement.find_authors(compared, _) returned found
+      and compared == edits_in(chosen)
       and identical(authors, found)
   }
 
@@ -209,18 +212,28 @@ fn apply_by_rank(edit tree: Tree, deviations: [Deviation], all: Modules) {
     }
   }
 
-  preferences = Preferences(deviations.filter(each => each.is_preferred(all)))
+  preferred = deviations.filter(each => each.is_preferred(all))
+  preferences = Preferences(preferred)
   applied = deviations.map(each => if each.is_outranked(preferences, all) {
     each.remainder(preferences.keeps_config(each.target))
   } else {
     each
   })
 
-  apply_each(edit tree, applied, find_authors(applied, all))
+  apply_each(edit tree, applied, agreement.find_authors(edits_in(applied), all))
 
   outranked = deviations.filter(each => each.is_outranked(preferences, all))
   prove every each in outranked { deviations.has(each) and gives_way(each, deviations, all) }
   set_aside_each(edit tree, outranked, preferences)
+  dropped(edits_in(outranked), edits_in(preferred), preferences)
+}
+
+fn dropped(outranked: [Edit], preferred: [Edit], preferences: Preferences) -> List<Edit> {
+  edited = Edited(preferred)
+  outranked.filter(
+    each => not stands(each.property, preferences.keeps_config(each.target))
+      and not edited.has(each)
+  )
 }
 
 fn Deviation.is_preferred(self, all: Modules) -> Bool { all.preferred.has(@definition.unit.module) }
@@ -450,8 +463,4 @@ fn deviated(target: Node, deviation: Deviation, authors: Authors) -> Details {
   }
 
   node.details
-}
-
-fn find_authors(deviations: [Deviation], all: Modules) -> Authors {
-  agreement.find_authors(deviations.flat_map(each => each.edits()), all)
 }

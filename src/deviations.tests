@@ -1,7 +1,7 @@
 import random
 import ./amend
 import ./modules { Source }
-import ./samples { drawn, module, submodule }
+import ./samples { drawn, module, submodule, warnings }
 
 fn base() -> Source {
   module(
@@ -317,4 +317,33 @@ test "a preferred module that's only imported sets nothing aside" {
   explain = each("", "power")
   expect drawn(sources + [site], "", explain, import_only: "c", prefer: "c")
     == drawn(sources, "", explain)
+}
+
+test "only a present node gets a warning of what's dropped, even if it has no row" {
+  body = ["extra/a:x", "one/a:power", "two/a:power", "reset/a:input"]
+    .map(path => "deviation /a:{path} \{ deviate add \{ must @; } }")
+    .join("\n")
+  sources = [
+    Source("a.yang", base().contents.replace("feature f;\n", "feature f; rpc reset;\n")),
+    module("b", body.replace("@", "p") + "deviation /a:one \{ deviate not-supported; }"),
+    module("c", body.replace("@", "q")),
+  ]
+  present: List<Text> = [
+    "b.yang:4: --prefer drops this must of /a:two/power",
+    "b.yang:5: --prefer drops this must of /a:reset/input",
+  ]
+  expect warnings(sources, preferred: ["c"]) == present
+  expect warnings(sources, "a:f", preferred: ["c"])
+    == ["b.yang:2: --prefer drops this must of /a:extra/x"] + present
+  expect warnings(sources, import_only: [each("a", "b", "c")], preferred: ["c"]) is some([])
+}
+
+test "a dropped delete gets a warning, unless a preferred module adds or deletes that rule" {
+  vendor = on_power("b", "deviate delete \{ must a; }")
+  other = on_power("c", "deviate add \{ must b; }")
+  expect warnings([base(), vendor, other], preferred: ["c"])
+    is some(["b.yang:2: --prefer drops this must of /a:one/power"])
+
+  same = on_power("c", "deviate {each("add", "delete")} \{ must a; }")
+  expect warnings([base(), vendor, same], preferred: ["c"]) is some([])
 }

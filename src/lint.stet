@@ -1,10 +1,24 @@
 // Warns where features or deviations leave a tree that a device can't really have, or where
 // a type can't be followed.
+import ./agreement { Edit }
 import ./effective { Fields, Type }
 import ./modules { Modules, Name }
 import ./outline { quoted }
+import ./presence { Profile }
 import ./syntax { Problem, Statement }
 import ./tree { Id, Tree, is_within_parent, reaches_ancestors }
+
+// Warns of each edit that --prefer dropped from a present node, even one that has no row.
+pub fn dropped_properties(tree: Tree, dropped: [Edit], profile: Profile) -> List<Problem> {
+  dropped
+    .filter(each => presence.blockers(tree, each.target, profile).is_empty())
+    .map(each => drop_warning(tree, each))
+}
+
+fn drop_warning(tree: Tree, dropped: Edit) -> Problem {
+  property = dropped.property
+  property.problem("--prefer drops this {property.keyword.text} of {tree.path(dropped.target)}")
+}
 
 // Finds each list that's shown without a key leaf, and each choice that's shown without its default
 // case.

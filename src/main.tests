@@ -498,11 +498,16 @@ fn cell_with(power: Str) -> Text {
     """
 }
 
+// The warning that a property in the vendor's deviations of the power was dropped.
+fn dropped(line: Int, keyword: Str) -> Text {
+  "yangtree: vendor.yang:{line}: warning: --prefer drops this {keyword} of /radio:cell/power\n"
+}
+
 test "either the site's limits or the vendor's can take precedence" with scenarios {
   with_tool(() => {
     write_site_and_vendor()
     expect run_command("radio.yang site.yang vendor.yang --prefer site")
-      == printed(cell_with("int8 (0..17) = 10"))
+      == printed(cell_with("int8 (0..17) = 10"), dropped(3, "default") + dropped(5, "units"))
     expect run_command("vendor.yang site.yang radio.yang -p vendor -p vendor -t")
       == printed(cell_with("int8 (0..23) [dBm] = 20"))
   })
@@ -515,23 +520,26 @@ test "an explanation names the deviations that --prefer set aside" with scenario
       `deviation /r:cell/r:power { deviate replace { type int8 { range "0..21"; } } }`,
     ])
     expect run_command("radio.yang vendor.yang site.yang patch.yang -p site -t -x power -x band")
-      == printed("""
-        /radio:cell/power is present
-          defined as leaf power (radio.yang:4)
-          default 10 (radio.yang:4)
-          type int8 (0..17) (site.yang:3)
-          type was deviated from int8 (-10..40) to int8 (0..17) (site.yang:3)
-          the deviation at patch.yang:3 was set aside by --prefer
-          the deviation at vendor.yang:3 was set aside by --prefer
-          the deviation at vendor.yang:5 was set aside by --prefer
-          accepts int8 (0..17) = 10
+      == printed(
+        """
+          /radio:cell/power is present
+            defined as leaf power (radio.yang:4)
+            default 10 (radio.yang:4)
+            type int8 (0..17) (site.yang:3)
+            type was deviated from int8 (-10..40) to int8 (0..17) (site.yang:3)
+            the deviation at patch.yang:3 was set aside by --prefer
+            the deviation at vendor.yang:3 was set aside by --prefer
+            the deviation at vendor.yang:5 was set aside by --prefer
+            accepts int8 (0..17) = 10
 
-        /radio:cell/band is present
-          defined as leaf band (radio.yang:5)
-          type uint16 (48|78) (vendor.yang:4)
-          type was deviated from uint16 to uint16 (48|78) (vendor.yang:4)
-          accepts uint16 (48|78)
-        """)
+          /radio:cell/band is present
+            defined as leaf band (radio.yang:5)
+            type uint16 (48|78) (vendor.yang:4)
+            type was deviated from uint16 to uint16 (48|78) (vendor.yang:4)
+            accepts uint16 (48|78)
+          """,
+        dropped(3, "default") + dropped(5, "units"),
+      )
   })
 }
 
@@ -549,7 +557,7 @@ test "preferring a module prefers its submodules too" with scenarios {
         `,
     )
     expect run_command("radio.yang site.yang site-power.yang vendor.yang -p site -t")
-      == printed(cell_with("int8 (-10..40) [dBm/MHz]"))
+      == printed(cell_with("int8 (-10..40) [dBm/MHz]"), dropped(3, "type"))
   })
 }
 

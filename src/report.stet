@@ -1,4 +1,5 @@
 // All that the command does between reading its files and printing.
+import ./agreement { Edit }
 import ./deviations
 import ./effective { Fields, Library }
 import ./expand
@@ -84,12 +85,13 @@ spec fn follows_deviations(tree: Tree, all: Modules) -> Bool {
   }
 }
 
-fn deviated_tree(all: Modules) -> Tree {
-  claim if succeeds { follows_deviations(result, all) }
+// Returns the tree, and the edits that --prefer dropped.
+fn deviated_tree(all: Modules) -> (Tree, List<Edit>) {
+  claim if succeeds { follows_deviations(result.0, all) }
 
   var tree = expand.expand(all)
   spec expanded = tree
-  deviations.apply(edit tree, all)
+  dropped = deviations.apply(edit tree, all)
   prove every id in 0..tree.nodes.size {
     deviations.is_declared_unsupported(all, tree, id)
       == deviations.is_declared_unsupported(all, expanded, id)
@@ -97,7 +99,7 @@ fn deviated_tree(all: Modules) -> Tree {
     deviations.targets_follow_shape(all, tree, expanded, id)
   }
 
-  tree
+  (tree, dropped)
 }
 
 fn profile_of(all: Modules, device: Features) -> Profile {
@@ -169,7 +171,7 @@ fn make_from_sorted(
 
   all = modules.load(sources, import_only, preferred)
   device = features.resolve(all, feature_lists)
-  tree = deviated_tree(all)
+  (tree, dropped) = deviated_tree(all)
   profile = profile_of(all, device)
   has_row = presence.shown(tree, profile)
   fields: Fields = if shows_types {
@@ -181,6 +183,7 @@ fn make_from_sorted(
   warnings = all.revision_warnings()
     + all.option_warnings()
     + device.warnings
+    + lint.dropped_properties(tree, dropped, profile)
     + lint.dangling_names(tree, all, has_row)
     + lint.empty_choices(tree, has_row)
     + lint.missing_modules(fields, all)
