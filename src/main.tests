@@ -721,6 +721,50 @@ test "a deviation is named as set aside only if something in it was" with scenar
   })
 }
 
+test "two modules' rules that are spelled alike but name different leaves are both kept"
+    with scenarios {
+  with_tool(() => {
+    write_radio_of([
+      `list cell {`,
+      `  key id;`,
+      `  leaf id { type uint8; }`,
+      `  leaf power { type int8; } }`,
+    ])
+    for name in ["site", "vendor"] {
+      write_deviations(name, [
+        `augment /r:cell { leaf limit { type int8; } }`,
+        `deviation /r:cell/r:power { deviate add { must ". <= ../dev:limit"; } }`,
+        `deviation /r:cell { deviate add { unique "dev:limit"; } }`,
+        `deviation /r:cell/r:id { deviate add { must ". != ../r:power"; } }`,
+      ])
+    }
+
+    expect run_command("radio.yang site.yang vendor.yang -x power -x cell -x id") == printed("""
+      /radio:cell/power is present
+        defined as leaf power (radio.yang:6)
+        type int8 (radio.yang:6)
+        must ". <= ../dev:limit" (site.yang:4)
+        must ". <= ../dev:limit" (vendor.yang:4)
+        must was deviated from (not set) to ". <= ../dev:limit" (site.yang:4)
+        must was deviated from ". <= ../dev:limit" to ". <= ../dev:limit", ". <= ../dev:limit" (vendor.yang:4)
+
+      /radio:cell is present
+        defined as list cell (radio.yang:3)
+        key id (radio.yang:4)
+        unique dev:limit (site.yang:5)
+        unique dev:limit (vendor.yang:5)
+        unique was deviated from (not set) to dev:limit (site.yang:5)
+        unique was deviated from dev:limit to dev:limit, dev:limit (vendor.yang:5)
+
+      /radio:cell/id is present
+        defined as leaf id (radio.yang:5)
+        type uint8 (radio.yang:5)
+        must ". != ../r:power" (site.yang:6)
+        must was deviated from (not set) to ". != ../r:power" (site.yang:6)
+      """)
+  })
+}
+
 test "a mistake in a module exits with 1, and prints no tree" with scenarios {
   with_tool(() => {
     write_file("b.yang", "module b \{ prefix b;\n leef y; }")
