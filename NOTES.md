@@ -69,7 +69,10 @@ None.
 - `--explain` names what was set aside even if the node is absent. An implied case's path means its
   field, so what was set aside on the case is named in that field's explanation.
 - Each `must` and each `unique` counts as a property of its own. It can be added or deleted, but not
-  replaced.
+  replaced. Any name before a single colon in it counts as a prefix, and one that neither module declares
+  means the same in both.
+- A `delete` matches a `must` or `unique` by its spelling alone. So it conflicts with another module's
+  `add` of that spelling, and under `--prefer` either gives way to the other with no warning.
 - A node's own `status` wins over that of its use or augment, even if theirs is `obsolete`.
 - Everything under `config false` is read-only, even if it says `config true`.
 - A case, an input or an output that was only implied is left out of the tree when it's empty.

@@ -78,6 +78,15 @@ names, choices, cases and list keys such as `[id='1']` are optional.
 The exit code is 0 for an answer, 1 for a mistake in a module or a feature list, 2 for a wrong command
 line or an unreadable file, 3 if the output was lost, and 4 if no module defines a path to explain.
 
+## When two modules deviate one node
+
+Two modules may deviate the same property of a node if they make the same changes to it, in the same order.
+The changes shown are those of the first module by name.
+
+- **Each `must` and `unique` is a property of its own.** Two that are added count as one just when they're
+  spelled the same and each prefix in them, even inside quotes, means the same in both. Otherwise the node
+  gets both. A `delete` matches by spelling alone.
+
 ## Letting a module take precedence
 
 Two modules that deviate the same property of a node in different ways are refused. To have one of them

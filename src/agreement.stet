@@ -2,8 +2,8 @@
 import scan
 import ./keywords { Keyword }
 import ./modules { Modules, Name, Unit }
-import ./syntax { Statement }
-import ./tree { Id }
+import ./syntax { Place, Statement }
+import ./tree { Id, Tree }
 
 // One property in a deviate statement.
 pub data Edit {
@@ -13,47 +13,109 @@ pub data Edit {
   property: Frozen<Statement>,
 }
 
-// One property of one node. Each must and each unique counts as a property of its own.
-pub data Subject { target: Id, keyword: Keyword, rule: Text? }
+fn Edit.deletes(self) -> Bool { @deviate.argument == "delete" }
 
-pub fn Edit.subject(self) -> Subject {
-  rule = if @property.keyword is :must | :unique { @property.argument } else { none }
+// One property of one node. Musts and uniques, or rules, have a subject for each spelling.
+data Subject { target: Id, keyword: Keyword, rule: Text? }
+
+fn Edit.is_rule(self) -> Bool { @property.keyword is :must | :unique }
+
+fn Edit.subject(self) -> Subject {
+  rule = if @is_rule() { @property.argument } else { none }
   Subject { target: @target, keyword: @property.keyword, rule }
 }
 
-// The properties that some edits are about.
-pub type Edited { subjects: Set<Subject> }
+// The module that each prefix in a rule stands for, if it's declared.
+type Meaning = List<Text?>
 
-pub fn Edited.new(edits: [Edit]) -> Edited {
-  Edited { subjects: Set.of(edits.map(each => each.subject())) }
+// Tells apart added rules that are spelled alike. Any other edit has none.
+fn Edit.meaning(self) -> Meaning? {
+  if not @is_rule() or @deletes() { return none }
+  prefixes_in(@property.argument).map(prefix => @unit.modules_by_prefix.get(prefix))
 }
 
-pub fn Edited.has(self, other: Edit) -> Bool { @subjects.has(other.subject()) }
+const number_bytes = ascii_set("0123456789.-")
 
-// The module whose deviations of each property are applied. Any others only repeat them.
-pub type Authors = Map<Subject, Text>
+// A prefix is the name before a single colon. A number or a minus may touch it, as in 10-dev:gain.
+fn prefixes_in(rule: Str) -> List<Text> {
+  var input = scan.new(rule), prefixes = List<Text>()
+  while not input.is_at_end() {
+    _ = input.eat_until_one_of(keywords.identifier_bytes)
+    input.skip_while(number_bytes)
+    word = input.eat_while(keywords.identifier_bytes)
+    if not input.eat("::") and input.eat(":") { prefixes.push(word) }
+  }
 
-pub fn Edit.is_repeat(self, authors: Authors) -> Bool {
-  authors.get(@subject()) is some(author) and author != @unit.module
+  prefixes
+}
+
+// The properties that some edits are about.
+pub type Edited { subjects: Set<Subject>, meanings: Set<(Subject, Meaning?)> }
+
+pub fn Edited.new(edits: [Edit]) -> Edited {
+  Edited {
+    subjects: Set.of(edits.map(each => each.subject())),
+    meanings: Set.of(edits.map(each => (each.subject(), each.meaning()))),
+  }
+}
+
+// A delete, on either side, matches a rule by its spelling alone.
+pub fn Edited.has(self, other: Edit) -> Bool {
+  subject = other.subject()
+  meaning = other.meaning() else return @subjects.has(subject)
+  @meanings.has((subject, meaning)) or @meanings.has((subject, none))
+}
+
+// The edits that aren't applied, since they only repeat another module's, by module and place.
+pub type Repeats = Set<(Text, Place)>
+
+pub fn Edit.is_repeat(self, repeats: Repeats) -> Bool {
+  repeats.has((@unit.module, @property.place))
 }
 
 // Fails if two modules say different things about a property, since neither has precedence.
-pub fn find_authors(edits: [Edit], all: Modules) -> Authors {
-  accounts = edits.group_by(each => (each.subject(), each.unit.module))
-  var authors: Authors = Map()
-  for (subject, module), account in accounts {
-    author = authors.get_or_insert(subject, module)
+pub fn find_repeats(edits: [Edit], tree: Tree, all: Modules) -> Repeats {
+  check_agreement(edits, all)
+
+  var authors = Map<(Subject, Meaning?), Text>(), repeats: Repeats = Set()
+  for (subject, module), account in edits.group_by(each => (each.subject(), each.unit.module)) {
+    // A delete takes the oldest rule that matches, so any beyond the node's own take back the
+    // module's first adds. Those are applied or skipped with their deletes, whatever they mean.
+    existing =
+      tree.nodes[subject.target].values(subject.keyword).count(rule => rule == subject.rule)
+    var taken_back = account.count(each => each.deletes()) - existing
+    for each in account {
+      meaning = if taken_back > 0 { none } else { each.meaning() }
+      if not each.deletes() { taken_back -= 1 }
+      if authors.get_or_insert((subject, meaning), module) != module {
+        repeats.add((module, each.property.place))
+      }
+    }
+  }
+
+  repeats
+}
+
+fn check_agreement(edits: [Edit], all: Modules) {
+  // A delete matches by spelling, so it makes one property of all the rules that are spelled so.
+  deleted = Set.of(edits.filter(each => each.deletes()).map(each => each.subject()))
+  accounts = edits.group_by(each => {
+    meaning = if deleted.has(each.subject()) { none } else { each.meaning() }
+    (each.subject(), meaning, each.unit.module)
+  })
+
+  var authors = Map<(Subject, Meaning?), Text>()
+  for (subject, meaning, module), account in accounts {
+    author = authors.get_or_insert((subject, meaning), module)
     if author == module { continue }
 
-    first = accounts[(subject, author)]
+    first = accounts[(subject, meaning, author)]
     if gist(account, all) != gist(first, all) {
       fail account[0].property.problem(
         "this {subject.keyword.text} conflicts with the deviation at {first[0].deviate.place}"
       )
     }
   }
-
-  authors
 }
 
 // All that one module says about one property.
@@ -63,9 +125,7 @@ fn gist(account: [Edit], all: Modules) -> List<Text> {
 
 fn Edit.value(self, all: Modules) -> List<Text> {
   // What's deleted is spelled as in the module that it's deleted from.
-  if @deviate.argument == "delete" or @property.keyword is :must | :unique {
-    return [@property.argument]
-  }
+  if @deletes() or @is_rule() { return [@property.argument] }
 
   words(@property, @unit, all)
 }

@@ -1,5 +1,5 @@
 // Applies a device's declared exceptions to the expanded tree (RFC 7950, section 7.20.3).
-import ./agreement { Authors, Edit, Edited }
+import ./agreement { Edit, Edited, Repeats }
 import ./amend { Deviate }
 import ./expand
 import ./modules { Definition, Modules }
@@ -176,7 +176,7 @@ fn apply_by_rank(edit tree: Tree, deviations: [Deviation], all: Modules) -> List
 
   // The deviations are applied in order, but only the remainder of one that gives way. Just what's
   // applied can conflict.
-  claim before apply_each(_, chosen, authors) {
+  claim before apply_each(_, chosen, skipped) {
     chosen.size == deviations.size
       and (every at, each in deviations {
         chosen[at]
@@ -186,9 +186,9 @@ fn apply_by_rank(edit tree: Tree, deviations: [Deviation], all: Modules) -> List
             each
           }
       })
-      and last agreement.find_authors(compared, _) returned found
+      and last agreement.find_repeats(compared, _, _) returned found
       and compared == edits_in(chosen)
-      and identical(authors, found)
+      and identical(skipped, found)
   }
 
   claim if succeeds {
@@ -220,7 +220,8 @@ fn apply_by_rank(edit tree: Tree, deviations: [Deviation], all: Modules) -> List
     each
   })
 
-  apply_each(edit tree, applied, agreement.find_authors(edits_in(applied), all))
+  repeats = agreement.find_repeats(edits_in(applied), tree, all)
+  apply_each(edit tree, applied, repeats)
 
   outranked = deviations.filter(each => each.is_outranked(preferences, all))
   prove every each in outranked { deviations.has(each) and gives_way(each, deviations, all) }
@@ -400,7 +401,7 @@ spec fn are_applied(deviations: [Deviation], before: Tree, after: Tree) -> Bool 
   }
 }
 
-fn apply_each(edit tree: Tree, deviations: [Deviation], authors: Authors) {
+fn apply_each(edit tree: Tree, deviations: [Deviation], repeats: Repeats) {
   proved require every deviation in deviations { deviation.target < tree.nodes.size }
   claim if succeeds { are_applied(deviations, old tree, tree) }
   claim if succeeds {
@@ -412,7 +413,7 @@ fn apply_each(edit tree: Tree, deviations: [Deviation], authors: Authors) {
   for at, deviation in deviations {
     invariant are_applied(deviations[..at], old tree, tree)
 
-    tree.set_details(deviation.target, deviated(tree.nodes[deviation.target], deviation, authors))
+    tree.set_details(deviation.target, deviated(tree.nodes[deviation.target], deviation, repeats))
   }
 }
 
@@ -432,7 +433,7 @@ proof fn has_one_target(deviation: Definition, tree: Tree, one: Int, other: Int)
 }
 
 // Returns the node's details once the deviation has been applied.
-fn deviated(target: Node, deviation: Deviation, authors: Authors) -> Details {
+fn deviated(target: Node, deviation: Deviation, repeats: Repeats) -> Details {
   claim if succeeds {
     result.keeps(target.details)
       and result.conditions == target.details.conditions
@@ -457,7 +458,7 @@ fn deviated(target: Node, deviation: Deviation, authors: Authors) -> Details {
 
     how = Deviate.from_name(statement.argument) else panic("the grammar allows no other")
     children = statement.children.filter(
-      property => not deviation.edit_of(statement, property).is_repeat(authors)
+      property => not deviation.edit_of(statement, property).is_repeat(repeats)
     )
     node.details = amend.deviated(node, statement.with_children(children), how)
   }
