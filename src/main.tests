@@ -458,8 +458,9 @@ test "--types warns of a missing module, and refuses a present field's undefined
 }
 
 // Writes a module that deviates the radio, and whose body starts on line 3.
-fn write_deviations(name: Str, body: [Str]) {
-  head = "yang-version 1.1; namespace \"urn:{name}\"; prefix dev; import radio \{ prefix r; }"
+fn write_deviations(name: Str, body: [Str], radio_prefix: Str = "r") {
+  head = "yang-version 1.1; namespace \"urn:{name}\"; prefix dev;"
+    + " import radio \{ prefix {radio_prefix}; }"
   write_file("{name}.yang", "module {name} \{\n{head}\n{body.join("\n")}\n}\n")
 }
 
@@ -762,6 +763,78 @@ test "two modules' rules that are spelled alike but name different leaves are bo
         must ". != ../r:power" (site.yang:6)
         must was deviated from (not set) to ". != ../r:power" (site.yang:6)
       """)
+  })
+}
+
+fn write_radio_with_defaults() {
+  write_radio_of([
+    `identity source;`,
+    `identity gnss { base source; }`,
+    `typedef clock-source { type identityref { base source; } }`,
+    `typedef address { type string; }`,
+    `leaf mode { type enumeration { enum auto; enum manual; } default manual; }`,
+    `leaf server { type address; default none; }`,
+    `leaf peer { type string; default none; }`,
+    `leaf clock { type clock-source; }`,
+  ])
+}
+
+test "equal defaults agree, even if they look like names" with scenarios {
+  with_tool(() => {
+    write_radio_with_defaults()
+    write_deviations("site", [
+      `import ietf-ntp { prefix ntp; }`,
+      `deviation /r:mode { deviate replace { default auto; } }`,
+      `deviation /r:server { deviate replace { default "ntp://10.0.0.1"; } }`,
+      `deviation /r:peer { deviate replace { default "dev:830"; } }`,
+      `deviation /r:clock { deviate replace { default r:gnss; } }`,
+    ])
+    write_deviations(
+      "vendor",
+      [
+        `identity auto;`,
+        `deviation /q:mode { deviate replace { default auto; } }`,
+        `deviation /q:server { deviate replace { default "ntp://10.0.0.1"; } }`,
+        `deviation /q:peer { deviate replace { default "dev:830"; } }`,
+        `deviation /q:clock { deviate replace { default q:gnss; } }`,
+      ],
+      radio_prefix: "q",
+    )
+    expect run_command("radio.yang site.yang vendor.yang") == printed("""
+      module: radio
+        +--rw mode?     enumeration = auto
+        +--rw server?   address = ntp://10.0.0.1
+        +--rw peer?     string = dev:830
+        +--rw clock?    clock-source = r:gnss
+      """)
+  })
+}
+
+fn default_conflict(line: Int) -> CommandResult {
+  message = "this default conflicts with the deviation at site.yang:{line}"
+  CommandResult { exit_code: 1, stderr: "yangtree: vendor.yang:{line}: {message}\n" }
+}
+
+test "different strings conflict, even if they'd be the same name" with scenarios {
+  with_tool(() => {
+    write_radio_with_defaults()
+    write_deviations("site", [`deviation /r:server { deviate replace { default "r:830"; } }`])
+    write_deviations("vendor", [`deviation /r:server { deviate replace { default "radio:830"; } }`])
+    expect run_command("radio.yang site.yang vendor.yang{each("", " -t")}") == default_conflict(3)
+  })
+}
+
+test "different identities conflict, even if they're spelled alike" with scenarios {
+  with_tool(() => {
+    write_radio_with_defaults()
+    for name in ["site", "vendor"] {
+      write_deviations(name, [
+        `identity local { base r:source; }`,
+        `deviation /r:clock { deviate replace { default dev:local; } }`,
+      ])
+    }
+
+    expect run_command("radio.yang site.yang vendor.yang{each("", " -t")}") == default_conflict(4)
   })
 }
 
