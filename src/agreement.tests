@@ -10,11 +10,11 @@ type Import = radio | clock | undeclared
 data Prefixes { p: Import, q: Import }
 
 // A module that deviates /a:x on its line 2.
-fn on_x(name: Str, prefixes: Prefixes, deviates: Str) -> Source {
+fn on_x(name: Str, prefixes: Prefixes, deviates: Str, also: Str = "") -> Source {
   imports = [("p", prefixes.p), ("q", prefixes.q)]
     .filter(((_, imported)) => imported is not :undeclared)
     .map(((prefix, imported)) => "import {imported.name} \{ prefix {prefix}; }")
-  module(name, "{imports.join(" ")} deviation /a:x \{ {deviates} }")
+  module(name, "{imports.join(" ")} {also} deviation /a:x \{ {deviates} }")
 }
 
 table Rule    | text: Str                          | has_p: Bool | has_q: Bool {
@@ -92,4 +92,124 @@ test "a submodule's rule is read with the submodule's prefixes" {
     module("d", "include s; import e \{ prefix own; } {deviation}"),
     submodule("s", "d", "import a \{ prefix a; } {deviation}"),
   ]) == "b d"
+}
+
+// Kinds of type, and whether a default of each may name something. The last five can't be followed.
+table Kind    | written: Str                        | may_name: Bool {
+  string      | `type string;`                      | false
+  enumeration | `type enumeration { enum n; }`      | false
+  bits        | `type bits { bit n; }`              | false
+  number      | `type int8;`                        | false
+  identityref | `type identityref { base a:n; }`    | true
+  instance    | `type instance-identifier;`         | true
+  union       | `type union { type string; }`       | true
+  leafref     | `type leafref { path "../other"; }` | true
+  unsupplied  | `type far:t;`                       | true
+  undefined   | `type a:missing;`                   | true
+  undeclared  | `type nowhere:t;`                   | true
+  circular    | `type a:circular;`                  | true
+  typeless    | `type a:typeless;`                  | true
+}
+
+// How x comes by its type. One that's overridden is of the opposite kind.
+type Route = direct | typedefs | inner_typedef | replaced | replaced_later | set_aside
+
+table Default | text: Str {
+  bare        | "n"
+  prefixed    | "p:n"
+  other       | "q:n"
+  full        | "radio:n"
+  address     | "p://10.0.0.1"
+}
+
+// A module that replaces the default of x, and may have an identity n.
+data Side { prefixes: Prefixes, has_identity: Bool, default: Default }
+
+fn Side.source(self, name: Str) -> Source {
+  deviate = "deviate replace \{ default '{@default.text}'; }"
+  on_x(name, @prefixes, deviate, if @has_identity { "identity n;" } else { "" })
+}
+
+// The default, if it's read as a name.
+fn Side.named(self, name: Str) -> Text {
+  (imported, rest) = match @default {
+    :bare => return if @has_identity { "{name}:n" } else { "n" }
+    :prefixed => (@prefixes.p, "n")
+    :other => (@prefixes.q, "n")
+    :full => (Import.undeclared, "n")
+    :address => (@prefixes.p, "//10.0.0.1")
+  }
+
+  if imported is :undeclared { @default.text } else { "{imported.name}:{rest}" }
+}
+
+// Returns a, which defines x, and d, which may replace its type.
+fn typed_x(keyword: Str, kind: Kind, route: Route) -> List<Source> {
+  (right, wrong) =
+    (kind.written, if kind.may_name { Kind.string.written } else { Kind.union.written })
+  own = match route {
+    :direct | :set_aside => right
+    :typedefs => "type outer;"
+    :inner_typedef => "type inner;"
+    :replaced | :replaced_later => wrong
+  }
+
+  replacements: List<Str> = match route {
+    :direct | :typedefs | :inner_typedef => []
+    :replaced => [right]
+    :replaced_later => [wrong, right]
+    :set_aside => [wrong]
+  }
+
+  far = `import far { prefix far; }`
+  deviations = replacements.map(each => "deviation /a:x \{ deviate replace \{ {each} } }")
+  [
+    module(
+      "a",
+      """
+        {far} identity n; typedef circular \{ type circular; } typedef typeless;
+        typedef outer \{ type base; } typedef base \{ {right} } typedef inner \{ {wrong} }
+        grouping g \{ typedef inner \{ {right} } {keyword} x \{ {own} } } uses g;
+        """,
+    ),
+    module("d", far + deviations.join(" ")),
+  ]
+}
+
+// Whether b and c are accepted. If not, their defaults have to be the reason. The only warning is
+// that d's type was dropped, if they're preferred.
+fn defaults_agree(sources: [Source], preferred: [Text] = []) -> Bool {
+  if warnings(sources, preferred: preferred) is some(given) {
+    expect given.join("")
+      == if preferred.is_empty() { "" } else { "d.yang:2: --prefer drops this type of /a:x" }
+    return true
+  }
+
+  expect drawn(sources, prefer: preferred.join(" "))
+    == "c.yang:2: this default conflicts with the deviation at b.yang:2"
+  false
+}
+
+test "defaults are compared by their text, unless their type may name something" (
+  b: Side,
+  c: Side,
+  kind: Kind,
+  route: Route,
+  is_list: Bool,
+) {
+  base = typed_x(if is_list { "leaf-list" } else { "leaf" }, kind, route)
+  preferred: List<Text> = if route is :set_aside { ["b", "c"] } else { [] }
+  for other in [c, Side { ..c, default: b.default }] {
+    expect defaults_agree(base + [b.source("b"), other.source("c")], preferred)
+      == if kind.may_name { b.named("b") == other.named("c") } else { b.default == other.default }
+  }
+}
+
+test "a choice's defaults are compared by their text" (b: Side, c: Side) {
+  // The choice is absent, so there's no warning that it lacks its default case.
+  choice = module("a", `feature f; choice x { if-feature f; }`)
+  for other in [c, Side { ..c, default: b.default }] {
+    expect defaults_agree([choice, b.source("b"), other.source("c")])
+      == (b.default == other.default)
+  }
 }

@@ -145,7 +145,7 @@ const mentions: List<Text> = [
   "type identityref \{ base @; }",
   "type enumeration \{ enum e \{ if-feature 'not (@)'; } }",
   "type leafref \{ path '/@[k = current()/../k]/k'; }",
-  "default @;",
+  "type identityref; default @;",
 ]
 
 // A module that deviates the power, and has its own prefixes for the modules a, b and c.
