@@ -1,7 +1,9 @@
 # Notes
 
 ## Open questions
-None.
+- Should a choice's defaults agree if they're spelled alike but name different cases? If two modules that
+  call themselves `dev` each add a case `auto`, and each sets `default dev:auto`, they agree for now, since
+  the ticket compares a choice's exact text. The first module's case is then the default.
 
 ## Rules that must always hold
 1. Refining one use of a group never changes another use.
@@ -24,6 +26,8 @@ None.
 14. No implemented module's deviation of a present node is dropped unnoticed: each property is applied,
     agrees with one that is, gives way to a preferred module's deviation of that property, or gets a
     warning.
+15. Whether two plain text or enumeration defaults agree never depends on a module's prefixes or
+    identities.
 
 ## Other rules
 - The spec's "declared exceptions" are `deviation` statements, in modules that are supplied with the rest.

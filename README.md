@@ -86,6 +86,12 @@ The changes shown are those of the first module by name.
 - **Each `must` and `unique` is a property of its own.** Two that are added count as one just when they're
   spelled the same and each prefix in them, even inside quotes, means the same in both. Otherwise the node
   gets both. A `delete` matches by spelling alone.
+- **Defaults go by the field's type,** after deviations and through its typedefs, with or without `--types`.
+  For most types, and for a choice, their exact text is compared. For an identityref, an
+  instance-identifier, a union or a leafref, whatever looks like a prefix or the module's own identity is
+  compared by what it refers to. So is a default whose type can't be followed, as when its typedef's module
+  wasn't supplied, and that causes no warning or mistake of its own. **For those fields, equal strings such
+  as `"dev:830"` can conflict, and `"r:830"` can agree with `"radio:830"`.**
 
 ## Letting a module take precedence
 

@@ -3,7 +3,8 @@ import scan
 import ./keywords { Keyword }
 import ./modules { Modules, Name, Unit }
 import ./syntax { Place, Statement }
-import ./tree { Id, Tree }
+import ./tree { Id, Node, Tree }
+import ./typedefs { Typedefs }
 
 // One property in a deviate statement.
 pub data Edit {
@@ -75,7 +76,7 @@ pub fn Edit.is_repeat(self, repeats: Repeats) -> Bool {
 
 // Fails if two modules say different things about a property, since neither has precedence.
 pub fn find_repeats(edits: [Edit], tree: Tree, all: Modules) -> Repeats {
-  check_agreement(edits, all)
+  check_agreement(edits, tree, all)
 
   var authors = Map<(Subject, Meaning?), Text>(), repeats: Repeats = Set()
   for (subject, module), account in edits.group_by(each => (each.subject(), each.unit.module)) {
@@ -96,7 +97,10 @@ pub fn find_repeats(edits: [Edit], tree: Tree, all: Modules) -> Repeats {
   repeats
 }
 
-fn check_agreement(edits: [Edit], all: Modules) {
+// All that two modules say about one property. `first` is by the first module that deviates it.
+data Overlap { subject: Subject, first: List<Edit>, other: List<Edit> }
+
+fn find_overlaps(edits: [Edit]) -> List<Overlap> {
   // A delete matches by spelling, so it makes one property of all the rules that are spelled so.
   deleted = Set.of(edits.filter(each => each.deletes()).map(each => each.subject()))
   accounts = edits.group_by(each => {
@@ -104,28 +108,60 @@ fn check_agreement(edits: [Edit], all: Modules) {
     (each.subject(), meaning, each.unit.module)
   })
 
-  var authors = Map<(Subject, Meaning?), Text>()
-  for (subject, meaning, module), account in accounts {
+  var authors = Map<(Subject, Meaning?), Text>(), overlaps = List<Overlap>()
+  for (subject, meaning, module), other in accounts {
     author = authors.get_or_insert((subject, meaning), module)
-    if author == module { continue }
+    if author != module {
+      overlaps.push(Overlap { subject, first: accounts[(subject, meaning, author)], other })
+    }
+  }
 
-    first = accounts[(subject, meaning, author)]
-    if gist(account, all) != gist(first, all) {
-      fail account[0].property.problem(
+  overlaps
+}
+
+fn check_agreement(edits: [Edit], tree: Tree, all: Modules) {
+  overlaps = find_overlaps(edits)
+  if overlaps.is_empty() { return }  // This spares most runs a search for typedefs.
+
+  typedefs = Typedefs(all)
+  type_edits = edits.filter(each => each.property.keyword is :type).group_by(each => each.target)
+  for Overlap { subject, first, other } in overlaps {
+    is_text = subject.keyword is :default
+      and has_text_defaults(
+        tree.nodes[subject.target],
+        type_edits.get(subject.target) else [],
+        typedefs,
+        all,
+      )
+    if gist(other, is_text, all) != gist(first, is_text, all) {
+      fail other[0].property.problem(
         "this {subject.keyword.text} conflicts with the deviation at {first[0].deviate.place}"
       )
     }
   }
 }
 
-// All that one module says about one property.
-fn gist(account: [Edit], all: Modules) -> List<Text> {
-  account.flat_map(each => [each.deviate.argument] + each.value(all))
+// Whether the node's defaults are compared by their text, once these edits have changed its type.
+fn has_text_defaults(node: Node, type_edits: [Edit], typedefs: Typedefs, all: Modules) -> Bool {
+  // Only the first module's edits will be applied.
+  replaced = type_edits.last_where(each => each.unit.module == type_edits[0].unit.module)
+  written =
+    (replaced?.property else node.details.all(:type).first()) else return node.kind is :choice
+
+  // Only --types reports a type that can't be followed.
+  chain = typedefs.follow(written, all) catch _ { return false }
+  chain.gap is none
+    and chain.furthest().argument is not "identityref" | "instance-identifier" | "union" | "leafref"
 }
 
-fn Edit.value(self, all: Modules) -> List<Text> {
+// All that one module says about one property. With `is_text`, its values name nothing.
+fn gist(account: [Edit], is_text: Bool, all: Modules) -> List<Text> {
+  account.flat_map(each => [each.deviate.argument] + each.value(is_text, all))
+}
+
+fn Edit.value(self, is_text: Bool, all: Modules) -> List<Text> {
   // What's deleted is spelled as in the module that it's deleted from.
-  if @deletes() or @is_rule() { return [@property.argument] }
+  if is_text or @deletes() or @is_rule() { return [@property.argument] }
 
   words(@property, @unit, all)
 }
