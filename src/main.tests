@@ -838,6 +838,39 @@ test "different identities conflict, even if they're spelled alike" with scenari
   })
 }
 
+test "the same limit agrees, even with blanks or a description, or said twice" with scenarios {
+  with_tool(() => {
+    write_radio_of([
+      `leaf power { type int8; }`,
+      `leaf tilt { type int8; }`,
+      `leaf gain { type int8; }`,
+      `leaf name { type string; }`,
+    ])
+    gain = `deviation /r:gain { deviate replace { type int8 { range "1..5"; } } }`
+    write_deviations("site", [
+      `deviation /r:power { deviate replace { type int8 { range "0..23"; } } }`,
+      `deviation /r:tilt { deviate replace { type int8 { range "0..9"; } } }`,
+      gain,
+      `deviation /r:name { deviate replace { type string { length "1..8|16"; } } }`,
+    ])
+    write_deviations("vendor", [
+      `deviation /r:power { deviate replace { type int8 { range "0 .. 23"; } } }`,
+      `deviation /r:tilt { deviate replace { type int8 {`,
+      `  range "0..9" { description "Degrees down."; reference "Data sheet"; } } } }`,
+      gain,
+      gain,
+      `deviation /r:name { deviate replace { type string { length "1..8 | 16"; } } }`,
+    ])
+    expect run_command("vendor.yang site.yang radio.yang") == printed("""
+      module: radio
+        +--rw power?   int8 (0..23)
+        +--rw tilt?    int8 (0..9)
+        +--rw gain?    int8 (1..5)
+        +--rw name?    string (length 1..8|16)
+      """)
+  })
+}
+
 test "a mistake in a module exits with 1, and prints no tree" with scenarios {
   with_tool(() => {
     write_file("b.yang", "module b \{ prefix b;\n leef y; }")
