@@ -213,3 +213,125 @@ test "a choice's defaults are compared by their text" (b: Side, c: Side) {
       == (b.default == other.default)
   }
 }
+
+// Changes that all differ. Blanks may stand at each ~, and notes at each @.
+table Change     | how: Str  | properties: Str {
+  narrow         | "replace" | `type int8 { range "~0~..~23~" { @ } }`
+  split          | "replace" | `type int8 { range "0~..~2~|~3" { @ } }`
+  with_message   | "replace" | `type int8 { range "0..23" { @ error-message high; } }`
+  in_union       | "replace" | `type union { type string { length "1~..~max" { @ } } }`
+  spaced_pattern | "replace" | `type string { pattern "a b" { @ } }`
+  pattern        | "replace" | `type string { pattern "ab" { @ } }`
+  listed         | "replace" | `type enumeration { enum on { @ } }`
+  obsolete       | "replace" | `type enumeration { enum on { status obsolete; @ } }`
+  one            | "replace" | `default 1;`
+  two            | "replace" | `default 2;`
+  one_and_two    | "replace" | `default 1; default 2;`
+  one_and_one    | "replace" | `default 1; default 1;`
+  added          | "add"     | `default 1;`
+}
+
+fn Change.is_of_type(self) -> Bool { @properties.starts_with("type") }
+
+table Style | blank: Str | notes: Str {
+  plain     | ""         | ""
+  spaced    | " "        | ""
+  described | ""         | "description one;"
+  ornate    | "\t\r\n"   | "reference sheet; description two;"
+}
+
+data Written { change: Change, style: Style }
+type History = List<Written> where 1 <= it.size <= 5
+
+fn history_of(name: Str, history: [Written]) -> Source {
+  deviations = history.map(each => {
+    body = each.change.properties.replace("~", each.style.blank).replace("@", each.style.notes)
+    "deviation /a:x \{ deviate {each.change.how} \{ {body} } }"
+  })
+
+  module(name, deviations.join(" "))
+}
+
+// Explains x once b, and then c, have changed it.
+fn explained_after(b: [Written], c: [Written]) -> Text {
+  base = module("a", `leaf-list x { type string; }`)
+  drawn([base, history_of("c", c), history_of("b", b)], explain: "x")
+}
+
+test "blanks in a limit, notes and repeated replaces change nothing that's shown" (
+  history: History,
+  style: Style,
+) {
+  restyled = history.flat_map(each => {
+    again = Written { ..each, style }
+    if each.change.how == "replace" { [again, each] } else { [again] }
+  })
+
+  expect explained_after(history, []).starts_with("/a:x is present")
+  expect explained_after(history, restyled) == explained_after(history, [])
+  expect explained_after(restyled, history) == explained_after(restyled, [])
+}
+
+// The changes to the type or to the defaults, less each replace that repeats the one before.
+fn essence(history: [Written], is_of_type: Bool) -> List<Change> {
+  var changes = List<Change>()
+  for Written { change, .. } in history {
+    if change.is_of_type() != is_of_type { continue }
+
+    is_repeat = (change is not :added and changes.last() == change)
+      or (changes is [:added] and change is :one)
+      or (changes is [:added, :added] and change is :one_and_one)
+    if not is_repeat { changes.push(change) }
+  }
+
+  changes
+}
+
+fn check_histories(b: [Written], c: [Written]) {
+  agree = [false, true].all(is_of_type => {
+    (one, other) = (essence(b, is_of_type), essence(c, is_of_type))
+    one.is_empty() or other.is_empty() or one == other
+  })
+
+  expect explained_after(b, c)
+    .contains(if agree { "/a:x is present" } else { "conflicts with the deviation at b.yang" })
+}
+
+test "any other difference between two modules' changes is a conflict" (
+  b: History,
+  c: History,
+  last: Written,
+) {
+  check_histories(b, c)
+  check_histories(b, b + [last])
+  check_histories(b + [last], b + [last, c[0], last])
+  check_histories(b + [last], b + c[..1])
+}
+
+test "one replace of several defaults differs from a replace for each" {
+  (together, second) = each((Change.one_and_two, Change.two), (Change.one_and_one, Change.one))
+  check_histories(
+    [Written { change: together, style: :plain }],
+    [Change.one, second].map(change => Written { change, style: :plain }),
+  )
+}
+
+test "a replace repeats an add only if it takes nothing away, and never repeats a delete" {
+  (add, delete) = (`deviate add { default 1; }`, `deviate delete { default 1; }`)
+  (base, change, agree) = each(
+    (`leaf x { type int8; }`, add, true),
+    (
+      `leaf x { type int8; default 1; }`,
+      `deviate delete { default 1; } deviate add { default 1; }`,
+      true,
+    ),
+    (`leaf-list x { type int8; default 0; }`, add, false),
+    (`leaf x { type int8; default 1; }`, delete, false),
+    (`leaf-list x { type int8; default 0; default 1; }`, delete, false),
+  )
+  expect defaults_agree([
+    module("a", base),
+    module("b", "deviation /a:x \{ {change} }"),
+    module("c", "deviation /a:x \{ {change} deviate replace \{ default 1; } }"),
+  ]) == agree
+}
