@@ -57,9 +57,10 @@
 - An outer use's refine overrides an inner one's, and a deviation overrides both.
 - `deviate replace` may set a property that wasn't written, since it may have come from a typedef or a
   parent. `deviate add` can't overwrite one, and `deviate delete` has to match it.
-- Two modules that deviate the same property of a node in different ways are refused, unless `--prefer`
-  sets either aside. To agree, they have to make the same changes to it in the same order. Names are
-  compared by what they refer to, so two modules' own typedefs differ even if they look alike.
+- When two modules' types are compared, names go by what they refer to, so their own typedefs differ even
+  if they look alike. One module's `add` and another's `replace` differ, even with the same value.
+- A `replace` also counts as a repeat after its own module's `add` of the same values, unless it takes away
+  a leaf-list's other defaults. A `replace` with several defaults is one change.
 - What `--prefer` sets aside includes changes that agree with the preferred module's. Their paths have to
   lead to the node, but what they'd do to it isn't checked. A `config` that stands is applied and checked
   even if the node is absent. An empty `deviate` has nothing to set aside, so it isn't named.

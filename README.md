@@ -83,6 +83,8 @@ line or an unreadable file, 3 if the output was lost, and 4 if no module defines
 Two modules may deviate the same property of a node if they make the same changes to it, in the same order.
 The changes shown are those of the first module by name.
 
+- **These differences are ignored:** blanks in a `range` or `length`, any `description` or `reference`, and
+  a `replace` that only repeats its own module's last change to that property.
 - **Each `must` and `unique` is a property of its own.** Two that are added count as one just when they're
   spelled the same and each prefix in them, even inside quotes, means the same in both. Otherwise the node
   gets both. A `delete` matches by spelling alone.

@@ -126,14 +126,10 @@ fn check_agreement(edits: [Edit], tree: Tree, all: Modules) {
   typedefs = Typedefs(all)
   type_edits = edits.filter(each => each.property.keyword is :type).group_by(each => each.target)
   for Overlap { subject, first, other } in overlaps {
+    node = tree.nodes[subject.target]
     is_text = subject.keyword is :default
-      and has_text_defaults(
-        tree.nodes[subject.target],
-        type_edits.get(subject.target) else [],
-        typedefs,
-        all,
-      )
-    if gist(other, is_text, all) != gist(first, is_text, all) {
+      and has_text_defaults(node, type_edits.get(subject.target) else [], typedefs, all)
+    if gist(other, node, is_text, all) != gist(first, node, is_text, all) {
       fail other[0].property.problem(
         "this {subject.keyword.text} conflicts with the deviation at {first[0].deviate.place}"
       )
@@ -154,9 +150,38 @@ fn has_text_defaults(node: Node, type_edits: [Edit], typedefs: Typedefs, all: Mo
     and chain.furthest().argument is not "identityref" | "instance-identifier" | "union" | "leafref"
 }
 
-// All that one module says about one property. With `is_text`, its values name nothing.
-fn gist(account: [Edit], is_text: Bool, all: Modules) -> List<Text> {
-  account.flat_map(each => [each.deviate.argument] + each.value(is_text, all))
+// One replace, or a run of adds or of deletes. A leaf-list's defaults may have several values in
+// each.
+data Step { how: Text, values: List<List<Text>> }
+
+// All that one module does to one property of the node. With `is_text`, its values name nothing.
+fn gist(account: [Edit], node: Node, is_text: Bool, all: Modules) -> List<Step> {
+  var steps = List<Step>(), held: Int = node.details.all(account[0].property.keyword).size
+  for edits in account.chunks_by(each => each.deviate.place) {
+    step = Step {
+      how: edits[0].deviate.argument,
+      values: edits.map(each => each.value(is_text, all)),
+    }
+
+    if step.how == "replace" {
+      // After an add, it does more than repeat if the node held other values too.
+      is_repeat = steps.last() is some(last)
+        and last.how != "delete"
+        and last.values == step.values
+        and held == edits.size
+      if not is_repeat { steps.push(step) }
+      held = edits.size
+    } else {
+      held += if step.how == "add" { edits.size } else { -edits.size }
+      if edit steps.last() is some(last) and last.how == step.how {
+        last.values += step.values
+      } else {
+        steps.push(step)
+      }
+    }
+  }
+
+  steps
 }
 
 fn Edit.value(self, is_text: Bool, all: Modules) -> List<Text> {
@@ -166,9 +191,16 @@ fn Edit.value(self, is_text: Bool, all: Modules) -> List<Text> {
   words(@property, @unit, all)
 }
 
-// What a statement says, in words that don't depend on the file that it's written in.
+// What a statement says, in words that don't depend on its file, its notes or the blanks in a
+// limit.
 fn words(statement: Statement, unit: Unit, all: Modules) -> List<Text> {
-  ["{statement.keyword.text} {with_full_names(statement, unit, all)}"]
+  argument = match statement.keyword {
+    :description | :reference => return []
+    :range | :length => statement.argument.words().list().join("")
+    else => with_full_names(statement, unit, all)
+  }
+
+  ["{statement.keyword.text} {argument}"]
     + statement.children.flat_map(child => words(child, unit, all))
 }
 
