@@ -53,12 +53,19 @@ mkdir limits
 deviations site 17 0 > limits/site.yang
 deviations vendor 23 20000 > limits/vendor.yang
 
-"$PROGRAM" --enable '*' --prefer site ./*.yang limits/*.yang > out
+"$PROGRAM" --enable '*' --prefer site ./*.yang limits/*.yang > out 2> err
+test "$(grep -c ' --prefer drops this units of /base:c1/x10$' err)" -eq 20000
+test "$(wc -l < err)" -eq 20000
 test "$(wc -l < out)" -eq 202001
 test "$(grep -c ' = 17$' out)" -eq 20000
 
-"$PROGRAM" --enable '*' --prefer site --explain x10 ./*.yang limits/*.yang > out
+"$PROGRAM" --enable '*' --prefer site --explain x10 ./*.yang limits/*.yang > out 2> err
 test "$(grep -c ' was set aside by --prefer$' out)" -eq 22000
+
+# Another module agrees with the site about all 20,000.
+deviations twin 17 0 > limits/twin.yang
+"$PROGRAM" --enable '*' ./*.yang limits/site.yang limits/twin.yang > out
+test "$(grep -c ' = 17$' out)" -eq 20000
 
 # Each of 2,000 mandatory choices has 100 fields, which all need the same feature.
 cat > choices.yang <<END
