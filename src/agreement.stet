@@ -6,34 +6,39 @@ import ./syntax { Place, Statement }
 import ./tree { Id, Node, Tree }
 import ./typedefs { Typedefs }
 
+// One property of one node. Musts and uniques, or rules, have a subject for each spelling.
+pub data Subject { target: Id, keyword: Keyword, rule: Text? }
+
+// The module that each prefix in a rule stands for, if it's declared.
+pub type Meaning = List<Text?>
+
 // One property in a deviate statement.
 pub data Edit {
-  target: Id,
+  subject: Subject,
+  // Tells apart added rules that are spelled alike. Any other edit has none.
+  meaning: Meaning? = none,
   unit: Frozen<Unit>,
   deviate: Frozen<Statement>,
   property: Frozen<Statement>,
 }
 
+pub fn Edit.new(
+  target: Id,
+  unit: Frozen<Unit>,
+  deviate: Frozen<Statement>,
+  property: Frozen<Statement>,
+) -> Edit {
+  rule = if property.keyword is :must | :unique { property.argument } else { none }
+  subject = Subject { target, keyword: property.keyword, rule }
+  var made = Edit { subject, unit, deviate, property }
+  if rule is some(text) and not made.deletes() {
+    made.meaning = prefixes_in(text).map(prefix => unit.modules_by_prefix.get(prefix))
+  }
+
+  made
+}
+
 fn Edit.deletes(self) -> Bool { @deviate.argument == "delete" }
-
-// One property of one node. Musts and uniques, or rules, have a subject for each spelling.
-data Subject { target: Id, keyword: Keyword, rule: Text? }
-
-fn Edit.is_rule(self) -> Bool { @property.keyword is :must | :unique }
-
-fn Edit.subject(self) -> Subject {
-  rule = if @is_rule() { @property.argument } else { none }
-  Subject { target: @target, keyword: @property.keyword, rule }
-}
-
-// The module that each prefix in a rule stands for, if it's declared.
-type Meaning = List<Text?>
-
-// Tells apart added rules that are spelled alike. Any other edit has none.
-fn Edit.meaning(self) -> Meaning? {
-  if not @is_rule() or @deletes() { return none }
-  prefixes_in(@property.argument).map(prefix => @unit.modules_by_prefix.get(prefix))
-}
 
 const number_bytes = ascii_set("0123456789.-")
 
@@ -50,46 +55,60 @@ fn prefixes_in(rule: Str) -> List<Text> {
   prefixes
 }
 
-// The properties that some edits are about.
-pub type Edited { subjects: Set<Subject>, meanings: Set<(Subject, Meaning?)> }
+// Two edits are about the same property of the same node.
+pub spec fn share_property(one: Edit, other: Edit) -> Bool {
+  one.subject == other.subject
+    and (one.meaning is none or other.meaning is none or one.meaning == other.meaning)
+}
 
-pub fn Edited.new(edits: [Edit]) -> Edited {
-  Edited {
-    subjects: Set.of(edits.map(each => each.subject())),
-    meanings: Set.of(edits.map(each => (each.subject(), each.meaning()))),
+// Returns the edits of properties that none of `others` is about.
+pub fn unmatched(edits: [Edit], others: [Edit]) -> List<Edit> {
+  claim every each: Edit {
+    result.has(each)
+      == (edits.has(each) and not any other in others { share_property(each, other) })
   }
+
+  subjects = Set.of(others.map(each => each.subject))
+  meanings = Set.of(others.map(each => (each.subject, each.meaning)))
+  prove every other in others {
+    subjects.has(other.subject) and meanings.has((other.subject, other.meaning))
+  }
+
+  prove every subject in subjects {
+    any other in others { other.subject == subject }
+  }
+
+  prove every pair in meanings {
+    any other in others { other.subject == pair.0 and other.meaning == pair.1 }
+  }
+
+  // A delete, on either side, matches a rule by its spelling alone.
+  edits.filter(each => if each.meaning is none {
+    not subjects.has(each.subject)
+  } else {
+    not meanings.has((each.subject, each.meaning)) and not meanings.has((each.subject, none))
+  })
 }
 
-// A delete, on either side, matches a rule by its spelling alone.
-pub fn Edited.has(self, other: Edit) -> Bool {
-  subject = other.subject()
-  meaning = other.meaning() else return @subjects.has(subject)
-  @meanings.has((subject, meaning)) or @meanings.has((subject, none))
-}
-
-// The edits that aren't applied, since they only repeat another module's, by module and place.
+// The edits that only repeat another module's, and so aren't applied, by unit name and place.
 pub type Repeats = Set<(Text, Place)>
-
-pub fn Edit.is_repeat(self, repeats: Repeats) -> Bool {
-  repeats.has((@unit.module, @property.place))
-}
 
 // Fails if two modules say different things about a property, since neither has precedence.
 pub fn find_repeats(edits: [Edit], tree: Tree, all: Modules) -> Repeats {
   check_agreement(edits, tree, all)
 
   var authors = Map<(Subject, Meaning?), Text>(), repeats: Repeats = Set()
-  for (subject, module), account in edits.group_by(each => (each.subject(), each.unit.module)) {
+  for (subject, module), account in edits.group_by(each => (each.subject, each.unit.module)) {
     // A delete takes the oldest rule that matches, so any beyond the node's own take back the
     // module's first adds. Those are applied or skipped with their deletes, whatever they mean.
     existing =
       tree.nodes[subject.target].values(subject.keyword).count(rule => rule == subject.rule)
     var taken_back = account.count(each => each.deletes()) - existing
     for each in account {
-      meaning = if taken_back > 0 { none } else { each.meaning() }
+      meaning = if taken_back > 0 { none } else { each.meaning }
       if not each.deletes() { taken_back -= 1 }
       if authors.get_or_insert((subject, meaning), module) != module {
-        repeats.add((module, each.property.place))
+        repeats.add((each.unit.root.argument, each.property.place))
       }
     }
   }
@@ -102,10 +121,10 @@ data Overlap { subject: Subject, first: List<Edit>, other: List<Edit> }
 
 fn find_overlaps(edits: [Edit]) -> List<Overlap> {
   // A delete matches by spelling, so it makes one property of all the rules that are spelled so.
-  deleted = Set.of(edits.filter(each => each.deletes()).map(each => each.subject()))
+  deleted = Set.of(edits.filter(each => each.deletes()).map(each => each.subject))
   accounts = edits.group_by(each => {
-    meaning = if deleted.has(each.subject()) { none } else { each.meaning() }
-    (each.subject(), meaning, each.unit.module)
+    meaning = if deleted.has(each.subject) { none } else { each.meaning }
+    (each.subject, meaning, each.unit.module)
   })
 
   var authors = Map<(Subject, Meaning?), Text>(), overlaps = List<Overlap>()
@@ -124,7 +143,8 @@ fn check_agreement(edits: [Edit], tree: Tree, all: Modules) {
   if overlaps.is_empty() { return }  // This spares most runs a search for typedefs.
 
   typedefs = Typedefs(all)
-  type_edits = edits.filter(each => each.property.keyword is :type).group_by(each => each.target)
+  type_edits =
+    edits.filter(each => each.property.keyword is :type).group_by(each => each.subject.target)
   for Overlap { subject, first, other } in overlaps {
     node = tree.nodes[subject.target]
     is_text = subject.keyword is :default
@@ -186,7 +206,7 @@ fn gist(account: [Edit], node: Node, is_text: Bool, all: Modules) -> List<Step> 
 
 fn Edit.value(self, is_text: Bool, all: Modules) -> List<Text> {
   // What's deleted is spelled as in the module that it's deleted from.
-  if is_text or @deletes() or @is_rule() { return [@property.argument] }
+  if is_text or @deletes() or @subject.rule is not none { return [@property.argument] }
 
   words(@property, @unit, all)
 }

@@ -1,5 +1,5 @@
 // Applies a device's declared exceptions to the expanded tree (RFC 7950, section 7.20.3).
-import ./agreement { Edit, Edited, Repeats }
+import ./agreement { Edit, Repeats }
 import ./amend { Deviate }
 import ./expand
 import ./modules { Definition, Modules }
@@ -11,12 +11,9 @@ data Deviation { target: Id, definition: Definition }
 fn edits_in(deviations: [Deviation]) -> List<Edit> { deviations.flat_map(each => each.edits()) }
 
 fn Deviation.edits(self) -> List<Edit> {
-  @definition.statement.all(:deviate)
-    .flat_map(deviate => deviate.children.map(property => @edit_of(deviate, property)))
-}
-
-fn Deviation.edit_of(self, deviate: Frozen<Statement>, property: Frozen<Statement>) -> Edit {
-  Edit { target: @target, unit: @definition.unit, deviate, property }
+  @definition.statement.all(:deviate).flat_map(
+    deviate => deviate.children.map(property => Edit(@target, @definition.unit, deviate, property))
+  )
 }
 
 // The deviation's path names this node.
@@ -170,6 +167,39 @@ spec fn config_stands(id: Int, deviations: [Deviation], all: Modules) -> Bool {
   }
 }
 
+// `left` has the deviation's adds, replaces and deletes, each with just its config, if that's kept.
+spec fn is_remainder(left: Statement, deviation: Statement, keeps_config: Bool) -> Bool {
+  opaque
+
+  deviates = deviation.all(:deviate).filter(deviate => deviate.argument != "not-supported")
+  left.children.size == deviates.size and every at, deviate in deviates {
+    left.children[at].keyword is :deviate
+      and left.children[at].argument == deviate.argument
+      and every property: Frozen<Statement> {
+        left.children[at].children.has(property)
+          == (deviate.children.has(property) and property.keyword is :config and keeps_config)
+      }
+  }
+}
+
+// `chosen` has each deviation in turn, or just its remainder if it gives way.
+spec fn are_standing(chosen: [Deviation], deviations: [Deviation], all: Modules) -> Bool {
+  chosen.size == deviations.size and every at, each in deviations {
+    if gives_way(each, deviations, all) {
+      chosen[at].target == each.target
+        and chosen[at].definition.unit == each.definition.unit
+        and not says_unsupported(chosen[at].definition.statement)
+        and is_remainder(
+          chosen[at].definition.statement,
+          each.definition.statement,
+          config_stands(each.target, deviations, all),
+        )
+    } else {
+      chosen[at] == each
+    }
+  }
+}
+
 fn apply_by_rank(edit tree: Tree, deviations: [Deviation], all: Modules) -> List<Edit> {
   proved require every deviation in deviations { deviation.target < tree.nodes.size }
   claim if succeeds { are_applied(deviations, old tree, tree) }
@@ -177,15 +207,7 @@ fn apply_by_rank(edit tree: Tree, deviations: [Deviation], all: Modules) -> List
   // The deviations are applied in order, but only the remainder of one that gives way. Just what's
   // applied can conflict.
   claim before apply_each(_, chosen, skipped) {
-    chosen.size == deviations.size
-      and (every at, each in deviations {
-        chosen[at]
-          == if gives_way(each, deviations, all) {
-            each.remainder(config_stands(each.target, deviations, all))
-          } else {
-            each
-          }
-      })
+    are_standing(chosen, deviations, all)
       and last agreement.find_repeats(compared, _, _) returned found
       and compared == edits_in(chosen)
       and identical(skipped, found)
@@ -212,28 +234,52 @@ fn apply_by_rank(edit tree: Tree, deviations: [Deviation], all: Modules) -> List
     }
   }
 
-  preferred = deviations.filter(each => each.is_preferred(all))
-  preferences = Preferences(preferred)
-  applied = deviations.map(each => if each.is_outranked(preferences, all) {
-    each.remainder(preferences.keeps_config(each.target))
-  } else {
-    each
-  })
+  // On a node that a preferred module deviates, an edit is dropped just if it isn't a config, and
+  // no preferred module edits that property.
+  claim if succeeds {
+    every each: Edit {
+      result.has(each)
+        == (edits_in(deviations).has(each)
+          and (any other in deviations {
+            other.target == each.subject.target and other.is_preferred(all)
+          })
+          and each.property.keyword is not :config
+          and not any other in edits_in(deviations) {
+            all.preferred.has(other.unit.module) and agreement.share_property(each, other)
+          })
+    }
+  }
 
+  preferences = Preferences(deviations, all)
+  applied = standing(deviations, preferences, all)
   repeats = agreement.find_repeats(edits_in(applied), tree, all)
   apply_each(edit tree, applied, repeats)
 
   outranked = deviations.filter(each => each.is_outranked(preferences, all))
   prove every each in outranked { deviations.has(each) and gives_way(each, deviations, all) }
   set_aside_each(edit tree, outranked, preferences)
-  dropped(edits_in(outranked), edits_in(preferred), preferences)
+  dropped(edits_in(deviations), preferences, all)
 }
 
-fn dropped(outranked: [Edit], preferred: [Edit], preferences: Preferences) -> List<Edit> {
-  edited = Edited(preferred)
-  outranked.filter(
-    each => not stands(each.property, preferences.keeps_config(each.target))
-      and not edited.has(each)
+// Returns the part of each deviation that's to be applied.
+fn standing(deviations: [Deviation], preferences: Preferences, all: Modules) -> List<Deviation> {
+  proved require preferences.describes(deviations, all)
+  claim are_standing(result, deviations, all)
+
+  deviations.map(each => if each.is_outranked(preferences, all) {
+    each.remainder(preferences.keeps_config(each.target))
+  } else {
+    each
+  })
+}
+
+fn dropped(edits: [Edit], preferences: Preferences, all: Modules) -> List<Edit> {
+  // A config is never dropped, since it only gives way to another.
+  agreement.unmatched(
+    edits.filter(
+      each => preferences.nodes.has(each.subject.target) and each.property.keyword is not :config
+    ),
+    edits.filter(each => all.preferred.has(each.unit.module)),
   )
 }
 
@@ -243,12 +289,51 @@ fn Deviation.is_preferred(self, all: Modules) -> Bool { all.preferred.has(@defin
 // they declare not supported.
 data Preferences { nodes: Set<Id>, configured: Set<Id>, removed: Set<Id> }
 
-fn Preferences.new(preferred: [Deviation]) -> Preferences {
-  Preferences {
-    nodes: Set.of(preferred.map(each => each.target)),
-    configured: Set.of(preferred.filter(each => each.has_config()).map(each => each.target)),
-    removed: Set.of(preferred.filter(each => each.removes()).map(each => each.target)),
+spec fn Preferences.describes(self, deviations: [Deviation], all: Modules) -> Bool {
+  every id: Id {
+    @nodes.has(id) == (any each in deviations { each.target == id and each.is_preferred(all) })
+      and @keeps_config(id) == config_stands(id, deviations, all)
+      and @removed.has(id) == any each in deviations {
+        each.target == id and each.is_preferred(all) and says_unsupported(each.definition.statement)
+      }
   }
+}
+
+fn Preferences.new(deviations: [Deviation], all: Modules) -> Preferences {
+  claim result.describes(deviations, all)
+
+  configuring = deviations.filter(each => each.has_config())
+  removing = deviations.filter(each => each.removes())
+  prove every each in configuring {
+    deviations.has(each) and says_config(each.definition.statement)
+  }
+
+  prove every each in deviations {
+    if says_config(each.definition.statement) { configuring.has(each) }
+  }
+
+  prove every each in removing {
+    deviations.has(each) and says_unsupported(each.definition.statement)
+  }
+
+  prove every each in deviations {
+    if says_unsupported(each.definition.statement) { removing.has(each) }
+  }
+
+  Preferences {
+    nodes: preferred_targets(deviations, all),
+    configured: preferred_targets(configuring, all),
+    removed: preferred_targets(removing, all),
+  }
+}
+
+// Returns the nodes that a preferred module deviates.
+fn preferred_targets(deviations: [Deviation], all: Modules) -> Set<Id> {
+  claim every id: Id {
+    result.has(id) == any each in deviations { each.target == id and each.is_preferred(all) }
+  }
+
+  Set.of(deviations.filter(each => each.is_preferred(all)).map(each => each.target))
 }
 
 // Whether other modules' deviations of this node's config stand.
@@ -272,6 +357,10 @@ fn stands(property: Statement, keeps_config: Bool) -> Bool {
 // Returns an outranked deviation with just the properties that stand. Any not-supported is left to
 // `set_aside`.
 fn Deviation.remainder(self, keeps_config: Bool) -> Deviation {
+  claim result.target == @target and result.definition.unit == @definition.unit
+  claim not says_unsupported(result.definition.statement)
+  claim is_remainder(result.definition.statement, @definition.statement, keeps_config)
+
   deviates = @definition.statement.all(:deviate)
     .filter(deviate => deviate.argument != "not-supported")
     .map(
@@ -458,7 +547,7 @@ fn deviated(target: Node, deviation: Deviation, repeats: Repeats) -> Details {
 
     how = Deviate.from_name(statement.argument) else panic("the grammar allows no other")
     children = statement.children.filter(
-      property => not deviation.edit_of(statement, property).is_repeat(repeats)
+      property => not repeats.has((deviation.definition.unit.root.argument, property.place))
     )
     node.details = amend.deviated(node, statement.with_children(children), how)
   }

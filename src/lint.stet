@@ -10,14 +10,26 @@ import ./tree { Id, Tree, is_within_parent, reaches_ancestors }
 
 // Warns of each edit that --prefer dropped from a present node, even one that has no row.
 pub fn dropped_properties(tree: Tree, dropped: [Edit], profile: Profile) -> List<Problem> {
+  claim every each in dropped {
+    if presence.belongs(tree, each.subject.target, profile) { result.has(drop_warning(tree, each)) }
+  }
+
+  claim every warning in result {
+    any each in dropped {
+      presence.belongs(tree, each.subject.target, profile) and warning.place == each.property.place
+    }
+  }
+
   dropped
-    .filter(each => presence.blockers(tree, each.target, profile).is_empty())
+    .filter(each => presence.blockers(tree, each.subject.target, profile).is_empty())
     .map(each => drop_warning(tree, each))
 }
 
 fn drop_warning(tree: Tree, dropped: Edit) -> Problem {
   property = dropped.property
-  property.problem("--prefer drops this {property.keyword.text} of {tree.path(dropped.target)}")
+  property.problem(
+    "--prefer drops this {property.keyword.text} of {tree.path(dropped.subject.target)}"
+  )
 }
 
 // Finds each list that's shown without a key leaf, and each choice that's shown without its default

@@ -18,7 +18,7 @@ spec fn qualifies(node: Node, profile: Profile) -> Bool {
 }
 
 // The node and all of its ancestors qualify.
-spec fn belongs(tree: Tree, id: Int, profile: Profile) -> Bool {
+pub spec fn belongs(tree: Tree, id: Int, profile: Profile) -> Bool {
   every above in 0..tree.nodes.size {
     if tree.is_within(id, above) { qualifies(tree.nodes[above], profile) }
   }
