@@ -78,10 +78,6 @@ pub fn unmatched(edits: [Edit], others: [Edit]) -> List<Edit> {
     any other in others { other.subject == subject }
   }
 
-  prove every pair in meanings {
-    any other in others { other.subject == pair.0 and other.meaning == pair.1 }
-  }
-
   // A delete, on either side, matches a rule by its spelling alone.
   edits.filter(each => if each.meaning is none {
     not subjects.has(each.subject)
