@@ -212,13 +212,19 @@ About deviations:
   which deviations conflict, are only tested. So is the rest of ignoring a module that's only imported: that
   its deviations cause no refusal, and don't touch a node that an implemented module also deviates.
 - **Which give way to `--prefer`.** Among implemented modules, a deviation gives way just when its module
-  isn't preferred and a preferred one deviates the same node. Just the rest are applied and checked for
-  conflicts. That every other node keeps the same properties of its own as without the option is only
-  tested.
-- **Each one that gives way is recorded** on its node as set aside, unless it only says `not-supported`
-  and is kept as a reason for the node's absence. An explanation has a line for each one that its node
-  records as set aside. Which `not-supported` is kept, and that the records reach the explanation, including
-  an implied case's, are only tested.
+  isn't preferred and a preferred one deviates the same node. Its `config` stands just when no preferred
+  module deviates that node's `config`. Just those, and the deviations that don't give way, are applied and
+  checked for conflicts. That every other node keeps the same properties of its own as without the option is
+  only tested, and so is that preferring a module with no `config` leaves the same fields writable.
+- **Each one that gives way is recorded** on its node as set aside, unless all that it says stands: a
+  `config`, or a `not-supported` that's kept as a reason for the node's absence. An explanation has a line
+  for each one that its node records as set aside. Which `not-supported` is kept, that a deviation which
+  stands whole isn't named, and that the records reach the explanation, including an implied case's, are
+  only tested.
+- **Which properties are dropped.** On a node that a preferred module deviates, a property other than
+  `config` counts as dropped just when no preferred module deviates it there. Of those, just the ones on
+  present nodes get a warning. Gathering the properties, telling which are the same, and handing the dropped
+  ones on to the warnings are only tested.
 
 About `--types`:
 - **Which values are listed.** An enum or a bit is listed just when the nearest list has it and its
@@ -248,12 +254,14 @@ The tests go beyond written examples in four ways:
   warnings about defaults, for generated typedefs, scopes, ranges, enumerations, bits, identities, unions
   and deviations. Lengths, leafrefs, missing modules and mistakes in types have only examples.
   A third (src/prefer_model.tests) edits generated deviations as one would by hand, and `--prefer` has to
-  give the same tree, explanation or refusal, and name what was taken out.
+  give the same tree, explanation or refusal, name what was taken out, and warn of just what's dropped.
 - **Wrong modules.** A mistake that's planted on a line of a generated module has to be reported at that
   line. A module that's cut off has to be refused, and any other damage has to give an answer, or else
   just a file and a line.
 - **Laws.** Two modules' deviations have to agree just when they name the same things, and repeating or
-  swapping them has to change nothing. Any text has to be read back, however it's quoted.
+  swapping them has to change nothing. src/agreement.tests draws rules, defaults of each kind of type, and
+  runs of changes with blanks, notes and repeats, and checks which agree. Any text has to be read back,
+  however it's quoted.
 - **The built tool** runs on a model of 200,000 nodes, and at the deepest nesting that's allowed.
 
 It isn't proved that the tool never crashes, and the proofs cover only runs that don't. Nothing limits a

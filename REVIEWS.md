@@ -1,5 +1,8 @@
 # Reviews
 
+Both bugs below have been fixed. The owner has had the first review's questions 1 and 2 and the second's
+question 4 fixed too, and has settled the others as the program has them.
+
 ## 2027-01-07, second review, at d6f5a1b
 
 **Two bugs found.** Both need two modules that deviate the same node. The inputs use radio.yang:
