@@ -94,6 +94,8 @@ The changes shown are those of the first module by name.
   compared by what it refers to. So is a default whose type can't be followed, as when its typedef's module
   wasn't supplied, and that causes no warning or mistake of its own. **For those fields, equal strings such
   as `"dev:830"` can conflict, and `"r:830"` can agree with `"radio:830"`.**
+- **A choice's defaults agree when their text is the same, even if they name different cases.** The first
+  module's case is then the default.
 
 ## Letting a module take precedence
 
