@@ -871,6 +871,187 @@ test "the same limit agrees, even with blanks or a description, or said twice" w
   })
 }
 
+test "a listed feature is off without its prerequisite, and so are the fields that need it"
+    with scenarios {
+  with_tool(() => {
+    write_radio_of([
+      `feature tdd; feature fdd; feature beams; feature sleep;`,
+      `feature tracking { if-feature beams; }`,
+      `leaf pattern { if-feature "tdd and not fdd"; type string; }`,
+      `leaf offset { if-feature "fdd or (tdd and beams)"; type uint16; }`,
+      `leaf interval { if-feature tracking; type uint8; }`,
+      `leaf doze { if-feature sleep; type boolean; }`,
+      `container antenna { if-feature beams; leaf slots { if-feature tdd; type uint8; } }`,
+    ])
+    write_file("unit.features", "# indoor unit\nradio:tdd, radio:tracking  # no radio:beams\n")
+    tree = """
+      module: radio
+        +--rw pattern?   string
+        +--rw doze?      boolean
+      """
+    expect run_command("radio.yang -f unit.features -e radio:sleep") == printed(
+      tree,
+      stderr: "yangtree: unit.features:2: warning: radio:tracking is off, because it needs \"beams\" (radio.yang:4)\n",
+    )
+  })
+}
+
+test "an explanation follows a field through each use and refine" with scenarios {
+  with_tool(() => {
+    write_radio_of([
+      `grouping tx { leaf power { type int8; default 10; } }`,
+      `grouping loud { uses tx { refine power { default 20; } } }`,
+      `container macro { uses loud { refine power { default 30; } } }`,
+      `container indoor { uses tx; }`,
+    ])
+    expect run_command("radio.yang -x power") == printed("""
+      /radio:macro/power is present
+        defined as leaf power (radio.yang:3)
+        brought in by uses tx (radio.yang:4)
+        brought in by uses loud (radio.yang:5)
+        type int8 (radio.yang:3)
+        default 30 (radio.yang:5)
+        default was refined from 10 to 20 (radio.yang:4)
+        default was refined from 20 to 30 (radio.yang:5)
+
+      /radio:indoor/power is present
+        defined as leaf power (radio.yang:3)
+        brought in by uses tx (radio.yang:6)
+        type int8 (radio.yang:3)
+        default 10 (radio.yang:3)
+      """)
+  })
+}
+
+test "lists, operations and notifications are printed with their marks" with scenarios {
+  with_tool(() => {
+    write_radio_of([
+      `list cell { key "r:id";`,
+      `  leaf id { type uint8; }`,
+      `  container lock { presence "locked"; status deprecated; when "../id > 1"; }`,
+      `  action restart { input { leaf delay { type uint8; } } } }`,
+      `rpc ping { output { leaf took { type uint16; } } }`,
+      `notification alarm { anydata detail; }`,
+    ])
+    expect run_command("radio.yang") == printed("""
+      module: radio
+        +--rw cell* [id]
+        |  +--rw id   uint8
+        |  x--rw lock! \{when}
+        |  +---x restart
+        |     +---w input
+        |        +---w delay?   uint8
+        +---x ping
+        |  +--ro output
+        |     +--ro took?   uint16
+        +---n alarm
+           +--ro detail?   <anydata>
+      """)
+  })
+}
+
+test "an undefined path's explanation says where else its name is defined" with scenarios {
+  with_tool(() => {
+    write_radio_of([
+      `grouping spare { leaf gain { type int8; } }`,
+      `list cell { key id; leaf id { type uint8; } container tx { leaf power { type int8; } } }`,
+    ])
+    explained = """
+      /r:cell[id='1']/power isn't defined
+        no supplied module puts power in /radio:cell
+        that name is defined at /radio:cell/tx/power
+
+      gain isn't defined
+        no supplied module puts gain in the tree
+        leaf gain (radio.yang:3) is in a grouping that the tree never uses
+      """
+    expect run_command("radio.yang -x \"/r:cell[id='1']/power\" -x gain")
+      == CommandResult { exit_code: 4, stdout: "{explained}\n" }
+  })
+}
+
+test "one replace of two defaults conflicts with a replace for each" with scenarios {
+  with_tool(() => {
+    write_radio_of([`leaf-list band { type uint16; default 1; }`])
+    write_deviations("site", [`deviation /r:band { deviate replace { default 48; default 78; } }`])
+    write_deviations("vendor", [
+      `deviation /r:band { deviate replace { default 48; } }`,
+      `deviation /r:band { deviate replace { default 78; } }`,
+    ])
+    expect run_command("vendor.yang site.yang radio.yang") == default_conflict(3)
+  })
+}
+
+test "a vendor's not-supported stands, though its other deviation is set aside" with scenarios {
+  with_tool(() => {
+    write_radio_of([`leaf tilt { type int8; }`])
+    write_deviations("site", [`deviation /r:tilt { deviate add { default 2; } }`])
+    write_deviations("vendor", [
+      `deviation /r:tilt { description "Fixed antenna."; deviate not-supported; }`,
+      `deviation /r:tilt { deviate add { units degrees; } }`,
+    ])
+    expect run_command("vendor.yang site.yang radio.yang -p site -x tilt") == printed("""
+      /radio:tilt is absent
+        because it is declared not supported, by the deviation at vendor.yang:3
+          "Fixed antenna."
+        defined as leaf tilt (radio.yang:3)
+        default was deviated from (not set) to 2 (site.yang:3)
+        the deviation at vendor.yang:4 was set aside by --prefer
+      """)
+  })
+}
+
+test "two modules that swap a rule delete it once, and each add their own" with scenarios {
+  with_tool(() => {
+    write_radio_of([`leaf power { type int8; must ". <= 40"; }`])
+    write_deviations("site", [
+      `leaf limit { type int8; }`,
+      `deviation /r:power { deviate delete { must ". <= 40"; } }`,
+      `deviation /r:power { deviate add { must ". <= /dev:limit"; } }`,
+    ])
+    write_deviations("vendor", [
+      `leaf limit { type int8; }`,
+      `deviation /r:power { deviate delete { must ". <= 40"; } }`,
+      `deviation /r:power { deviate add { must ". <= /dev:limit"; } }`,
+    ])
+    expect run_command("vendor.yang site.yang radio.yang -x power") == printed("""
+      /radio:power is present
+        defined as leaf power (radio.yang:3)
+        type int8 (radio.yang:3)
+        must ". <= /dev:limit" (site.yang:5)
+        must ". <= /dev:limit" (vendor.yang:5)
+        must was deviated from ". <= 40" to (not set) (site.yang:4)
+        must was deviated from (not set) to ". <= /dev:limit" (site.yang:5)
+        must was deviated from ". <= /dev:limit" to ". <= /dev:limit", ". <= /dev:limit" (vendor.yang:5)
+      """)
+  })
+}
+
+test "a choice's defaults agree if they're spelled alike, even if they name different cases"
+    with scenarios {
+  with_tool(() => {
+    write_radio_of([`choice mode { leaf manual { type empty; } }`])
+    write_deviations("site", [
+      `augment /r:mode { case auto { leaf level { type uint8; } } }`,
+      `deviation /r:mode { deviate add { default dev:auto; } }`,
+    ])
+    write_deviations("vendor", [
+      `augment /r:mode { case auto { leaf level { type uint8; } } }`,
+      `deviation /r:mode { deviate add { default dev:auto; } }`,
+    ])
+    expect run_command("vendor.yang site.yang radio.yang") == printed("""
+      module: radio
+        +--rw (mode)? = dev:auto
+           +--:(manual)
+           |  +--rw manual?   empty
+           +--:(site:auto)
+           |  +--rw level?   uint8
+           +--:(vendor:auto)
+              +--rw level?   uint8
+      """)
+  })
+}
+
 test "a mistake in a module exits with 1, and prints no tree" with scenarios {
   with_tool(() => {
     write_file("b.yang", "module b \{ prefix b;\n leef y; }")
