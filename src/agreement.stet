@@ -1,90 +1,11 @@
 // Decides whether the modules that deviate one property of a node agree about it.
 import scan
+import ./edits { Edit, Meaning, Subject }
 import ./keywords { Keyword }
 import ./modules { Modules, Name, Unit }
 import ./syntax { Place, Statement }
 import ./tree { Id, Node, Tree }
 import ./typedefs { Typedefs }
-
-// One property of one node. Musts and uniques, or rules, have a subject for each spelling.
-pub data Subject { target: Id, keyword: Keyword, rule: Text? }
-
-// The module that each prefix in a rule stands for, if it's declared.
-pub type Meaning = List<Text?>
-
-// One property in a deviate statement.
-pub data Edit {
-  subject: Subject,
-  // Tells apart added rules that are spelled alike. Any other edit has none.
-  meaning: Meaning? = none,
-  unit: Frozen<Unit>,
-  deviate: Frozen<Statement>,
-  property: Frozen<Statement>,
-}
-
-pub fn Edit.new(
-  target: Id,
-  unit: Frozen<Unit>,
-  deviate: Frozen<Statement>,
-  property: Frozen<Statement>,
-) -> Edit {
-  rule = if property.keyword is :must | :unique { property.argument } else { none }
-  subject = Subject { target, keyword: property.keyword, rule }
-  var made = Edit { subject, unit, deviate, property }
-  if rule is some(text) and not made.deletes() {
-    made.meaning = prefixes_in(text).map(prefix => unit.modules_by_prefix.get(prefix))
-  }
-
-  made
-}
-
-fn Edit.deletes(self) -> Bool { @deviate.argument == "delete" }
-
-const number_bytes = ascii_set("0123456789.-")
-
-// A prefix is the name before a single colon. A number or a minus may touch it, as in 10-dev:gain.
-fn prefixes_in(rule: Str) -> List<Text> {
-  var input = scan.new(rule), prefixes = List<Text>()
-  while not input.is_at_end() {
-    _ = input.eat_until_one_of(keywords.identifier_bytes)
-    input.skip_while(number_bytes)
-    word = input.eat_while(keywords.identifier_bytes)
-    if not input.eat("::") and input.eat(":") { prefixes.push(word) }
-  }
-
-  prefixes
-}
-
-// Two edits are about the same property of the same node.
-pub spec fn share_property(one: Edit, other: Edit) -> Bool {
-  one.subject == other.subject
-    and (one.meaning is none or other.meaning is none or one.meaning == other.meaning)
-}
-
-// Returns the edits of properties that none of `others` is about.
-pub fn unmatched(edits: [Edit], others: [Edit]) -> List<Edit> {
-  claim every each: Edit {
-    result.has(each)
-      == (edits.has(each) and not any other in others { share_property(each, other) })
-  }
-
-  subjects = Set.of(others.map(each => each.subject))
-  meanings = Set.of(others.map(each => (each.subject, each.meaning)))
-  prove every other in others {
-    subjects.has(other.subject) and meanings.has((other.subject, other.meaning))
-  }
-
-  prove every subject in subjects {
-    any other in others { other.subject == subject }
-  }
-
-  // A delete, on either side, matches a rule by its spelling alone.
-  edits.filter(each => if each.meaning is none {
-    not subjects.has(each.subject)
-  } else {
-    not meanings.has((each.subject, each.meaning)) and not meanings.has((each.subject, none))
-  })
-}
 
 // The edits that only repeat another module's, and so aren't applied, by unit name and place.
 pub type Repeats = Set<(Text, Place)>
@@ -176,7 +97,7 @@ fn gist(account: [Edit], node: Node, is_text: Bool, all: Modules) -> List<Step> 
   for edits in account.chunks_by(each => each.deviate.place) {
     step = Step {
       how: edits[0].deviate.argument,
-      values: edits.map(each => each.value(is_text, all)),
+      values: edits.map(each => value_of(each, is_text, all)),
     }
 
     if step.how == "replace" {
@@ -200,11 +121,13 @@ fn gist(account: [Edit], node: Node, is_text: Bool, all: Modules) -> List<Step> 
   steps
 }
 
-fn Edit.value(self, is_text: Bool, all: Modules) -> List<Text> {
+fn value_of(change: Edit, is_text: Bool, all: Modules) -> List<Text> {
   // What's deleted is spelled as in the module that it's deleted from.
-  if is_text or @deletes() or @subject.rule is not none { return [@property.argument] }
+  if is_text or change.deletes() or change.subject.rule is not none {
+    return [change.property.argument]
+  }
 
-  words(@property, @unit, all)
+  words(change.property, change.unit, all)
 }
 
 // What a statement says, in words that don't depend on its file, its notes or the blanks in a

@@ -1,64 +1,20 @@
 // Applies a device's declared exceptions to the expanded tree (RFC 7950, section 7.20.3).
-import ./agreement { Edit, Repeats }
+import ./agreement { Repeats }
 import ./amend { Deviate }
-import ./expand
+import ./edits { Edit, share_property, unmatched }
 import ./modules { Definition, Modules }
 import ./syntax { Statement }
+import ./targets {
+  Deviation, counts, edits_in, is_declared_unsupported, is_target, says_config, says_unsupported,
+}
 import ./tree { Details, Id, Node, Tree, path_names_one_node }
-
-data Deviation { target: Id, definition: Definition }
-
-fn edits_in(deviations: [Deviation]) -> List<Edit> { deviations.flat_map(each => each.edits()) }
-
-fn Deviation.edits(self) -> List<Edit> {
-  @definition.statement.all(:deviate).flat_map(
-    deviate => deviate.children.map(property => Edit(@target, @definition.unit, deviate, property))
-  )
-}
-
-// The deviation's path names this node.
-pub spec fn targets(deviation: Definition, tree: Tree, id: Int) -> Bool {
-  opaque
-
-  expand.absolute_path(deviation) returns path and tree.is_at(id, none, path)
-}
-
-pub spec fn says_unsupported(deviation: Statement) -> Bool {
-  opaque
-
-  any child in deviation.children {
-    child.keyword is :deviate and child.argument == "not-supported"
-  }
-}
-
-// The deviation's module isn't only imported.
-pub spec fn counts(deviation: Definition, all: Modules) -> Bool {
-  not all.import_only.has(deviation.unit.module)
-}
-
-// An implemented module has a deviation that declares this node not supported.
-pub spec fn is_declared_unsupported(all: Modules, tree: Tree, id: Int) -> Bool {
-  any deviation in all.all(:deviation) {
-    counts(deviation, all)
-      and targets(deviation, tree, id)
-      and says_unsupported(deviation.statement)
-  }
-}
 
 // An implemented module that's preferred deviates this node.
 spec fn has_preference(all: Modules, tree: Tree, id: Int) -> Bool {
   any deviation in all.all(:deviation) {
     counts(deviation, all)
-      and targets(deviation, tree, id)
+      and is_target(deviation, tree, id)
       and all.preferred.has(deviation.unit.module)
-  }
-}
-
-spec fn says_config(deviation: Statement) -> Bool {
-  opaque
-
-  any deviate in deviation.all(:deviate) {
-    any property in deviate.children { property.keyword is :config }
   }
 }
 
@@ -66,7 +22,7 @@ spec fn says_config(deviation: Statement) -> Bool {
 spec fn has_config_preference(all: Modules, tree: Tree, id: Int) -> Bool {
   any deviation in all.all(:deviation) {
     counts(deviation, all)
-      and targets(deviation, tree, id)
+      and is_target(deviation, tree, id)
       and all.preferred.has(deviation.unit.module)
       and says_config(deviation.statement)
   }
@@ -100,7 +56,7 @@ pub fn apply(edit tree: Tree, all: Modules) -> List<Edit> {
   claim if succeeds {
     every id, node in tree.nodes {
       node == (old tree).nodes[id] or any deviation in all.all(:deviation) {
-        counts(deviation, all) and targets(deviation, old tree, id)
+        counts(deviation, all) and is_target(deviation, old tree, id)
       }
     }
   }
@@ -128,7 +84,7 @@ pub fn apply(edit tree: Tree, all: Modules) -> List<Edit> {
       every deviation in all.all(:deviation) {
         if has_preference(all, old tree, id)
             and counts(deviation, all)
-            and targets(deviation, old tree, id)
+            and is_target(deviation, old tree, id)
             and not all.preferred.has(deviation.unit.module) {
           is_recorded(
             deviation.statement,
@@ -141,10 +97,10 @@ pub fn apply(edit tree: Tree, all: Modules) -> List<Edit> {
   }
 
   definitions = all.all(:deviation).filter(each => not all.import_only.has(each.unit.module))
-  deviations = with_targets(tree, all, definitions)
+  deviations = targets.find(tree, all, definitions)
   prove every id in 0..tree.nodes.size {
     every at, deviation in deviations {
-      targets(definitions[at], tree, id) == (deviation.target == id)
+      is_target(definitions[at], tree, id) == (deviation.target == id)
     }
   }
 
@@ -245,7 +201,7 @@ fn apply_by_rank(edit tree: Tree, deviations: [Deviation], all: Modules) -> List
           })
           and each.property.keyword is not :config
           and not any other in edits_in(deviations) {
-            all.preferred.has(other.unit.module) and agreement.share_property(each, other)
+            all.preferred.has(other.unit.module) and share_property(each, other)
           })
     }
   }
@@ -255,7 +211,7 @@ fn apply_by_rank(edit tree: Tree, deviations: [Deviation], all: Modules) -> List
   repeats = agreement.find_repeats(edits_in(applied), tree, all)
   apply_each(edit tree, applied, repeats)
 
-  outranked = deviations.filter(each => each.is_outranked(preferences, all))
+  outranked = deviations.filter(each => is_outranked(each, preferences, all))
   prove every each in outranked { deviations.has(each) and gives_way(each, deviations, all) }
   set_aside_each(edit tree, outranked, preferences)
   dropped(edits_in(deviations), preferences, all)
@@ -266,8 +222,8 @@ fn standing(deviations: [Deviation], preferences: Preferences, all: Modules) -> 
   proved require preferences.describes(deviations, all)
   claim are_standing(result, deviations, all)
 
-  deviations.map(each => if each.is_outranked(preferences, all) {
-    each.remainder(preferences.keeps_config(each.target))
+  deviations.map(each => if is_outranked(each, preferences, all) {
+    remainder(each, preferences.keeps_config(each.target))
   } else {
     each
   })
@@ -275,15 +231,13 @@ fn standing(deviations: [Deviation], preferences: Preferences, all: Modules) -> 
 
 fn dropped(edits: [Edit], preferences: Preferences, all: Modules) -> List<Edit> {
   // A config is never dropped, since it only gives way to another.
-  agreement.unmatched(
+  unmatched(
     edits.filter(
       each => preferences.nodes.has(each.subject.target) and each.property.keyword is not :config
     ),
     edits.filter(each => all.preferred.has(each.unit.module)),
   )
 }
-
-fn Deviation.is_preferred(self, all: Modules) -> Bool { all.preferred.has(@definition.unit.module) }
 
 // The nodes that the preferred modules deviate, those whose config they deviate, and those that
 // they declare not supported.
@@ -339,14 +293,8 @@ fn preferred_targets(deviations: [Deviation], all: Modules) -> Set<Id> {
 // Whether other modules' deviations of this node's config stand.
 fn Preferences.keeps_config(self, id: Id) -> Bool { not @configured.has(id) }
 
-fn Deviation.is_outranked(self, preferences: Preferences, all: Modules) -> Bool {
-  preferences.nodes.has(@target) and not @is_preferred(all)
-}
-
-fn Deviation.has_config(self) -> Bool {
-  claim result == says_config(@definition.statement)
-
-  @definition.statement.all(:deviate).any(deviate => deviate.child(:config) is not none)
+fn is_outranked(deviation: Deviation, preferences: Preferences, all: Modules) -> Bool {
+  preferences.nodes.has(deviation.target) and not deviation.is_preferred(all)
 }
 
 // Whether a property is still applied when its deviation is outranked.
@@ -356,24 +304,21 @@ fn stands(property: Statement, keeps_config: Bool) -> Bool {
 
 // Returns an outranked deviation with just the properties that stand. Any not-supported is left to
 // `set_aside`.
-fn Deviation.remainder(self, keeps_config: Bool) -> Deviation {
-  claim result.target == @target and result.definition.unit == @definition.unit
+fn remainder(deviation: Deviation, keeps_config: Bool) -> Deviation {
+  claim result.target == deviation.target and result.definition.unit == deviation.definition.unit
   claim not says_unsupported(result.definition.statement)
-  claim is_remainder(result.definition.statement, @definition.statement, keeps_config)
+  claim is_remainder(result.definition.statement, deviation.definition.statement, keeps_config)
 
-  deviates = @definition.statement.all(:deviate)
+  deviates = deviation.definition.statement.all(:deviate)
     .filter(deviate => deviate.argument != "not-supported")
     .map(
       deviate => deviate.with_children(deviate.children.filter(each => stands(each, keeps_config)))
     )
-  statement = @definition.statement.with_children(deviates)
-  Deviation { target: @target, definition: Definition { statement, unit: @definition.unit } }
-}
-
-fn Deviation.removes(self) -> Bool {
-  claim result == says_unsupported(@definition.statement)
-
-  @definition.statement.all(:deviate).any(deviate => deviate.argument == "not-supported")
+  statement = deviation.definition.statement.with_children(deviates)
+  Deviation {
+    target: deviation.target,
+    definition: Definition { statement, unit: deviation.definition.unit },
+  }
 }
 
 // Each of these deviations is recorded on its target. No property and no other node has changed.
@@ -445,38 +390,6 @@ fn set_aside(before: Details, deviation: Deviation, preferences: Preferences) ->
   details
 }
 
-fn with_targets(tree: Tree, all: Modules, definitions: [Definition]) -> List<Deviation> {
-  claim if succeeds {
-    result.size == definitions.size and every at, deviation in result {
-      deviation.definition == definitions[at] and is_aimed(deviation, tree)
-    }
-  }
-
-  var deviations = List<Deviation>()
-  for at, definition in definitions {
-    invariant deviations.size == at and every done, earlier in deviations {
-      earlier.definition == definitions[done] and is_aimed(earlier, tree)
-    }
-
-    target = expand.find_target(tree, all, definition)
-    prove every id in 0..tree.nodes.size {
-      if targets(definition, tree, id) { id == target }
-    } by {
-      has_one_target(definition, tree, id, target)
-    }
-
-    deviations.push(Deviation { target, definition })
-  }
-
-  deviations
-}
-
-spec fn is_aimed(deviation: Deviation, tree: Tree) -> Bool {
-  deviation.target < tree.nodes.size and every id in 0..tree.nodes.size {
-    targets(deviation.definition, tree, id) == (id == deviation.target)
-  }
-}
-
 // Only these deviations' targets have changed, and just those that they declare unsupported were
 // removed.
 spec fn are_applied(deviations: [Deviation], before: Tree, after: Tree) -> Bool {
@@ -504,21 +417,6 @@ fn apply_each(edit tree: Tree, deviations: [Deviation], repeats: Repeats) {
 
     tree.set_details(deviation.target, deviated(tree.nodes[deviation.target], deviation, repeats))
   }
-}
-
-pub proof fn targets_follow_shape(all: Modules, one: Tree, other: Tree, id: Int) {
-  require one.has_shape_of(other)
-
-  claim is_declared_unsupported(all, one, id) == is_declared_unsupported(all, other, id)
-}
-
-proof fn has_one_target(deviation: Definition, tree: Tree, one: Int, other: Int) {
-  require targets(deviation, tree, one) and targets(deviation, tree, other)
-
-  claim one == other
-
-  path = expand.absolute_path(deviation)
-  path_names_one_node(tree, one, other, none, path)
 }
 
 // Returns the node's details once the deviation has been applied.

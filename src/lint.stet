@@ -1,6 +1,6 @@
 // Warns where features or deviations leave a tree that a device can't really have, or where
 // a type can't be followed.
-import ./agreement { Edit }
+import ./edits { Edit }
 import ./effective { Fields, Type }
 import ./modules { Modules, Name }
 import ./outline { quoted }

@@ -1,6 +1,6 @@
 // All that the command does between reading its files and printing.
-import ./agreement { Edit }
 import ./deviations
+import ./edits { Edit }
 import ./effective { Fields, Library }
 import ./expand
 import ./explain
@@ -11,6 +11,7 @@ import ./modules { Modules, Source }
 import ./outline
 import ./presence { Profile }
 import ./syntax { Problem }
+import ./targets
 import ./tree { Tree }
 
 pub data Report { text: Text, warnings: List<Problem>, has_undefined_path: Bool = false }
@@ -81,7 +82,7 @@ fn outcome(
 // The tree's removed nodes are just those that a deviation declares not supported.
 spec fn follows_deviations(tree: Tree, all: Modules) -> Bool {
   every id, node in tree.nodes {
-    node.is_removed() == deviations.is_declared_unsupported(all, tree, id)
+    node.is_removed() == targets.is_declared_unsupported(all, tree, id)
   }
 }
 
@@ -93,10 +94,10 @@ fn deviated_tree(all: Modules) -> (Tree, List<Edit>) {
   spec expanded = tree
   dropped = deviations.apply(edit tree, all)
   prove every id in 0..tree.nodes.size {
-    deviations.is_declared_unsupported(all, tree, id)
-      == deviations.is_declared_unsupported(all, expanded, id)
+    targets.is_declared_unsupported(all, tree, id)
+      == targets.is_declared_unsupported(all, expanded, id)
   } by {
-    deviations.targets_follow_shape(all, tree, expanded, id)
+    targets.follow_shape(all, tree, expanded, id)
   }
 
   (tree, dropped)

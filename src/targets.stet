@@ -1,0 +1,116 @@
+// Finds the node that each deviation names.
+import ./edits { Edit }
+import ./expand
+import ./modules { Definition, Modules }
+import ./syntax { Statement }
+import ./tree { Id, Tree, path_names_one_node }
+
+pub data Deviation { target: Id, definition: Definition }
+
+pub fn edits_in(deviations: [Deviation]) -> List<Edit> { deviations.flat_map(each => each.edits()) }
+
+fn Deviation.edits(self) -> List<Edit> {
+  @definition.statement.all(:deviate).flat_map(
+    deviate => deviate.children.map(property => Edit(@target, @definition.unit, deviate, property))
+  )
+}
+
+pub fn Deviation.removes(self) -> Bool {
+  claim result == says_unsupported(@definition.statement)
+
+  @definition.statement.all(:deviate).any(deviate => deviate.argument == "not-supported")
+}
+
+pub fn Deviation.has_config(self) -> Bool {
+  claim result == says_config(@definition.statement)
+
+  @definition.statement.all(:deviate).any(deviate => deviate.child(:config) is not none)
+}
+
+pub fn Deviation.is_preferred(self, all: Modules) -> Bool {
+  all.preferred.has(@definition.unit.module)
+}
+
+// The deviation's path names this node.
+pub spec fn is_target(deviation: Definition, tree: Tree, id: Int) -> Bool {
+  opaque
+
+  expand.absolute_path(deviation) returns path and tree.is_at(id, none, path)
+}
+
+pub spec fn says_unsupported(deviation: Statement) -> Bool {
+  opaque
+
+  any child in deviation.children {
+    child.keyword is :deviate and child.argument == "not-supported"
+  }
+}
+
+pub spec fn says_config(deviation: Statement) -> Bool {
+  opaque
+
+  any deviate in deviation.all(:deviate) {
+    any property in deviate.children { property.keyword is :config }
+  }
+}
+
+// The deviation's module isn't only imported.
+pub spec fn counts(deviation: Definition, all: Modules) -> Bool {
+  not all.import_only.has(deviation.unit.module)
+}
+
+// An implemented module has a deviation that declares this node not supported.
+pub spec fn is_declared_unsupported(all: Modules, tree: Tree, id: Int) -> Bool {
+  any deviation in all.all(:deviation) {
+    counts(deviation, all)
+      and is_target(deviation, tree, id)
+      and says_unsupported(deviation.statement)
+  }
+}
+
+pub fn find(tree: Tree, all: Modules, definitions: [Definition]) -> List<Deviation> {
+  claim if succeeds {
+    result.size == definitions.size and every at, deviation in result {
+      deviation.definition == definitions[at] and is_aimed(deviation, tree)
+    }
+  }
+
+  var deviations = List<Deviation>()
+  for at, definition in definitions {
+    invariant deviations.size == at and every done, earlier in deviations {
+      earlier.definition == definitions[done] and is_aimed(earlier, tree)
+    }
+
+    target = expand.find_target(tree, all, definition)
+    prove every id in 0..tree.nodes.size {
+      if is_target(definition, tree, id) { id == target }
+    } by {
+      has_one_target(definition, tree, id, target)
+    }
+
+    deviations.push(Deviation { target, definition })
+  }
+
+  deviations
+}
+
+pub spec fn is_aimed(deviation: Deviation, tree: Tree) -> Bool {
+  deviation.target < tree.nodes.size and every id in 0..tree.nodes.size {
+    is_target(deviation.definition, tree, id) == (id == deviation.target)
+  }
+}
+
+proof fn has_one_target(deviation: Definition, tree: Tree, one: Int, other: Int) {
+  require is_target(deviation, tree, one) and is_target(deviation, tree, other)
+
+  claim one == other
+
+  path = expand.absolute_path(deviation)
+  path_names_one_node(tree, one, other, none, path)
+}
+
+pub proof fn follow_shape(all: Modules, one: Tree, other: Tree, id: Int) {
+  require one.has_shape_of(other)
+
+  claim is_declared_unsupported(all, one, id) == is_declared_unsupported(all, other, id)
+}
