@@ -1,36 +1,37 @@
 // Decides whether the modules that deviate one property of a node agree about it.
 import scan
-import ./edits { Edit, Meaning, Subject }
+import ./amend { Deviate }
+import ./edits { Edit, Meaning, StatementId, Subject }
 import ./keywords { Keyword }
 import ./modules { Modules, Name, Unit }
-import ./syntax { Place, Statement }
+import ./syntax { Statement }
 import ./tree { Id, Node, Tree }
 import ./typedefs { Typedefs }
 
-// The edits that only repeat another module's, and so aren't applied, by unit name and place.
-pub type Repeats = Set<(Text, Place)>
+// Returns the edits to apply, which leaves out those that duplicate an earlier module's. Fails if
+// two modules say different things about a property, since neither has precedence.
+pub fn merge_or_refuse(edits: [Edit], tree: Tree, all: Modules) -> List<Edit> {
+  claim if succeeds {
+    every each in result { edits.has(each) }
+  }
 
-// Fails if two modules say different things about a property, since neither has precedence.
-pub fn find_repeats(edits: [Edit], tree: Tree, all: Modules) -> Repeats {
   check_agreement(edits, tree, all)
 
-  var authors = Map<(Subject, Meaning?), Text>(), repeats: Repeats = Set()
+  var authors = Map<(Subject, Meaning?), Text>(), duplicates = Set<StatementId>()
   for (subject, module), account in edits.group_by(each => (each.subject, each.unit.module)) {
     // A delete takes the oldest rule that matches, so any beyond the node's own take back the
     // module's first adds. Those are applied or skipped with their deletes, whatever they mean.
     existing =
       tree.nodes[subject.target].values(subject.keyword).count(rule => rule == subject.rule)
-    var taken_back = account.count(each => each.deletes()) - existing
+    var taken_back = account.count(each => each.how is :delete) - existing
     for each in account {
       meaning = if taken_back > 0 { none } else { each.meaning }
-      if not each.deletes() { taken_back -= 1 }
-      if authors.get_or_insert((subject, meaning), module) != module {
-        repeats.add((each.unit.root.argument, each.property.place))
-      }
+      if each.how is not :delete { taken_back -= 1 }
+      if authors.get_or_insert((subject, meaning), module) != module { duplicates.add(each.id()) }
     }
   }
 
-  repeats
+  edits.filter(each => not duplicates.has(each.id()))
 }
 
 // All that two modules say about one property. `first` is by the first module that deviates it.
@@ -38,7 +39,7 @@ data Overlap { subject: Subject, first: List<Edit>, other: List<Edit> }
 
 fn find_overlaps(edits: [Edit]) -> List<Overlap> {
   // A delete matches by spelling, so it makes one property of all the rules that are spelled so.
-  deleted = Set.of(edits.filter(each => each.deletes()).map(each => each.subject))
+  deleted = Set.of(edits.filter(each => each.how is :delete).map(each => each.subject))
   accounts = edits.group_by(each => {
     meaning = if deleted.has(each.subject) { none } else { each.meaning }
     (each.subject, meaning, each.unit.module)
@@ -89,27 +90,24 @@ fn has_text_defaults(node: Node, type_edits: [Edit], typedefs: Typedefs, all: Mo
 
 // One replace, or a run of adds or of deletes. A leaf-list's defaults may have several values in
 // each.
-data Step { how: Text, values: List<List<Text>> }
+data Step { how: Deviate, values: List<List<Text>> }
 
 // All that one module does to one property of the node. With `is_text`, its values name nothing.
 fn gist(account: [Edit], node: Node, is_text: Bool, all: Modules) -> List<Step> {
   var steps = List<Step>(), held: Int = node.details.all(account[0].property.keyword).size
   for edits in account.chunks_by(each => each.deviate.place) {
-    step = Step {
-      how: edits[0].deviate.argument,
-      values: edits.map(each => value_of(each, is_text, all)),
-    }
+    step = Step { how: edits[0].how, values: edits.map(each => value_of(each, is_text, all)) }
 
-    if step.how == "replace" {
+    if step.how is :replace {
       // After an add, it does more than repeat if the node held other values too.
       is_repeat = steps.last() is some(last)
-        and last.how != "delete"
+        and last.how is not :delete
         and last.values == step.values
         and held == edits.size
       if not is_repeat { steps.push(step) }
       held = edits.size
     } else {
-      held += if step.how == "add" { edits.size } else { -edits.size }
+      held += if step.how is :add { edits.size } else { -edits.size }
       if edit steps.last() is some(last) and last.how == step.how {
         last.values += step.values
       } else {
@@ -123,7 +121,7 @@ fn gist(account: [Edit], node: Node, is_text: Bool, all: Modules) -> List<Step> 
 
 fn value_of(change: Edit, is_text: Bool, all: Modules) -> List<Text> {
   // What's deleted is spelled as in the module that it's deleted from.
-  if is_text or change.deletes() or change.subject.rule is not none {
+  if is_text or change.how is :delete or change.subject.rule is not none {
     return [change.property.argument]
   }
 

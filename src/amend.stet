@@ -13,7 +13,7 @@ pub fn refined(node: Node, refine: Frozen<Statement>, added: [Condition]) -> Det
 
   var details = copy node.details
   details.conditions.extend(added)
-  for keyword, written in properties_in(refine, node) {
+  for keyword, written in by_keyword(refine.children, node) {
     kept = if keyword is :must { details.all(keyword) } else { [] }
     set(edit details, keyword, kept + written, refine)
   }
@@ -23,8 +23,13 @@ pub fn refined(node: Node, refine: Frozen<Statement>, added: [Condition]) -> Det
 
 pub type Deviate = add | replace | delete
 
-// Returns the node's details once `deviate` has been applied.
-pub fn deviated(node: Node, deviate: Frozen<Statement>, how: Deviate) -> Details {
+// Returns the node's details once these of the properties in `deviate` have been applied.
+pub fn deviated(
+  node: Node,
+  deviate: Frozen<Statement>,
+  how: Deviate,
+  properties: [Frozen<Statement>],
+) -> Details {
   claim if succeeds {
     result.conditions == node.details.conditions
       and result.removed_by == node.details.removed_by
@@ -32,7 +37,7 @@ pub fn deviated(node: Node, deviate: Frozen<Statement>, how: Deviate) -> Details
   }
 
   var details = copy node.details
-  for keyword, written in properties_in(deviate, node) {
+  for keyword, written in by_keyword(properties, node) {
     after = match how {
       :add => with_added(node, keyword, written)
       :replace => written
@@ -77,10 +82,10 @@ fn with_deleted(
   left
 }
 
-// Groups the properties in a statement by keyword, and checks that the node can have them.
-fn properties_in(statement: Statement, node: Node) -> Map<Keyword, List<Frozen<Statement>>> {
+// Groups the properties among a statement's children, and checks that the node can have them.
+fn by_keyword(children: [Frozen<Statement>], node: Node) -> Map<Keyword, List<Frozen<Statement>>> {
   var groups = Map<Keyword, List<Frozen<Statement>>>()
-  for child in statement.children {
+  for child in children {
     if not child.keyword.is_property() { continue }
     if not node.kind.may_hold(child.keyword) {
       fail child.problem("the {node.kind.text} {node.name.local} can't have {child.keyword.text}")

@@ -1,8 +1,9 @@
 // What a deviation does to one property, and which properties count as the same.
 import scan
+import ./amend { Deviate }
 import ./keywords { Keyword }
 import ./modules { Unit }
-import ./syntax { Statement }
+import ./syntax { Place, Statement }
 import ./tree { Id }
 
 // One property of one node. Musts and uniques, or rules, have a subject for each spelling.
@@ -14,6 +15,7 @@ pub type Meaning = List<Text?>
 // One property in a deviate statement.
 pub data Edit {
   subject: Subject,
+  how: Deviate,
   // Tells apart added rules that are spelled alike. Any other edit has none.
   meaning: Meaning? = none,
   unit: Frozen<Unit>,
@@ -29,15 +31,24 @@ pub fn Edit.new(
 ) -> Edit {
   rule = if property.keyword is :must | :unique { property.argument } else { none }
   subject = Subject { target, keyword: property.keyword, rule }
-  var made = Edit { subject, unit, deviate, property }
-  if rule is some(text) and not made.deletes() {
+  how = Deviate.from_name(deviate.argument) else panic("no other deviate may hold a property")
+  var made = Edit { subject, how, unit, deviate, property }
+  if rule is some(text) and how is not :delete {
     made.meaning = prefixes_in(text).map(prefix => unit.modules_by_prefix.get(prefix))
   }
 
   made
 }
 
-pub fn Edit.deletes(self) -> Bool { @deviate.argument == "delete" }
+// Tells one statement from all others, by its unit's name and its place. The place alone wouldn't
+// do, since two files can go by one name, as when a pipe is read twice.
+pub data StatementId { unit: Text, place: Place }
+
+pub fn Edit.id(self) -> StatementId {
+  StatementId { unit: @unit.root.argument, place: @property.place }
+}
+
+pub fn Edit.deviate_id(self) -> StatementId { StatementId { ..@id(), place: @deviate.place } }
 
 const number_bytes = ascii_set("0123456789.-")
 

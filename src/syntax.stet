@@ -30,10 +30,6 @@ pub fn Statement.all(self, keyword: Keyword) -> List<Frozen<Statement>> {
   @children.filter(child => child.keyword == keyword)
 }
 
-pub fn Statement.with_children(self, take children: List<Frozen<Statement>>) -> Frozen<Statement> {
-  Frozen.of(Statement { ..self, children })
-}
-
 pub fn Statement.problem(self, message: Str) -> Problem { Problem { place: @place, message } }
 
 const blank = ascii_set(" \t\r\n")

@@ -15,11 +15,16 @@ fn Deviation.edits(self) -> List<Edit> {
   )
 }
 
-pub fn Deviation.removes(self) -> Bool {
-  claim result == says_unsupported(@definition.statement)
+// How many of its deviate statements say not-supported.
+pub fn Deviation.removal_count(self) -> Size {
+  claim (result > 0) == says_unsupported(@definition.statement)
 
-  @definition.statement.all(:deviate).any(deviate => deviate.argument == "not-supported")
+  @definition.statement.children.count(
+    child => child.keyword is :deviate and child.argument == "not-supported"
+  )
 }
+
+pub fn Deviation.removes(self) -> Bool { @removal_count() > 0 }
 
 pub fn Deviation.has_config(self) -> Bool {
   claim result == says_config(@definition.statement)
