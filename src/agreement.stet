@@ -15,22 +15,11 @@ pub fn merge_or_refuse(edits: [Edit], tree: Tree, all: Modules) -> List<Edit> {
     every each in result { edits.has(each) }
   }
 
-  check_agreement(edits, tree, all)
+  overlaps = find_overlaps(edits)
+  if overlaps.is_empty() { return edits }  // This spares most runs a search for typedefs.
 
-  var authors = Map<(Subject, Meaning?), Text>(), duplicates = Set<StatementId>()
-  for (subject, module), account in edits.group_by(each => (each.subject, each.unit.module)) {
-    // A delete takes the oldest rule that matches, so any beyond the node's own take back the
-    // module's first adds. Those are applied or skipped with their deletes, whatever they mean.
-    existing =
-      tree.nodes[subject.target].values(subject.keyword).count(rule => rule == subject.rule)
-    var taken_back = account.count(each => each.how is :delete) - existing
-    for each in account {
-      meaning = if taken_back > 0 { none } else { each.meaning }
-      if each.how is not :delete { taken_back -= 1 }
-      if authors.get_or_insert((subject, meaning), module) != module { duplicates.add(each.id()) }
-    }
-  }
-
+  refuse_conflicts(overlaps, edits, tree, all)
+  duplicates = find_duplicates(overlaps, tree)
   edits.filter(each => not duplicates.has(each.id()))
 }
 
@@ -56,10 +45,40 @@ fn find_overlaps(edits: [Edit]) -> List<Overlap> {
   overlaps
 }
 
-fn check_agreement(edits: [Edit], tree: Tree, all: Modules) {
-  overlaps = find_overlaps(edits)
-  if overlaps.is_empty() { return }  // This spares most runs a search for typedefs.
+// Where two modules agree, all of the later one's edits are duplicates, except one that leaves the
+// node a rule with a new meaning.
+fn find_duplicates(overlaps: [Overlap], tree: Tree) -> Set<StatementId> {
+  var duplicates = Set<StatementId>(), rules = Set<(Subject, Meaning?)>()
+  for Overlap { subject, first, other } in overlaps {
+    for each in other { duplicates.add(each.id()) }
 
+    // Only a delete puts rules with different meanings in one overlap.
+    if not other.any(each => each.how is :delete) { continue }
+
+    node = tree.nodes[subject.target]
+    for each in lasting_rules(first, node) { rules.add((subject, each.meaning)) }
+    new_rules = lasting_rules(other, node).filter(each => not rules.has((subject, each.meaning)))
+    for each in new_rules {
+      rules.add((subject, each.meaning))
+      _ = duplicates.swap_remove(each.id())
+    }
+  }
+
+  duplicates
+}
+
+// Returns the rules that one module adds and doesn't delete again. A delete takes the oldest rule
+// that matches, so the node's own go first.
+fn lasting_rules(account: [Edit], node: Node) -> List<Edit> {
+  subject = account[0].subject
+  spelling = subject.rule else return []
+  own_count = node.values(subject.keyword).count(rule => rule == spelling)
+  added = account.filter(each => each.how is :add)
+  final_count = own_count + added.size - account.count(each => each.how is :delete)
+  if final_count > 0 { added.last_items(final_count) } else { [] }
+}
+
+fn refuse_conflicts(overlaps: [Overlap], edits: [Edit], tree: Tree, all: Modules) {
   typedefs = Typedefs(all)
   type_edits =
     edits.filter(each => each.property.keyword is :type).group_by(each => each.subject.target)
@@ -89,31 +108,45 @@ fn has_text_defaults(node: Node, type_edits: [Edit], typedefs: Typedefs, all: Mo
 }
 
 // One replace, or a run of adds or of deletes. A leaf-list's defaults may have several values in
-// each.
-data Step { how: Deviate, values: List<List<Text>> }
+// each. `count_before` is how many values the property had before the step.
+data Step { how: Deviate, values: List<List<Text>>, count_before: Int }
+
+fn Step.count_after(self) -> Int {
+  match @how {
+    :add => @count_before + @values.size
+    :replace => @values.size
+    :delete => @count_before - @values.size
+  }
+}
+
+// Whether this is a replace that only says again what the last step did. After an add, it does more
+// than that if the property had other values too.
+fn Step.restates(self, last: Step) -> Bool {
+  @how is :replace
+    and @values == last.values
+    and (last.how is :replace or (last.how is :add and last.count_before == 0))
+}
 
 // All that one module does to one property of the node. With `is_text`, its values name nothing.
 fn gist(account: [Edit], node: Node, is_text: Bool, all: Modules) -> List<Step> {
-  var steps = List<Step>(), held: Int = node.details.all(account[0].property.keyword).size
+  own_count = node.details.all(account[0].subject.keyword).size
+  var steps = List<Step>()
   for edits in account.chunks_by(each => each.deviate.place) {
-    step = Step { how: edits[0].how, values: edits.map(each => value_of(each, is_text, all)) }
+    step = Step {
+      how: edits[0].how,
+      values: edits.map(each => value_of(each, is_text, all)),
+      count_before: steps.last()?.count_after() else own_count,
+    }
 
-    if step.how is :replace {
-      // After an add, it does more than repeat if the node held other values too.
-      is_repeat = steps.last() is some(last)
-        and last.how is not :delete
-        and last.values == step.values
-        and held == edits.size
-      if not is_repeat { steps.push(step) }
-      held = edits.size
-    } else {
-      held += if step.how is :add { edits.size } else { -edits.size }
-      if edit steps.last() is some(last) and last.how == step.how {
+    if edit steps.last() is some(last) {
+      if step.restates(last) { continue }
+      if step.how is not :replace and step.how == last.how {
         last.values += step.values
-      } else {
-        steps.push(step)
+        continue
       }
     }
+
+    steps.push(step)
   }
 
   steps
