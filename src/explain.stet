@@ -11,13 +11,13 @@ import ./syntax { Place, Statement }
 import ./tree { Change, Id, Node, Tree }
 import ./values { Reason }
 
-// Explains one node that the modules define. `has_row` says whether the tree shows it.
+// Explains one node that the modules define. `is_shown` says whether the tree shows it.
 pub fn node(
   tree: Tree,
   id: Id,
   device: Features,
   profile: Profile,
-  has_row: Bool,
+  is_shown: Bool,
   fields: Fields,
 ) -> Text {
   // Each deviation that was set aside has its line, whether the node is present or absent.
@@ -31,7 +31,7 @@ pub fn node(
     blockers.first_where(blocker => profile.import_only.has(tree.nodes[blocker].name.module))
   var lines =
     blockers.flat_map(blocker => reasons(tree, id, blocker, device, highest_imported == blocker))
-  if blockers.is_empty() and not has_row {
+  if blockers.is_empty() and not is_shown {
     lines.push("left out of the tree, because it's only implied and holds nothing")
   }
 

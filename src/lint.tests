@@ -3,7 +3,8 @@ import ./report
 import ./samples { module, typed }
 
 fn messages(sources: [Source], features: Str, import_only: [Text] = []) -> List<Text> {
-  made = report.make(sources, [Source("list", features)], [], import_only)
+  made =
+    report.make(report.Request { sources, feature_lists: [Source("list", features)], import_only })
   made.warnings.map(warning => warning.message)
 }
 
@@ -170,7 +171,8 @@ test "the warning is at the mandatory that stands after refines and deviations" 
         mandatory true; } }
       `,
   )
-  expect report.make([base, device], [], []).warnings.map(each => "{each.place}: {each.message}")
+  expect report.make(report.Request { sources: [base, device] }).warnings
+      .map(each => "{each.place}: {each.message}")
     == [
       "a.yang:3: /a:kept/c {unmakeable}",
       "a.yang:8: /a:refined/c {unmakeable}",

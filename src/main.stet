@@ -14,7 +14,7 @@ data Options {
   features: List<Text>,  // add module:feature, module:* or * to that list
   import_only: List<Text>,  // use this module's groupings, but not its nodes or deviations
   preferred: List<Text>,  // where this module deviates a node, set the others' deviations aside
-  types: Bool,  // show what each field accepts, in place of its written type
+  shows_types: Bool,  // show what each field accepts, in place of its written type
   paths: List<Text>,  // say where a field came from or why it's absent, in place of the tree
 }
 
@@ -26,7 +26,7 @@ Options is cli.Cli {
   features as "-e --enable FEATURE",
   import_only as "-i --import-only NAME",
   preferred as "-p --prefer NAME",
-  types as "-t --types",
+  shows_types as "-t --types",
   paths as "-x --explain PATH"
 }
 
@@ -37,9 +37,14 @@ fn make_report(options: Options, queries: [Query]) -> report.Report {
   enabled = Source("--enable", options.features.join("\n"))
   feature_lists = options.feature_files.map(file => read_source(file)) + [enabled]
   sources = options.files.map(file => read_source(file))
-  report.make(
-    sources, feature_lists, queries, options.import_only, options.preferred, options.types,
-  )
+  report.make(report.Request {
+    sources,
+    feature_lists,
+    import_only: options.import_only,
+    preferred: options.preferred,
+    queries,
+    shows_types: options.shows_types,
+  })
 }
 
 fn stop(exit_code: u8, message: Str) -> u8 {

@@ -109,8 +109,8 @@ pub fn rows(tree: Tree, profile: Profile) -> List<Id> {
 
   claim every id in 0..tree.nodes.size { result.has(id) == is_shown(tree, id, profile) }
 
-  has_row = shown(tree, profile)
-  tree.depth_first().filter(id => has_row[id])
+  is_shown = shown(tree, profile)
+  tree.depth_first().filter(id => is_shown[id])
 }
 
 // Returns the reasons why a node is absent: whichever of it and its ancestors are ruled out.

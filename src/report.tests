@@ -63,7 +63,12 @@ test "an explanation gives a reason just when its field isn't in the tree" (
 
 test "the warnings are just the model's" (seed: u64, steps: StepCount) {
   world = World(seed, steps, has_imports: each(false, true))
-  made = make(world.sources(), [Source("list", world.list_text())], [], world.import_only)
+  made = make(Request {
+    sources: world.sources(),
+    feature_lists: [Source("list", world.list_text())],
+    import_only: world.import_only,
+  })
+
   messages = made.warnings.map(warning => without_place(warning.message))
   expect messages.sorted() == (world.feature_warnings + model.warnings(world.fields)).sorted()
 }
@@ -98,7 +103,13 @@ test "a file is called missing just when it is, whatever needs it" {
     submodule("s", "a", "grouping g; feature f; container p;"),
     module("b", "import {name} \{ prefix x; } {body}"),
   ]
-  problems = make(sources, [Source("list", list)], []).warnings catch problem { [problem] }
+  problems = make(Request {
+    sources,
+    feature_lists: [Source("list", list)],
+  }).warnings catch problem {
+    [problem]
+  }
+
   expect problems.size == 1
   expect problems[0].message.contains("wasn't supplied") == (name == "absent")
 }

@@ -2,7 +2,7 @@
 import ./expand
 import ./lookup
 import ./modules { Source }
-import ./report
+import ./report { Request }
 
 // A module whose prefix is its name, and whose body starts on line 2. It imports a, b and c.
 pub fn module(name: Str, body: Str) -> Source {
@@ -36,7 +36,14 @@ pub fn drawn(
   marks = import_only.words().map(name => "{name}")
   preferred = prefer.words().map(name => "{name}")
   lists = [Source("list", features)]
-  made = report.make(sources, lists, queries, marks, preferred, shows_types) catch e {
+  made = report.make(Request {
+    sources,
+    feature_lists: lists,
+    import_only: marks,
+    preferred,
+    queries,
+    shows_types,
+  }) catch e {
     return "{e.place}: {e.message}"
   }
 
@@ -50,7 +57,12 @@ pub fn warnings(
   import_only: [Text] = [],
   preferred: [Text] = [],
 ) -> List<Text>? {
-  made = report.make(sources, [Source("list", features)], [], import_only, preferred) catch _ {
+  made = report.make(Request {
+    sources,
+    feature_lists: [Source("list", features)],
+    import_only,
+    preferred,
+  }) catch _ {
     return none
   }
 
@@ -61,7 +73,12 @@ pub fn warnings(
 // problem.
 pub fn typed(sources: [Source], features: Str = "", import_only: Str = "") -> List<Text> {
   marks = import_only.words().map(name => "{name}")
-  made = report.make(sources, [Source("list", features)], [], marks, shows_types: true) catch e {
+  made = report.make(Request {
+    sources,
+    feature_lists: [Source("list", features)],
+    import_only: marks,
+    shows_types: true,
+  }) catch e {
     return ["{e.place}: {e.message}"]
   }
 
