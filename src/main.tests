@@ -1,6 +1,7 @@
 // These tests run the real main on a simulated machine.
 import random
 import server/scenarios { CommandResult, run_command, start_command, write_file }
+import ./commands { on_radio, printed, write_module }
 import ./generator { StepCount, World }
 import ./type_model { Device, LeafCount }
 
@@ -11,10 +12,6 @@ fn with_tool(scene: fn()) {
     files: [("a.yang", "module a \{ prefix a; leaf x \{ type string; } }")],
     scene,
   )
-}
-
-fn printed(lines: Str, stderr: Str = "") -> CommandResult {
-  CommandResult { stdout: "{lines}\n", stderr }
 }
 
 test "the tree is printed" with scenarios {
@@ -66,15 +63,11 @@ const common_body = `
   rpc calibrate;
   `
 
-// Writes a module whose prefix is its first letter, and whose body starts on line 5.
-fn write_module(name: Str, body: [Str]) {
-  head = "yang-version 1.1;\nnamespace \"urn:example:{name}\";\nprefix {name[..1]};"
-  write_file("{name}.yang", "module {name} \{\n{head}\n{body.join("\n")}\n}\n")
-}
-
 fn write_radio() {
-  write_module("common", [common_body.trim()])
-  write_module("radio", [`import common { prefix c; }`, `container cell { uses c:transmitter; }`])
+  write_module("common", `prefix c;`, [common_body.trim()])
+  write_module("radio", `prefix r; import common { prefix c; }`, [
+    `container cell { uses c:transmitter; }`,
+  ])
 }
 
 test "a module that's only imported lends its groupings and its features" with scenarios {
@@ -91,33 +84,31 @@ test "a module that's only imported lends its groupings and its features" with s
 
 test "an imported module's nodes, and those added to them, are explained as absent" with scenarios {
   with_tool(() => {
-    write_module("common", [common_body.trim()])
-    write_module("probe", [
-      `import common { prefix c; }`,
+    write_module("common", `prefix c;`, [common_body.trim()])
+    write_module("probe", `prefix p; import common { prefix c; }`, [
       `augment "/c:lab" {`,
       `leaf level { type int8; } }`,
     ])
     expect run_command("probe.yang common.yang -i common -x test-tone -x level") == printed("""
       /common:lab/test-tone is absent
         because its ancestor /common:lab belongs to common, which is only imported
-        defined as leaf test-tone (common.yang:11)
+        defined as leaf test-tone (common.yang:9)
 
       /common:lab/probe:level is absent
         because its ancestor /common:lab belongs to common, which is only imported
-        defined as leaf level (probe.yang:7)
-        brought in by augment /c:lab (probe.yang:6)
+        defined as leaf level (probe.yang:4)
+        brought in by augment /c:lab (probe.yang:3)
       """)
   })
 }
 
 fn write_base_and_other() {
-  write_module("base", [
+  write_module("base", `prefix b;`, [
     `container cell {`,
     `leaf power { type int8; default 20; }`,
     `leaf tilt { type uint8; } }`,
   ])
-  write_module("other", [
-    `import base { prefix b; }`,
+  write_module("other", `prefix o; import base { prefix b; }`, [
     `augment "/b:cell" {`,
     `leaf boost { type boolean; } }`,
     `deviation "/b:cell/b:tilt" { deviate not-supported; }`,
@@ -128,8 +119,7 @@ fn write_base_and_other() {
 test "an imported module's deviations change nothing and conflict with nothing" with scenarios {
   with_tool(() => {
     write_base_and_other()
-    write_module("unit", [
-      `import base { prefix b; }`,
+    write_module("unit", `prefix u; import base { prefix b; }`, [
       `deviation "/b:cell/b:power" { deviate replace { default 10; } }`,
     ])
     expect run_command("-i other unit.yang other.yang base.yang") == printed("""
@@ -141,19 +131,19 @@ test "an imported module's deviations change nothing and conflict with nothing" 
     expect run_command("base.yang other.yang -i other -x boost -x tilt") == printed("""
       /base:cell/other:boost is absent
         because it belongs to other, which is only imported
-        defined as leaf boost (other.yang:7)
-        brought in by augment /b:cell (other.yang:6)
+        defined as leaf boost (other.yang:4)
+        brought in by augment /b:cell (other.yang:3)
 
       /base:cell/tilt is present
-        defined as leaf tilt (base.yang:7)
-        type uint8 (base.yang:7)
+        defined as leaf tilt (base.yang:5)
+        type uint8 (base.yang:5)
       """)
   })
 }
 
 test "marking a module, once or twice, marks its submodules too" with scenarios {
   with_tool(() => {
-    write_module("kit", [`include kit-parts;`, `leaf kit-name { type string; }`])
+    write_module("kit", `prefix k;`, [`include kit-parts;`, `leaf kit-name { type string; }`])
     write_file(
       "kit-parts.yang",
       `
@@ -165,7 +155,9 @@ test "marking a module, once or twice, marks its submodules too" with scenarios 
         }
         `,
     )
-    write_module("switch", [`import kit { prefix k; }`, `container uplink { uses k:port; }`])
+    write_module("switch", `prefix s; import kit { prefix k; }`, [
+      `container uplink { uses k:port; }`,
+    ])
     expect run_command("kit.yang kit-parts.yang switch.yang {each("-i kit", "-i kit -i kit")}")
       == printed("module: switch\n  +--rw uplink\n     +--rw speed?   uint32")
   })
@@ -193,7 +185,7 @@ test "a marked name that no module has is ignored with a warning" with scenarios
 
 test "a submodule can't be marked, and nor can a prefix or a file" with scenarios {
   with_tool(() => {
-    write_module("kit", [`include parts;`])
+    write_module("kit", `prefix k;`, [`include parts;`])
     write_file("parts.yang", `submodule parts { belongs-to kit { prefix k; } container spares; }`)
     options = each("-i k -i kit.yang -i parts", "-i parts -i k -i parts -i kit.yang")
     expect run_command("kit.yang parts.yang {options}")
@@ -218,7 +210,7 @@ test "two versions of a module are refused, marked or not" with scenarios {
 
 test "a mandatory choice with no field left is printed with a warning" with scenarios {
   with_tool(() => {
-    write_module("mgmt", [
+    write_module("mgmt", `prefix m;`, [
       `feature ssh;`,
       `feature tls;`,
       `container listen { choice transport {`,
@@ -229,7 +221,7 @@ test "a mandatory choice with no field left is printed with a warning" with scen
     warning = "/mgmt:listen/transport is mandatory, but none of its fields is present"
     expect run_command("mgmt.yang") == printed(
       "module: mgmt\n  +--rw listen\n     +--rw (transport)\n        +--:(tls)",
-      stderr: "yangtree: mgmt.yang:8: warning: {warning}\n",
+      stderr: "yangtree: mgmt.yang:6: warning: {warning}\n",
     )
     expect run_command("mgmt.yang -e mgmt:{each("ssh", "tls")}").stderr == ""
   })
@@ -237,14 +229,13 @@ test "a mandatory choice with no field left is printed with a warning" with scen
 
 test "--types shows limits, units and defaults from an imported module's typedefs" with scenarios {
   with_tool(() => {
-    write_module("kinds", [
+    write_module("kinds", `prefix k;`, [
       `typedef power { type int8 { range "-30 .. 46"; } units dBm; default 10; }`,
       `typedef indoor-power { type power { range "min..23"; } default 5; }`,
       `typedef slot { type uint8 { range "1..max"; } default 1; }`,
       `typedef label { type string { length "1..32"; pattern "[a-z]+"; } }`,
     ])
-    write_module("radio", [
-      `import kinds { prefix k; }`,
+    write_module("radio", `prefix r; import kinds { prefix k; }`, [
       `grouping transmitter { leaf gain { type k:indoor-power; } }`,
       `list cell {`,
       `key id;`,
@@ -277,7 +268,7 @@ test "--types shows limits, units and defaults from an imported module's typedef
 
 test "--types shows and explains the values that features and a deviation leave" with scenarios {
   with_tool(() => {
-    write_module("carrier", [
+    write_module("carrier", `prefix c;`, [
       `feature fr2;`,
       `feature sleep;`,
       `typedef scs {`,
@@ -300,14 +291,13 @@ test "--types shows and explains the values that features and a deviation leave"
       `leaf band { type enumeration { enum n258 { if-feature fr2; } } }`,
       `leaf uplink { type port-ref; }`,
     ])
-    write_module("vendor", [
-      `import carrier { prefix c; }`,
+    write_module("vendor", `prefix v; import carrier { prefix c; }`, [
       `deviation "/c:tx/c:spacing" {`,
       `deviate replace { type c:scs { enum khz120; enum khz60; enum khz15; } }`,
       `}`,
     ])
     warning =
-      "yangtree: carrier.yang:14: warning: /carrier:tx/spacing doesn't accept its default khz30\n"
+      "yangtree: carrier.yang:12: warning: /carrier:tx/spacing doesn't accept its default khz30\n"
     expect run_command("-t vendor.yang carrier.yang -e carrier:sleep") == printed(
       """
         module: carrier
@@ -326,21 +316,21 @@ test "--types shows and explains the values that features and a deviation leave"
     expect run_command("-t carrier.yang vendor.yang -x /tx/spacing -x bandwidth") == printed(
       """
         /carrier:tx/spacing is present
-          defined as leaf spacing (carrier.yang:18)
-          brought in by uses numerology (carrier.yang:20)
-          type c:scs (vendor.yang:7)
-          type was deviated from scs to c:scs (vendor.yang:7)
+          defined as leaf spacing (carrier.yang:16)
+          brought in by uses numerology (carrier.yang:18)
+          type c:scs (vendor.yang:4)
+          type was deviated from scs to c:scs (vendor.yang:4)
           accepts enumeration (khz60, khz15) = khz30
-          through typedef scs (carrier.yang:7)
-          without khz30, because type c:scs doesn't list it (vendor.yang:7)
-          without khz120, because it needs if-feature "fr2" (carrier.yang:12)
+          through typedef scs (carrier.yang:5)
+          without khz30, because type c:scs doesn't list it (vendor.yang:4)
+          without khz120, because it needs if-feature "fr2" (carrier.yang:10)
 
         /carrier:bandwidth is present
-          defined as leaf bandwidth (carrier.yang:22)
-          type union (carrier.yang:22)
+          defined as leaf bandwidth (carrier.yang:20)
+          type union (carrier.yang:20)
           accepts union (uint8 (5|10|20), enumeration ("best fit"))
-          through typedef width (carrier.yang:16)
-          without wide, because it needs if-feature "fr2" (carrier.yang:22)
+          through typedef width (carrier.yang:14)
+          without wide, because it needs if-feature "fr2" (carrier.yang:20)
         """,
       stderr: warning,
     )
@@ -349,7 +339,7 @@ test "--types shows and explains the values that features and a deviation leave"
 
 test "--types explains an identityref across modules" with scenarios {
   with_tool(() => {
-    write_module("timing", [
+    write_module("timing", `prefix t;`, [
       `feature gnss;`,
       `identity source;`,
       `identity packet;`,
@@ -359,25 +349,25 @@ test "--types explains an identityref across modules" with scenarios {
       `leaf source { type identityref { base source; } }`,
       `leaf backup { type identityref { base source; base packet; } }`,
     ])
-    write_module("lab", [`import timing { prefix t; }`, `identity bench { base t:source; }`])
-    write_module("acme", [
-      `import timing { prefix t; }`,
-      `import lab { prefix l; }`,
+    write_module("lab", `prefix l; import timing { prefix t; }`, [
+      `identity bench { base t:source; }`,
+    ])
+    write_module("acme", `prefix a; import timing { prefix t; } import lab { prefix l; }`, [
       `identity white-rabbit { base t:ptp; }`,
       `identity rubidium { base l:bench; }`,
     ])
     expect run_command("-t timing.yang lab.yang acme.yang -i lab -x source -x backup")
       == printed("""
         /timing:source is present
-          defined as leaf source (timing.yang:11)
-          type identityref (timing.yang:11)
+          defined as leaf source (timing.yang:9)
+          type identityref (timing.yang:9)
           accepts identityref (acme:rubidium, acme:white-rabbit, timing:holdover, timing:ptp)
           without lab:bench, because it belongs to lab, which is only imported
-          without timing:gps, because it needs if-feature "gnss" (timing.yang:9)
+          without timing:gps, because it needs if-feature "gnss" (timing.yang:7)
 
         /timing:backup is present
-          defined as leaf backup (timing.yang:12)
-          type identityref (timing.yang:12)
+          defined as leaf backup (timing.yang:10)
+          type identityref (timing.yang:10)
           accepts identityref (acme:white-rabbit, timing:ptp)
         """)
   })
@@ -386,12 +376,11 @@ test "--types explains an identityref across modules" with scenarios {
 test "--types tells apart three typedefs of one name, and warns of a stranded default"
     with scenarios {
   with_tool(() => {
-    write_module("common", [
+    write_module("common", `prefix c;`, [
       `typedef level { type decimal64 { fraction-digits 1; range "0..46.0"; } units dBm; default 30.0; }`,
       `grouping transmitter { leaf power { type level; } }`,
     ])
-    write_module("radio", [
-      `import common { prefix c; }`,
+    write_module("radio", `prefix r; import common { prefix c; }`, [
       `container macro {`,
       `typedef level { type uint8 { range "0..7"; } }`,
       `uses c:transmitter;`,
@@ -399,9 +388,7 @@ test "--types tells apart three typedefs of one name, and warns of a stranded de
       `}`,
       `container indoor { uses c:transmitter; }`,
     ])
-    write_module("vendor", [
-      `import common { prefix c; }`,
-      `import radio { prefix r; }`,
+    write_module("vendor", `prefix v; import common { prefix c; } import radio { prefix r; }`, [
       `typedef level { type c:level { range "min..23.5"; } }`,
       `deviation "/r:indoor/r:power" { deviate replace { type level; } }`,
     ])
@@ -414,7 +401,7 @@ test "--types tells apart three typedefs of one name, and warns of a stranded de
           +--rw indoor
              +--rw power?   decimal64 (0..23.5) [dBm] = 30.0
         """,
-      stderr: "yangtree: common.yang:5: warning: /radio:indoor/power doesn't accept its default 30.0\n",
+      stderr: "yangtree: common.yang:3: warning: /radio:indoor/power doesn't accept its default 30.0\n",
     )
   })
 }
@@ -422,8 +409,7 @@ test "--types tells apart three typedefs of one name, and warns of a stranded de
 test "--types warns of a missing module, and refuses a present field's undefined type"
     with scenarios {
   with_tool(() => {
-    write_module("mgmt", [
-      `import ietf-inet-types { prefix inet; }`,
+    write_module("mgmt", `prefix m; import ietf-inet-types { prefix inet; }`, [
       `feature tls;`,
       `typedef service-port { type inet:port-number { range "1024..max"; } default 4334; }`,
       `container call-home {`,
@@ -440,11 +426,11 @@ test "--types warns of a missing module, and refuses a present field's undefined
              +--rw address?   inet:ip-address
              +--rw port?      inet:port-number (1024..max) = 4334
         """,
-      stderr: "yangtree: mgmt.yang:9: warning: {warning}\n",
+      stderr: "yangtree: mgmt.yang:6: warning: {warning}\n",
     )
     expect run_command("-t mgmt.yang -e mgmt:tls") == CommandResult {
       exit_code: 1,
-      stderr: "yangtree: mgmt.yang:11: mgmt has no typedef named cypher-suite\n",
+      stderr: "yangtree: mgmt.yang:8: mgmt has no typedef named cypher-suite\n",
     }
 
     expect run_command("mgmt.yang -e mgmt:tls") == printed("""
@@ -455,13 +441,6 @@ test "--types warns of a missing module, and refuses a present field's undefined
            +--rw cipher?    cypher-suite
       """)
   })
-}
-
-// Writes a module that deviates the radio, and whose body starts on line 3.
-fn write_deviations(name: Str, body: [Str], radio_prefix: Str = "r") {
-  head = "yang-version 1.1; namespace \"urn:{name}\"; prefix dev;"
-    + " import radio \{ prefix {radio_prefix}; }"
-  write_file("{name}.yang", "module {name} \{\n{head}\n{body.join("\n")}\n}\n")
 }
 
 fn write_site_and_vendor() {
@@ -478,10 +457,10 @@ fn write_site_and_vendor() {
       }
       `,
   )
-  write_deviations("site", [
+  write_module("site", on_radio, [
     `deviation /r:cell/r:power { deviate replace { type int8 { range "0..17"; } } }`,
   ])
-  write_deviations("vendor", [
+  write_module("vendor", on_radio, [
     `deviation /r:cell/r:power { deviate replace { type int8 { range "0..23"; } default 20; } }`,
     `deviation /r:cell/r:band { deviate replace { type uint16 { range "48|78"; } } }`,
     `deviation /r:cell/r:power { deviate add { units dBm; } }`,
@@ -517,7 +496,7 @@ test "either the site's limits or the vendor's can take precedence" with scenari
 test "an explanation names the deviations that --prefer set aside" with scenarios {
   with_tool(() => {
     write_site_and_vendor()
-    write_deviations("patch", [
+    write_module("patch", on_radio, [
       `deviation /r:cell/r:power { deviate replace { type int8 { range "0..21"; } } }`,
     ])
     expect run_command("radio.yang vendor.yang site.yang patch.yang -p site -t -x power -x band")
@@ -547,7 +526,7 @@ test "an explanation names the deviations that --prefer set aside" with scenario
 test "preferring a module prefers its submodules too" with scenarios {
   with_tool(() => {
     write_site_and_vendor()
-    write_deviations("site", [`include site-power;`])
+    write_module("site", on_radio, [`include site-power;`])
     write_file(
       "site-power.yang",
       `
@@ -565,7 +544,7 @@ test "preferring a module prefers its submodules too" with scenarios {
 test "a preferred deviation of a container leaves those of its fields" with scenarios {
   with_tool(() => {
     write_site_and_vendor()
-    write_deviations("site", [`deviation /r:cell { deviate add { must "band = 78"; } }`])
+    write_module("site", on_radio, [`deviation /r:cell { deviate add { must "band = 78"; } }`])
     expect run_command("radio.yang site.yang vendor.yang -p site")
       == printed(cell_with("int8 (0..23) = 20"))
   })
@@ -574,7 +553,7 @@ test "a preferred deviation of a container leaves those of its fields" with scen
 test "a conflict between preferred modules, or on another node, is still refused" with scenarios {
   with_tool(() => {
     write_site_and_vendor()
-    write_deviations("patch", [
+    write_module("patch", on_radio, [
       `deviation /r:cell/r:band { deviate replace { type uint16 { range "78"; } } }`,
     ])
     expect run_command("radio.yang site.yang vendor.yang -p site -p vendor") == CommandResult {
@@ -601,7 +580,10 @@ test "a preferred name that no module has is ignored with a warning" with scenar
 
 test "a submodule can't be preferred, and nor can a prefix or a file" with scenarios {
   with_tool(() => {
-    write_module("kit", [`include parts;`, `deviation /x { deviate replace { type int8; } }`])
+    write_module("kit", `prefix k;`, [
+      `include parts;`,
+      `deviation /x { deviate replace { type int8; } }`,
+    ])
     write_file(
       "parts.yang",
       `
@@ -623,14 +605,8 @@ test "a submodule can't be preferred, and nor can a prefix or a file" with scena
   })
 }
 
-// Writes the module radio, whose body starts on line 3.
-fn write_radio_of(body: [Str]) {
-  head = `yang-version 1.1; namespace "urn:radio"; prefix r;`
-  write_file("radio.yang", "module radio \{\n{head}\n{body.join("\n")}\n}\n")
-}
-
 fn write_tx_and_rx() {
-  write_radio_of([
+  write_module("radio", `prefix r;`, [
     `container tx {`,
     `  leaf power { type int8 { range "-10..40"; } default 10; }`,
     `}`,
@@ -641,11 +617,11 @@ fn write_tx_and_rx() {
 test "a vendor's config gives way only to a preferred config" with scenarios {
   with_tool(() => {
     write_tx_and_rx()
-    write_deviations("site", [
+    write_module("site", on_radio, [
       `deviation /r:tx { deviate add { must "r:power <= 20"; } }`,
       `deviation /r:rx { deviate add { config true; } }`,
     ])
-    write_deviations("vendor", [
+    write_module("vendor", on_radio, [
       `deviation /r:tx { deviate add { config false; } }`,
       `deviation /r:rx { deviate add { config false; } }`,
     ])
@@ -662,8 +638,8 @@ test "a vendor's config gives way only to a preferred config" with scenarios {
 test "a limit that --prefer drops gets a warning" with scenarios {
   with_tool(() => {
     write_tx_and_rx()
-    write_deviations("site", [`deviation /r:tx/r:power { deviate replace { default 30; } }`])
-    write_deviations("vendor", [
+    write_module("site", on_radio, [`deviation /r:tx/r:power { deviate replace { default 30; } }`])
+    write_module("vendor", on_radio, [
       `deviation /r:tx/r:power {`,
       `  deviate replace {`,
       `    default 20;`,
@@ -686,11 +662,11 @@ test "a limit that --prefer drops gets a warning" with scenarios {
 test "a deviation is named as set aside only if something in it was" with scenarios {
   with_tool(() => {
     write_tx_and_rx()
-    write_deviations("site", [
+    write_module("site", on_radio, [
       `deviation /r:tx { deviate add { must "r:power <= 20"; } }`,
       `deviation /r:rx { deviate add { must "r:gain <= 9"; } }`,
     ])
-    write_deviations("vendor", [
+    write_module("vendor", on_radio, [
       `deviation /r:tx {`,
       `  deviate add {`,
       `    config false;`,
@@ -725,14 +701,14 @@ test "a deviation is named as set aside only if something in it was" with scenar
 test "two modules' rules that are spelled alike but name different leaves are both kept"
     with scenarios {
   with_tool(() => {
-    write_radio_of([
+    write_module("radio", `prefix r;`, [
       `list cell {`,
       `  key id;`,
       `  leaf id { type uint8; }`,
       `  leaf power { type int8; } }`,
     ])
     for name in ["site", "vendor"] {
-      write_deviations(name, [
+      write_module(name, on_radio, [
         `augment /r:cell { leaf limit { type int8; } }`,
         `deviation /r:cell/r:power { deviate add { must ". <= ../dev:limit"; } }`,
         `deviation /r:cell { deviate add { unique "dev:limit"; } }`,
@@ -767,7 +743,7 @@ test "two modules' rules that are spelled alike but name different leaves are bo
 }
 
 fn write_radio_with_defaults() {
-  write_radio_of([
+  write_module("radio", `prefix r;`, [
     `identity source;`,
     `identity gnss { base source; }`,
     `typedef clock-source { type identityref { base source; } }`,
@@ -782,24 +758,20 @@ fn write_radio_with_defaults() {
 test "equal defaults agree, even if they look like names" with scenarios {
   with_tool(() => {
     write_radio_with_defaults()
-    write_deviations("site", [
+    write_module("site", on_radio, [
       `import ietf-ntp { prefix ntp; }`,
       `deviation /r:mode { deviate replace { default auto; } }`,
       `deviation /r:server { deviate replace { default "ntp://10.0.0.1"; } }`,
       `deviation /r:peer { deviate replace { default "dev:830"; } }`,
       `deviation /r:clock { deviate replace { default r:gnss; } }`,
     ])
-    write_deviations(
-      "vendor",
-      [
-        `identity auto;`,
-        `deviation /q:mode { deviate replace { default auto; } }`,
-        `deviation /q:server { deviate replace { default "ntp://10.0.0.1"; } }`,
-        `deviation /q:peer { deviate replace { default "dev:830"; } }`,
-        `deviation /q:clock { deviate replace { default q:gnss; } }`,
-      ],
-      radio_prefix: "q",
-    )
+    write_module("vendor", `prefix dev; import radio { prefix q; }`, [
+      `identity auto;`,
+      `deviation /q:mode { deviate replace { default auto; } }`,
+      `deviation /q:server { deviate replace { default "ntp://10.0.0.1"; } }`,
+      `deviation /q:peer { deviate replace { default "dev:830"; } }`,
+      `deviation /q:clock { deviate replace { default q:gnss; } }`,
+    ])
     expect run_command("radio.yang site.yang vendor.yang") == printed("""
       module: radio
         +--rw mode?     enumeration = auto
@@ -818,8 +790,10 @@ fn default_conflict(line: Int) -> CommandResult {
 test "different strings conflict, even if they'd be the same name" with scenarios {
   with_tool(() => {
     write_radio_with_defaults()
-    write_deviations("site", [`deviation /r:server { deviate replace { default "r:830"; } }`])
-    write_deviations("vendor", [`deviation /r:server { deviate replace { default "radio:830"; } }`])
+    write_module("site", on_radio, [`deviation /r:server { deviate replace { default "r:830"; } }`])
+    write_module("vendor", on_radio, [
+      `deviation /r:server { deviate replace { default "radio:830"; } }`,
+    ])
     expect run_command("radio.yang site.yang vendor.yang{each("", " -t")}") == default_conflict(3)
   })
 }
@@ -828,7 +802,7 @@ test "different identities conflict, even if they're spelled alike" with scenari
   with_tool(() => {
     write_radio_with_defaults()
     for name in ["site", "vendor"] {
-      write_deviations(name, [
+      write_module(name, on_radio, [
         `identity local { base r:source; }`,
         `deviation /r:clock { deviate replace { default dev:local; } }`,
       ])
@@ -840,20 +814,20 @@ test "different identities conflict, even if they're spelled alike" with scenari
 
 test "the same limit agrees, even with blanks or a description, or said twice" with scenarios {
   with_tool(() => {
-    write_radio_of([
+    write_module("radio", `prefix r;`, [
       `leaf power { type int8; }`,
       `leaf tilt { type int8; }`,
       `leaf gain { type int8; }`,
       `leaf name { type string; }`,
     ])
     gain = `deviation /r:gain { deviate replace { type int8 { range "1..5"; } } }`
-    write_deviations("site", [
+    write_module("site", on_radio, [
       `deviation /r:power { deviate replace { type int8 { range "0..23"; } } }`,
       `deviation /r:tilt { deviate replace { type int8 { range "0..9"; } } }`,
       gain,
       `deviation /r:name { deviate replace { type string { length "1..8|16"; } } }`,
     ])
-    write_deviations("vendor", [
+    write_module("vendor", on_radio, [
       `deviation /r:power { deviate replace { type int8 { range "0 .. 23"; } } }`,
       `deviation /r:tilt { deviate replace { type int8 {`,
       `  range "0..9" { description "Degrees down."; reference "Data sheet"; } } } }`,
@@ -874,7 +848,7 @@ test "the same limit agrees, even with blanks or a description, or said twice" w
 test "a listed feature is off without its prerequisite, and so are the fields that need it"
     with scenarios {
   with_tool(() => {
-    write_radio_of([
+    write_module("radio", `prefix r;`, [
       `feature tdd; feature fdd; feature beams; feature sleep;`,
       `feature tracking { if-feature beams; }`,
       `leaf pattern { if-feature "tdd and not fdd"; type string; }`,
@@ -898,7 +872,7 @@ test "a listed feature is off without its prerequisite, and so are the fields th
 
 test "an explanation follows a field through each use and refine" with scenarios {
   with_tool(() => {
-    write_radio_of([
+    write_module("radio", `prefix r;`, [
       `grouping tx { leaf power { type int8; default 10; } }`,
       `grouping loud { uses tx { refine power { default 20; } } }`,
       `container macro { uses loud { refine power { default 30; } } }`,
@@ -925,7 +899,7 @@ test "an explanation follows a field through each use and refine" with scenarios
 
 test "lists, operations and notifications are printed with their marks" with scenarios {
   with_tool(() => {
-    write_radio_of([
+    write_module("radio", `prefix r;`, [
       `list cell { key "r:id";`,
       `  leaf id { type uint8; }`,
       `  container lock { presence "locked"; status deprecated; when "../id > 1"; }`,
@@ -952,7 +926,7 @@ test "lists, operations and notifications are printed with their marks" with sce
 
 test "an undefined path's explanation says where else its name is defined" with scenarios {
   with_tool(() => {
-    write_radio_of([
+    write_module("radio", `prefix r;`, [
       `grouping spare { leaf gain { type int8; } }`,
       `list cell { key id; leaf id { type uint8; } container tx { leaf power { type int8; } } }`,
     ])
@@ -972,9 +946,11 @@ test "an undefined path's explanation says where else its name is defined" with 
 
 test "one replace of two defaults conflicts with a replace for each" with scenarios {
   with_tool(() => {
-    write_radio_of([`leaf-list band { type uint16; default 1; }`])
-    write_deviations("site", [`deviation /r:band { deviate replace { default 48; default 78; } }`])
-    write_deviations("vendor", [
+    write_module("radio", `prefix r;`, [`leaf-list band { type uint16; default 1; }`])
+    write_module("site", on_radio, [
+      `deviation /r:band { deviate replace { default 48; default 78; } }`,
+    ])
+    write_module("vendor", on_radio, [
       `deviation /r:band { deviate replace { default 48; } }`,
       `deviation /r:band { deviate replace { default 78; } }`,
     ])
@@ -984,9 +960,9 @@ test "one replace of two defaults conflicts with a replace for each" with scenar
 
 test "a vendor's not-supported stands, though its other deviation is set aside" with scenarios {
   with_tool(() => {
-    write_radio_of([`leaf tilt { type int8; }`])
-    write_deviations("site", [`deviation /r:tilt { deviate add { default 2; } }`])
-    write_deviations("vendor", [
+    write_module("radio", `prefix r;`, [`leaf tilt { type int8; }`])
+    write_module("site", on_radio, [`deviation /r:tilt { deviate add { default 2; } }`])
+    write_module("vendor", on_radio, [
       `deviation /r:tilt { description "Fixed antenna."; deviate not-supported; }`,
       `deviation /r:tilt { deviate add { units degrees; } }`,
     ])
@@ -1003,13 +979,13 @@ test "a vendor's not-supported stands, though its other deviation is set aside" 
 
 test "two modules that swap a rule delete it once, and each add their own" with scenarios {
   with_tool(() => {
-    write_radio_of([`leaf power { type int8; must ". <= 40"; }`])
-    write_deviations("site", [
+    write_module("radio", `prefix r;`, [`leaf power { type int8; must ". <= 40"; }`])
+    write_module("site", on_radio, [
       `leaf limit { type int8; }`,
       `deviation /r:power { deviate delete { must ". <= 40"; } }`,
       `deviation /r:power { deviate add { must ". <= /dev:limit"; } }`,
     ])
-    write_deviations("vendor", [
+    write_module("vendor", on_radio, [
       `leaf limit { type int8; }`,
       `deviation /r:power { deviate delete { must ". <= 40"; } }`,
       `deviation /r:power { deviate add { must ". <= /dev:limit"; } }`,
@@ -1030,12 +1006,12 @@ test "two modules that swap a rule delete it once, and each add their own" with 
 test "a choice's defaults agree if they're spelled alike, even if they name different cases"
     with scenarios {
   with_tool(() => {
-    write_radio_of([`choice mode { leaf manual { type empty; } }`])
-    write_deviations("site", [
+    write_module("radio", `prefix r;`, [`choice mode { leaf manual { type empty; } }`])
+    write_module("site", on_radio, [
       `augment /r:mode { case auto { leaf level { type uint8; } } }`,
       `deviation /r:mode { deviate add { default dev:auto; } }`,
     ])
-    write_deviations("vendor", [
+    write_module("vendor", on_radio, [
       `augment /r:mode { case auto { leaf level { type uint8; } } }`,
       `deviation /r:mode { deviate add { default dev:auto; } }`,
     ])
