@@ -126,64 +126,6 @@ test "an imported module's case is the reason for its field, even if it's only i
     """
 }
 
-// Returns the lines that --types adds to the end of an explanation.
-fn added_by_types(sources: [Source], path: Str, import_only: Str = "") -> Text {
-  without = drawn(sources, "", path, import_only)
-  drawn(sources, "", path, import_only, shows_types: true).strip_prefix(without)
-    else panic("the other lines stay as they are")
-}
-
-test "each value that's left out has its nearest reason, in the furthest list's order" {
-  body = """
-    feature f; feature g;
-    typedef far \{ type enumeration \{ enum "p q" \{ if-feature f; } enum r; enum s;
-    enum t \{ if-feature f; } enum u \{ if-feature f; } enum v; } units dB; }
-    typedef mid \{ type far \{ enum v; enum u; enum s; enum t \{ if-feature "not f";
-    if-feature "f  or g"; if-feature g; } } }
-    typedef near \{ type a:mid \{ enum w \{ if-feature g; } enum u; enum t; enum v; enum y; } }
-    leaf x \{ type near; default v; }
-    """
-  expect added_by_types([module("a", body)], "x") == """
-
-      accepts enumeration (v, y) [dB] = v
-      through typedef near (a.yang:7)
-      through typedef mid (a.yang:5)
-      through typedef far (a.yang:3)
-      without "p q", because type a:mid doesn't list it (a.yang:7)
-      without r, because type a:mid doesn't list it (a.yang:7)
-      without s, because type a:mid doesn't list it (a.yang:7)
-      without t, because it needs if-feature "f or g" (a.yang:6)
-      without u, because it needs if-feature "f" (a.yang:4)
-      without w, because it needs if-feature "g" (a.yang:7)
-    """
-}
-
-test "a union's members take turns, and a typedef that they share is named once" {
-  body = """
-    feature f; typedef flags \{ type bits \{ bit z \{ if-feature f; } bit y; } }
-    typedef inner \{ type union \{ type flags; type identityref \{ base b:root; } } }
-    typedef last \{ type flags \{ bit z; } }
-    leaf-list x \{ type union \{ type inner; type last; } }
-    """
-  other = `feature f; identity root; identity i { base root; if-feature f; }`
-  expect added_by_types([module("a", body), module("b", other)], "x", import_only: "b") == """
-
-      accepts union (union (bits (y), identityref ()), bits ())
-      through typedef inner (a.yang:3)
-      through typedef flags (a.yang:2)
-      through typedef last (a.yang:4)
-      without z, because it needs if-feature "f" (a.yang:2)
-      without b:i, because it belongs to b, which is only imported
-      without z, because it needs if-feature "f" (a.yang:2)
-      without y, because type flags doesn't list it (a.yang:4)
-    """
-}
-
-test "nothing is added for an absent field, or for a node that has no type" {
-  body = `feature f; leaf x { if-feature f; type int8; } container p; anydata q;`
-  expect added_by_types([module("a", body)], each("x", "p", "q", "undefined")) == ""
-}
-
 test "what's set aside is named by file and then line, between the changes and what's accepted" {
   theirs = "deviation /a:x \{ deviate replace \{ default 2; } }"
   sources = [

@@ -108,6 +108,8 @@ pub fn World.sources(self) -> List<Source> {
   })
 }
 
+pub fn World.list_text(self) -> Text { @feature_list.join("\n") }
+
 fn block(head: Str, inside: Str) -> Text { "{head} \{\n{inside}}\n" }
 
 fn World.one_in(edit self, count: Int) -> Bool { @rng.below(count) == 0 }

@@ -1,11 +1,10 @@
-// These tests run the real main on a simulated machine.
-import random
+// Tests the command line, the output and the exit codes. The tests of an option's own rules are in
+// the file for that subject.
 import server/scenarios { CommandResult, run_command, start_command, write_file }
 import ./commands { on_radio, printed, write_module }
-import ./generator { StepCount, World }
-import ./type_model { Device, LeafCount }
 
-fn with_tool(scene: fn()) {
+// Lets the scene run the real main on a simulated machine, which starts with the module a.
+pub fn with_tool(scene: fn()) {
   scenarios.run(
     main,
     autostart: false,
@@ -224,222 +223,6 @@ test "a mandatory choice with no field left is printed with a warning" with scen
       stderr: "yangtree: mgmt.yang:6: warning: {warning}\n",
     )
     expect run_command("mgmt.yang -e mgmt:{each("ssh", "tls")}").stderr == ""
-  })
-}
-
-test "--types shows limits, units and defaults from an imported module's typedefs" with scenarios {
-  with_tool(() => {
-    write_module("kinds", `prefix k;`, [
-      `typedef power { type int8 { range "-30 .. 46"; } units dBm; default 10; }`,
-      `typedef indoor-power { type power { range "min..23"; } default 5; }`,
-      `typedef slot { type uint8 { range "1..max"; } default 1; }`,
-      `typedef label { type string { length "1..32"; pattern "[a-z]+"; } }`,
-    ])
-    write_module("radio", `prefix r; import kinds { prefix k; }`, [
-      `grouping transmitter { leaf gain { type k:indoor-power; } }`,
-      `list cell {`,
-      `key id;`,
-      `leaf id { type k:slot; }`,
-      `leaf name { type k:label { length "4..max"; } }`,
-      `leaf limit { type k:power; mandatory true; }`,
-      `leaf boost { type k:indoor-power { range "min..0 | 20..max"; } units dB; default 0; }`,
-      `leaf-list used { type k:slot; min-elements 1; }`,
-      `leaf-list spare { type k:slot; }`,
-      `container data { uses transmitter; }`,
-      `container beacon { uses transmitter { refine gain { default -3; } } }`,
-      `}`,
-    ])
-    expect run_command("--types radio.yang kinds.yang -i kinds") == printed("""
-      module: radio
-        +--rw cell* [id]
-           +--rw id       uint8 (1..max)
-           +--rw name?    string (length 4..32)
-           +--rw limit    int8 (-30..46) [dBm]
-           +--rw boost?   int8 (-30..0|20..23) [dB] = 0
-           +--rw used*    uint8 (1..max)
-           +--rw spare*   uint8 (1..max) = 1
-           +--rw data
-           |  +--rw gain?   int8 (-30..23) [dBm] = 5
-           +--rw beacon
-              +--rw gain?   int8 (-30..23) [dBm] = -3
-      """)
-  })
-}
-
-test "--types shows and explains the values that features and a deviation leave" with scenarios {
-  with_tool(() => {
-    write_module("carrier", `prefix c;`, [
-      `feature fr2;`,
-      `feature sleep;`,
-      `typedef scs {`,
-      `type enumeration {`,
-      `enum khz15;`,
-      `enum khz30;`,
-      `enum khz60;`,
-      `enum khz120 { if-feature fr2; }`,
-      `}`,
-      `default khz30;`,
-      `}`,
-      `typedef width { type uint8 { range "5|10|20"; } units MHz; default 10; }`,
-      `typedef port-ref { type leafref { path "/c:port"; } }`,
-      `grouping numerology { leaf spacing { type scs; } }`,
-      `leaf port { type string; }`,
-      `container tx { uses numerology; }`,
-      `container rx { uses numerology; }`,
-      `leaf bandwidth { type union { type width; type enumeration { enum "best fit"; enum wide { if-feature fr2; } } } }`,
-      `leaf saving { type bits { bit doze { if-feature sleep; } bit off { if-feature "not sleep"; } } }`,
-      `leaf band { type enumeration { enum n258 { if-feature fr2; } } }`,
-      `leaf uplink { type port-ref; }`,
-    ])
-    write_module("vendor", `prefix v; import carrier { prefix c; }`, [
-      `deviation "/c:tx/c:spacing" {`,
-      `deviate replace { type c:scs { enum khz120; enum khz60; enum khz15; } }`,
-      `}`,
-    ])
-    warning =
-      "yangtree: carrier.yang:12: warning: /carrier:tx/spacing doesn't accept its default khz30\n"
-    expect run_command("-t vendor.yang carrier.yang -e carrier:sleep") == printed(
-      """
-        module: carrier
-          +--rw port?        string
-          +--rw tx
-          |  +--rw spacing?   enumeration (khz60, khz15) = khz30
-          +--rw rx
-          |  +--rw spacing?   enumeration (khz15, khz30, khz60) = khz30
-          +--rw bandwidth?   union (uint8 (5|10|20), enumeration ("best fit"))
-          +--rw saving?      bits (doze)
-          +--rw band?        enumeration ()
-          +--rw uplink?      -> /c:port
-        """,
-      stderr: warning,
-    )
-    expect run_command("-t carrier.yang vendor.yang -x /tx/spacing -x bandwidth") == printed(
-      """
-        /carrier:tx/spacing is present
-          defined as leaf spacing (carrier.yang:16)
-          brought in by uses numerology (carrier.yang:18)
-          type c:scs (vendor.yang:4)
-          type was deviated from scs to c:scs (vendor.yang:4)
-          accepts enumeration (khz60, khz15) = khz30
-          through typedef scs (carrier.yang:5)
-          without khz30, because type c:scs doesn't list it (vendor.yang:4)
-          without khz120, because it needs if-feature "fr2" (carrier.yang:10)
-
-        /carrier:bandwidth is present
-          defined as leaf bandwidth (carrier.yang:20)
-          type union (carrier.yang:20)
-          accepts union (uint8 (5|10|20), enumeration ("best fit"))
-          through typedef width (carrier.yang:14)
-          without wide, because it needs if-feature "fr2" (carrier.yang:20)
-        """,
-      stderr: warning,
-    )
-  })
-}
-
-test "--types explains an identityref across modules" with scenarios {
-  with_tool(() => {
-    write_module("timing", `prefix t;`, [
-      `feature gnss;`,
-      `identity source;`,
-      `identity packet;`,
-      `identity ptp { base source; base packet; }`,
-      `identity gps { base source; if-feature gnss; }`,
-      `identity holdover { base source; }`,
-      `leaf source { type identityref { base source; } }`,
-      `leaf backup { type identityref { base source; base packet; } }`,
-    ])
-    write_module("lab", `prefix l; import timing { prefix t; }`, [
-      `identity bench { base t:source; }`,
-    ])
-    write_module("acme", `prefix a; import timing { prefix t; } import lab { prefix l; }`, [
-      `identity white-rabbit { base t:ptp; }`,
-      `identity rubidium { base l:bench; }`,
-    ])
-    expect run_command("-t timing.yang lab.yang acme.yang -i lab -x source -x backup")
-      == printed("""
-        /timing:source is present
-          defined as leaf source (timing.yang:9)
-          type identityref (timing.yang:9)
-          accepts identityref (acme:rubidium, acme:white-rabbit, timing:holdover, timing:ptp)
-          without lab:bench, because it belongs to lab, which is only imported
-          without timing:gps, because it needs if-feature "gnss" (timing.yang:7)
-
-        /timing:backup is present
-          defined as leaf backup (timing.yang:10)
-          type identityref (timing.yang:10)
-          accepts identityref (acme:white-rabbit, timing:ptp)
-        """)
-  })
-}
-
-test "--types tells apart three typedefs of one name, and warns of a stranded default"
-    with scenarios {
-  with_tool(() => {
-    write_module("common", `prefix c;`, [
-      `typedef level { type decimal64 { fraction-digits 1; range "0..46.0"; } units dBm; default 30.0; }`,
-      `grouping transmitter { leaf power { type level; } }`,
-    ])
-    write_module("radio", `prefix r; import common { prefix c; }`, [
-      `container macro {`,
-      `typedef level { type uint8 { range "0..7"; } }`,
-      `uses c:transmitter;`,
-      `leaf log { type level; }`,
-      `}`,
-      `container indoor { uses c:transmitter; }`,
-    ])
-    write_module("vendor", `prefix v; import common { prefix c; } import radio { prefix r; }`, [
-      `typedef level { type c:level { range "min..23.5"; } }`,
-      `deviation "/r:indoor/r:power" { deviate replace { type level; } }`,
-    ])
-    expect run_command("-t common.yang radio.yang vendor.yang") == printed(
-      """
-        module: radio
-          +--rw macro
-          |  +--rw power?   decimal64 (0..46.0) [dBm] = 30.0
-          |  +--rw log?     uint8 (0..7)
-          +--rw indoor
-             +--rw power?   decimal64 (0..23.5) [dBm] = 30.0
-        """,
-      stderr: "yangtree: common.yang:3: warning: /radio:indoor/power doesn't accept its default 30.0\n",
-    )
-  })
-}
-
-test "--types warns of a missing module, and refuses a present field's undefined type"
-    with scenarios {
-  with_tool(() => {
-    write_module("mgmt", `prefix m; import ietf-inet-types { prefix inet; }`, [
-      `feature tls;`,
-      `typedef service-port { type inet:port-number { range "1024..max"; } default 4334; }`,
-      `container call-home {`,
-      `leaf address { type inet:ip-address; }`,
-      `leaf port { type service-port; }`,
-      `leaf cipher { if-feature tls; type cypher-suite; }`,
-      `}`,
-    ])
-    warning = "types aren't followed into ietf-inet-types, because it wasn't supplied"
-    expect run_command("-t mgmt.yang") == printed(
-      """
-        module: mgmt
-          +--rw call-home
-             +--rw address?   inet:ip-address
-             +--rw port?      inet:port-number (1024..max) = 4334
-        """,
-      stderr: "yangtree: mgmt.yang:6: warning: {warning}\n",
-    )
-    expect run_command("-t mgmt.yang -e mgmt:tls") == CommandResult {
-      exit_code: 1,
-      stderr: "yangtree: mgmt.yang:8: mgmt has no typedef named cypher-suite\n",
-    }
-
-    expect run_command("mgmt.yang -e mgmt:tls") == printed("""
-      module: mgmt
-        +--rw call-home
-           +--rw address?   inet:ip-address
-           +--rw port?      service-port
-           +--rw cipher?    cypher-suite
-      """)
   })
 }
 
@@ -1062,160 +845,5 @@ test "a reader that goes away ends the tool with 141" with scenarios {
     process = start_command("a.yang")
     process.close_output()
     expect process.wait_for_exit(1m) == 141
-  })
-}
-
-// Runs the tool on these modules. Naming them in the opposite order has to change nothing.
-fn run_on(sources: [Source], options: Str) -> CommandResult {
-  for source in sources { write_file(source.file, source.contents) }
-  names = sources.map(source => source.file)
-  result = run_command("{options} {names.join(" ")}")
-  expect run_command("{options} {names.reversed().join(" ")}") == result
-  result
-}
-
-// Returns the file and the line that a refusal names, which has to be all that was printed.
-fn fault(result: CommandResult) -> (Text, Int) {
-  expect result.exit_code == 1 and result.stdout == "" and result.stderr.lines().size == 1
-  ["yangtree", file, line, _, ..] = result.stderr.split(':').list() else panic("{result.stderr}")
-  (file.trim(), line.to_int() else panic("{result.stderr}"))
-}
-
-type Mistake =
-  | misspelling
-  | lost_keyword
-  | colon_for_space
-  | lost_brace
-  | missing_name
-  | missing_prefix
-  | repeated_name
-
-// Returns a generated line with the mistake in it, or none if it doesn't suit that statement.
-fn with_mistake(line: Str, mistake: Mistake) -> Text? {
-  (keyword, rest) = line.cut(' ')
-  argument = (try rest).cut(' ').0
-  root = if argument.starts_with("/") { "/" } else { "" }
-  end = if line.ends_with(";") { ";" } else { " \{" }
-  is_reference = keyword is "uses" | "if-feature" | "refine" | "augment" | "deviation"
-
-  // Without one of these, it's the statement around it that's at fault.
-  is_required = keyword is "prefix" | "belongs-to" | "type" | "deviate"
-  match mistake {
-    :misspelling => "x{line}"
-    :lost_keyword if is_reference => "{try rest}"
-    :colon_for_space if not is_required => "{keyword}:{try rest}"
-    :lost_brace if end != ";" => "{line.trim_suffix(end)} description lost;"
-    :missing_name if is_reference or keyword is "include" | "deviate" =>
-      "{keyword} {root}missing{end}"
-    :missing_prefix if is_reference => "{keyword} {root}missing:name{end}"
-    :repeated_name if keyword is "container" | "leaf" | "list" | "choice" | "case" | "rpc" =>
-      "anydata {argument}; {line}"
-    else => none
-  }
-}
-
-test "a mistake on any line of a generated module is reported at that line" (
-  seed: u64,
-  steps: StepCount,
-  mistake: Mistake,
-  has_crlf: Bool,
-) with scenarios {
-  var sources = World(seed, steps).sources(), rng = random.new(seed)
-  var spots = List<(Int, Int, Text)>()
-  for file, source in sources {
-    for index, line in source.text().lines() {
-      if with_mistake(line, mistake) is some(wrong) { spots.push((file, index, wrong)) }
-    }
-  }
-
-  (file, index, wrong) = rng.choice(spots) else panic("there's always a use, and so a container")
-  var lines = sources[file].text().lines().map(line => "{line}")
-  lines[index] = wrong
-  text = (["/* Two lines", "of comment. */"] + lines).join(if has_crlf { "\r\n" } else { "\n" })
-  sources[file] = Source(sources[file].file, text)
-  with_tool(() => {
-    expect fault(run_on(sources, "")) == (sources[file].file, index + 3)
-  })
-}
-
-test "a module that's cut off anywhere is refused" (seed: u64, steps: StepCount) with scenarios {
-  var sources = World(seed, steps).sources(), rng = random.new(seed)
-  at = rng.below(sources.size)
-  sources[at].contents.truncate(rng.below(sources[at].contents.trim_end().size))
-  with_tool(() => {
-    (file, line) = fault(run_on(sources, ""))
-    expect file == sources[at].file and 1 <= line <= line_count(sources[at])
-  })
-}
-
-fn line_count(source: Source) -> Int { source.contents.count(byte => byte == '\n') + 1 }
-
-// Swapping lines or words mostly keeps the syntax, and so reaches the later stages.
-type Damage = lose_byte | change_byte(u8) | insert(Text) | lose_line | swap_lines | copy_word
-type Damages = List<Damage> where 1 <= it.size <= 3
-
-fn damaged(contents: [u8], damage: Damage, edit rng: random.Rng) -> List<u8> {
-  separator: u8 = if damage is :copy_word { ' ' } else { '\n' }
-  var parts = contents.split(separator).map(part => copy part)
-  (one, other) = (rng.below(parts.size), rng.below(parts.size))
-  at = rng.below(contents.size)
-  match damage {
-    :lose_byte => return contents[..at] + contents[at + 1..]
-    :change_byte(byte) => return contents[..at] + [byte] + contents[at + 1..]
-    :insert(text) => return contents[..at] + text.bytes + contents[at..]
-    :lose_line => _ = parts.remove(one)
-    :swap_lines => parts.swap(one, other)
-    :copy_word => parts[one] = parts[other]
-  }
-
-  parts.join([separator])
-}
-
-test "damaged modules give an answer, or else just a file and a line" (
-  seed: u64,
-  steps: StepCount,
-  damages: Damages,
-  is_explaining: Bool,
-) with scenarios {
-  check_damaged(
-    World(seed, steps).sources(),
-    seed,
-    damages,
-    "",
-    if is_explaining { "n2" } else { none },
-  )
-}
-
-test "damaged typedefs and identities give an answer, or else just a file and a line" (
-  seed: u64,
-  leaves: LeafCount,
-  damages: Damages,
-  is_explaining: Bool,
-) with scenarios {
-  check_damaged(
-    Device(seed, leaves).sources(),
-    seed,
-    damages,
-    "--types",
-    if is_explaining { "x" } else { none },
-  )
-}
-
-fn check_damaged(sound: [Source], seed: u64, damages: [Damage], options: Str, explained: Str?) {
-  var sources = copy sound, rng = random.new(seed)
-  for damage in damages {
-    edit source = sources[rng.below(sources.size)]
-    source.contents = damaged(source.contents, damage, edit rng)
-  }
-
-  with_tool(() => {
-    explain = if explained is some(path) { "-x {path}" } else { "" }
-    result = run_on(sources, "{options} -e '*' {explain}")
-    if result.exit_code == 0 or (explained is not none and result.exit_code == 4) {
-      expect result.stderr.lines().all(line => line.contains(": warning: "))
-    } else {
-      (file, line) = fault(result)
-      expect sources.any(source => source.file == file and 1 <= line <= line_count(source))
-    }
   })
 }

@@ -3,10 +3,7 @@ import random
 import ./generator { StepCount, World }
 import ./model
 import ./prefer_model { DeviationCount, Site }
-import ./samples { drawn, module, submodule, typed }
-import ./type_model { Device, LeafCount }
-
-fn World.list_text(self) -> Text { @feature_list.join("\n") }
+import ./samples { drawn, module, submodule }
 
 fn World.drawn(self, explain: Str = "") -> Text {
   drawn(@sources(), @list_text(), explain, @import_only.join(" "))
@@ -112,51 +109,6 @@ test "a file is called missing just when it is, whatever needs it" {
 
   expect problems.size == 1
   expect problems[0].message.contains("wasn't supplied") == (name == "absent")
-}
-
-test "each leaf accepts just what the model's does, for the same reasons" (
-  seed: u64,
-  leaves: LeafCount,
-) {
-  device = Device(seed, leaves)
-  paths = device.leaves.keys().join(" ")
-  explained = drawn(device.sources(), type_model.feature_list, paths, "c", shows_types: true)
-  endings = explained.split_text("\n\n").map(paragraph => {
-    ending = paragraph.cut_text("  accepts ").1 else panic("{paragraph}")
-    "accepts {ending}".lines().map(line => "{line.trim()}")
-  })
-
-  expect endings == device.leaves.map((_, meaning) => meaning.lines())
-
-  rows = device.leaves.map((_, meaning) => "x: {meaning.lines()[0].trim_prefix("accepts ")}")
-  warnings = device.leaves.filter_map((path, meaning) => meaning.warning(path))
-  expect typed(device.sources(), type_model.feature_list, "c").sorted()
-    == (rows + warnings).sorted()
-}
-
-// Every generated type becomes an enumeration, whose one value is the name that the type had.
-fn with_enumerations(source: Source) -> Source {
-  lines = source.text().lines().map(line => {
-    rest = line.strip_prefix("type ") else return "{line}"
-    "type enumeration \{ enum {rest} }"
-  })
-
-  Source(source.file, lines.join("\n"))
-}
-
-test "--types changes no row but for its type, and each field keeps its own" (
-  seed: u64,
-  steps: StepCount,
-) {
-  world = World(seed, steps, has_imports: each(false, true))
-  var fields = copy world.fields
-  for edit field in fields {
-    if edit field.settings.get("type") is some(name) { name = "enumeration ({name})" }
-  }
-
-  sources = world.sources().map(source => with_enumerations(source))
-  expect drawn(sources, world.list_text(), "", world.import_only.join(" "), shows_types: true)
-    == model.tree(fields).trim_end()
 }
 
 test "--prefer gives just what editing the other modules by hand does, and says what it took out" (
