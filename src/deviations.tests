@@ -1,9 +1,10 @@
 import random
 import ./amend
 import ./modules { Source }
-import ./samples { drawn, module, submodule, warnings }
+import ./samples { drawn, module, warnings }
 
-fn base() -> Source {
+// The module a, which uses one grouping twice and refines its power in the first use.
+pub fn base() -> Source {
   module(
     "a",
     `
@@ -16,12 +17,12 @@ fn base() -> Source {
   )
 }
 
-fn on_power(name: Str, deviates: Str) -> Source {
+pub fn on_power(name: Str, deviates: Str) -> Source {
   module(name, "deviation /a:one/a:power \{ {deviates} }")
 }
 
 // Returns the line for /one/power, or else the problem.
-fn power_line(deviations: [Source], prefer: Str = "") -> Text {
+pub fn power_line(deviations: [Source], prefer: Str = "") -> Text {
   lines = drawn([base()] + deviations, prefer: prefer)
     .lines()
     .map(line => "{line.trim_chars(ascii_set(" |"))}")
@@ -216,28 +217,6 @@ test "it doesn't matter which of two modules has which deviation" (
   other: Edits,
 ) {
   expect edited(target, [one, other]) == edited(target, [other, one])
-}
-
-test "an imported module's deviations are ignored, even ones that would be refused" {
-  deviation = each(
-    "deviation /a:one \{ deviate not-supported; }",
-    "deviation /a:two/a:power \{ deviate replace \{ default 1; } }",
-    "deviation /a:one/a:power \{ deviate replace \{ default 2; } }",
-    "deviation /a:one/a:power \{ deviate replace \{ default 5; } }",
-    "deviation /a:one/a:power \{ deviate delete \{ units dBm; } }",
-    "deviation /a:missing \{ deviate not-supported; }",
-    "deviation /unknown:one \{ deviate not-supported; }",
-  )
-  imported: List<Source> = if each(false, true) {
-    [module("b", "include s;"), submodule("s", "b", "import a \{ prefix a; } {deviation}")]
-  } else {
-    [module("b", deviation)]
-  }
-
-  implemented = [base(), on_power("c", "deviate replace \{ default 5; }")]
-  explain = each("", "power")
-  expect drawn(implemented + imported, "", explain, import_only: "b")
-    == drawn(implemented, "", explain)
 }
 
 test "a preferred module's deviations of a node displace all of the others' but their config" {

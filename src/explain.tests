@@ -1,7 +1,7 @@
 import ./modules { Source }
 import ./samples { drawn, module }
 
-fn models() -> List<Source> {
+pub fn models() -> List<Source> {
   [
     module(
       "a",
@@ -100,29 +100,6 @@ test "an input that the tree leaves out says why" {
     /a:r/input is present
       left out of the tree, because it's only implied and holds nothing
       implied by rpc r (a.yang:2)
-    """
-}
-
-test "only the highest imported node is given as a reason, beside any others" {
-  device = module("d", "deviation /a:radio/b:beam \{ deviate not-supported; }")
-  expect drawn(models() + [device], "a:*", explain: "beam", import_only: "b a") == """
-    /a:radio/b:beam is absent
-      because its ancestor /a:radio belongs to a, which is only imported
-      because its ancestor /a:radio needs if-feature "not legacy" (a.yang:5)
-        a:legacy is supported
-      because it is declared not supported, by the deviation at d.yang:2
-      defined as container beam (b.yang:4)
-      brought in by augment /a:radio (b.yang:2)
-    """
-}
-
-test "an imported module's case is the reason for its field, even if it's only implied" {
-  sources = [module("a", "choice c;"), module("b", "augment /a:c \{ anyxml x; }")]
-  expect drawn(sources, explain: "x", import_only: "b") == """
-    /a:c/b:x/x is absent
-      because its ancestor /a:c/b:x belongs to b, which is only imported
-      defined as anyxml x (b.yang:2)
-      brought in by augment /a:c (b.yang:2)
     """
 }
 

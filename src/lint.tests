@@ -133,7 +133,7 @@ test "each choice is judged by its own fields, and only if it's present" {
   expect warnings("container p \{ if-feature f; {inner} }").is_empty()
 }
 
-test "a deviation or a mark can take a mandatory choice's last field" {
+test "a deviation or --import-only can take a mandatory choice's last field" {
   sources = [
     module("a", "choice c \{ mandatory true; }"),
     module("b", "augment /a:c \{ anyxml x; }"),

@@ -1,4 +1,4 @@
-import ./samples { drawn, module, submodule }
+import ./samples { drawn, module }
 
 test "a field needs every condition on its way into the tree" {
   library = module(
@@ -59,55 +59,4 @@ test "a case that an absent augment implies stays absent, whatever is added to i
     module("a", "feature f; choice c; augment /c \{ if-feature f; container x; }"),
     module("b", "augment /a:c/a:x \{ container y; }"),
   ]) == "module: a\n  +--rw (c)?"
-}
-
-test "a module that's only imported lends its groupings, but has no nodes of its own" {
-  library = module(
-    "b",
-    `
-      include s; feature f;
-      grouping g { container x { if-feature f; } uses inner { augment y { container z; } } }
-      container own; rpc r; notification n; uses a:lent;
-      augment /a:top { container added; }
-      `,
-  )
-  part = submodule("s", "b", "grouping inner \{ container y; } container spare;")
-  user = module("a", "grouping lent \{ container l; } container top \{ uses b:g; }")
-  expect drawn([user, library, part], "b:f", import_only: "b") == """
-    module: a
-      +--rw top
-         +--rw x
-         +--rw y
-            +--rw z
-    """
-  expect drawn([user, library, part], import_only: "b")
-    == "module: a\n  +--rw top\n     +--rw y\n        +--rw z"
-  expect drawn([user, library, part], "b:f", import_only: "a b") == ""
-}
-
-test "what's added to an imported module's node, or changed there, is absent with it" {
-  expect drawn(
-    [
-      module("a", "container top;"),
-      module("b", "container own; augment /a:top \{ container added; }"),
-      module(
-        "c",
-        `
-          augment /b:own { container x; }
-          augment /a:top/b:added { container y; }
-          deviation /b:own { deviate add { config false; } }
-          `,
-      ),
-    ],
-    import_only: "b",
-  ) == "module: a\n  +--rw top"
-}
-
-test "an imported module's nodes still have to expand" {
-  (body, problem) = each(
-    ("container x \{ uses a:g; }", "the module a wasn't supplied"),
-    ("container x \{ if-feature f; }", "b has no feature named f"),
-    ("augment /x \{ container y; }", "the top level has no b:x"),
-  )
-  expect drawn([module("b", body)], import_only: "b") == "b.yang:2: {problem}"
 }

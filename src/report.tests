@@ -70,18 +70,18 @@ test "the warnings are just the model's" (seed: u64, steps: StepCount) {
   expect messages.sorted() == (world.feature_warnings + model.warnings(world.fields)).sorted()
 }
 
-test "neither the order of the files and marks nor the files' names change the tree" (
+test "neither the order of the files and options nor the files' names change the tree" (
   seed: u64,
   steps: StepCount,
 ) {
   world = World(seed, steps, has_imports: each(false, true))
-  var sources = world.sources(), marks = copy world.import_only, rng = random.new(seed)
+  var sources = world.sources(), import_only = copy world.import_only, rng = random.new(seed)
   expected = world.drawn()
   for _ in 0..5 {
     rng.shuffle(edit sources)
-    rng.shuffle(edit marks)
+    rng.shuffle(edit import_only)
     renamed = List.filled_by(sources.size, at => Source("{at}.yang", sources[at].contents))
-    expect drawn(renamed, world.list_text(), import_only: marks.join(" ")) == expected
+    expect drawn(renamed, world.list_text(), import_only: import_only.join(" ")) == expected
   }
 }
 
@@ -167,8 +167,8 @@ test "preferring a module that deviates no config never changes which fields are
 test "preferring modules makes no field present or absent" (seed: u64, steps: StepCount) {
   world = World(seed, steps, has_imports: each(false, true))
   names = Set.of(world.fields.map(field => field.step().name)).keys().join(" ")
-  (marks, prefer) = (world.import_only.join(" "), ["a", "b", "c", "a c"][Int(seed % 4)])
-  explained = drawn(world.sources(), world.list_text(), names, marks, prefer)
+  (import_only, prefer) = (world.import_only.join(" "), ["a", "b", "c", "a c"][Int(seed % 4)])
+  explained = drawn(world.sources(), world.list_text(), names, import_only, prefer)
   expect explained.lines().filter(line => not line.starts_with(" "))
     == world.drawn(names).lines().filter(line => not line.starts_with(" "))
 }
