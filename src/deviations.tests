@@ -1,7 +1,7 @@
 import random
 import ./amend
 import ./modules { Source }
-import ./samples { drawn, module, warnings }
+import ./samples { drawn, module }
 
 // The module a, which uses one grouping twice and refines its power in the first use.
 pub fn base() -> Source {
@@ -217,112 +217,4 @@ test "it doesn't matter which of two modules has which deviation" (
   other: Edits,
 ) {
   expect edited(target, [one, other]) == edited(target, [other, one])
-}
-
-test "a preferred module's deviations of a node displace all of the others' but their config" {
-  sources = [
-    on_power("b", "deviate replace \{ type uint8; default 5; } deviate add \{ config false; }"),
-    on_power("c", "deviate replace \{ type int16; }"),
-    on_power("d", "deviate replace \{ default 6; }"),
-  ]
-  expect power_line(sources, prefer: "b") == "+--ro power?   uint8 = 5"
-  expect power_line(sources, prefer: each("c", "c c")) == "+--ro power?   int16 = 20"
-  expect power_line(sources, prefer: each("c d", "d c")) == "+--ro power?   int16 = 6"
-  expect power_line(sources, prefer: each("", "a", "b c", "c b"))
-    == "c.yang:2: this type conflicts with the deviation at b.yang:2"
-}
-
-test "a preferred add or delete is checked against the refined node, before any deviation" {
-  (vendor, site) = each(("b", "c"), ("c", "b"))
-  theirs = on_power(vendor, "deviate delete \{ default 20; } deviate add \{ units dB; }")
-  line = power_line(
-    [theirs, on_power(site, "deviate delete \{ default 20; } deviate add \{ units dBm; }")],
-    prefer: site,
-  )
-  expect line == "+--rw power?   int8"
-  expect power_line([theirs, on_power(site, "deviate add \{ default 5; }")], prefer: site)
-    == "{site}.yang:2: power already has this default, at a.yang:4, so use deviate replace"
-  expect power_line([theirs, on_power(site, "deviate delete \{ units dB; }")], prefer: site)
-    == "{site}.yang:2: power has no units dB to delete"
-}
-
-test "a deviation that's set aside needs a target, but needn't suit it" {
-  site = on_power("c", "deviate replace \{ default 5; }")
-  expect power_line([on_power("b", "deviate delete \{ units dBm; }"), site], prefer: "c")
-    == "+--rw power?   int8 = 5"
-  expect power_line([module("b", "deviation /a:one/a:gain \{ deviate add; }"), site], prefer: "c")
-    == "b.yang:2: /a:one has no a:gain"
-}
-
-test "the nodes above and below a preferred deviation, and other uses, are deviated as before" {
-  (mine, theirs) = each(("one", "one/a:power"), ("one/a:power", "one"), ("two/a:power", "one"))
-  site = module("c", "deviation /a:{mine} \{ deviate add \{ must m; } }")
-  vendor = module("b", "deviation /a:{theirs} \{ deviate add \{ config false; } }")
-  patch = module("d", "deviation /a:{theirs} \{ deviate add \{ config true; } }")
-  expect power_line([site, vendor], prefer: "c") == "+--ro power?   int8 = 20"
-  expect power_line([site, vendor, patch], prefer: "c")
-    == "d.yang:2: this config conflicts with the deviation at b.yang:2"
-}
-
-test "what's below a node inherits from the deviations that are applied to it" {
-  vendor = module("b", "deviation /a:one \{ deviate add \{ config false; } }")
-  site = module("c", "deviation /a:one \{ deviate add \{ must m; } }")
-  expect power_line([vendor, site], prefer: "c") == "+--ro power?   int8 = 20"
-
-  writable = module("c", "deviation /a:one \{ deviate add \{ config true; } }")
-  expect power_line([vendor, writable], prefer: "c") == "+--rw power?   int8 = 20"
-}
-
-test "a config that stands is checked, and can conflict, as without --prefer" {
-  site = on_power("c", each("deviate add \{ must m; }", "deviate not-supported;"))
-  vendor = on_power("b", "deviate add \{ config false; }")
-  expect power_line([vendor, site, on_power("d", "deviate add \{ config true; }")], prefer: "c")
-    == "d.yang:2: this config conflicts with the deviation at b.yang:2"
-  expect power_line([on_power("b", "deviate delete \{ config false; }"), site], prefer: "c")
-    == "b.yang:2: power has no config false to delete"
-}
-
-test "preferring a module never brings back what another declares not supported" {
-  also = each("", "deviate add \{ config true; }")
-  vendor = module("b", "deviation /a:one \{ deviate not-supported; {also} }")
-  site = module("c", "deviation /a:one \{ deviate add \{ config false; } }")
-  expect drawn([base(), vendor, site], prefer: "c")
-    == "module: a\n  +--rw two\n     +--rw power?   int8 = 10"
-}
-
-test "a preferred module that's only imported sets nothing aside" {
-  sources = [base(), on_power("b", "deviate replace \{ default 5; }")]
-  site = on_power("c", "deviate replace \{ default 6; }")
-  explain = each("", "power")
-  expect drawn(sources + [site], "", explain, import_only: "c", prefer: "c")
-    == drawn(sources, "", explain)
-}
-
-test "only a present node gets a warning of what's dropped, even if it has no row" {
-  body = ["extra/a:x", "one/a:power", "two/a:power", "reset/a:input"]
-    .map(path => "deviation /a:{path} \{ deviate add \{ must @; } }")
-    .join("\n")
-  sources = [
-    Source("a.yang", base().contents.replace("feature f;\n", "feature f; rpc reset;\n")),
-    module("b", body.replace("@", "p") + "deviation /a:one \{ deviate not-supported; }"),
-    module("c", body.replace("@", "q")),
-  ]
-  present: List<Text> = [
-    "b.yang:4: --prefer drops this must of /a:two/power",
-    "b.yang:5: --prefer drops this must of /a:reset/input",
-  ]
-  expect warnings(sources, preferred: ["c"]) == present
-  expect warnings(sources, "a:f", preferred: ["c"])
-    == ["b.yang:2: --prefer drops this must of /a:extra/x"] + present
-  expect warnings(sources, import_only: [each("a", "b", "c")], preferred: ["c"]) is some([])
-}
-
-test "a dropped delete gets a warning, unless a preferred module adds or deletes that rule" {
-  vendor = on_power("b", "deviate delete \{ must a; }")
-  other = on_power("c", "deviate add \{ must b; }")
-  expect warnings([base(), vendor, other], preferred: ["c"])
-    is some(["b.yang:2: --prefer drops this must of /a:one/power"])
-
-  same = on_power("c", "deviate {each("add", "delete")} \{ must a; }")
-  expect warnings([base(), vendor, same], preferred: ["c"]) is some([])
 }

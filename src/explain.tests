@@ -102,73 +102,3 @@ test "an input that the tree leaves out says why" {
       implied by rpc r (a.yang:2)
     """
 }
-
-test "what's set aside is named by file and then line, between the changes and what's accepted" {
-  theirs = "deviation /a:x \{ deviate replace \{ default 2; } }"
-  sources = [
-    module("a", "grouping g \{ leaf x \{ type int8; } } uses g \{ refine x \{ default 1; } }"),
-    Source("z.yang", module("b", theirs).contents),
-    module("c", "{theirs} {theirs}{"\n".repeat(8)}{theirs}"),
-    module("d", theirs),
-  ]
-  expect drawn(sources, explain: "x", prefer: "d", shows_types: true) == """
-    /a:x is present
-      defined as leaf x (a.yang:2)
-      brought in by uses g (a.yang:2)
-      type int8 (a.yang:2)
-      default 2 (d.yang:2)
-      default was refined from (not set) to 1 (a.yang:2)
-      default was deviated from 1 to 2 (d.yang:2)
-      the deviation at c.yang:2 was set aside by --prefer
-      the deviation at c.yang:2 was set aside by --prefer
-      the deviation at c.yang:10 was set aside by --prefer
-      the deviation at z.yang:2 was set aside by --prefer
-      accepts int8 = 2
-    """
-}
-
-// Explains x once b, c and then d have deviated it in these ways, with d preferred.
-fn explained_after(deviates: [Str]) -> Text {
-  sources = List.filled_by(3, at => module("bcd"[at..=at], "deviation /a:x \{\n{deviates[at]} }"))
-  drawn([module("a", "anyxml x;")] + sources, explain: "x", prefer: "d")
-}
-
-test "a not-supported that stands is a reason, and only what comes with it is set aside" {
-  (remove, change) = ("deviate not-supported;", "deviate add \{ config false; }")
-  expect explained_after([remove, "{remove} {change}", "deviate add \{ config true; }"]) == """
-    /a:x is absent
-      because it is declared not supported, by the deviation at b.yang:2
-      because it is declared not supported, by the deviation at c.yang:2
-      defined as anyxml x (a.yang:2)
-      config was deviated from (not set) to true (d.yang:3)
-      the deviation at c.yang:2 was set aside by --prefer
-    """
-}
-
-test "a preferred not-supported sets aside all but a config, even a not-supported" {
-  remove = "deviate not-supported;"
-  expect explained_after([remove, "deviate add \{ config false; must m; }", remove]) == """
-    /a:x is absent
-      because it is declared not supported, by the deviation at d.yang:2
-      defined as anyxml x (a.yang:2)
-      config was deviated from (not set) to false (c.yang:3)
-      the deviation at b.yang:2 was set aside by --prefer
-      the deviation at c.yang:2 was set aside by --prefer
-    """
-}
-
-test "what's set aside on an implied case is named for its field, since its path means that" {
-  remove = "deviation /a:pick/a:x \{ deviate not-supported; }"
-  sources = [
-    module("a", "choice pick \{ anyxml x; } augment /pick/x \{ anyxml y; }"),
-    module("b", remove),
-    module("c", remove),
-  ]
-  expect drawn(sources, explain: "/pick/x", prefer: "c") == """
-    /a:pick/x/x is absent
-      because its ancestor /a:pick/x is declared not supported, by the deviation at c.yang:2
-      defined as anyxml x (a.yang:2)
-      the deviation at b.yang:2 was set aside by --prefer
-    """
-  expect not drawn(sources, explain: each("y", "pick"), prefer: "c").contains("set aside")
-}

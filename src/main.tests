@@ -69,261 +69,6 @@ test "a mandatory choice with no field left is printed with a warning" with scen
   })
 }
 
-fn write_site_and_vendor() {
-  write_file(
-    "radio.yang",
-    `
-      module radio {
-        yang-version 1.1; namespace "urn:radio"; prefix r;
-        container cell {
-          leaf power { type int8 { range "-10..40"; } default 10; }
-          leaf band { type uint16; }
-          leaf tilt { type int8; }
-        }
-      }
-      `,
-  )
-  write_module("site", on_radio, [
-    `deviation /r:cell/r:power { deviate replace { type int8 { range "0..17"; } } }`,
-  ])
-  write_module("vendor", on_radio, [
-    `deviation /r:cell/r:power { deviate replace { type int8 { range "0..23"; } default 20; } }`,
-    `deviation /r:cell/r:band { deviate replace { type uint16 { range "48|78"; } } }`,
-    `deviation /r:cell/r:power { deviate add { units dBm; } }`,
-  ])
-}
-
-// The radio's tree, with the vendor's band and this power.
-fn cell_with(power: Str) -> Text {
-  """
-    module: radio
-      +--rw cell
-         +--rw power?   {power}
-         +--rw band?    uint16 (48|78)
-         +--rw tilt?    int8
-    """
-}
-
-// The warning that a property in the vendor's deviations of the power was dropped.
-fn dropped(line: Int, keyword: Str) -> Text {
-  "yangtree: vendor.yang:{line}: warning: --prefer drops this {keyword} of /radio:cell/power\n"
-}
-
-test "either the site's limits or the vendor's can take precedence" with scenarios {
-  with_tool(() => {
-    write_site_and_vendor()
-    expect run_command("radio.yang site.yang vendor.yang --prefer site")
-      == printed(cell_with("int8 (0..17) = 10"), dropped(3, "default") + dropped(5, "units"))
-    expect run_command("vendor.yang site.yang radio.yang -p vendor -p vendor -t")
-      == printed(cell_with("int8 (0..23) [dBm] = 20"))
-  })
-}
-
-test "an explanation names the deviations that --prefer set aside" with scenarios {
-  with_tool(() => {
-    write_site_and_vendor()
-    write_module("patch", on_radio, [
-      `deviation /r:cell/r:power { deviate replace { type int8 { range "0..21"; } } }`,
-    ])
-    expect run_command("radio.yang vendor.yang site.yang patch.yang -p site -t -x power -x band")
-      == printed(
-        """
-          /radio:cell/power is present
-            defined as leaf power (radio.yang:4)
-            default 10 (radio.yang:4)
-            type int8 (0..17) (site.yang:3)
-            type was deviated from int8 (-10..40) to int8 (0..17) (site.yang:3)
-            the deviation at patch.yang:3 was set aside by --prefer
-            the deviation at vendor.yang:3 was set aside by --prefer
-            the deviation at vendor.yang:5 was set aside by --prefer
-            accepts int8 (0..17) = 10
-
-          /radio:cell/band is present
-            defined as leaf band (radio.yang:5)
-            type uint16 (48|78) (vendor.yang:4)
-            type was deviated from uint16 to uint16 (48|78) (vendor.yang:4)
-            accepts uint16 (48|78)
-          """,
-        dropped(3, "default") + dropped(5, "units"),
-      )
-  })
-}
-
-test "preferring a module prefers its submodules too" with scenarios {
-  with_tool(() => {
-    write_site_and_vendor()
-    write_module("site", on_radio, [`include site-power;`])
-    write_file(
-      "site-power.yang",
-      `
-        submodule site-power {
-          yang-version 1.1; belongs-to site { prefix site; } import radio { prefix r; }
-          deviation /r:cell/r:power { deviate delete { default 10; } deviate add { units "dBm/MHz"; } }
-        }
-        `,
-    )
-    expect run_command("radio.yang site.yang site-power.yang vendor.yang -p site -t")
-      == printed(cell_with("int8 (-10..40) [dBm/MHz]"), dropped(3, "type"))
-  })
-}
-
-test "a preferred deviation of a container leaves those of its fields" with scenarios {
-  with_tool(() => {
-    write_site_and_vendor()
-    write_module("site", on_radio, [`deviation /r:cell { deviate add { must "band = 78"; } }`])
-    expect run_command("radio.yang site.yang vendor.yang -p site")
-      == printed(cell_with("int8 (0..23) = 20"))
-  })
-}
-
-test "a conflict between preferred modules, or on another node, is still refused" with scenarios {
-  with_tool(() => {
-    write_site_and_vendor()
-    write_module("patch", on_radio, [
-      `deviation /r:cell/r:band { deviate replace { type uint16 { range "78"; } } }`,
-    ])
-    expect run_command("radio.yang site.yang vendor.yang -p site -p vendor") == CommandResult {
-      exit_code: 1,
-      stderr: "yangtree: vendor.yang:3: this type conflicts with the deviation at site.yang:3\n",
-    }
-
-    expect run_command("radio.yang site.yang vendor.yang patch.yang -p site") == CommandResult {
-      exit_code: 1,
-      stderr: "yangtree: vendor.yang:4: this type conflicts with the deviation at patch.yang:3\n",
-    }
-  })
-}
-
-test "a preferred name that no module has is ignored with a warning" with scenarios {
-  with_tool(() => {
-    write_site_and_vendor()
-    expect run_command("radio.yang vendor.yang -p campus") == printed(
-      cell_with("int8 (0..23) = 20"),
-      stderr: "yangtree: --prefer: warning: campus is ignored, because it wasn't supplied\n",
-    )
-  })
-}
-
-test "a submodule can't be preferred, and nor can a prefix or a file" with scenarios {
-  with_tool(() => {
-    write_module("kit", `prefix k;`, [
-      `include parts;`,
-      `deviation /x { deviate replace { type int8; } }`,
-    ])
-    write_file(
-      "parts.yang",
-      `
-        submodule parts { belongs-to kit { prefix k; }
-          leaf x { type string; }
-          deviation /x { deviate add { default 1; } }
-        }
-        `,
-    )
-    options = each("-p k -p kit.yang -p parts -i z", "-i z -p parts -p k -p parts -p kit.yang")
-    expect run_command("kit.yang parts.yang {options}")
-      == printed("module: kit\n  +--rw x?   int8 = 1", stderr: """
-        yangtree: --import-only: warning: z is ignored, because it wasn't supplied
-        yangtree: --prefer: warning: k is ignored, because it wasn't supplied
-        yangtree: --prefer: warning: kit.yang is ignored, because it wasn't supplied
-        yangtree: --prefer: warning: parts is ignored, because it is a submodule of kit
-
-        """)
-  })
-}
-
-fn write_tx_and_rx() {
-  write_module("radio", `prefix r;`, [
-    `container tx {`,
-    `  leaf power { type int8 { range "-10..40"; } default 10; }`,
-    `}`,
-    `container rx { leaf gain { type int8; } }`,
-  ])
-}
-
-test "a vendor's config gives way only to a preferred config" with scenarios {
-  with_tool(() => {
-    write_tx_and_rx()
-    write_module("site", on_radio, [
-      `deviation /r:tx { deviate add { must "r:power <= 20"; } }`,
-      `deviation /r:rx { deviate add { config true; } }`,
-    ])
-    write_module("vendor", on_radio, [
-      `deviation /r:tx { deviate add { config false; } }`,
-      `deviation /r:rx { deviate add { config false; } }`,
-    ])
-    expect run_command("radio.yang site.yang vendor.yang --prefer site") == printed("""
-      module: radio
-        +--ro tx
-        |  +--ro power?   int8 (-10..40) = 10
-        +--rw rx
-           +--rw gain?   int8
-      """)
-  })
-}
-
-test "a limit that --prefer drops gets a warning" with scenarios {
-  with_tool(() => {
-    write_tx_and_rx()
-    write_module("site", on_radio, [`deviation /r:tx/r:power { deviate replace { default 30; } }`])
-    write_module("vendor", on_radio, [
-      `deviation /r:tx/r:power {`,
-      `  deviate replace {`,
-      `    default 20;`,
-      `    type int8 { range "0..23"; } } }`,
-    ])
-    tree = """
-      module: radio
-        +--rw tx
-        |  +--rw power?   int8 (-10..40) = 30
-        +--rw rx
-           +--rw gain?   int8
-      """
-    expect run_command("radio.yang site.yang vendor.yang -p site") == printed(
-      tree,
-      stderr: "yangtree: vendor.yang:6: warning: --prefer drops this type of /radio:tx/power\n",
-    )
-  })
-}
-
-test "a deviation is named as set aside only if something in it was" with scenarios {
-  with_tool(() => {
-    write_tx_and_rx()
-    write_module("site", on_radio, [
-      `deviation /r:tx { deviate add { must "r:power <= 20"; } }`,
-      `deviation /r:rx { deviate add { must "r:gain <= 9"; } }`,
-    ])
-    write_module("vendor", on_radio, [
-      `deviation /r:tx {`,
-      `  deviate add {`,
-      `    config false;`,
-      `    must "r:power >= 0";`,
-      `  }`,
-      `}`,
-      `deviation /r:rx { deviate add { config false; } }`,
-    ])
-    explained = """
-      /radio:tx is present
-        defined as container tx (radio.yang:3)
-        must "r:power <= 20" (site.yang:3)
-        config false (vendor.yang:5)
-        must was deviated from (not set) to "r:power <= 20" (site.yang:3)
-        config was deviated from (not set) to false (vendor.yang:4)
-        the deviation at vendor.yang:3 was set aside by --prefer
-
-      /radio:rx is present
-        defined as container rx (radio.yang:6)
-        must "r:gain <= 9" (site.yang:4)
-        config false (vendor.yang:9)
-        must was deviated from (not set) to "r:gain <= 9" (site.yang:4)
-        config was deviated from (not set) to false (vendor.yang:9)
-      """
-    expect run_command("radio.yang site.yang vendor.yang -p site -x tx -x rx") == printed(
-      explained,
-      stderr: "yangtree: vendor.yang:6: warning: --prefer drops this must of /radio:tx\n",
-    )
-  })
-}
-
 test "two modules' rules that are spelled alike but name different leaves are both kept"
     with scenarios {
   with_tool(() => {
@@ -581,25 +326,6 @@ test "one replace of two defaults conflicts with a replace for each" with scenar
       `deviation /r:band { deviate replace { default 78; } }`,
     ])
     expect run_command("vendor.yang site.yang radio.yang") == default_conflict(3)
-  })
-}
-
-test "a vendor's not-supported stands, though its other deviation is set aside" with scenarios {
-  with_tool(() => {
-    write_module("radio", `prefix r;`, [`leaf tilt { type int8; }`])
-    write_module("site", on_radio, [`deviation /r:tilt { deviate add { default 2; } }`])
-    write_module("vendor", on_radio, [
-      `deviation /r:tilt { description "Fixed antenna."; deviate not-supported; }`,
-      `deviation /r:tilt { deviate add { units degrees; } }`,
-    ])
-    expect run_command("vendor.yang site.yang radio.yang -p site -x tilt") == printed("""
-      /radio:tilt is absent
-        because it is declared not supported, by the deviation at vendor.yang:3
-          "Fixed antenna."
-        defined as leaf tilt (radio.yang:3)
-        default was deviated from (not set) to 2 (site.yang:3)
-        the deviation at vendor.yang:4 was set aside by --prefer
-      """)
   })
 }
 

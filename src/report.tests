@@ -2,7 +2,6 @@
 import random
 import ./generator { StepCount, World }
 import ./model
-import ./prefer_model { DeviationCount, Site }
 import ./samples { drawn, module, submodule }
 
 fn World.drawn(self, explain: Str = "") -> Text {
@@ -109,66 +108,4 @@ test "a file is called missing just when it is, whatever needs it" {
 
   expect problems.size == 1
   expect problems[0].message.contains("wasn't supplied") == (name == "absent")
-}
-
-test "--prefer gives just what editing the other modules by hand does, and says what it took out" (
-  seed: u64,
-  count: DeviationCount,
-) {
-  site = Site(seed, count)
-  for path in [""] + prefer_model.paths { expect site.drawn(path) == site.expected(path) }
-}
-
-test "no deviation of a present node is dropped unnoticed, and nothing else is warned of" (
-  seed: u64,
-  count: DeviationCount,
-) {
-  site = Site(seed, count)
-  if site.warnings() is some(warnings) { expect warnings == site.expected_warnings() }
-}
-
-// Leaves out what an explanation says about the node's ancestors.
-fn own_lines(paragraph: Str) -> List<Text> {
-  paragraph.lines().filter(line => not line.contains("its ancestor")).map(line => "{line}")
-}
-
-test "preferring a module never changes a node that it doesn't deviate" (
-  seed: u64,
-  count: DeviationCount,
-) {
-  site = Site(seed, count)
-  for path in prefer_model.paths.filter(path => not site.has_preference_at(path)) {
-    (before, after) = (site.without_preferences().drawn(path), site.drawn(path))
-    if before.starts_with("/") and after.starts_with("/") {
-      expect own_lines(after) == own_lines(before)
-    }
-  }
-}
-
-// Returns each row's rw or ro and its name.
-fn access_marks(tree: Str) -> List<Text> {
-  tree.lines().filter_map(line => "{(try line.cut_text("+--").1).cut('?').0}")
-}
-
-test "preferring a module that deviates no config never changes which fields are writable" (
-  seed: u64,
-  count: DeviationCount,
-) {
-  site = Site(seed, count)
-  for name in ["b", "c", "d"] {
-    before = site.without_config_in(name, is_preferred: false).drawn("")
-    after = site.without_config_in(name, is_preferred: true).drawn("")
-    if before.starts_with("module:") and after.starts_with("module:") {
-      expect access_marks(after) == access_marks(before)
-    }
-  }
-}
-
-test "preferring modules makes no field present or absent" (seed: u64, steps: StepCount) {
-  world = World(seed, steps, has_imports: each(false, true))
-  names = Set.of(world.fields.map(field => field.step().name)).keys().join(" ")
-  (import_only, prefer) = (world.import_only.join(" "), ["a", "b", "c", "a c"][Int(seed % 4)])
-  explained = drawn(world.sources(), world.list_text(), names, import_only, prefer)
-  expect explained.lines().filter(line => not line.starts_with(" "))
-    == world.drawn(names).lines().filter(line => not line.starts_with(" "))
 }
