@@ -1,184 +1,30 @@
-// Draws pairs of modules that deviate one node, and knows from how they were drawn whether they
-// agree.
+// Tests when two modules' deviations of one node agree. The tests of musts and uniques are in
+// agreement_rules.tests, and those of how a default's text is read are in agreement_defaults.tests.
+import random
+import server/scenarios { CommandResult, run_command }
+import ./commands { on_radio, printed, write_module }
+import ./deviations { on_power, power_line }
+import ./main { with_tool }
 import ./modules { Source }
-import ./samples { drawn, module, submodule, warnings }
+import ./samples { drawn, module, warnings }
 
 // What a prefix stands for.
-type Import = radio | clock | undeclared
+pub type Import = radio | clock | undeclared
 
 // A module's prefixes p and q.
-data Prefixes { p: Import, q: Import }
+pub data Prefixes { p: Import, q: Import }
 
 // A module that deviates /a:x on its line 2.
-fn on_x(name: Str, prefixes: Prefixes, deviates: Str, also: Str = "") -> Source {
+pub fn on_x(name: Str, prefixes: Prefixes, deviates: Str, also: Str = "") -> Source {
   imports = [("p", prefixes.p), ("q", prefixes.q)]
     .filter(((_, imported)) => imported is not :undeclared)
     .map(((prefix, imported)) => "import {imported.name} \{ prefix {prefix}; }")
   module(name, "{imports.join(" ")} {also} deviation /a:x \{ {deviates} }")
 }
 
-table Rule    | text: Str                          | has_p: Bool | has_q: Bool {
-  bare        | `must "../p = ../q"`               | false       | false
-  shared      | `must "../a:p"`                    | false       | false
-  path        | `must ". <= ../p:limit"`           | true        | false
-  both        | `must "/p:cell[q:id=1]"`           | true        | true
-  in_quotes   | `must "derived-from(., 'q:gnss')"` | false       | true
-  subtracted  | `must ". < 10-p:gain -q:loss"`     | true        | true
-  longer_name | `must "top:x or a-q:x"`            | false       | false
-  on_axis     | `must "child::p:*"`                | true        | false
-  one_leaf    | `unique "p:limit"`                 | true        | false
-  two_leaves  | `unique "p:tx/p:band q:id"`        | true        | true
-}
-
-fn Rule.means_the_same(self, one: Prefixes, other: Prefixes) -> Bool {
-  (not @has_p or one.p == other.p) and (not @has_q or one.q == other.q)
-}
-
-// Returns the file of each must and unique that x has, or else the problem.
-fn rule_files(sources: [Source]) -> Text {
-  explained = drawn(sources, explain: "x")
-  if not explained.starts_with("/a:x is present") { return explained }
-
-  explained.lines()
-    .filter(line => line.words().list() is ["must" | "unique", word, ..] and word != "was")
-    .filter_map(line => (try line.cut_last('(').1).cut('.').0)
-    .join(" ")
-}
-
-test "added rules count as one just when their spelling and their prefixes' meanings are the same" (
-  b: Prefixes,
-  c: Prefixes,
-  d: Prefixes,
-  rule: Rule,
-  other: Rule,
-) {
-  add = "deviate add \{ {rule.text}; }"
-  sources = [module("a", "list x;"), on_x("b", b, add), on_x("c", c, add), on_x("d", d, add)]
-  var kept = "b"
-  if not rule.means_the_same(b, c) { kept += " c" }
-  if not rule.means_the_same(b, d) and not rule.means_the_same(c, d) { kept += " d" }
-  expect rule_files(sources) == kept
-  expect warnings(sources[..3], preferred: ["c"])?.size
-    == if rule.means_the_same(b, c) { 0 } else { 1 }
-  expect rule_files(sources[..2] + [on_x("c", b, "deviate add \{ {other.text}; }")])
-    == if other == rule { "b" } else { "b c" }
-}
-
-test "a delete matches a rule by its spelling, whatever its prefixes mean" (
-  b: Prefixes,
-  c: Prefixes,
-  rule: Rule,
-) {
-  (add, delete) = ("deviate add \{ {rule.text}; }", "deviate delete \{ {rule.text}; }")
-  (bare, ruled) = (module("a", "list x;"), module("a", "list x \{ {rule.text}; }"))
-  added = if rule.means_the_same(b, c) { "b" } else { "b c" }
-  expect rule_files([ruled, on_x("b", b, delete), on_x("c", c, delete)]) == ""
-  expect rule_files([bare, on_x("b", b, add + delete), on_x("c", c, add + delete)]) == ""
-  for (base, both) in [(ruled, delete + add), (ruled, add + delete), (bare, add + delete + add)] {
-    expect rule_files([base, on_x("b", b, both), on_x("c", c, both)]) == added
-  }
-
-  for (first, second) in [(add, delete), (delete, add), (delete, delete + add)] {
-    expect rule_files([ruled, on_x("b", b, first), on_x("c", c, second)])
-      == "c.yang:2: this {rule.text.cut(' ').0} conflicts with the deviation at b.yang:2"
-  }
-}
-
-test "a submodule's rule is read with the submodule's prefixes" {
-  deviation = `deviation /a:x { deviate add { must "own:limit"; } }`
-  expect rule_files([
-    module("a", "list x;"),
-    module("b", "import d \{ prefix own; } {deviation}"),
-    module("d", "include s; import e \{ prefix own; } {deviation}"),
-    submodule("s", "d", "import a \{ prefix a; } {deviation}"),
-  ]) == "b d"
-}
-
-// Kinds of type, and whether a default of each may name something. The last five can't be followed.
-table Kind    | written: Str                        | may_name: Bool {
-  string      | `type string;`                      | false
-  enumeration | `type enumeration { enum n; }`      | false
-  bits        | `type bits { bit n; }`              | false
-  number      | `type int8;`                        | false
-  identityref | `type identityref { base a:n; }`    | true
-  instance    | `type instance-identifier;`         | true
-  union       | `type union { type string; }`       | true
-  leafref     | `type leafref { path "../other"; }` | true
-  unsupplied  | `type far:t;`                       | true
-  undefined   | `type a:missing;`                   | true
-  undeclared  | `type nowhere:t;`                   | true
-  circular    | `type a:circular;`                  | true
-  typeless    | `type a:typeless;`                  | true
-}
-
-// How x comes by its type. One that's overridden is of the opposite kind.
-type Route = direct | typedefs | inner_typedef | replaced | replaced_later | set_aside
-
-table Default | text: Str {
-  bare        | "n"
-  prefixed    | "p:n"
-  other       | "q:n"
-  full        | "radio:n"
-  address     | "p://10.0.0.1"
-}
-
-// A module that replaces the default of x, and may have an identity n.
-data Side { prefixes: Prefixes, has_identity: Bool, default: Default }
-
-fn Side.source(self, name: Str) -> Source {
-  deviate = "deviate replace \{ default '{@default.text}'; }"
-  on_x(name, @prefixes, deviate, if @has_identity { "identity n;" } else { "" })
-}
-
-// The default, if it's read as a name.
-fn Side.named(self, name: Str) -> Text {
-  (imported, rest) = match @default {
-    :bare => return if @has_identity { "{name}:n" } else { "n" }
-    :prefixed => (@prefixes.p, "n")
-    :other => (@prefixes.q, "n")
-    :full => (Import.undeclared, "n")
-    :address => (@prefixes.p, "//10.0.0.1")
-  }
-
-  if imported is :undeclared { @default.text } else { "{imported.name}:{rest}" }
-}
-
-// Returns a, which defines x, and d, which may replace its type.
-fn typed_x(keyword: Str, kind: Kind, route: Route) -> List<Source> {
-  (right, wrong) =
-    (kind.written, if kind.may_name { Kind.string.written } else { Kind.union.written })
-  own = match route {
-    :direct | :set_aside => right
-    :typedefs => "type outer;"
-    :inner_typedef => "type inner;"
-    :replaced | :replaced_later => wrong
-  }
-
-  replacements: List<Str> = match route {
-    :direct | :typedefs | :inner_typedef => []
-    :replaced => [right]
-    :replaced_later => [wrong, right]
-    :set_aside => [wrong]
-  }
-
-  far = `import far { prefix far; }`
-  deviations = replacements.map(each => "deviation /a:x \{ deviate replace \{ {each} } }")
-  [
-    module(
-      "a",
-      """
-        {far} identity n; typedef circular \{ type circular; } typedef typeless;
-        typedef outer \{ type base; } typedef base \{ {right} } typedef inner \{ {wrong} }
-        grouping g \{ typedef inner \{ {right} } {keyword} x \{ {own} } } uses g;
-        """,
-    ),
-    module("d", far + deviations.join(" ")),
-  ]
-}
-
 // Whether b and c are accepted. If not, their defaults have to be the reason. The only warning is
 // that d's type was dropped, if they're preferred.
-fn defaults_agree(sources: [Source], preferred: [Text] = []) -> Bool {
+pub fn defaults_agree(sources: [Source], preferred: [Text] = []) -> Bool {
   if warnings(sources, preferred: preferred) is some(given) {
     expect given.join("")
       == if preferred.is_empty() { "" } else { "d.yang:2: --prefer drops this type of /a:x" }
@@ -190,28 +36,155 @@ fn defaults_agree(sources: [Source], preferred: [Text] = []) -> Bool {
   false
 }
 
-test "defaults are compared by their text, unless their type may name something" (
-  b: Side,
-  c: Side,
-  kind: Kind,
-  route: Route,
-  is_list: Bool,
+// The same changes agree, and different ones conflict.
+
+test "two modules may repeat a deviation, but not contradict each other" {
+  same = "deviate add \{ config false; must b; } deviate replace \{ type t \{ range 1; } }"
+  expect power_line([on_power("c", same), on_power("b", same)]) == "+--ro power?   t (1) = 20"
+  expect power_line([
+    on_power("c", "deviate replace \{ type t \{ range 2; } }"),
+    on_power("b", same),
+  ]) == "c.yang:2: this type conflicts with the deviation at b.yang:2"
+  expect power_line([
+    on_power("c", "deviate replace \{ default 1; }"),
+    on_power("b", "deviate replace \{ default 2; }"),
+  ]) == "c.yang:2: this default conflicts with the deviation at b.yang:2"
+}
+
+test "all that two modules say about a property is compared, and not just their last words" {
+  swap = "deviate delete \{ default 20; } deviate add \{ default 5; }"
+  expect power_line([on_power("b", swap), on_power("c", swap)]) == "+--rw power?   int8 = 5"
+
+  last = "deviate replace \{ default 2; }"
+  both = "deviate replace \{ default 1; } {last}"
+  (first, second) = each((both, last), (last, both))
+  expect power_line([on_power("b", first), on_power("c", second)])
+    == "c.yang:2: this default conflicts with the deviation at b.yang:2"
+}
+
+table Target | definition: Str                          | properties: Str {
+  leaf       | "leaf x \{ type t; default p; must p; }" | "default must units"
+  leaf_list  | "leaf-list x \{ type t; default p; }"    | "default must"
+  list       | "list x \{ unique p; must p; }"          | "unique must"
+}
+
+type Value = p | q
+data DrawnEdit { how: Deviate, property: u8, value: Value }
+type Edits = List<DrawnEdit> where 1 <= it.size <= 2
+
+// Returns the target's properties once b, and then c, have made their edits, or none if refused.
+fn edited(target: Target, by_module: [Edits]) -> List<Text>? {
+  keywords = target.properties.words().list()
+  var sources: List<Source> = [module("a", target.definition)]
+  for index, edits in by_module {
+    deviates = edits.map(change => {
+      keyword = keywords[Int(change.property) % keywords.size]
+      "deviate {change.how.name} \{ {keyword} {change.value.name}; }"
+    })
+
+    sources.push(module(["b", "c"][index], "deviation /a:x \{ {deviates.join(" ")} }"))
+  }
+
+  lines = drawn(sources, explain: "x").lines().map(line => "{line.cut('(').0}")
+  if lines[0] != "/a:x is present" { return none }
+  lines.filter(line => not line.contains(" was deviated ")).sorted()
+}
+
+test "a module that repeats another's deviation changes nothing" (target: Target, edits: Edits) {
+  expect edited(target, [edits, edits]) == edited(target, [edits])
+}
+
+test "it doesn't matter which of two modules has which deviation" (
+  target: Target,
+  one: Edits,
+  other: Edits,
 ) {
-  base = typed_x(if is_list { "leaf-list" } else { "leaf" }, kind, route)
-  preferred: List<Text> = if route is :set_aside { ["b", "c"] } else { [] }
-  for other in [c, Side { ..c, default: b.default }] {
-    expect defaults_agree(base + [b.source("b"), other.source("c")], preferred)
-      == if kind.may_name { b.named("b") == other.named("c") } else { b.default == other.default }
+  expect edited(target, [one, other]) == edited(target, [other, one])
+}
+
+// Names are compared by what they refer to.
+
+test "two modules' own typedefs are different types, even if they share a name" {
+  deviation = "deviation /a:one/a:power \{ deviate replace \{ type level; } }"
+  expect power_line([
+    module("b", "typedef level \{ type int8; } {deviation}"),
+    module("c", "typedef level \{ type string; } {deviation}"),
+  ]) == "c.yang:2: this type conflicts with the deviation at b.yang:2"
+}
+
+// Each place where a deviation names something, which stands at the @.
+const mentions: List<Text> = [
+  "type @;",
+  "type union \{ type int8; type @; }",
+  "type identityref \{ base @; }",
+  "type enumeration \{ enum e \{ if-feature 'not (@)'; } }",
+  "type leafref \{ path '/@[k = current()/../k]/k'; }",
+  "type identityref; default @;",
+]
+
+// A module that deviates the power, and has its own prefixes for the modules a, b and c.
+fn naming(name: Str, mention: Str, owner: Str, edit rng: random.Rng) -> Source {
+  var prefixes: List<Text> = ["a", "b", "c", "p"], head = "", by_module = Map<Text, Text>()
+  rng.shuffle(edit prefixes)
+  for index, other in ["a", "b", "c"] {
+    prefix = "prefix {prefixes[index]};"
+    head += if other == name { prefix } else { "import {other} \{ {prefix} }" }
+    by_module[other] = prefixes[index]
+  }
+
+  // A bare name in a path is in the leaf's module, and not in the one that wrote it.
+  is_bare = owner == name and not mention.contains("path") and rng.below(2) == 0
+  property = mention.replace("@", if is_bare { "n" } else { "{by_module[owner]}:n" })
+  body = "typedef n \{ type int8; } identity n; feature n;"
+    + "deviation /{by_module["a"]}:one/{by_module["a"]}:power \{ deviate replace \{ {property} } }"
+  Source("{name}.yang", "module {name} \{ {head}\n{body} }")
+}
+
+test "two deviations agree just when they name the same things, however they spell them" (
+  seed: u64,
+) {
+  var rng = random.new(seed)
+  for mention in mentions {
+    (one, other) = (["a", "b", "c"][rng.below(3)], ["a", "b", "c"][rng.below(3)])
+    (first, second) = (naming("b", mention, one, edit rng), naming("c", mention, other, edit rng))
+    expected = if one == other { "+--rw power" } else { "conflicts with the deviation at b.yang:2" }
+    expect power_line([first, second]).contains(expected)
   }
 }
 
-test "a choice's defaults are compared by their text" (b: Side, c: Side) {
-  // The choice is absent, so there's no warning that it lacks its default case.
-  choice = module("a", `feature f; choice x { if-feature f; }`)
-  for other in [c, Side { ..c, default: b.default }] {
-    expect defaults_agree([choice, b.source("b"), other.source("c")])
-      == (b.default == other.default)
-  }
+// Blanks in a limit, notes and restated replaces are ignored, and nothing else is.
+
+test "the same limit agrees, even with blanks or a description, or said twice" with scenarios {
+  with_tool(() => {
+    write_module("radio", `prefix r;`, [
+      `leaf power { type int8; }`,
+      `leaf tilt { type int8; }`,
+      `leaf gain { type int8; }`,
+      `leaf name { type string; }`,
+    ])
+    gain = `deviation /r:gain { deviate replace { type int8 { range "1..5"; } } }`
+    write_module("site", on_radio, [
+      `deviation /r:power { deviate replace { type int8 { range "0..23"; } } }`,
+      `deviation /r:tilt { deviate replace { type int8 { range "0..9"; } } }`,
+      gain,
+      `deviation /r:name { deviate replace { type string { length "1..8|16"; } } }`,
+    ])
+    write_module("vendor", on_radio, [
+      `deviation /r:power { deviate replace { type int8 { range "0 .. 23"; } } }`,
+      `deviation /r:tilt { deviate replace { type int8 {`,
+      `  range "0..9" { description "Degrees down."; reference "Data sheet"; } } } }`,
+      gain,
+      gain,
+      `deviation /r:name { deviate replace { type string { length "1..8 | 16"; } } }`,
+    ])
+    expect run_command("vendor.yang site.yang radio.yang") == printed("""
+      module: radio
+        +--rw power?   int8 (0..23)
+        +--rw tilt?    int8 (0..9)
+        +--rw gain?    int8 (1..5)
+        +--rw name?    string (length 1..8|16)
+      """)
+  })
 }
 
 // Changes that all differ. Blanks may stand at each ~, and notes at each @.
@@ -314,6 +287,23 @@ test "one replace of several defaults differs from a replace for each" {
     [Written { change: together, style: :plain }],
     [Change.one, second].map(change => Written { change, style: :plain }),
   )
+}
+
+test "one replace of two defaults conflicts with a replace for each" with scenarios {
+  with_tool(() => {
+    write_module("radio", `prefix r;`, [`leaf-list band { type uint16; default 1; }`])
+    write_module("site", on_radio, [
+      `deviation /r:band { deviate replace { default 48; default 78; } }`,
+    ])
+    write_module("vendor", on_radio, [
+      `deviation /r:band { deviate replace { default 48; } }`,
+      `deviation /r:band { deviate replace { default 78; } }`,
+    ])
+    expect run_command("vendor.yang site.yang radio.yang") == CommandResult {
+      exit_code: 1,
+      stderr: "yangtree: vendor.yang:3: this default conflicts with the deviation at site.yang:3\n",
+    }
+  })
 }
 
 test "a replace repeats an add only if it takes nothing away, and never repeats a delete" {

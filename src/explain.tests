@@ -1,3 +1,6 @@
+import server/scenarios { CommandResult, run_command }
+import ./commands { printed, write_module }
+import ./main { with_tool }
 import ./modules { Source }
 import ./samples { drawn, module }
 
@@ -101,4 +104,51 @@ test "an input that the tree leaves out says why" {
       left out of the tree, because it's only implied and holds nothing
       implied by rpc r (a.yang:2)
     """
+}
+
+test "an explanation follows a field through each use and refine" with scenarios {
+  with_tool(() => {
+    write_module("radio", `prefix r;`, [
+      `grouping tx { leaf power { type int8; default 10; } }`,
+      `grouping loud { uses tx { refine power { default 20; } } }`,
+      `container macro { uses loud { refine power { default 30; } } }`,
+      `container indoor { uses tx; }`,
+    ])
+    expect run_command("radio.yang -x power") == printed("""
+      /radio:macro/power is present
+        defined as leaf power (radio.yang:3)
+        brought in by uses tx (radio.yang:4)
+        brought in by uses loud (radio.yang:5)
+        type int8 (radio.yang:3)
+        default 30 (radio.yang:5)
+        default was refined from 10 to 20 (radio.yang:4)
+        default was refined from 20 to 30 (radio.yang:5)
+
+      /radio:indoor/power is present
+        defined as leaf power (radio.yang:3)
+        brought in by uses tx (radio.yang:6)
+        type int8 (radio.yang:3)
+        default 10 (radio.yang:3)
+      """)
+  })
+}
+
+test "an undefined path's explanation says where else its name is defined" with scenarios {
+  with_tool(() => {
+    write_module("radio", `prefix r;`, [
+      `grouping spare { leaf gain { type int8; } }`,
+      `list cell { key id; leaf id { type uint8; } container tx { leaf power { type int8; } } }`,
+    ])
+    explained = """
+      /r:cell[id='1']/power isn't defined
+        no supplied module puts power in /radio:cell
+        that name is defined at /radio:cell/tx/power
+
+      gain isn't defined
+        no supplied module puts gain in the tree
+        leaf gain (radio.yang:3) is in a grouping that the tree never uses
+      """
+    expect run_command("radio.yang -x \"/r:cell[id='1']/power\" -x gain")
+      == CommandResult { exit_code: 4, stdout: "{explained}\n" }
+  })
 }

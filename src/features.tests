@@ -1,3 +1,6 @@
+import server/scenarios { run_command, write_file }
+import ./commands { printed, write_module }
+import ./main { with_tool }
 import ./samples { module, submodule }
 
 // Returns the supported features, and then any warnings, or else the problem.
@@ -50,4 +53,29 @@ test "an entry that names a submodule is pointed to its module" {
   all = modules.load([module("a", "include s;"), submodule("s", "a", "feature f;")])
   expect resolve(all, [Source("list", "s:f")]).warnings.map(warning => warning.message)
     == ["s:f is ignored, because s is a submodule of a"]
+}
+
+test "a listed feature is off without its prerequisite, and so are the fields that need it"
+    with scenarios {
+  with_tool(() => {
+    write_module("radio", `prefix r;`, [
+      `feature tdd; feature fdd; feature beams; feature sleep;`,
+      `feature tracking { if-feature beams; }`,
+      `leaf pattern { if-feature "tdd and not fdd"; type string; }`,
+      `leaf offset { if-feature "fdd or (tdd and beams)"; type uint16; }`,
+      `leaf interval { if-feature tracking; type uint8; }`,
+      `leaf doze { if-feature sleep; type boolean; }`,
+      `container antenna { if-feature beams; leaf slots { if-feature tdd; type uint8; } }`,
+    ])
+    write_file("unit.features", "# indoor unit\nradio:tdd, radio:tracking  # no radio:beams\n")
+    tree = """
+      module: radio
+        +--rw pattern?   string
+        +--rw doze?      boolean
+      """
+    expect run_command("radio.yang -f unit.features -e radio:sleep") == printed(
+      tree,
+      stderr: "yangtree: unit.features:2: warning: radio:tracking is off, because it needs \"beams\" (radio.yang:4)\n",
+    )
+  })
 }

@@ -1,3 +1,6 @@
+import server/scenarios { run_command }
+import ./commands { printed, write_module }
+import ./main { with_tool }
 import ./modules { Source }
 import ./report
 import ./samples { module, typed }
@@ -101,6 +104,25 @@ test "an imported module's case isn't taken for the one that a default names" {
 }
 
 const unmakeable = "is mandatory, but none of its fields is present"
+
+test "a mandatory choice with no field left is printed with a warning" with scenarios {
+  with_tool(() => {
+    write_module("mgmt", `prefix m;`, [
+      `feature ssh;`,
+      `feature tls;`,
+      `container listen { choice transport {`,
+      `mandatory true;`,
+      `leaf ssh-port { if-feature ssh; type uint16; }`,
+      `case tls { leaf tls-port { if-feature tls; type uint16; } } } }`,
+    ])
+    warning = "/mgmt:listen/transport is mandatory, but none of its fields is present"
+    expect run_command("mgmt.yang") == printed(
+      "module: mgmt\n  +--rw listen\n     +--rw (transport)\n        +--:(tls)",
+      stderr: "yangtree: mgmt.yang:6: warning: {warning}\n",
+    )
+    expect run_command("mgmt.yang -e mgmt:{each("ssh", "tls")}").stderr == ""
+  })
+}
 
 test "a mandatory choice gets a warning if it's left with only cases and choices, or nothing" {
   inside = each(

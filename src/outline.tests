@@ -1,3 +1,6 @@
+import server/scenarios { run_command }
+import ./commands { printed, write_module }
+import ./main { with_tool }
 import ./samples { drawn, module }
 
 test "each kind of node has its marks" {
@@ -73,4 +76,31 @@ test "each word that picks a mark is refused if any letter of it is lost" {
   at = each(0..word.size)
   expect drawn([module("a", body.replace("@", word[..at] + word[at + 1..]))])
     .starts_with("a.yang:2: {keyword} takes ")
+}
+
+test "lists, operations and notifications are printed with their marks" with scenarios {
+  with_tool(() => {
+    write_module("radio", `prefix r;`, [
+      `list cell { key "r:id";`,
+      `  leaf id { type uint8; }`,
+      `  container lock { presence "locked"; status deprecated; when "../id > 1"; }`,
+      `  action restart { input { leaf delay { type uint8; } } } }`,
+      `rpc ping { output { leaf took { type uint16; } } }`,
+      `notification alarm { anydata detail; }`,
+    ])
+    expect run_command("radio.yang") == printed("""
+      module: radio
+        +--rw cell* [id]
+        |  +--rw id   uint8
+        |  x--rw lock! \{when}
+        |  +---x restart
+        |     +---w input
+        |        +---w delay?   uint8
+        +---x ping
+        |  +--ro output
+        |     +--ro took?   uint16
+        +---n alarm
+           +--ro detail?   <anydata>
+      """)
+  })
 }
