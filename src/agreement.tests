@@ -6,7 +6,7 @@ import ./commands { on_radio, printed, write_module }
 import ./deviations { on_power, power_line }
 import ./main { with_tool }
 import ./modules { Source }
-import ./samples { drawn, module, warnings }
+import ./samples { module, refusal, run }
 
 // What a prefix stands for.
 pub type Import = radio | clock | undeclared
@@ -25,15 +25,14 @@ pub fn on_x(name: Str, prefixes: Prefixes, deviates: Str, also: Str = "") -> Sou
 // Whether b and c are accepted. If not, their defaults have to be the reason. The only warning is
 // that d's type was dropped, if they're preferred.
 pub fn defaults_agree(sources: [Source], preferred: [Text] = []) -> Bool {
-  if warnings(sources, preferred: preferred) is some(given) {
-    expect given.join("")
-      == if preferred.is_empty() { "" } else { "d.yang:2: --prefer drops this type of /a:x" }
-    return true
+  answer = run(sources, preferred: preferred) catch problem {
+    expect "{problem}" == "c.yang:2: this default conflicts with the deviation at b.yang:2"
+    return false
   }
 
-  expect drawn(sources, prefer: preferred.join(" "))
-    == "c.yang:2: this default conflicts with the deviation at b.yang:2"
-  false
+  expect answer.warnings.join("")
+    == if preferred.is_empty() { "" } else { "d.yang:2: --prefer drops this type of /a:x" }
+  true
 }
 
 // The same changes agree, and different ones conflict.
@@ -85,8 +84,9 @@ fn edited(target: Target, by_module: [Edits]) -> List<Text>? {
     sources.push(module(["b", "c"][index], "deviation /a:x \{ {deviates.join(" ")} }"))
   }
 
-  lines = drawn(sources, explain: "x").lines().map(line => "{line.cut('(').0}")
-  if lines[0] != "/a:x is present" { return none }
+  answer = run(sources, explain: ["x"]) catch _ { return none }
+  lines = answer.text.lines().map(line => "{line.cut('(').0}")
+  expect lines[0] == "/a:x is present"
   lines.filter(line => not line.contains(" was deviated ")).sorted()
 }
 
@@ -225,10 +225,12 @@ fn history_of(name: Str, history: [Written]) -> Source {
   module(name, deviations.join(" "))
 }
 
-// Explains x once b, and then c, have changed it.
+// Explains x once b, and then c, have changed it, or else returns the problem.
 fn explained_after(b: [Written], c: [Written]) -> Text {
   base = module("a", `leaf-list x { type string; }`)
-  drawn([base, history_of("c", c), history_of("b", b)], explain: "x")
+  run([base, history_of("c", c), history_of("b", b)], explain: ["x"]).text catch problem {
+    "{problem}"
+  }
 }
 
 test "blanks in a limit, notes and repeated replaces change nothing that's shown" (

@@ -5,7 +5,7 @@ import ./commands { on_radio, printed, write_module }
 import ./deviations { on_power, power_line }
 import ./main { with_tool }
 import ./modules { Source }
-import ./samples { drawn, module, submodule, warnings }
+import ./samples { module, run, submodule }
 
 test "two modules' rules that are spelled alike but name different leaves are both kept"
     with scenarios {
@@ -105,8 +105,8 @@ fn Rule.means_the_same(self, one: Prefixes, other: Prefixes) -> Bool {
 
 // Returns the file of each must and unique that x has, or else the problem.
 fn rule_files(sources: [Source]) -> Text {
-  explained = drawn(sources, explain: "x")
-  if not explained.starts_with("/a:x is present") { return explained }
+  explained = run(sources, explain: ["x"]).text catch problem { return "{problem}" }
+  expect explained.starts_with("/a:x is present")
 
   explained.lines()
     .filter(line => line.words().list() is ["must" | "unique", word, ..] and word != "was")
@@ -127,7 +127,7 @@ test "added rules count as one just when their spelling and their prefixes' mean
   if not rule.means_the_same(b, c) { kept += " c" }
   if not rule.means_the_same(b, d) and not rule.means_the_same(c, d) { kept += " d" }
   expect rule_files(sources) == kept
-  expect warnings(sources[..3], preferred: ["c"])?.size
+  expect run(sources[..3], preferred: ["c"]).warnings.size
     == if rule.means_the_same(b, c) { 0 } else { 1 }
   expect rule_files(sources[..2] + [on_x("c", b, "deviate add \{ {other.text}; }")])
     == if other == rule { "b" } else { "b c" }

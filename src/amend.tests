@@ -1,4 +1,4 @@
-import ./samples { drawn, module }
+import ./samples { module, refusal, run }
 
 const radio = "grouping radio \{ container tx \{ leaf power \{ type int8; default 10; } } }"
 
@@ -10,7 +10,7 @@ test "refining one use leaves the earlier and the later ones alone" {
     }
     container after { uses radio; }
     `
-  expect drawn([module("a", radio + body)]) == """
+  expect run([module("a", radio + body)]).text == """
     module: a
       +--rw before
       |  +--rw tx
@@ -29,7 +29,7 @@ test "the outer use's refine wins, even from another module" {
     module("b", radio + "grouping loud \{ uses radio \{ refine b:tx/b:power \{ default 20; } } }")
   user =
     module("a", "uses b:loud \{ refine tx/power \{ default 30; } } container c \{ uses b:loud; }")
-  expect drawn([library, user]) == """
+  expect run([library, user]).text == """
     module: a
       +--rw tx
       |  +--rw power?   int8 = 30
@@ -44,7 +44,7 @@ test "a refine replaces all of a leaf-list's defaults, and reaches into a choice
     grouping g { leaf-list l { type t; default 1; default 2; } choice c { anyxml x; } }
     uses g { refine l { default 3; default 4; } refine c/x/x { mandatory true; } }
     `
-  expect drawn([module("a", body)]) == """
+  expect run([module("a", body)]).text == """
     module: a
       +--rw l*   t = 3, 4
       +--rw (c)?
@@ -55,25 +55,25 @@ test "a refine replaces all of a leaf-list's defaults, and reaches into a choice
 
 test "a refine can't reach a neighbor that came from another use" {
   body = "grouping other \{ anyxml x; } uses radio; uses other \{ refine tx/power \{ default 1; } }"
-  expect drawn([module("a", radio + body)]) == "a.yang:2: the grouping has no tx/power"
+  expect refusal(() => run([module("a", radio + body)])) == "a.yang:2: the grouping has no tx/power"
 }
 
 test "a refine has to suit its target" {
-  refusal = match each(0..4) {
+  (refine, problem) = match each(0..4) {
     0 => ("tx/gain;", "the grouping has no tx/gain")
     1 => ("/tx;", "\"\" isn't a name")
     2 => ("tx \{ default 1; }", "the container tx can't have default")
     else => ("tx/power \{ default 1; default 2; }", "the leaf power can have only one default")
   }
 
-  expect drawn([module("a", radio + "uses radio \{ refine {refusal.0} }")])
-    == "a.yang:2: {refusal.1}"
+  expect refusal(() => run([module("a", radio + "uses radio \{ refine {refine} }")]))
+    == "a.yang:2: {problem}"
 }
 
 test "a refine adds a must to those that are there, in that use alone" {
   body =
     `grouping g { anyxml x { must a; } } uses g { refine x { must b; } } container c { uses g; }`
-  explained = drawn([module("a", body)], explain: "x")
+  explained = run([module("a", body)], explain: ["x"]).text
   musts = explained.lines().filter(line => line.starts_with("  must "))
   expect musts == [
     "  must a (a.yang:2)",

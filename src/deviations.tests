@@ -1,7 +1,7 @@
 // Tests what one module's deviations do. Agreement, --prefer and --import-only have their own
 // files.
 import ./modules { Source }
-import ./samples { drawn, module }
+import ./samples { module, run }
 
 // The module a, which uses one grouping twice and refines its power in the first use.
 pub fn base() -> Source {
@@ -22,11 +22,9 @@ pub fn on_power(name: Str, deviates: Str) -> Source {
 }
 
 // Returns the line for /one/power, or else the problem.
-pub fn power_line(deviations: [Source], prefer: Str = "") -> Text {
-  lines = drawn([base()] + deviations, prefer: prefer)
-    .lines()
-    .map(line => "{line.trim_chars(ascii_set(" |"))}")
-  lines.get(2) else lines[0]
+pub fn power_line(deviations: [Source], preferred: [Text] = []) -> Text {
+  answer = run([base()] + deviations, preferred: preferred) catch problem { return "{problem}" }
+  answer.text.lines()[2].trim_chars(ascii_set(" |"))
 }
 
 test "an unsupported node goes, with all that's under it or added to it" {
@@ -39,15 +37,15 @@ test "an unsupported node goes, with all that's under it or added to it" {
       `,
   )
   rest = "module: a\n  +--rw two\n  |  +--rw power?   int8 = 10\n  +--rw extra"
-  expect drawn([base(), device], "a:f") == rest
-  expect drawn([base(), device]) == "module: a\n  +--rw two\n     +--rw power?   int8 = 10"
+  expect run([base(), device], "a:f").text == rest
+  expect run([base(), device]).text == "module: a\n  +--rw two\n     +--rw power?   int8 = 10"
 }
 
 test "a deviation overrides a refine, in that use alone" {
-  expect drawn([
+  expect run([
     base(),
     on_power("b", "deviate replace \{ type uint8 \{ range 0..9; } default 5; }"),
-  ]) == """
+  ]).text == """
     module: a
       +--rw one
       |  +--rw power?   uint8 (0..9) = 5
@@ -62,7 +60,7 @@ test "properties are added and deleted" {
   ]) == "+--rw power   int8"
   expect power_line([on_power("b", "deviate {each("add", "replace")} \{ config false; }")])
     == "+--ro power?   int8 = 20"
-  expect drawn([
+  expect run([
     module(
       "a",
       `
@@ -70,7 +68,7 @@ test "properties are added and deleted" {
         deviation /l { deviate add { default 3; } deviate delete { default 1; } }
         `,
     ),
-  ]) == "module: a\n  +--rw l*   t = 2, 3"
+  ]).text == "module: a\n  +--rw l*   t = 2, 3"
 }
 
 test "a deviation that doesn't match the model is refused" {

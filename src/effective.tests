@@ -1,4 +1,4 @@
-import ./samples { drawn, module, typed }
+import ./samples { module, refusal, run, typed }
 
 const levels = `
   typedef far { type int8; units dBm; default 1; }
@@ -57,7 +57,7 @@ test "refines and deviations decide what's inherited" {
 
 test "a row keeps its other marks" {
   body = `list l { key x; leaf x { type far; } leaf y { type far; when "../x"; } anydata z; }`
-  expect drawn([module("a", levels + body)], shows_types: true) == """
+  expect run([module("a", levels + body)], shows_types: true).text == """
     module: a
       +--rw l* [x]
          +--rw x    int8 [dBm]
@@ -84,7 +84,7 @@ test "a union can't hold itself, however indirectly" {
     leaf x \{ type t; } typedef t \{ type union \{ type int8; type union \{
     type u; } } } typedef u \{ type a:t; }
     """
-  expect typed([module("a", body)]) == ["a.yang:3: the typedef u ends up using itself"]
+  expect refusal(() => typed([module("a", body)])) == "a.yang:3: the typedef u ends up using itself"
 }
 
 test "a leafref shows its path, and takes nothing from its target" {

@@ -1,4 +1,4 @@
-import ./samples { drawn, expanded, module, submodule }
+import ./samples { expanded, module, run, submodule }
 
 test "nodes nest in the order that they're written" {
   expect expanded([module("a", "container z \{ anyxml y; list x \{ anydata w; } } anyxml v;")])
@@ -65,7 +65,7 @@ test "a module and its submodules share their groupings" {
 
 test "a use hands its when and status to the grouping's top nodes" {
   body = "grouping g \{ container p \{ container q; } } uses g \{ when x; status deprecated; }"
-  expect drawn([module("a", body)]) == "module: a\n  x--rw p \{when}\n     +--rw q"
+  expect run([module("a", body)]).text == "module: a\n  x--rw p \{when}\n     +--rw q"
 }
 
 test "a use that can't be expanded is refused" {
@@ -120,7 +120,7 @@ test "an augment adds cases to a choice, and fields to an input that wasn't writ
     augment /a:c { case k; anyxml y; uses g { refine z { mandatory true; } } }
     augment /a:r/a:input { when "x"; anyxml i; }
     `
-  expect drawn([module("a", "choice c; rpc r;"), module("b", additions)]) == """
+  expect run([module("a", "choice c; rpc r;"), module("b", additions)]).text == """
     module: a
       +--rw (c)?
       |  +--:(b:k)

@@ -2,7 +2,7 @@ import server/scenarios { CommandResult, run_command }
 import ./commands { printed, write_module }
 import ./main { with_tool }
 import ./modules { Source }
-import ./samples { drawn, module }
+import ./samples { module, run }
 
 pub fn models() -> List<Source> {
   [
@@ -38,7 +38,7 @@ pub fn models() -> List<Source> {
 }
 
 test "a present field is traced to its definition, with each change on the way" {
-  expect drawn(models(), "a:mimo a:beams", explain: "/radio/beam/power") == """
+  expect run(models(), "a:mimo a:beams", explain: ["/radio/beam/power"]).text == """
     /a:radio/b:beam/power is present
       defined as leaf power (a.yang:3)
       brought in by uses a:tx (b.yang:4)
@@ -58,7 +58,7 @@ test "a present field is traced to its definition, with each change on the way" 
 test "an absent field gets every reason, down to the feature that's missing" {
   device =
     module("d", "deviation /a:radio/b:beam \{ description 'No\n  array.'; deviate not-supported; }")
-  expect drawn(models() + [device], "a:mimo a:legacy", explain: "beam") == """
+  expect run(models() + [device], "a:mimo a:legacy", explain: ["beam"]).text == """
     /a:radio/b:beam is absent
       because its ancestor /a:radio needs if-feature "not legacy" (a.yang:5)
         a:legacy is supported
@@ -73,33 +73,34 @@ test "an absent field gets every reason, down to the feature that's missing" {
 }
 
 test "each field that a name fits is explained" {
-  expect drawn([module("a", "anyxml x; rpc r \{ output \{ anyxml x; } }")], explain: "x") == """
-    /a:x is present
-      defined as anyxml x (a.yang:2)
+  expect run([module("a", "anyxml x; rpc r \{ output \{ anyxml x; } }")], explain: ["x"]).text
+    == """
+      /a:x is present
+        defined as anyxml x (a.yang:2)
 
-    /a:r/output/x is present
-      defined as anyxml x (a.yang:2)
-    """
+      /a:r/output/x is present
+        defined as anyxml x (a.yang:2)
+      """
 }
 
 test "a path that no module defines gets pointers to the name" {
-  expect drawn(models(), explain: "/radio/power") == """
+  expect run(models(), explain: ["/radio/power"]).text == """
     /radio/power isn't defined
       no supplied module puts power in /a:radio
       that name is defined at /a:radio/b:beam/power
     """
-  expect drawn(models(), explain: "a:gain") == """
+  expect run(models(), explain: ["a:gain"]).text == """
     a:gain isn't defined
       no supplied module puts a:gain in the tree
       leaf gain (a.yang:4) is in a grouping that the tree never uses
     """
-  expect drawn(models(), explain: "/noise")
+  expect run(models(), explain: ["/noise"]).text
     == "/noise isn't defined\n  no supplied module puts noise at the top level"
 }
 
 test "an input that the tree leaves out says why" {
   body = "feature f; rpc r;\naugment /r/input \{ if-feature f; anyxml x; }"
-  expect drawn([module("a", body)], explain: "/r/input") == """
+  expect run([module("a", body)], explain: ["/r/input"]).text == """
     /a:r/input is present
       left out of the tree, because it's only implied and holds nothing
       implied by rpc r (a.yang:2)

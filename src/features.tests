@@ -12,10 +12,10 @@ fn resolved(list: Str, extra: Str = "") -> Text {
     ),
     module("b", "feature beams; feature gps;"),
   ])
-  features = resolve(all, [Source("list", list)]) catch e { return "{e.place}: {e.message}" }
+  features = resolve(all, [Source("list", list)]) catch problem { return "{problem}" }
 
   names = features.supported.map(name => "{name}").sorted()
-  (names + features.warnings.map(warning => "[{warning.place}: {warning.message}]")).join(" ")
+  (names + features.warnings.map(warning => "[{warning}]")).join(" ")
 }
 
 test "only listed features are supported" {

@@ -1,4 +1,4 @@
-import ./samples { module, submodule, typed }
+import ./samples { module, refusal, submodule, typed }
 
 test "an identityref lists what's derived from all its bases, by module and then name" {
   sources = [
@@ -39,7 +39,7 @@ test "an identity is left out for its own module or condition, and not for its b
   ]
   expect typed(sources) == ["x: identityref (a:own, b:open)"]
   expect typed(sources, "b:f") == ["x: identityref (a:own, b:gated, b:open)"]
-  expect typed(sources, "b:f", import_only: "b") == ["x: identityref (a:own)"]
+  expect typed(sources, "b:f", import_only: ["b"]) == ["x: identityref (a:own)"]
 }
 
 test "a base in a module that wasn't supplied gets one warning" {
@@ -78,6 +78,6 @@ test "a wrong identity is a mistake only if a present field's type reaches it" {
   body = `feature f; leaf x { if-feature f; type identityref { base root; } }`
     + ` identity fine; leaf y { type identityref { base fine; } }`
   sources = [module("a", "{body}\n{wrong}"), module("b", "")]
-  expect typed(sources, "a:f") == ["a.yang:{problem}"]
+  expect refusal(() => typed(sources, "a:f")) == "a.yang:{problem}"
   expect typed(sources) == ["y: identityref ()"]
 }

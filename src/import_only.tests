@@ -5,7 +5,7 @@ import ./deviations { base, on_power }
 import ./explain { models }
 import ./main { with_tool }
 import ./modules { Source }
-import ./samples { drawn, module, submodule }
+import ./samples { module, refusal, run, submodule }
 
 const common_body = `
   feature sleep;
@@ -70,20 +70,20 @@ test "a module that's only imported lends its groupings, but has no nodes of its
   )
   part = submodule("s", "b", "grouping inner \{ container y; } container spare;")
   user = module("a", "grouping lent \{ container l; } container top \{ uses b:g; }")
-  expect drawn([user, library, part], "b:f", import_only: "b") == """
+  expect run([user, library, part], "b:f", import_only: ["b"]).text == """
     module: a
       +--rw top
          +--rw x
          +--rw y
             +--rw z
     """
-  expect drawn([user, library, part], import_only: "b")
+  expect run([user, library, part], import_only: ["b"]).text
     == "module: a\n  +--rw top\n     +--rw y\n        +--rw z"
-  expect drawn([user, library, part], "b:f", import_only: "a b") == ""
+  expect run([user, library, part], "b:f", import_only: ["a", "b"]).text == ""
 }
 
 test "what's added to an imported module's node, or changed there, is absent with it" {
-  expect drawn(
+  expect run(
     [
       module("a", "container top;"),
       module("b", "container own; augment /a:top \{ container added; }"),
@@ -96,8 +96,8 @@ test "what's added to an imported module's node, or changed there, is absent wit
           `,
       ),
     ],
-    import_only: "b",
-  ) == "module: a\n  +--rw top"
+    import_only: ["b"],
+  ).text == "module: a\n  +--rw top"
 }
 
 test "an imported module's nodes still have to expand" {
@@ -106,12 +106,12 @@ test "an imported module's nodes still have to expand" {
     ("container x \{ if-feature f; }", "b has no feature named f"),
     ("augment /x \{ container y; }", "the top level has no b:x"),
   )
-  expect drawn([module("b", body)], import_only: "b") == "b.yang:2: {problem}"
+  expect refusal(() => run([module("b", body)], import_only: ["b"])) == "b.yang:2: {problem}"
 }
 
 test "only the highest imported node is given as a reason, beside any others" {
   device = module("d", "deviation /a:radio/b:beam \{ deviate not-supported; }")
-  expect drawn(models() + [device], "a:*", explain: "beam", import_only: "b a") == """
+  expect run(models() + [device], "a:*", explain: ["beam"], import_only: ["b", "a"]).text == """
     /a:radio/b:beam is absent
       because its ancestor /a:radio belongs to a, which is only imported
       because its ancestor /a:radio needs if-feature "not legacy" (a.yang:5)
@@ -124,7 +124,7 @@ test "only the highest imported node is given as a reason, beside any others" {
 
 test "an imported module's case is the reason for its field, even if it's only implied" {
   sources = [module("a", "choice c;"), module("b", "augment /a:c \{ anyxml x; }")]
-  expect drawn(sources, explain: "x", import_only: "b") == """
+  expect run(sources, explain: ["x"], import_only: ["b"]).text == """
     /a:c/b:x/x is absent
       because its ancestor /a:c/b:x belongs to b, which is only imported
       defined as anyxml x (b.yang:2)
@@ -188,9 +188,9 @@ test "an imported module's deviations are ignored, even ones that would be refus
   }
 
   implemented = [base(), on_power("c", "deviate replace \{ default 5; }")]
-  explain = each("", "power")
-  expect drawn(implemented + imported, "", explain, import_only: "b")
-    == drawn(implemented, "", explain)
+  explain: List<Text> = each([], ["power"])
+  expect run(implemented + imported, explain: explain, import_only: ["b"]).text
+    == run(implemented, explain: explain).text
 }
 
 test "--import-only, given once or twice, covers the module's submodules too" with scenarios {

@@ -2,39 +2,35 @@ import server/scenarios { run_command }
 import ./commands { printed, write_module }
 import ./main { with_tool }
 import ./modules { Source }
-import ./report
-import ./samples { module, typed }
+import ./samples { module, run, typed }
 
-fn messages(sources: [Source], features: Str, import_only: [Text] = []) -> List<Text> {
-  made =
-    report.make(report.Request { sources, feature_lists: [Source("list", features)], import_only })
-  made.warnings.map(warning => warning.message)
-}
-
-fn warnings(body: Str) -> List<Text> { messages([module("a", "feature f; {body}")], "") }
+// Returns the warnings about a module whose feature f is off.
+fn warnings_about(body: Str) -> List<Text> { run([module("a", "feature f; {body}")]).warnings }
 
 test "a list that has lost a key gets a warning" {
-  expect warnings("list l \{ key 'a:x y'; leaf x \{ type t; } leaf y \{ if-feature f; type t; } }")
-    == ["/a:l is present, but its key y isn't"]
-  expect warnings("list l \{ if-feature f; key x; leaf x \{ type t; } }").is_empty()
+  expect warnings_about(
+    "list l \{ key 'a:x y'; leaf x \{ type t; } leaf y \{ if-feature f; type t; } }"
+  ) == ["a.yang:2: /a:l is present, but its key y isn't"]
+  expect warnings_about("list l \{ if-feature f; key x; leaf x \{ type t; } }").is_empty()
 }
 
 test "so does a choice that has lost its default case" {
   choice = "choice c \{ default k; case k; }"
-  expect warnings(choice).is_empty()
-  expect warnings(choice + "deviation /c/k \{ deviate not-supported; }")
-    == ["/a:c is present, but its default k isn't"]
+  expect warnings_about(choice).is_empty()
+  expect warnings_about(choice + "deviation /c/k \{ deviate not-supported; }")
+    == ["a.yang:2: /a:c is present, but its default k isn't"]
 }
 
 test "an implied default case is lost with its field" {
   choice = "choice source \{ default gnss; container gnss \{ if-feature '@'; } container ptp; }"
-  lost: List<Text> = ["/a:source is present, but its default gnss isn't"]
-  expect warnings(choice.replace("@", "f")) == lost
+  lost: List<Text> = ["a.yang:2: /a:source is present, but its default gnss isn't"]
+  expect warnings_about(choice.replace("@", "f")) == lost
 
   kept = choice.replace("@", "not f")
-  expect warnings(kept).is_empty()
-  expect warnings(kept + "deviation /source/gnss/gnss \{ deviate not-supported; }") == lost
-  expect warnings(choice.replace("@", "f") + "augment /source/gnss \{ anyxml fix; }").is_empty()
+  expect warnings_about(kept).is_empty()
+  expect warnings_about(kept + "deviation /source/gnss/gnss \{ deviate not-supported; }") == lost
+  expect warnings_about(choice.replace("@", "f") + "augment /source/gnss \{ anyxml fix; }")
+    .is_empty()
 }
 
 test "a default may be a case that another module added, but a key may not" {
@@ -47,9 +43,10 @@ test "a default may be a case that another module added, but a key may not" {
       deviation /a:c { deviate add { default b:x; } }
       `,
   )
-  no_key = "/a:l is present, but its key k isn't"
-  expect messages([base, device], "a:f") == [no_key]
-  expect messages([base, device], "") == ["/a:c is present, but its default x isn't", no_key]
+  no_key = "a.yang:2: /a:l is present, but its key k isn't"
+  expect run([base, device], "a:f").warnings == [no_key]
+  expect run([base, device]).warnings
+    == ["b.yang:4: /a:c is present, but its default x isn't", no_key]
 }
 
 test "another module's case doesn't stand in for a lost default of the same name" {
@@ -61,7 +58,7 @@ test "another module's case doesn't stand in for a lost default of the same name
       deviation /a:c { deviate add { default b:x; } }
       `,
   )
-  expect messages([base, device], "") == ["/a:c is present, but its default x isn't"]
+  expect run([base, device]).warnings == ["b.yang:3: /a:c is present, but its default x isn't"]
 }
 
 type Standing = unwritten | absent | present
@@ -85,12 +82,12 @@ test "a deviated default gets a warning just when the very case that it names is
   imports = "import a \{ prefix b; } import b \{ prefix c; } import c \{ prefix p; }"
   deviation = "deviation /b:c \{ deviate add \{ default {prefix}:x; } }"
   sources.push(Source("d.yang", "module d \{ prefix d; {imports} {deviation} }"))
-  expect messages(sources, "").is_empty() == (standings[named] is :present)
+  expect run(sources).warnings.is_empty() == (standings[named] is :present)
 }
 
 test "a default in a grouping names a case in the module that uses it" {
   library = module("b", "grouping g \{ choice c \{ default b:x; case x; } }")
-  expect messages([module("a", "uses b:g;"), library], "").is_empty()
+  expect run([module("a", "uses b:g;"), library]).warnings.is_empty()
 }
 
 test "an imported module's case isn't taken for the one that a default names" {
@@ -100,7 +97,7 @@ test "an imported module's case isn't taken for the one that a default names" {
     module("b", added),
     module("c", "{added} deviation /a:c \{ deviate add \{ default x; } }"),
   ]
-  expect messages(sources, "", import_only: ["b"]).is_empty()
+  expect run(sources, import_only: ["b"]).warnings.is_empty()
 }
 
 const unmakeable = "is mandatory, but none of its fields is present"
@@ -132,8 +129,8 @@ test "a mandatory choice gets a warning if it's left with only cases and choices
     "case k \{ if-feature f; anyxml x; }",
     "choice inner \{ case k \{ choice deeper \{ anyxml x \{ if-feature f; } } } }",
   )
-  expect warnings("choice c \{ mandatory true; {inside} }") == ["/a:c {unmakeable}"]
-  expect warnings(
+  expect warnings_about("choice c \{ mandatory true; {inside} }") == ["a.yang:2: /a:c {unmakeable}"]
+  expect warnings_about(
     "choice c \{ {each("", "mandatory false;", "mandatory true; if-feature f;")} {inside} }"
   ).is_empty()
 }
@@ -141,18 +138,19 @@ test "a mandatory choice gets a warning if it's left with only cases and choices
 test "any other node is a field, however deep it is among cases and choices" {
   field = each("container x;", "list x;", "anydata x;", "anyxml x;", "leaf-list x \{ type t; }")
   around = each("@", "case k \{ @ }", "choice inner \{ case k \{ choice deeper \{ @ } } }")
-  expect warnings("choice c \{ mandatory true; case empty; {around.replace("@", field)} }")
+  expect warnings_about("choice c \{ mandatory true; case empty; {around.replace("@", field)} }")
     .is_empty()
 }
 
 test "each choice is judged by its own fields, and only if it's present" {
   inner = "choice inner \{ mandatory true; anyxml x \{ if-feature f; } }"
-  expect warnings("choice c \{ mandatory true; case k \{ {inner} anyxml y; } }")
-    == ["/a:c/k/inner {unmakeable}"]
-  expect warnings("choice c \{ mandatory true; case k \{ {inner} } }")
-    == ["/a:c {unmakeable}", "/a:c/k/inner {unmakeable}"]
-  expect warnings("rpc r \{ input \{ {inner} } }") == ["/a:r/input/inner {unmakeable}"]
-  expect warnings("container p \{ if-feature f; {inner} }").is_empty()
+  expect warnings_about("choice c \{ mandatory true; case k \{ {inner} anyxml y; } }")
+    == ["a.yang:2: /a:c/k/inner {unmakeable}"]
+  expect warnings_about("choice c \{ mandatory true; case k \{ {inner} } }")
+    == ["a.yang:2: /a:c {unmakeable}", "a.yang:2: /a:c/k/inner {unmakeable}"]
+  expect warnings_about("rpc r \{ input \{ {inner} } }")
+    == ["a.yang:2: /a:r/input/inner {unmakeable}"]
+  expect warnings_about("container p \{ if-feature f; {inner} }").is_empty()
 }
 
 test "a deviation or --import-only can take a mandatory choice's last field" {
@@ -161,11 +159,11 @@ test "a deviation or --import-only can take a mandatory choice's last field" {
     module("b", "augment /a:c \{ anyxml x; }"),
   ]
   removal = module("c", "deviation /a:c/b:x/b:x \{ deviate not-supported; }")
-  expect messages(sources, "").is_empty()
-  expect messages(sources + [removal], "") == ["/a:c {unmakeable}"]
-  expect messages(sources + [removal], "", import_only: ["c"]).is_empty()
-  expect messages(sources, "", import_only: ["b"]) == ["/a:c {unmakeable}"]
-  expect messages(sources, "", import_only: ["a"]).is_empty()
+  expect run(sources).warnings.is_empty()
+  expect run(sources + [removal]).warnings == ["a.yang:2: /a:c {unmakeable}"]
+  expect run(sources + [removal], import_only: ["c"]).warnings.is_empty()
+  expect run(sources, import_only: ["b"]).warnings == ["a.yang:2: /a:c {unmakeable}"]
+  expect run(sources, import_only: ["a"]).warnings.is_empty()
 }
 
 test "the warning is at the mandatory that stands after refines and deviations" {
@@ -193,13 +191,11 @@ test "the warning is at the mandatory that stands after refines and deviations" 
         mandatory true; } }
       `,
   )
-  expect report.make(report.Request { sources: [base, device] }).warnings
-      .map(each => "{each.place}: {each.message}")
-    == [
-      "a.yang:3: /a:kept/c {unmakeable}",
-      "a.yang:8: /a:refined/c {unmakeable}",
-      "b.yang:5: /a:added/c {unmakeable}",
-    ]
+  expect run([base, device]).warnings == [
+    "a.yang:3: /a:kept/c {unmakeable}",
+    "a.yang:8: /a:refined/c {unmakeable}",
+    "b.yang:5: /a:added/c {unmakeable}",
+  ]
 }
 
 // Says which of these defaults get a warning, in a leaf-list of this type.

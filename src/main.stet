@@ -69,7 +69,7 @@ fn main() -> u8 {
 
   made = make_report(options, queries) catch e {
     return match e {
-      Problem(problem) => stop(1, "{problem.place}: {problem.message}")
+      Problem(problem) => stop(1, "{problem}")
       io.Error(reason) => stop(2, "{reason}")
     }
   }

@@ -1,7 +1,7 @@
 import ./samples { module, submodule }
 
 fn problem_in(sources: [Source]) -> Text {
-  _ = load(sources) catch e { return "{e.place}: {e.message}" }
+  _ = load(sources) catch problem { return "{problem}" }
   "no problem"
 }
 

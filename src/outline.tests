@@ -1,7 +1,7 @@
 import server/scenarios { run_command }
 import ./commands { printed, write_module }
 import ./main { with_tool }
-import ./samples { drawn, module }
+import ./samples { module, refusal, run }
 
 test "each kind of node has its marks" {
   body = `
@@ -17,7 +17,7 @@ test "each kind of node has its marks" {
     rpc ping { output { leaf took { type uint8; } } }
     notification alarm { leaf text { type string; } }
     `
-  expect drawn([module("a", body)]) == """
+  expect run([module("a", body)]).text == """
     module: a
       +--rw cell* [id]
       |  +--rw id       uint8 (1..9)
@@ -44,19 +44,19 @@ test "each kind of node has its marks" {
 }
 
 test "another module's leaf isn't a key for having its name" {
-  expect drawn([
+  expect run([
     module("a", "list l \{ key k; leaf k \{ type t; } }"),
     module("b", "augment /a:l \{ leaf k \{ type t; } }"),
-  ]) == "module: a\n  +--rw l* [k]\n     +--rw k      t\n     +--rw b:k?   t"
+  ]).text == "module: a\n  +--rw l* [k]\n     +--rw k      t\n     +--rw b:k?   t"
 }
 
 test "each module that has nodes gets a heading" {
-  expect drawn([module("c", "container y;"), module("b", ""), module("a", "container x;")])
+  expect run([module("c", "container y;"), module("b", ""), module("a", "container x;")]).text
     == "module: a\n  +--rw x\n\nmodule: c\n  +--rw y"
 }
 
 test "a value can't add a line or control the terminal" {
-  expect drawn([module("a", "leaf x \{ type t; default 'a\nb\u{1b}'; }")])
+  expect run([module("a", "leaf x \{ type t; default 'a\nb\u{1b}'; }")]).text
     == "module: a\n  +--rw x?   t = \"a\\nb\u{fffd}\""
 }
 
@@ -71,11 +71,12 @@ test "each word that picks a mark is refused if any letter of it is lost" {
     ("status", "obsolete"),
   )
   body = "anyxml x \{ {keyword} @; }"
-  expect drawn([module("a", body.replace("@", word))]).starts_with("module: a")
+  expect run([module("a", body.replace("@", word))]).text.starts_with("module: a")
 
   at = each(0..word.size)
-  expect drawn([module("a", body.replace("@", word[..at] + word[at + 1..]))])
-    .starts_with("a.yang:2: {keyword} takes ")
+  misspelled = module("a", body.replace("@", word[..at] + word[at + 1..]))
+  expect refusal(() => run([misspelled])) is some(problem)
+    and problem.starts_with("a.yang:2: {keyword} takes ")
 }
 
 test "lists, operations and notifications are printed with their marks" with scenarios {

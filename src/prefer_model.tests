@@ -102,13 +102,20 @@ fn Site.sources(self) -> List<Source> {
   sources
 }
 
-// Returns the tree, the explanation of a path, or the problem.
-pub fn Site.drawn(self, path: Str) -> Text {
-  samples.drawn(@sources(), "", path, @import_only.join(" "), @preferred.join(" "))
+fn Site.run(self, explain: [Text] = []) -> samples.Answer {
+  samples.run(@sources(), explain: explain, import_only: @import_only, preferred: @preferred)
 }
 
+// Returns the explanation of a path, or the tree if the path is empty, or else the problem.
+pub fn Site.output(self, path: Str) -> Text {
+  explain: List<Text> = if path.is_empty() { [] } else { [path] }
+  @run(explain).text catch problem { "{problem}" }
+}
+
+// Returns the warnings, sorted, or none if the modules are refused.
 pub fn Site.warnings(self) -> List<Text>? {
-  samples.warnings(@sources(), "", @import_only, @preferred)
+  answer = @run() catch _ { return none }
+  answer.warnings.sorted()
 }
 
 pub fn Site.without_preferences(self) -> Site { Site { ..self, preferred: [] } }
@@ -146,11 +153,11 @@ fn Site.left_of(self, deviation: Deviation) -> Deviation {
   }
 }
 
-// What `drawn` should return.
+// What `output` should return.
 pub fn Site.expected(self, path: Str) -> Text {
   left = @deviations.map(each => @left_of(each))
   edited = Site { ..self, deviations: left.filter(each => each.removes or each.change is not none) }
-  text = edited.without_preferences().drawn(path)
+  text = edited.without_preferences().output(path)
   if not text.starts_with("/") { return text }
 
   lines = File.all.flat_map(

@@ -6,7 +6,7 @@ import ./generator { StepCount, World }
 import ./main { with_tool }
 import ./modules { Source }
 import ./prefer_model { DeviationCount, Site }
-import ./samples { drawn, module, warnings }
+import ./samples { module, run }
 
 // Which deviations give way.
 
@@ -148,10 +148,10 @@ test "a preferred module's deviations of a node displace all of the others' but 
     on_power("c", "deviate replace \{ type int16; }"),
     on_power("d", "deviate replace \{ default 6; }"),
   ]
-  expect power_line(sources, prefer: "b") == "+--ro power?   uint8 = 5"
-  expect power_line(sources, prefer: each("c", "c c")) == "+--ro power?   int16 = 20"
-  expect power_line(sources, prefer: each("c d", "d c")) == "+--ro power?   int16 = 6"
-  expect power_line(sources, prefer: each("", "a", "b c", "c b"))
+  expect power_line(sources, preferred: ["b"]) == "+--ro power?   uint8 = 5"
+  expect power_line(sources, preferred: each(["c"], ["c", "c"])) == "+--ro power?   int16 = 20"
+  expect power_line(sources, preferred: each(["c", "d"], ["d", "c"])) == "+--ro power?   int16 = 6"
+  expect power_line(sources, preferred: each([], ["a"], ["b", "c"], ["c", "b"]))
     == "c.yang:2: this type conflicts with the deviation at b.yang:2"
 }
 
@@ -160,21 +160,22 @@ test "a preferred add or delete is checked against the refined node, before any 
   theirs = on_power(vendor, "deviate delete \{ default 20; } deviate add \{ units dB; }")
   line = power_line(
     [theirs, on_power(site, "deviate delete \{ default 20; } deviate add \{ units dBm; }")],
-    prefer: site,
+    preferred: [site],
   )
   expect line == "+--rw power?   int8"
-  expect power_line([theirs, on_power(site, "deviate add \{ default 5; }")], prefer: site)
+  expect power_line([theirs, on_power(site, "deviate add \{ default 5; }")], preferred: [site])
     == "{site}.yang:2: power already has this default, at a.yang:4, so use deviate replace"
-  expect power_line([theirs, on_power(site, "deviate delete \{ units dB; }")], prefer: site)
+  expect power_line([theirs, on_power(site, "deviate delete \{ units dB; }")], preferred: [site])
     == "{site}.yang:2: power has no units dB to delete"
 }
 
 test "a deviation that's set aside needs a target, but needn't suit it" {
   site = on_power("c", "deviate replace \{ default 5; }")
-  expect power_line([on_power("b", "deviate delete \{ units dBm; }"), site], prefer: "c")
+  expect power_line([on_power("b", "deviate delete \{ units dBm; }"), site], preferred: ["c"])
     == "+--rw power?   int8 = 5"
-  expect power_line([module("b", "deviation /a:one/a:gain \{ deviate add; }"), site], prefer: "c")
-    == "b.yang:2: /a:one has no a:gain"
+  expect power_line([module("b", "deviation /a:one/a:gain \{ deviate add; }"), site], preferred: [
+    "c",
+  ]) == "b.yang:2: /a:one has no a:gain"
 }
 
 test "the nodes above and below a preferred deviation, and other uses, are deviated as before" {
@@ -182,17 +183,17 @@ test "the nodes above and below a preferred deviation, and other uses, are devia
   site = module("c", "deviation /a:{mine} \{ deviate add \{ must m; } }")
   vendor = module("b", "deviation /a:{theirs} \{ deviate add \{ config false; } }")
   patch = module("d", "deviation /a:{theirs} \{ deviate add \{ config true; } }")
-  expect power_line([site, vendor], prefer: "c") == "+--ro power?   int8 = 20"
-  expect power_line([site, vendor, patch], prefer: "c")
+  expect power_line([site, vendor], preferred: ["c"]) == "+--ro power?   int8 = 20"
+  expect power_line([site, vendor, patch], preferred: ["c"])
     == "d.yang:2: this config conflicts with the deviation at b.yang:2"
 }
 
 test "a preferred module that's only imported sets nothing aside" {
   sources = [base(), on_power("b", "deviate replace \{ default 5; }")]
   site = on_power("c", "deviate replace \{ default 6; }")
-  explain = each("", "power")
-  expect drawn(sources + [site], "", explain, import_only: "c", prefer: "c")
-    == drawn(sources, "", explain)
+  explain: List<Text> = each([], ["power"])
+  expect run(sources + [site], explain: explain, import_only: ["c"], preferred: ["c"]).text
+    == run(sources, explain: explain).text
 }
 
 // A config or a not-supported that stands.
@@ -230,18 +231,19 @@ test "a vendor's config gives way only to a preferred config" with scenarios {
 test "what's below a node inherits from the deviations that are applied to it" {
   vendor = module("b", "deviation /a:one \{ deviate add \{ config false; } }")
   site = module("c", "deviation /a:one \{ deviate add \{ must m; } }")
-  expect power_line([vendor, site], prefer: "c") == "+--ro power?   int8 = 20"
+  expect power_line([vendor, site], preferred: ["c"]) == "+--ro power?   int8 = 20"
 
   writable = module("c", "deviation /a:one \{ deviate add \{ config true; } }")
-  expect power_line([vendor, writable], prefer: "c") == "+--rw power?   int8 = 20"
+  expect power_line([vendor, writable], preferred: ["c"]) == "+--rw power?   int8 = 20"
 }
 
 test "a config that stands is checked, and can conflict, as without --prefer" {
   site = on_power("c", each("deviate add \{ must m; }", "deviate not-supported;"))
   vendor = on_power("b", "deviate add \{ config false; }")
-  expect power_line([vendor, site, on_power("d", "deviate add \{ config true; }")], prefer: "c")
-    == "d.yang:2: this config conflicts with the deviation at b.yang:2"
-  expect power_line([on_power("b", "deviate delete \{ config false; }"), site], prefer: "c")
+  expect power_line([vendor, site, on_power("d", "deviate add \{ config true; }")], preferred: [
+    "c",
+  ]) == "d.yang:2: this config conflicts with the deviation at b.yang:2"
+  expect power_line([on_power("b", "deviate delete \{ config false; }"), site], preferred: ["c"])
     == "b.yang:2: power has no config false to delete"
 }
 
@@ -249,7 +251,7 @@ test "preferring a module never brings back what another declares not supported"
   also = each("", "deviate add \{ config true; }")
   vendor = module("b", "deviation /a:one \{ deviate not-supported; {also} }")
   site = module("c", "deviation /a:one \{ deviate add \{ config false; } }")
-  expect drawn([base(), vendor, site], prefer: "c")
+  expect run([base(), vendor, site], preferred: ["c"]).text
     == "module: a\n  +--rw two\n     +--rw power?   int8 = 10"
 }
 
@@ -275,7 +277,7 @@ test "a vendor's not-supported stands, though its other deviation is set aside" 
 // Explains x once b, c and then d have deviated it in these ways, with d preferred.
 fn explained_after(deviates: [Str]) -> Text {
   sources = List.filled_by(3, at => module("bcd"[at..=at], "deviation /a:x \{\n{deviates[at]} }"))
-  drawn([module("a", "anyxml x;")] + sources, explain: "x", prefer: "d")
+  run([module("a", "anyxml x;")] + sources, explain: ["x"], preferred: ["d"]).text
 }
 
 test "a not-supported that stands is a reason, and only what comes with it is set aside" {
@@ -381,7 +383,7 @@ test "what's set aside is named by file and then line, between the changes and w
     module("c", "{theirs} {theirs}{"\n".repeat(8)}{theirs}"),
     module("d", theirs),
   ]
-  expect drawn(sources, explain: "x", prefer: "d", shows_types: true) == """
+  expect run(sources, explain: ["x"], preferred: ["d"], shows_types: true).text == """
     /a:x is present
       defined as leaf x (a.yang:2)
       brought in by uses g (a.yang:2)
@@ -404,13 +406,13 @@ test "what's set aside on an implied case is named for its field, since its path
     module("b", remove),
     module("c", remove),
   ]
-  expect drawn(sources, explain: "/pick/x", prefer: "c") == """
+  expect run(sources, explain: ["/pick/x"], preferred: ["c"]).text == """
     /a:pick/x/x is absent
       because its ancestor /a:pick/x is declared not supported, by the deviation at c.yang:2
       defined as anyxml x (a.yang:2)
       the deviation at b.yang:2 was set aside by --prefer
     """
-  expect not drawn(sources, explain: each("y", "pick"), prefer: "c").contains("set aside")
+  expect not run(sources, explain: [each("y", "pick")], preferred: ["c"]).text.contains("set aside")
 }
 
 // The warnings about dropped properties.
@@ -452,20 +454,20 @@ test "only a present node gets a warning of what's dropped, even if it has no ro
     "b.yang:4: --prefer drops this must of /a:two/power",
     "b.yang:5: --prefer drops this must of /a:reset/input",
   ]
-  expect warnings(sources, preferred: ["c"]) == present
-  expect warnings(sources, "a:f", preferred: ["c"])
+  expect run(sources, preferred: ["c"]).warnings == present
+  expect run(sources, "a:f", preferred: ["c"]).warnings
     == ["b.yang:2: --prefer drops this must of /a:extra/x"] + present
-  expect warnings(sources, import_only: [each("a", "b", "c")], preferred: ["c"]) is some([])
+  expect run(sources, import_only: [each("a", "b", "c")], preferred: ["c"]).warnings.is_empty()
 }
 
 test "a dropped delete gets a warning, unless a preferred module adds or deletes that rule" {
   vendor = on_power("b", "deviate delete \{ must a; }")
   other = on_power("c", "deviate add \{ must b; }")
-  expect warnings([base(), vendor, other], preferred: ["c"])
-    is some(["b.yang:2: --prefer drops this must of /a:one/power"])
+  expect run([base(), vendor, other], preferred: ["c"]).warnings
+    == ["b.yang:2: --prefer drops this must of /a:one/power"]
 
   same = on_power("c", "deviate {each("add", "delete")} \{ must a; }")
-  expect warnings([base(), vendor, same], preferred: ["c"]) is some([])
+  expect run([base(), vendor, same], preferred: ["c"]).warnings.is_empty()
 }
 
 // Generated deviations, compared with a model or with a run without the option.
@@ -475,7 +477,7 @@ test "--prefer gives just what editing the other modules by hand does, and says 
   count: DeviationCount,
 ) {
   site = Site(seed, count)
-  for path in [""] + prefer_model.paths { expect site.drawn(path) == site.expected(path) }
+  for path in [""] + prefer_model.paths { expect site.output(path) == site.expected(path) }
 }
 
 test "no deviation of a present node is dropped unnoticed, and nothing else is warned of" (
@@ -497,7 +499,7 @@ test "preferring a module never changes a node that it doesn't deviate" (
 ) {
   site = Site(seed, count)
   for path in prefer_model.paths.filter(path => not site.has_preference_at(path)) {
-    (before, after) = (site.without_preferences().drawn(path), site.drawn(path))
+    (before, after) = (site.without_preferences().output(path), site.output(path))
     if before.starts_with("/") and after.starts_with("/") {
       expect own_lines(after) == own_lines(before)
     }
@@ -515,8 +517,8 @@ test "preferring a module that deviates no config never changes which fields are
 ) {
   site = Site(seed, count)
   for name in ["b", "c", "d"] {
-    before = site.without_config_in(name, is_preferred: false).drawn("")
-    after = site.without_config_in(name, is_preferred: true).drawn("")
+    before = site.without_config_in(name, is_preferred: false).output("")
+    after = site.without_config_in(name, is_preferred: true).output("")
     if before.starts_with("module:") and after.starts_with("module:") {
       expect access_marks(after) == access_marks(before)
     }
@@ -525,11 +527,14 @@ test "preferring a module that deviates no config never changes which fields are
 
 test "preferring modules makes no field present or absent" (seed: u64, steps: StepCount) {
   world = World(seed, steps, has_imports: each(false, true))
-  names = Set.of(world.fields.map(field => field.step().name)).keys().join(" ")
-  (import_only, prefer) = (world.import_only.join(" "), ["a", "b", "c", "a c"][Int(seed % 4)])
-  explained = drawn(world.sources(), world.list_text(), names, import_only, prefer)
+  names = Set.of(world.fields.map(field => field.step().name)).keys()
+  (sources, features, import_only) = (world.sources(), world.list_text(), world.import_only)
+  choices: List<List<Text>> = [["a"], ["b"], ["c"], ["a", "c"]]
+  preferred = choices[Int(seed % 4)]
+  explained =
+    run(sources, features, explain: names, import_only: import_only, preferred: preferred).text
   expect explained.lines().filter(line => not line.starts_with(" "))
-    == drawn(world.sources(), world.list_text(), names, import_only)
+    == run(sources, features, explain: names, import_only: import_only).text
       .lines()
       .filter(line => not line.starts_with(" "))
 }

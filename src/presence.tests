@@ -1,4 +1,4 @@
-import ./samples { drawn, module }
+import ./samples { module, run }
 
 test "a field needs every condition on its way into the tree" {
   library = module(
@@ -21,10 +21,10 @@ test "a field needs every condition on its way into the tree" {
       `,
   )
   needed = ["b:parent", "b:own", "b:inner-use", "a:augment", "a:outer-use", "a:refine"]
-  expect drawn([library, user], needed.join(" ")).contains("field")
+  expect run([library, user], needed.join(" ")).text.contains("field")
 
   left_out = needed[each(0..6)]
-  expect not drawn([library, user], needed.filter(name => name != left_out).join(" "))
+  expect not run([library, user], needed.filter(name => name != left_out).join(" ")).text
     .contains("field")
 }
 
@@ -36,7 +36,7 @@ test "a condition on one use leaves another use alone" {
     container two { uses g { if-feature f; } }
     container three { uses g { refine y { if-feature "not f"; } } }
     `
-  expect drawn([module("a", body)]) == """
+  expect run([module("a", body)]).text == """
     module: a
       +--rw one
       |  +--rw y
@@ -49,14 +49,14 @@ test "a condition on one use leaves another use alone" {
 
 test "an absent field takes its implied case along, unless something else is in it" {
   base = module("a", "feature f; choice c \{ container x \{ if-feature f; } }")
-  expect drawn([base]) == "module: a\n  +--rw (c)?"
-  expect drawn([base, module("b", "augment /a:c/a:x \{ container y; }")])
+  expect run([base]).text == "module: a\n  +--rw (c)?"
+  expect run([base, module("b", "augment /a:c/a:x \{ container y; }")]).text
     == "module: a\n  +--rw (c)?\n     +--:(x)\n        +--rw b:y"
 }
 
 test "a case that an absent augment implies stays absent, whatever is added to it" {
-  expect drawn([
+  expect run([
     module("a", "feature f; choice c; augment /c \{ if-feature f; container x; }"),
     module("b", "augment /a:c/a:x \{ container y; }"),
-  ]) == "module: a\n  +--rw (c)?"
+  ]).text == "module: a\n  +--rw (c)?"
 }

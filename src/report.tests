@@ -2,15 +2,16 @@
 import random
 import ./generator { StepCount, World }
 import ./model
-import ./samples { drawn, module, submodule }
+import ./samples { module, run, submodule }
 
-fn World.drawn(self, explain: Str = "") -> Text {
-  drawn(@sources(), @list_text(), explain, @import_only.join(" "))
+// Returns the tree, or the explanations of these paths.
+fn World.output(self, explain: [Text] = []) -> Text {
+  run(@sources(), @list_text(), explain: explain, import_only: @import_only).text
 }
 
 test "the tree is just the model's, line for line" (seed: u64, steps: StepCount) {
   world = World(seed, steps, has_imports: each(false, true))
-  expect world.drawn() == model.tree(world.fields).trim_end()
+  expect world.output() == model.tree(world.fields).trim_end()
 }
 
 // Cuts off the place that a cause or a warning points to.
@@ -33,7 +34,7 @@ test "every field's explanation gives just the model's causes" (seed: u64, steps
   // An implied case can't be asked about, since its path means its field.
   fields = world.fields.filter(field => not (field.is_implied and field.step().kind is :case))
   paths = fields.map(field => field.path.map(step => "/{step.module}:{step.name}").join(""))
-  paragraphs = world.drawn(paths.join(" ")).split_text("\n\n").list()
+  paragraphs = world.output(paths).split_text("\n\n").list()
   expected = fields
     .flat_map(asked => fields.filter(field => model.fits(asked.path, field.path)))
     .map(field => model.verdict(world.fields, field))
@@ -50,8 +51,8 @@ test "an explanation gives a reason just when its field isn't in the tree" (
 ) {
   world = World(seed, steps, has_imports: each(false, true))
   in_tree = model.shown_paths(world.fields)
-  names = Set.of(world.fields.map(field => field.step().name)).keys().join(" ")
-  for paragraph in world.drawn(names).split_text("\n\n") {
+  names = Set.of(world.fields.map(field => field.step().name)).keys()
+  for paragraph in world.output(names).split_text("\n\n") {
     lines = paragraph.lines()
     expect lines[1].contains("because ") == not in_tree.has(lines[0].cut(' ').0)
   }
@@ -75,12 +76,12 @@ test "neither the order of the files and options nor the files' names change the
 ) {
   world = World(seed, steps, has_imports: each(false, true))
   var sources = world.sources(), import_only = copy world.import_only, rng = random.new(seed)
-  expected = world.drawn()
+  expected = world.output()
   for _ in 0..5 {
     rng.shuffle(edit sources)
     rng.shuffle(edit import_only)
     renamed = List.filled_by(sources.size, at => Source("{at}.yang", sources[at].contents))
-    expect drawn(renamed, world.list_text(), import_only: import_only.join(" ")) == expected
+    expect run(renamed, world.list_text(), import_only: import_only).text == expected
   }
 }
 

@@ -12,8 +12,12 @@ pub Place is Shown {
   }
 }
 
-// A mistake in the input, which stops the run.
+// Something that's wrong in the input. It's either a mistake, which stops the run, or a warning.
 pub data Problem { place: Place, message: Text }
+
+pub Problem is Shown {
+  fn text(self) -> Text { "{@place}: {@message}" }
+}
 
 pub data Statement {
   keyword: Keyword,

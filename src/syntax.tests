@@ -4,7 +4,7 @@ fn description_of(argument: Str) -> Text {
 }
 
 fn problem_in(text: Str) -> Text {
-  _ = parse("m.yang", text) catch e { return "{e.place}: {e.message}" }
+  _ = parse("m.yang", text) catch problem { return "{problem}" }
   "no problem"
 }
 

@@ -1,4 +1,4 @@
-import ./samples { drawn, module, submodule, typed }
+import ./samples { module, refusal, run, submodule, typed }
 
 test "a built-in type is itself, even if a typedef has its name" {
   name = each(
@@ -27,7 +27,7 @@ test "typedefs are followed across modules and submodules, even imported ones" {
     module("b", `include s; typedef t { type u; } typedef v { type int8; }`),
     submodule("s", "b", `typedef u { type own:v; }`),
   ]
-  expect typed(sources, import_only: each("", "b")) == ["x: int8"]
+  expect typed(sources, import_only: each([], ["b"])) == ["x: int8"]
 }
 
 test "a name means the nearest typedef around where it's written" {
@@ -100,8 +100,8 @@ test "a wrong typedef is a mistake only if a present field's type is followed to
     ),
   )
   sources = [module("a", "feature f; leaf x \{ if-feature f; type t; }\n{wrong}"), module("b", "")]
-  expect typed(sources, "a:f") == [problem]
+  expect refusal(() => typed(sources, "a:f")) == problem
   expect typed(sources) == []
-  expect typed(sources, "a:f", import_only: "a") == []
-  expect drawn(sources, "a:f").starts_with("module: a\n  +--rw x?   t")
+  expect typed(sources, "a:f", import_only: ["a"]) == []
+  expect run(sources, "a:f").text.starts_with("module: a\n  +--rw x?   t")
 }

@@ -6,7 +6,7 @@ import ./generator { StepCount, World }
 import ./main { with_tool }
 import ./model
 import ./modules { Source }
-import ./samples { drawn, module, typed }
+import ./samples { module, run, typed }
 import ./type_model { Device, LeafCount }
 
 test "--types shows limits, units and defaults from an imported module's typedefs" with scenarios {
@@ -226,9 +226,10 @@ test "--types warns of a missing module, and refuses a present field's undefined
 }
 
 // Returns the lines that --types adds to the end of an explanation.
-fn added_by_types(sources: [Source], path: Str, import_only: Str = "") -> Text {
-  without = drawn(sources, "", path, import_only)
-  drawn(sources, "", path, import_only, shows_types: true).strip_prefix(without)
+fn added_by_types(sources: [Source], path: Str, import_only: [Text] = []) -> Text {
+  without = run(sources, explain: [path], import_only: import_only).text
+  run(sources, explain: [path], import_only: import_only, shows_types: true).text
+      .strip_prefix(without)
     else panic("the other lines stay as they are")
 }
 
@@ -265,7 +266,7 @@ test "a union's members take turns, and a typedef that they share is named once"
     leaf-list x \{ type union \{ type inner; type last; } }
     """
   other = `feature f; identity root; identity i { base root; if-feature f; }`
-  expect added_by_types([module("a", body), module("b", other)], "x", import_only: "b") == """
+  expect added_by_types([module("a", body), module("b", other)], "x", import_only: ["b"]) == """
 
       accepts union (union (bits (y), identityref ()), bits ())
       through typedef inner (a.yang:3)
@@ -288,8 +289,14 @@ test "each leaf accepts just what the model's does, for the same reasons" (
   leaves: LeafCount,
 ) {
   device = Device(seed, leaves)
-  paths = device.leaves.keys().join(" ")
-  explained = drawn(device.sources(), type_model.feature_list, paths, "c", shows_types: true)
+  paths = device.leaves.keys()
+  explained = run(
+    device.sources(),
+    type_model.feature_list,
+    explain: paths,
+    import_only: ["c"],
+    shows_types: true,
+  ).text
   endings = explained.split_text("\n\n").map(paragraph => {
     ending = paragraph.cut_text("  accepts ").1 else panic("{paragraph}")
     "accepts {ending}".lines().map(line => "{line.trim()}")
@@ -299,7 +306,7 @@ test "each leaf accepts just what the model's does, for the same reasons" (
 
   rows = device.leaves.map((_, meaning) => "x: {meaning.lines()[0].trim_prefix("accepts ")}")
   warnings = device.leaves.filter_map((path, meaning) => meaning.warning(path))
-  expect typed(device.sources(), type_model.feature_list, "c").sorted()
+  expect typed(device.sources(), type_model.feature_list, import_only: ["c"]).sorted()
     == (rows + warnings).sorted()
 }
 
@@ -324,6 +331,6 @@ test "--types changes no row but for its type, and each field keeps its own" (
   }
 
   sources = world.sources().map(source => with_enumerations(source))
-  expect drawn(sources, world.list_text(), "", world.import_only.join(" "), shows_types: true)
+  expect run(sources, world.list_text(), import_only: world.import_only, shows_types: true).text
     == model.tree(fields).trim_end()
 }

@@ -1,4 +1,4 @@
-import ./samples { module, typed }
+import ./samples { module, refusal, typed }
 
 const modes = `
   feature f;
@@ -40,7 +40,7 @@ test "a wrong if-feature is a mistake, even on a value that's left out anyway" {
   )
   body = `feature f; feature shown; leaf x { if-feature shown; type t { enum p; } }`
     + "typedef t \{ type enumeration \{ enum p; enum q \{ if-feature f;\nif-feature {condition}; } } }"
-  expect typed([module("a", body)], "a:shown") == ["a.yang:3: {problem}"]
+  expect refusal(() => typed([module("a", body)], "a:shown")) == "a.yang:3: {problem}"
   expect typed([module("a", body)]) == []
 }
 
