@@ -4,6 +4,7 @@ import ./amend { Deviate }
 import ./edits { Edit, Meaning, StatementId, Subject }
 import ./keywords { Keyword }
 import ./modules { Modules, Name, Unit }
+import ./spelling { split_prefix, without_blanks }
 import ./syntax { Statement }
 import ./tree { Id, Node, Tree }
 import ./typedefs { Typedefs }
@@ -166,7 +167,7 @@ fn value_of(change: Edit, is_text: Bool, all: Modules) -> List<Text> {
 fn words(statement: Statement, unit: Unit, all: Modules) -> List<Text> {
   argument = match statement.keyword {
     :description | :reference => return []
-    :range | :length => statement.argument.words().list().join("")
+    :range | :length => without_blanks(statement.argument)
     else => with_full_names(statement, unit, all)
   }
 
@@ -192,7 +193,7 @@ fn with_full_names(statement: Statement, unit: Unit, all: Modules) -> Text {
     text += input.eat_until_one_of(name_bytes)
     word = input.eat_while(name_bytes)
     own = Name { module: unit.module, local: word }
-    if word.cut(':') is (prefix, some(local))
+    if split_prefix(word) is (some(prefix), local)
         and unit.modules_by_prefix.get(prefix) is some(module) {
       text += "{Name { module, local }}"
     } else if kind is some(keyword) and all.defines(keyword, own) {

@@ -1,5 +1,6 @@
 // The expressions of if-feature statements (RFC 7950, section 7.20.2).
 import ./modules { Modules, Name, Unit }
+import ./spelling { one_line }
 import ./syntax { Statement }
 
 pub type Expression =
@@ -25,7 +26,7 @@ pub spec fn cover(conditions: [Condition], holder: Statement) -> Bool {
   }
 }
 
-pub fn Condition.text(self) -> Text { "\"{@statement.argument.words().list().join(" ")}\"" }
+pub fn Condition.text(self) -> Text { "\"{one_line(@statement.argument)}\"" }
 
 // What an expression means, for claims.
 pub spec fn is_true(expression: Expression, supported: Set<Name>) -> Bool {

@@ -5,8 +5,9 @@ import ./effective { Field, Fields }
 import ./features { Features }
 import ./lookup { Query, Step }
 import ./modules { Modules, Name }
-import ./outline { one_line, quoted }
+import ./outline { quoted }
 import ./presence { Profile }
+import ./spelling { one_line }
 import ./syntax { Place, Statement }
 import ./tree { Change, Id, Node, Tree }
 import ./values { Reason }

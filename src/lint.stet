@@ -1,10 +1,11 @@
-// Warns where features or deviations leave a tree that a device can't really have, or where
-// a type can't be followed.
+// Warns where features or deviations leave a tree that a device can't really have, where --prefer
+// drops a property, and where a type can't be followed or doesn't accept its default.
 import ./edits { Edit }
 import ./effective { Fields, Type }
 import ./modules { Modules, Name }
 import ./outline { quoted }
 import ./presence { Profile }
+import ./spelling { split_prefix }
 import ./syntax { Problem, Statement }
 import ./tree { Id, Tree, is_within_parent, reaches_ancestors }
 
@@ -43,7 +44,7 @@ pub fn dangling_names(tree: Tree, all: Modules, is_shown: [Bool]) -> List<Proble
     for word in statement.argument.words() {
       if named_child(tree, all, id, statement, word) is some(child) and is_shown[child] { continue }
 
-      local = word.cut(':').1 else word
+      (_, local) = split_prefix(word)
       warnings.push(
         statement.problem(
           "{tree.path(id)} is present, but its {statement.keyword.text} {local} isn't"
@@ -58,15 +59,14 @@ pub fn dangling_names(tree: Tree, all: Modules, is_shown: [Bool]) -> List<Proble
 // A key is always in its list's module, but a default may name a case that another module added.
 fn named_child(tree: Tree, all: Modules, id: Id, statement: Statement, word: Str) -> Id? {
   node = tree.nodes[id]
-  (first, second) = word.cut(':')
-  local = second else first
+  (prefix, local) = split_prefix(word)
 
   // Only a deviation's prefix says whose case it is. A grouping's nodes move to the using module.
   is_deviated = node.details.changes.any(
     change => change.by.keyword is :deviate and change.keyword == statement.keyword
   )
-  if is_deviated and second is not none {
-    module = try all.unit_of(statement).modules_by_prefix.get(first)
+  if is_deviated and prefix is some(written) {
+    module = try all.unit_of(statement).modules_by_prefix.get(written)
     return tree.child(id, Name { module, local })
   }
 

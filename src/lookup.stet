@@ -1,6 +1,7 @@
 // Finds the nodes that a person means by a path, whether the device has them or not.
 import ./keywords
 import ./modules { Modules, Name }
+import ./spelling { split_prefix }
 import ./tree { Id, Tree }
 
 // The qualifier is a module's name or its own prefix. Without one, any module will do.
@@ -15,10 +16,10 @@ pub fn parse(text: Str) -> Query? {
   path = try without_predicates(text)
   var steps = List<Step>()
   for word in path.trim_prefix("/").split('/') {
-    (first, second) = word.cut(':')
-    name = second else first
-    if not keywords.is_identifier(first) or not keywords.is_identifier(name) { return none }
-    steps.push(Step { qualifier: if second is none { none } else { first }, name })
+    (qualifier, name) = split_prefix(word)
+    if qualifier is some(written) and not keywords.is_identifier(written) { return none }
+    if not keywords.is_identifier(name) { return none }
+    steps.push(Step { qualifier, name })
   }
 
   Query { text, is_absolute: path.starts_with("/"), steps }

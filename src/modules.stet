@@ -1,5 +1,6 @@
 // Gathers the supplied files into a set of modules, and resolves names across them.
 import ./keywords { Keyword }
+import ./spelling { split_prefix }
 import ./syntax { Extension, Place, Problem, Statement }
 
 // A module or a feature list, as it was read.
@@ -213,12 +214,11 @@ pub fn Modules.definition(self, keyword: Keyword, name: Name, needed_by: Stateme
 
 // Resolves `name` or `prefix:name`, which was written in this unit.
 pub fn Unit.resolve(self, word: Str, written_in: Statement) -> Name {
-  (first, second) = word.cut(':')
-  local = second else first
+  (written_prefix, local) = split_prefix(word)
   if not keywords.is_identifier(local) { fail written_in.problem("\"{word}\" isn't a name") }
-  if second is none { return Name { module: @module, local } }
 
-  module = @modules_by_prefix.get(first) else fail written_in.problem("unknown prefix {first}")
+  prefix = written_prefix else return Name { module: @module, local }
+  module = @modules_by_prefix.get(prefix) else fail written_in.problem("unknown prefix {prefix}")
   Name { module, local }
 }
 

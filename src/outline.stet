@@ -1,6 +1,7 @@
 // Draws the tree, in the notation of RFC 8340.
 import printf
 import ./effective { Field, Fields, Type }
+import ./spelling { one_line }
 import ./syntax { Statement }
 import ./tree { Id, Node, Tree }
 
@@ -146,8 +147,6 @@ fn defaults_text(defaults: [Frozen<Statement>]) -> Text {
   if defaults.is_empty() { return "" }
   " = {defaults.map(default => quoted(default.argument)).join(", ")}"
 }
-
-pub fn one_line(text: Str) -> Text { text.words().list().join(" ") }
 
 // Quotes a value unless it's one plain word.
 pub fn quoted(value: Str) -> Text {

@@ -1,4 +1,5 @@
 // The arguments of range and length statements (RFC 7950, sections 9.2.4 and 9.4.4).
+import ./spelling { without_blanks }
 import ./syntax { Statement }
 
 // Each part has one bound or two, which keep their spelling.
@@ -9,7 +10,7 @@ pub Range is Shown {
 }
 
 fn parse(argument: Str) -> Range {
-  text = argument.words().list().join("")
+  text = without_blanks(argument)
   Range { parts: text.split('|').map(part => part.split_text("..").map(bound => "{bound}")) }
 }
 

@@ -1,6 +1,7 @@
 // Reads the text of a YANG file into nested statements (RFC 7950, section 6).
 import scan
 import ./keywords { Keyword }
+import ./spelling { split_prefix }
 
 // Where something was written. The offset tells apart two statements on one line. An option of the
 // command may stand in for the file, with no line.
@@ -162,7 +163,7 @@ fn Statement.check_children(self) {
 }
 
 fn as_extension(word: Str, place: Place) -> Extension? {
-  (prefix, some(name)) = word.cut(':') else return none
+  (some(prefix), name) = split_prefix(word) else return none
   if not keywords.is_identifier(prefix) or not keywords.is_identifier(name) { return none }
   Extension { prefix, name, place }
 }

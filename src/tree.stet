@@ -2,6 +2,7 @@
 import ./conditions { Condition }
 import ./keywords { Keyword }
 import ./modules { Name }
+import ./spelling { split_prefix }
 import ./syntax { Problem, Statement }
 
 // A node's position in `Tree.nodes`.
@@ -303,7 +304,7 @@ pub fn Tree.access(self, id: Id) -> Access {
 // Returns the names of a list's key leaves.
 pub fn Node.keys(self) -> List<Text> {
   key = @property(:key) else return []
-  key.argument.words().map(word => "{word.cut(':').1 else word}")
+  key.argument.words().map(word => "{split_prefix(word).1}")
 }
 
 pub fn Tree.is_key(self, node: Node) -> Bool {
