@@ -112,6 +112,22 @@ fn apply_found(edit tree: Tree, deviations: [Deviation], all: Modules) -> List<E
 
   ruling = preferences.decide(deviations, all)
   edits = agreement.merge_or_refuse(ruling.edits, tree, all)
+  prove every each in ruling.edits {
+    any deviation in deviations { deviation.target == each.subject.target }
+  }
+
+  prove every each in edits {
+    any deviation in deviations { deviation.target == each.subject.target }
+  }
+
+  prove every each in ruling.removals {
+    deviations.has(each) and says_unsupported(each.definition.statement)
+  }
+
+  prove every each in ruling.set_aside {
+    deviations.has(each) and is_set_aside(each, deviations, all)
+  }
+
   apply_edits(edit tree, edits)
   record(edit tree, ruling.removals, :removed_by)
   record(edit tree, ruling.set_aside, :set_aside)
@@ -205,22 +221,25 @@ spec fn are_edited(edits: [Edit], before: Tree, after: Tree) -> Bool {
   }
 }
 
+spec fn listed(details: Details, list: Record) -> [Frozen<Statement>] {
+  match list {
+    :removed_by => details.removed_by
+    :set_aside => details.set_aside
+  }
+}
+
 // Each of these deviations is in that list of its target's, and nothing else has changed.
 spec fn are_recorded(deviations: [Deviation], list: Record, before: Tree, after: Tree) -> Bool {
   after.has_shape_of(before)
     and (every deviation in deviations {
-      deviation.target < after.nodes.size and match list {
-        :removed_by =>
-          after.nodes[deviation.target].details.removed_by.has(deviation.definition.statement)
-        :set_aside =>
-          after.nodes[deviation.target].details.set_aside.has(deviation.definition.statement)
-      }
+      deviation.target < after.nodes.size
+        and listed(after.nodes[deviation.target].details, list).has(deviation.definition.statement)
     })
     and every id, node in after.nodes {
       (node == before.nodes[id] or any deviation in deviations { deviation.target == id })
-        and node.details == match list {
-          :removed_by => Details { ..before.nodes[id].details, removed_by: node.details.removed_by }
-          :set_aside => Details { ..before.nodes[id].details, set_aside: node.details.set_aside }
-        }
+        and node.details.properties == before.nodes[id].details.properties
+        and node.details.conditions == before.nodes[id].details.conditions
+        and (list is :removed_by or node.details.removed_by == before.nodes[id].details.removed_by)
+        and (list is :set_aside or node.details.set_aside == before.nodes[id].details.set_aside)
     }
 }

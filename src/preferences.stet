@@ -32,11 +32,41 @@ pub fn decide(deviations: [Deviation], all: Modules) -> Ruling {
     result.dropped.has(each) == is_dropped(each, edits_in(deviations), deviations, all)
   }
 
+  // A preference never brings back a node that any module declares not supported.
+  claim every each in deviations {
+    if says_unsupported(each.definition.statement) {
+      any removal in result.removals { removal.target == each.target }
+    }
+  }
+
+  claim every each in result.edits {
+    any deviation in deviations { deviation.target == each.subject.target }
+  }
+
   preferences = Preferences(deviations, all)
   edits = edits_in(deviations)
+  prove every each in edits {
+    preferences.keeps(each) == edit_stands(each, deviations, all)
+  }
+
+  proof filter_same(
+    edits,
+    each => preferences.keeps(each),
+    each => edit_stands(each, deviations, all),
+  )
+  prove every each in deviations {
+    if says_unsupported(each.definition.statement) {
+      any other in deviations {
+        other.target == each.target and removal_stands(other, deviations, all)
+      }
+    }
+  } by {
+    one_removal_stands(each, deviations, all)
+  }
+
   Ruling {
     edits: edits.filter(each => preferences.keeps(each)),
-    removals: deviations.flat_map(each => List.filled(preferences.removals_kept(each), each)),
+    removals: preferences.removals(deviations),
     set_aside: deviations.filter(each => preferences.sets_aside(each)),
     dropped: preferences.dropped(edits),
   }
@@ -76,6 +106,14 @@ spec fn removal_stands(deviation: Deviation, deviations: [Deviation], all: Modul
         and all.preferred.has(other.definition.unit.module)
         and says_unsupported(other.definition.statement)
     })
+}
+
+proof fn one_removal_stands(deviation: Deviation, deviations: [Deviation], all: Modules) {
+  require deviations.has(deviation) and says_unsupported(deviation.definition.statement)
+
+  claim any other in deviations {
+    other.target == deviation.target and removal_stands(other, deviations, all)
+  }
 }
 
 // The deviation gives way, and loses a property or its not-supported by that.
@@ -174,20 +212,52 @@ fn Preferences.keeps(self, each: Edit) -> Bool {
   not @gives_way(each.subject.target, each.unit) or @spares(each.subject.target, each.property)
 }
 
-// How many times the deviation is a reason for its node's absence. No preference can give the
-// device a node that it lacks, so one that gives way is still a reason, unless the node is removed
-// anyway.
-fn Preferences.removals_kept(self, deviation: Deviation) -> Size {
-  if not @gives_way(deviation.target, deviation.definition.unit) {
-    return deviation.removal_count()
+// No preference can give the device a node that it lacks, so a not-supported that gives way is
+// still a reason for the node's absence, unless the node is removed without it.
+fn Preferences.removals(self, deviations: [Deviation]) -> List<Deviation> {
+  claim every each: Deviation {
+    result.has(each)
+      == (deviations.has(each)
+        and says_unsupported(each.definition.statement)
+        and not @overrides_removal(each))
   }
 
-  if deviation.removes() and not @removed.has(deviation.target) { 1 } else { 0 }
+  var removals = List<Deviation>()
+  for at, deviation in deviations {
+    invariant every each: Deviation {
+      removals.has(each)
+        == (deviations[..at].has(each)
+          and says_unsupported(each.definition.statement)
+          and not @overrides_removal(each))
+    }
+
+    if not deviation.removes() or @overrides_removal(deviation) { continue }
+
+    // If it says not-supported twice, it's named twice, unless it gives way.
+    times = if @gives_way(deviation.target, deviation.definition.unit) {
+      1
+    } else {
+      deviation.removal_count()
+    }
+
+    removals += List.filled(times, deviation)
+  }
+
+  removals
+}
+
+fn Preferences.overrides_removal(self, deviation: Deviation) -> Bool {
+  @removed.has(deviation.target) and not @modules.has(deviation.definition.unit.module)
 }
 
 fn Preferences.sets_aside(self, deviation: Deviation) -> Bool {
+  claim result
+    == (@gives_way(deviation.target, deviation.definition.unit)
+      and ((says_unsupported(deviation.definition.statement) and @overrides_removal(deviation))
+        or loses_property(deviation.definition.statement, @keeps_config(deviation.target))))
+
   @gives_way(deviation.target, deviation.definition.unit)
-    and ((deviation.removes() and @removed.has(deviation.target)) or not @spares_all(deviation))
+    and ((deviation.removes() and @overrides_removal(deviation)) or not @spares_all(deviation))
 }
 
 fn Preferences.spares_all(self, deviation: Deviation) -> Bool {

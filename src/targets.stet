@@ -1,4 +1,4 @@
-// Finds the node that each deviation names.
+// Finds the node that each deviation names, and reads what it says about it.
 import ./edits { Edit }
 import ./expand
 import ./modules { Definition, Modules }
@@ -7,9 +7,22 @@ import ./tree { Id, Tree, path_names_one_node }
 
 pub data Deviation { target: Id, definition: Definition }
 
-pub fn edits_in(deviations: [Deviation]) -> List<Edit> { deviations.flat_map(each => each.edits()) }
+// Returns an edit for each property in the deviations, in the order that they're written.
+pub fn edits_in(deviations: [Deviation]) -> List<Edit> {
+  claim every each in result {
+    any deviation in deviations { is_edit_of(each, deviation) }
+  }
+
+  claim result.map(each => (each.subject.target, each.property))
+    == deviations.flat_map(each => aimed_properties(each))
+
+  deviations.flat_map(each => each.edits())
+}
 
 fn Deviation.edits(self) -> List<Edit> {
+  claim every each in result { is_edit_of(each, self) }
+  claim result.map(each => (each.subject.target, each.property)) == aimed_properties(self)
+
   @definition.statement.all(:deviate).flat_map(
     deviate => deviate.children.map(property => Edit(@target, @definition.unit, deviate, property))
   )
@@ -57,6 +70,19 @@ pub spec fn says_config(deviation: Statement) -> Bool {
   any deviate in deviation.all(:deviate) {
     any property in deviate.children { property.keyword is :config }
   }
+}
+
+spec fn is_edit_of(each: Edit, deviation: Deviation) -> Bool {
+  each.subject.target == deviation.target
+    and each.unit == deviation.definition.unit
+    and deviation.definition.statement.all(:deviate).has(each.deviate)
+    and each.deviate.children.has(each.property)
+}
+
+// Each property in the deviation, with the node that it's about.
+spec fn aimed_properties(deviation: Deviation) -> [(Id, Frozen<Statement>)] {
+  deviation.definition.statement.all(:deviate)
+    .flat_map(deviate => deviate.children.map(property => (deviation.target, property)))
 }
 
 // The deviation's module isn't only imported.
