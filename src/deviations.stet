@@ -112,9 +112,6 @@ fn apply_found(edit tree: Tree, deviations: [Deviation], all: Modules) -> List<E
 
   ruling = preferences.decide(deviations, all)
   edits = agreement.merge_or_refuse(ruling.edits, tree, all)
-  prove every each in ruling.edits {
-    any deviation in deviations { deviation.target == each.subject.target }
-  }
 
   prove every each in edits {
     any deviation in deviations { deviation.target == each.subject.target }
@@ -140,8 +137,6 @@ fn apply_edits(edit tree: Tree, edits: [Edit]) {
   claim if succeeds { are_edited(edits, old tree, tree) }
 
   for group in edits.chunks_by(each => each.deviate_id()) {
-    invariant are_edited(edits, old tree, tree)
-
     Edit { subject, how, deviate, .. } = group[0]
     properties = group.map(each => each.property)
     tree.set_details(

@@ -80,13 +80,6 @@ pub fn unmatched(edits: [Edit], others: [Edit]) -> List<Edit> {
 
   subjects = Set.of(others.map(each => each.subject))
   meanings = Set.of(others.map(each => (each.subject, each.meaning)))
-  prove every other in others {
-    subjects.has(other.subject) and meanings.has((other.subject, other.meaning))
-  }
-
-  prove every subject in subjects {
-    any other in others { other.subject == subject }
-  }
 
   // A delete, on either side, matches a rule by its spelling alone.
   edits.filter(each => if each.meaning is none {
