@@ -72,90 +72,9 @@ pub fn decide(deviations: [Deviation], all: Modules) -> Ruling {
   }
 }
 
-// A preferred module deviates this node.
-spec fn has_preferred_deviation(id: Int, deviations: [Deviation], all: Modules) -> Bool {
-  any other in deviations {
-    other.target == id and all.preferred.has(other.definition.unit.module)
-  }
-}
-
-spec fn gives_way(id: Int, unit: Unit, deviations: [Deviation], all: Modules) -> Bool {
-  has_preferred_deviation(id, deviations, all) and not all.preferred.has(unit.module)
-}
-
-// No preferred module deviates this node's config.
-spec fn config_stands(id: Int, deviations: [Deviation], all: Modules) -> Bool {
-  not any other in deviations {
-    other.target == id
-      and all.preferred.has(other.definition.unit.module)
-      and says_config(other.definition.statement)
-  }
-}
-
-// An edit that gives way stands only if it's a config, and no preferred module's replaces it.
-pub spec fn edit_stands(each: Edit, deviations: [Deviation], all: Modules) -> Bool {
-  not gives_way(each.subject.target, each.unit, deviations, all)
-    or (each.property.keyword is :config and config_stands(each.subject.target, deviations, all))
-}
-
-// A not-supported gives way only to a preferred module's not-supported.
-spec fn removal_stands(deviation: Deviation, deviations: [Deviation], all: Modules) -> Bool {
-  says_unsupported(deviation.definition.statement)
-    and (all.preferred.has(deviation.definition.unit.module) or not any other in deviations {
-      other.target == deviation.target
-        and all.preferred.has(other.definition.unit.module)
-        and says_unsupported(other.definition.statement)
-    })
-}
-
-proof fn one_removal_stands(deviation: Deviation, deviations: [Deviation], all: Modules) {
-  require deviations.has(deviation) and says_unsupported(deviation.definition.statement)
-
-  claim any other in deviations {
-    other.target == deviation.target and removal_stands(other, deviations, all)
-  }
-}
-
-// The deviation gives way, and loses a property or its not-supported by that.
-pub spec fn is_set_aside(deviation: Deviation, deviations: [Deviation], all: Modules) -> Bool {
-  statement = deviation.definition.statement
-  gives_way(deviation.target, deviation.definition.unit, deviations, all)
-    and (loses_property(statement, config_stands(deviation.target, deviations, all))
-      or (says_unsupported(statement) and not removal_stands(deviation, deviations, all)))
-}
-
-pub spec fn loses_property(deviation: Statement, keeps_config: Bool) -> Bool {
-  opaque
-
-  any deviate in deviation.all(:deviate) {
-    any property in deviate.children { not keeps_config or property.keyword is not :config }
-  }
-}
-
-// On a node that a preferred module deviates, one of the edits is dropped just if it isn't a
-// config, and no preferred module edits that property.
-pub spec fn is_dropped(each: Edit, edits: [Edit], deviations: [Deviation], all: Modules) -> Bool {
-  edits.has(each)
-    and has_preferred_deviation(each.subject.target, deviations, all)
-    and each.property.keyword is not :config
-    and not any other in edits {
-      all.preferred.has(other.unit.module) and share_property(each, other)
-    }
-}
-
 // The preferred modules, the nodes that they deviate, those whose config they deviate, and those
 // that they declare not supported.
 data Preferences { modules: Set<Text>, nodes: Set<Id>, configured: Set<Id>, removed: Set<Id> }
-
-spec fn Preferences.describes(self, deviations: [Deviation], all: Modules) -> Bool {
-  identical(@modules, all.preferred) and every id: Id {
-    @nodes.has(id) == (any each in deviations { each.target == id and each.is_preferred(all) })
-      and @keeps_config(id) == config_stands(id, deviations, all)
-      and @removed.has(id) == any each in deviations {
-        each.target == id and each.is_preferred(all) and says_unsupported(each.definition.statement)
-      }
-  }
-}
 
 fn Preferences.new(deviations: [Deviation], all: Modules) -> Preferences {
   claim result.describes(deviations, all)
@@ -246,6 +165,7 @@ fn Preferences.removals(self, deviations: [Deviation]) -> List<Deviation> {
   removals
 }
 
+// Whether a preferred module's not-supported takes the place of any in this deviation.
 fn Preferences.overrides_removal(self, deviation: Deviation) -> Bool {
   @removed.has(deviation.target) and not @modules.has(deviation.definition.unit.module)
 }
@@ -270,9 +190,90 @@ fn Preferences.spares_all(self, deviation: Deviation) -> Bool {
 }
 
 fn Preferences.dropped(self, edits: [Edit]) -> List<Edit> {
-  // A config is never dropped, since it only gives way to another.
+  // A config is never dropped, since it's only set aside for another.
   unmatched(
     edits.filter(each => @nodes.has(each.subject.target) and each.property.keyword is not :config),
     edits.filter(each => @modules.has(each.unit.module)),
   )
+}
+
+// A preferred module deviates this node.
+spec fn has_preferred_deviation(id: Int, deviations: [Deviation], all: Modules) -> Bool {
+  any other in deviations {
+    other.target == id and all.preferred.has(other.definition.unit.module)
+  }
+}
+
+spec fn gives_way(id: Int, unit: Unit, deviations: [Deviation], all: Modules) -> Bool {
+  has_preferred_deviation(id, deviations, all) and not all.preferred.has(unit.module)
+}
+
+// No preferred module deviates this node's config.
+spec fn config_stands(id: Int, deviations: [Deviation], all: Modules) -> Bool {
+  not any other in deviations {
+    other.target == id
+      and all.preferred.has(other.definition.unit.module)
+      and says_config(other.definition.statement)
+  }
+}
+
+// An edit that gives way stands only if it's a config, and no preferred module deviates that.
+pub spec fn edit_stands(each: Edit, deviations: [Deviation], all: Modules) -> Bool {
+  not gives_way(each.subject.target, each.unit, deviations, all)
+    or (each.property.keyword is :config and config_stands(each.subject.target, deviations, all))
+}
+
+// A not-supported is set aside only for a preferred module's not-supported.
+spec fn removal_stands(deviation: Deviation, deviations: [Deviation], all: Modules) -> Bool {
+  says_unsupported(deviation.definition.statement)
+    and (all.preferred.has(deviation.definition.unit.module) or not any other in deviations {
+      other.target == deviation.target
+        and all.preferred.has(other.definition.unit.module)
+        and says_unsupported(other.definition.statement)
+    })
+}
+
+proof fn one_removal_stands(deviation: Deviation, deviations: [Deviation], all: Modules) {
+  require deviations.has(deviation) and says_unsupported(deviation.definition.statement)
+
+  claim any other in deviations {
+    other.target == deviation.target and removal_stands(other, deviations, all)
+  }
+}
+
+// The deviation gives way, and loses a property or its not-supported by that.
+pub spec fn is_set_aside(deviation: Deviation, deviations: [Deviation], all: Modules) -> Bool {
+  statement = deviation.definition.statement
+  gives_way(deviation.target, deviation.definition.unit, deviations, all)
+    and (loses_property(statement, config_stands(deviation.target, deviations, all))
+      or (says_unsupported(statement) and not removal_stands(deviation, deviations, all)))
+}
+
+pub spec fn loses_property(deviation: Statement, keeps_config: Bool) -> Bool {
+  opaque
+
+  any deviate in deviation.all(:deviate) {
+    any property in deviate.children { not keeps_config or property.keyword is not :config }
+  }
+}
+
+// On a node that a preferred module deviates, one of the edits is dropped just if it isn't a
+// config, and no preferred module edits that property.
+pub spec fn is_dropped(each: Edit, edits: [Edit], deviations: [Deviation], all: Modules) -> Bool {
+  edits.has(each)
+    and has_preferred_deviation(each.subject.target, deviations, all)
+    and each.property.keyword is not :config
+    and not any other in edits {
+      all.preferred.has(other.unit.module) and share_property(each, other)
+    }
+}
+
+spec fn Preferences.describes(self, deviations: [Deviation], all: Modules) -> Bool {
+  identical(@modules, all.preferred) and every id: Id {
+    @nodes.has(id) == (any each in deviations { each.target == id and each.is_preferred(all) })
+      and @keeps_config(id) == config_stands(id, deviations, all)
+      and @removed.has(id) == any each in deviations {
+        each.target == id and each.is_preferred(all) and says_unsupported(each.definition.statement)
+      }
+  }
 }

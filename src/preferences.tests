@@ -304,6 +304,13 @@ test "a preferred not-supported sets aside all but a config, even a not-supporte
     """
 }
 
+test "a deviation that says not-supported twice is named twice, unless it gives way" {
+  twice = "deviate not-supported; deviate not-supported;"
+  (reason, nothing) = ("it is declared not supported", "deviate add;")
+  expect explained_after([nothing, nothing, twice]).count(reason) == 2
+  expect explained_after([twice, nothing, nothing]).count(reason) == 1
+}
+
 // What an explanation names as set aside.
 
 test "an explanation names the deviations that --prefer set aside" with scenarios {

@@ -28,7 +28,7 @@ pub data Details {
   changes: List<Change> = [],
   // The deviations that declare it not supported.
   removed_by: List<Frozen<Statement>> = [],
-  // The deviations that gave way to a preferred module's, in whole or in part.
+  // The deviations that --prefer set aside, in whole or in part.
   set_aside: List<Frozen<Statement>> = [],
 }
 
