@@ -12,16 +12,21 @@ import ./typedefs { Typedefs }
 // Returns the edits to apply, which leaves out those that duplicate an earlier module's. Fails if
 // two modules say different things about a property, since neither has precedence.
 pub fn merge_or_refuse(edits: [Edit], tree: Tree, all: Modules) -> List<Edit> {
+  // It adds no edit, and keeps their order.
   claim if succeeds {
     every each in result { edits.has(each) }
   }
+
+  claim if succeeds { result == edits.filter(each => result.has(each)) }
 
   overlaps = find_overlaps(edits)
   if overlaps.is_empty() { return edits }  // This spares most runs a search for typedefs.
 
   refuse_conflicts(overlaps, edits, tree, all)
   duplicates = find_duplicates(overlaps, tree)
-  edits.filter(each => not duplicates.has(each.id()))
+  kept = edits.filter(each => not duplicates.has(each.id()))
+  proof filter_same(edits, each => not duplicates.has(each.id()), each => kept.has(each))
+  kept
 }
 
 // All that two modules say about one property. `first` is by the first module that deviates it.

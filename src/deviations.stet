@@ -234,6 +234,9 @@ spec fn are_recorded(deviations: [Deviation], list: Record, before: Tree, after:
       (node == before.nodes[id] or any deviation in deviations { deviation.target == id })
         and node.details.properties == before.nodes[id].details.properties
         and node.details.conditions == before.nodes[id].details.conditions
+        and (every earlier in listed(before.nodes[id].details, list) {
+          listed(node.details, list).has(earlier)
+        })
         and (list is :removed_by or node.details.removed_by == before.nodes[id].details.removed_by)
         and (list is :set_aside or node.details.set_aside == before.nodes[id].details.set_aside)
     }
