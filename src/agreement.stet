@@ -24,9 +24,7 @@ pub fn merge_or_refuse(edits: [Edit], tree: Tree, all: Modules) -> List<Edit> {
 
   refuse_conflicts(overlaps, edits, tree, all)
   duplicates = find_duplicates(overlaps, tree)
-  kept = edits.filter(each => not duplicates.has(each.id()))
-  proof filter_same(edits, each => not duplicates.has(each.id()), each => kept.has(each))
-  kept
+  edits.filter(each => not duplicates.has(each.id()))
 }
 
 // All that two modules say about one property. `first` is by the first module that deviates it.
